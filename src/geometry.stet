@@ -1,0 +1,110 @@
+// Points and segments with integer coordinates. All of the arithmetic is exact.
+
+// With this limit a coordinate fits in a tile's 32 bits, and a cross product fits in an Int.
+pub const max_coordinate = 1_000_000_000
+
+pub type Coordinate = Int where -max_coordinate <= it <= max_coordinate
+pub data Point { x: Coordinate, y: Coordinate }
+
+Point is Shown {
+  fn text(self) -> Text { "{@x},{@y}" }
+}
+
+// Orders points by x, and then by y. For points on one line, that's their order along it.
+pub fn Point.is_before(self, other: Point) -> Bool {
+  @x < other.x or (@x == other.x and @y < other.y)
+}
+
+// Positive if going from a to b to c turns left, negative if it turns right, and otherwise 0.
+pub fn turn(a: Point, b: Point, c: Point) -> Int {
+  (b.x - a.x) * (c.y - a.y) - (b.y - a.y) * (c.x - a.x)
+}
+
+// A straight line of positive length. It has no direction, so two that cover the same points are
+// equal.
+pub data Segment { start: Point, end: Point } where start.is_before(end)
+
+Segment is Shown {
+  fn text(self) -> Text { "{@start} to {@end}" }
+}
+
+pub fn Segment.between(a: Point, b: Point) -> Segment {
+  require a != b
+
+  if a.is_before(b) { Segment { start: a, end: b } } else { Segment { start: b, end: a } }
+}
+
+pub spec fn lies_between(point: Point, a: Point, b: Point) -> Bool {
+  (b.x - a.x) * (point.y - a.y) == (b.y - a.y) * (point.x - a.x)
+    and min(a.x, b.x) <= point.x <= max(a.x, b.x)
+    and min(a.y, b.y) <= point.y <= max(a.y, b.y)
+}
+
+pub spec fn Segment.is_part_of(self, a: Point, b: Point) -> Bool {
+  lies_between(@start, a, b) and lies_between(@end, a, b)
+}
+
+pub spec fn Segment.is_at_least(self, length: Int) -> Bool {
+  (across, up) = (@end.x - @start.x, @end.y - @start.y)
+  length <= 0 or length * length <= across * across + up * up
+}
+
+// The length, rounded down, so that a slanted opening never seems wider than it is.
+pub fn Segment.length(self) -> Int {
+  claim result >= 1
+  claim @is_at_least(result) and not @is_at_least(result + 1)
+
+  (across, up) = (@end.x - @start.x, @end.y - @start.y)
+  (across * across + up * up).isqrt()
+}
+
+// The stretch that both segments cover. It's none if they only cross, or touch at a point.
+pub fn Segment.shared_with(self, other: Segment) -> Segment? {
+  claim if result is some(stretch) {
+    stretch.is_part_of(@start, @end) and stretch.is_part_of(other.start, other.end)
+  }
+
+  // Nothing that they share is left out.
+  claim every part: Segment {
+    if part.is_part_of(@start, @end) and part.is_part_of(other.start, other.end) {
+      result is some(stretch) and part.is_part_of(stretch.start, stretch.end)
+    }
+  } by {
+    one_line_through(part, self, other)
+  }
+
+  if turn(@start, @end, other.start) != 0 or turn(@start, @end, other.end) != 0 { return none }
+
+  start = if @start.is_before(other.start) { other.start } else { @start }
+  end = if @end.is_before(other.end) { @end } else { other.end }
+  if start.is_before(end) { Segment { start, end } } else { none }
+}
+
+// Only one line goes through two points.
+proof fn one_line_through(part: Segment, a: Segment, b: Segment) {
+  claim if part.is_part_of(a.start, a.end) and part.is_part_of(b.start, b.end) {
+    turn(a.start, a.end, b.start) == 0 and turn(a.start, a.end, b.end) == 0
+  }
+
+  if part.is_part_of(a.start, a.end) and part.is_part_of(b.start, b.end) {
+    (px, py) = (part.end.x - part.start.x, part.end.y - part.start.y)
+    (ax, ay) = (a.end.x - a.start.x, a.end.y - a.start.y)
+    (bx, by) = (b.end.x - b.start.x, b.end.y - b.start.y)
+    prove ax * py == ay * px and bx * py == by * px
+    prove ax * by == ay * bx
+    prove ax * (part.start.y - b.start.y) == ay * (part.start.x - b.start.x)
+  }
+}
+
+// What's left of this segment, in order, once the `holes` that lie along it are cut out.
+pub fn Segment.without(self, holes: [Segment]) -> List<Segment> {
+  var pieces = List<Segment>(), start = @start
+  cuts = holes.filter_map(hole => @shared_with(hole))
+  for cut in cuts.sorted_by(each => (each.start.x, each.start.y)) {
+    if start.is_before(cut.start) { pieces.push(Segment { start, end: cut.start }) }
+    if start.is_before(cut.end) { start = cut.end }
+  }
+
+  if start.is_before(@end) { pieces.push(Segment { start, end: @end }) }
+  pieces
+}
