@@ -1,0 +1,63 @@
+import ./geometry { Coordinate }
+
+fn drawn(points: [(Coordinate, Coordinate)]) -> Outline {
+  Outline.of(points.map(((x, y)) => Point { x, y }))
+}
+
+fn box(left: Coordinate, bottom: Coordinate, right: Coordinate, top: Coordinate) -> Outline {
+  drawn([(left, bottom), (right, bottom), (right, top), (left, top)])
+}
+
+test "a shape has one outline however it's drawn" {
+  expect drawn([(4, 2), (4, 0), (0, 0), (0, 2)]) == box(0, 0, 4, 2)
+  expect drawn([(2, 0), (4, 0), (4, 0), (4, 2), (0, 2), (0, 1), (0, 0), (2, 0)]) == box(0, 0, 4, 2)
+  expect "{box(0, 0, 4, 2).corners.map(corner => "{corner}").join(" ")}" == "0,0 4,0 4,2 0,2"
+}
+
+test "a shape needs area" {
+  expect drawn([]) fails :no_area
+  expect drawn([(1, 1), (1, 1), (1, 1)]) fails :no_area
+  expect drawn([(0, 0), (5, 5)]) fails :no_area
+  expect drawn([(0, 0), (1, 1), (3, 3)]) fails :no_area
+}
+
+test "an L, a bow tie, a star, a spike and a double loop aren't convex" {
+  expect drawn([(0, 0), (2, 0), (2, 1), (1, 1), (1, 2), (0, 2)]) fails :not_convex
+  expect drawn([(0, 0), (2, 2), (2, 0), (0, 2)]) fails :not_convex
+  expect drawn([(0, 10), (6, -8), (-10, 3), (10, 3), (-6, -8)]) fails :not_convex
+  expect drawn([(0, 0), (4, 0), (2, 0), (2, 2), (0, 2)]) fails :not_convex
+  expect drawn([(0, 0), (2, 0), (0, 2), (0, 0), (2, 0), (0, 2)]) fails :not_convex
+}
+
+test "of all the ways to visit five points of a 3 by 3 grid, only convex ones are accepted" {
+  for path in 0..9.pow(5) {
+    cells = List.filled_by(5, step => path / 9.pow(step) % 9)
+    points = cells.map(cell => Point { x: cell / 3, y: cell % 3 })
+    outline = Outline.of(points) catch _ { continue }
+    for at, corner in outline.corners {
+      next = outline.corner_after(at)
+      expect points.all(point => turn(corner, next, point) >= 0)
+      expect outline.corners.count(other => turn(corner, next, other) == 0) == 2
+    }
+  }
+}
+
+test "outlines share an edge, but not a corner or a gap" {
+  room = box(0, 0, 10, 10)
+  expect room.shared_with(box(10, 7, 12, 20)) is some(stretch) and "{stretch}" == "10,7 to 10,10"
+  expect room.shared_with(box(10, 10, 20, 20)) is none
+  expect room.shared_with(box(11, 0, 20, 10)) is none
+  expect room.shared_with(drawn([(10, 5), (15, 0), (15, 10)])) is none
+}
+
+test "outlines overlap only if they have area in common" {
+  room = box(0, 0, 10, 10)
+  expect room.overlaps(room)
+  expect room.overlaps(box(2, 2, 3, 3)) and box(2, 2, 3, 3).overlaps(room)
+  expect room.overlaps(box(-5, 4, 15, 6))
+  expect not room.overlaps(box(10, 0, 20, 10))
+
+  // Only the triangle has an edge that separates these.
+  wedge = drawn([(5, 15), (15, 5), (15, 15)])
+  expect not room.overlaps(wedge) and not wedge.overlaps(room)
+}
