@@ -1,0 +1,18 @@
+// A walkable polygon, which is all or part of a room or a doorway.
+import ./outline { Outline }
+
+pub type Floor = i32
+
+// A door can be walked through like a room, but it isn't listed as somewhere to go.
+pub type Kind = room | door
+
+// A name leaves out the characters that separate it from other things in a drawing or a route.
+pub type Name = Text where is_name(it)
+
+fn is_name(text: Str) -> Bool {
+  not text.is_empty() and text.char_list().all(character => {
+    not (character is '/' | ':' | '#' | ',' or character.is_space() or character.is_unsafe_to_print())
+  })
+}
+
+pub data Polygon { kind: Kind, name: Name, floor: Floor, outline: Outline }
