@@ -1,0 +1,90 @@
+// A tile is one apartment, corridor or balcony. It knows nothing about any other tile, which is why
+// replacing one never changes the rest: it only records where its own edges are open.
+import graph
+import ./geometry { Segment }
+import ./mesh { Link, Mesh, Overlap }
+import ./polygon { Floor, Name, Polygon }
+
+// A tile's name is also its file's, so it keeps to characters that every file system accepts.
+pub type TileName = Text where is_tile_name(it)
+
+fn is_tile_name(text: Str) -> Bool {
+  not text.is_empty()
+    and text[0] is not '.' | '-'
+    and text.bytes.all(byte => byte.is_letter() or byte.is_digit() or byte is '.' | '-' | '_')
+}
+
+pub type Tile { pub readonly name: TileName, pub readonly floor: Floor, pub readonly mesh: Mesh }
+
+// Why some polygons don't make a tile.
+pub type Fault = empty | overlap(Text, Text) | split(Name) | room_and_door(Name)
+
+pub Fault is Shown {
+  fn text(self) -> Text {
+    match self {
+      :empty => "it has no polygons"
+      :overlap(a, b) => "{a} overlaps {b}"
+      :split(name) => "the polygons named {name} aren't all joined by their edges"
+      :room_and_door(name) => "{name} is both a room and a door"
+    }
+  }
+}
+
+pub fn Tile.bake(name: TileName, take polygons: List<Polygon>) -> Tile {
+  require every polygon in polygons { polygon.floor == polygons[0].floor }
+
+  floor = polygons.first()?.floor else fail Fault.empty
+  var mesh = Mesh.unlinked(polygons)
+  mesh.link_neighbors((_, _) => true) catch Overlap { a, b } {
+    labels = label_all(mesh.polygons)
+    fail Fault.overlap(labels[a], labels[b])
+  }
+
+  check_names(mesh)
+  Tile { name, floor, mesh }
+}
+
+// Polygons with one name have to be one place. Otherwise two bedrooms that were given the same name
+// by mistake would both pass for reachable when only one is.
+fn check_names(mesh: Mesh) {
+  var places = graph.UnionFind.new()
+  for from, links in mesh.links {
+    for link in links {
+      if mesh.polygons[from].name == mesh.polygons[link.to].name { _ = places.union(from, link.to) }
+    }
+  }
+
+  var first_named = Map<Name, Size>()
+  for at, polygon in mesh.polygons {
+    first = first_named.get_or_insert(polygon.name, at)
+    if mesh.polygons[first].kind != polygon.kind { fail Fault.room_and_door(polygon.name) }
+    if places.find(at) != places.find(first) { fail Fault.split(polygon.name) }
+  }
+}
+
+// A room's first polygon goes by the room's name, and the others by NAME:2, NAME:3 and so on.
+fn label_all(polygons: [Polygon]) -> List<Text> {
+  var counts = Map<Name, Int>(), labels = List<Text>()
+  for polygon in polygons {
+    edit count = counts.get_or_insert(polygon.name, 0)
+    count += 1
+    labels.push(if count == 1 { "{polygon.name}" } else { "{polygon.name}:{count}" })
+  }
+
+  labels
+}
+
+pub fn Tile.labels(self) -> List<Text> { label_all(@mesh.polygons) }
+
+// A polygon's links inside the tile, in the order of the polygons that they lead to.
+pub fn Tile.links(self, from: Size) -> List<Link> { @mesh.links[from].sorted_by(link => link.to) }
+
+// The stretches of a polygon's edges that no other polygon of the tile shares. Each is a wall,
+// except where a portal of another tile meets it.
+pub fn Tile.portals(self, of: Size) -> List<Segment> {
+  outline = @mesh.polygons[of].outline
+  openings = @mesh.links[of].map(link => link.opening)
+  var portals = List<Segment>()
+  for at in 0..outline.corners.size { portals.append(outline.edge(at).without(openings)) }
+  portals
+}
