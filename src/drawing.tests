@@ -1,0 +1,42 @@
+import ./helpers { room }
+
+test "a drawing has floors, tiles and polygons, and may come from any editor" {
+  text = "\u{feff}floor -1 # basement\r\n\r\ntile B1\r\n\troom küche  0,0 -4,0 -4,3 0,3\r\nfloor 2\ntile 201"
+  kitchen = room("küche", (-4, 0), (0, 3), floor: -1)
+  expect parse(text) == [
+    Layout { name: "B1", line: 3, floor: -1, polygons: [kitchen] },
+    Layout { name: "201", line: 6, floor: 2 },
+  ]
+}
+
+// The mistake in a drawing that ends with these lines, which start at line 3.
+fn mistake_in(lines: Str) -> Text {
+  {
+    for layout in parse("floor 1\ntile A\n{lines}") { _ = layout.bake() }
+  } catch mistake {
+    return "{mistake.line}: {mistake.message}"
+  }
+
+  "none"
+}
+
+test mistake_in {
+  "door d 0,0 1000000000,0 0,-1000000000"  => "none"
+  ""                                       => "2: tile A: it has no polygons"
+  "room a 0,0 2,0 0,2\nroom b 0,0 1,0 0,1" => "2: tile A: a overlaps b"
+  "wall w 0,0 1,1"                         => "3: expected floor, tile, room or door, not wall"
+  "floor"                                  => "3: expected floor NUMBER"
+  "floor 2147483648"                       => "3: a floor is a whole number that fits in 32 bits, not 2147483648"
+  "floor 2\nroom a 0,0 1,0 0,1"            => "4: a room needs a tile line above it"
+  "tile a b"                               => "3: expected tile NAME"
+  "floor 2\ntile a"                        => "4: the tile on line 2 is already named a"
+  "tile ../x"                              => "3: ../x: {tile.name_rule}"
+  "door"                                   => "3: a door needs a name, with no / : , or control characters"
+  "room 0,0 1,0 1,1 0,1"                   => "3: a room needs a name, with no / : , or control characters"
+  "room a 0,0 1,1"                         => "3: room a has no area"
+  "room a 0,0 2,2 2,0 0,2"                 => "3: room a isn't convex"
+  "room a 0.5,0"                           => "3: a corner is X,Y in whole numbers within 1,000,000,000 of 0, not 0.5,0"
+  "room a 0,1000000001"                    => "3: a corner is X,Y in whole numbers within 1,000,000,000 of 0, not 0,1000000001"
+}
+
+expect parse("tile A") fails Mistake { line: 1, message: "a tile needs a floor line above it" }
