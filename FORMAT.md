@@ -1,0 +1,35 @@
+# The tile format, version 1
+
+A building is a folder with a file NAME.tile for each tile. Other files in it are ignored.
+
+Every number is four bytes, little-endian. Floors and coordinates are signed, and the rest aren't.
+A *list* is a count and then that many items. A *name* is a list of UTF-8 bytes. A *point* is x and
+then y. A *segment* is two points, the one with the lower x first, or the lower y if those are equal.
+
+| A tile | |
+|-|-|
+| signature | the bytes `WALK` |
+| version | 1 |
+| name | the same as the file's, without `.tile` |
+| floor | a number |
+| polygons | a list, in the order that they were drawn |
+| checksum | the CRC-32 (as in zlib) of all the bytes before it |
+
+| A polygon | |
+|-|-|
+| kind | 0 for a room, 1 for a door |
+| name | the polygons of one room have the same name |
+| corners | a list of points, counterclockwise from the lowest x, or the lowest y among those |
+| links | a list, in order of neighbor |
+| portals | a list of segments: the parts of its edges that its links don't cover, edge by edge |
+
+| A link | |
+|-|-|
+| neighbor | a position in this tile's polygons, from 0 |
+| opening | the segment that the two share |
+| width | the opening's length, rounded down |
+
+## Connecting tiles
+A tile never names another, so it stays valid whatever is swapped in beside it. When tiles on one
+floor are loaded, link two polygons wherever a portal of one and a portal of the other share a
+positive length. That stretch is the opening. The rest of a portal is wall.
