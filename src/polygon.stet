@@ -11,7 +11,9 @@ pub type Name = Text where is_name(it)
 
 fn is_name(text: Str) -> Bool {
   not text.is_empty() and text.char_list().all(character => {
-    not (character is '/' | ':' | '#' | ',' or character.is_space() or character.is_unsafe_to_print())
+    not (character is '/' | ':' | '#' | ','
+      or character.is_space()
+      or character.is_unsafe_to_print())
   })
 }
 

@@ -1,0 +1,43 @@
+// These tests run the real main on a simulated machine.
+import server/scenarios {
+  CommandResult, check_all_or_nothing, read_file_bytes, run_command, write_file,
+}
+
+const tower: [u8] = embed "../examples/tower.txt"
+
+fn with_drawings(scene: fn()) {
+  scenarios.run(main, autostart: false, files: [("tower.txt", tower)], scene)
+}
+
+fn refused(message: Str, exit_code: u8 = 1) -> CommandResult {
+  CommandResult { exit_code, stderr: "walkthrough: {message}\n" }
+}
+
+test "bake writes a file for each tile, and won't write over a building" with scenarios {
+  with_drawings(() => {
+    expect run_command("bake b tower.txt")
+      == CommandResult { stdout: "baked 6 tiles, 15 polygons and 13 links\n" }
+    for name in ["corridor-1", "101", "balcony-101", "102", "corridor-2", "201"] {
+      expect read_file_bytes("b/{name}.tile") is some(file) and file.starts_with("WALK")
+    }
+
+    expect run_command("bake b tower.txt") == refused("b: it already exists", 2)
+  })
+}
+
+test "bake writes nothing from a bad drawing" with scenarios {
+  with_drawings(() => {
+    write_file("empty.txt", "# nothing yet\n")
+    write_file("flat.txt", "floor 1\ntile a\nroom r 0,0 1,1 2,2\n")
+    write_file("clash.txt", "floor 1\ntile a\nroom r 0,0 2,0 0,2\ntile b\nroom s 0,0 1,0 0,1\n")
+    expect run_command("bake b empty.txt") == refused("empty.txt has no tiles")
+    expect run_command("bake b flat.txt") == refused("flat.txt:3: room r has no area")
+    expect run_command("bake b clash.txt") == refused("clash.txt: a/r overlaps b/s")
+    expect run_command("bake b lost.txt") == refused("lost.txt: no such file or folder", 2)
+    expect read_file_bytes("b/a.tile") is none
+  })
+}
+
+test "whatever fails, bake leaves the whole building or none of it" with scenarios {
+  with_drawings(() => check_all_or_nothing("bake b tower.txt"))
+}
