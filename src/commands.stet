@@ -1,9 +1,11 @@
 // What each command does. Their arguments are in main.stet.
 import io
+import system
 import ./building { Building }
 import ./drawing
-import ./folder
+import ./folder { Damaged }
 import ./report
+import ./tile { Tile }
 
 // A drawing, a building or a request that's wrong, as opposed to a file that can't be accessed.
 pub data Refusal { message: Text }
@@ -16,9 +18,33 @@ pub fn bake(target: Path, source: Path) {
 
   if tiles.is_empty() { fail Refusal { message: "{source} has no tiles" } }
 
-  baked = Building.join(tiles) catch clash { fail Refusal { message: "{source}: {clash}" } }
+  baked = join(tiles)
   folder.create(target, tiles)
-  Console.print("baked {report.totals(baked)}")
+  Console.print("baked {report.summary(baked)}")
+}
+
+pub fn check(target: Path) {
+  _lock = folder.lock(target, is_shared: true)
+  names = folder.tile_names(target)
+  if names.is_empty() { fail Refusal { message: "{target} has no tiles" } }
+
+  var tiles = List<Tile>()
+  for name in names {
+    tiles.push(folder.read_tile(target, name) catch Damaged(damaged) {
+      Log.line("walkthrough: {system.unquoted_line("{damaged}")}")
+      continue
+    })
+  }
+
+  if tiles.size < names.size {
+    fail Refusal { message: "damaged tiles: {names.size - tiles.size} of {names.size}" }
+  }
+
+  Console.print("checked {report.summary(join(tiles))}")
+}
+
+fn join(tiles: [Tile]) -> Building {
+  Building.join(tiles) catch clash { fail Refusal { message: "{clash}" } }
 }
 
 fn in_drawing(source: Path, mistake: drawing.Mistake) -> Refusal {

@@ -1,10 +1,17 @@
 // A building on disk, which is a folder with a file for each tile.
 import file_trees
+import io
 import system
 import ./tile { Tile }
-import ./tile_file
+import ./tile_file { Damage }
 
 const extension = ".tile"
+
+pub data Damaged { name: Text, damage: Damage }
+
+pub Damaged is Shown {
+  fn text(self) -> Text { "{@name}{extension} is damaged: {@damage}" }
+}
 
 // The folder appears whole or not at all, and never takes the place of one that has files in it.
 pub fn create(folder: Path, tiles: [Tile]) {
@@ -22,4 +29,28 @@ pub fn create(folder: Path, tiles: [Tile]) {
       tree.add_file("{tile.name}{extension}", add => add(tile_file.encode(tile)))
     },
   )
+}
+
+// Readers share this lock, so that none of them sees tiles from both before and after a change.
+pub fn lock(folder: Path, is_shared: Bool) -> io.Lock { io.lock("{folder}/", shared: is_shared) }
+
+// Hidden files aren't tiles: an interrupted save may leave one, and so may a file manager.
+pub fn tile_names(folder: Path) -> List<Text> {
+  var names = List<Text>()
+  for file in io.list_names(folder) {
+    if file.strip_suffix(extension) is some(name) and not file.starts_with(".") { names.push(name) }
+  }
+
+  names
+}
+
+fn path_of(folder: Path, name: Str) -> Path { "{folder}/{name}.tile" }
+
+pub fn read_tile(folder: Path, name: Str) -> Tile { decode(name, io.read(path_of(folder, name))) }
+
+fn decode(name: Str, file: [u8]) -> Tile {
+  tile = tile_file.decode(file) catch damage { fail Damaged { name, damage } }
+  if tile.name != name { fail Damaged { name, damage: :misnamed(tile.name) } }
+
+  tile
 }

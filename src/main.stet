@@ -7,12 +7,14 @@ import ./commands { Refusal }
 // Bakes apartment floors into linked tiles of walkable polygons.
 type Command =
   | bake(building: cli.File, drawing: cli.File)  // write a new folder of tiles from a drawing
+  | check(building: cli.File)                    // validate every tile and link
 
 Command is cli.Cli
 
 fn run(command: Command) {
   match command {
     :bake(building, drawing) => commands.bake(building.path(), drawing.path())
+    :check(building) => commands.check(building.path())
   }
 }
 

@@ -9,6 +9,15 @@ fn with_drawings(scene: fn()) {
   scenarios.run(main, autostart: false, files: [("tower.txt", tower)], scene)
 }
 
+fn with_building(scene: fn()) {
+  with_drawings(() => {
+    expect run_command("bake b tower.txt").exit_code == 0
+    scene()
+  })
+}
+
+fn tile_bytes(name: Str) -> List<u8> { read_file_bytes("b/{name}.tile") else panic("it was baked") }
+
 fn refused(message: Str, exit_code: u8 = 1) -> CommandResult {
   CommandResult { exit_code, stderr: "walkthrough: {message}\n" }
 }
@@ -32,7 +41,7 @@ test "bake writes nothing from a bad drawing" with scenarios {
     write_file("clash.txt", "floor 1\ntile a\nroom r 0,0 2,0 0,2\ntile b\nroom s 0,0 1,0 0,1\n")
     expect run_command("bake b empty.txt") == refused("empty.txt has no tiles")
     expect run_command("bake b flat.txt") == refused("flat.txt:3: room r has no area")
-    expect run_command("bake b clash.txt") == refused("clash.txt: a/r overlaps b/s")
+    expect run_command("bake b clash.txt") == refused("a/r overlaps b/s")
     expect run_command("bake b lost.txt") == refused("lost.txt: no such file or folder", 2)
     expect read_file_bytes("b/a.tile") is none
   })
@@ -40,4 +49,43 @@ test "bake writes nothing from a bad drawing" with scenarios {
 
 test "whatever fails, bake leaves the whole building or none of it" with scenarios {
   with_drawings(() => check_all_or_nothing("bake b tower.txt"))
+}
+
+test "check accepts a baked building, and ignores other files" with scenarios {
+  with_building(() => {
+    write_file("b/notes.txt", "hello")
+    write_file("b/._101.tile", "hello")
+    expect run_command("check b")
+      == CommandResult { stdout: "checked 6 tiles, 15 polygons and 13 links\n" }
+    expect run_command("check .") == refused(". has no tiles")
+    expect run_command("check lost") == refused("lost/: no such file or folder", 2)
+  })
+}
+
+test "check names every damaged tile" with scenarios {
+  with_building(() => {
+    write_file("b/101.tile", tile_bytes("101")[..100])
+    write_file("b/103.tile", tile_bytes("102"))
+    expect run_command("check b") == CommandResult {
+      exit_code: 1,
+      stderr: """
+        walkthrough: 101.tile is damaged: its checksum is wrong
+        walkthrough: 103.tile is damaged: it holds the tile 102
+        walkthrough: damaged tiles: 2 of 7
+
+        """,
+    }
+  })
+}
+
+test "check finds a tile from elsewhere that stands alone or overlaps" with scenarios {
+  with_building(() => {
+    write_file("other.txt", "floor 1\ntile far\nroom r -9,0 -8,0 -9,1\ntile on\nroom r 0,0 1,0 0,1")
+    expect run_command("bake other other.txt").exit_code == 0
+    write_file("b/far.tile", read_file_bytes("other/far.tile") else panic("it was baked"))
+    expect run_command("check b").stdout
+      == "checked 7 tiles, 16 polygons and 13 links\nnote: far isn't connected to any other tile\n"
+    write_file("b/on.tile", read_file_bytes("other/on.tile") else panic("it was baked"))
+    expect run_command("check b") == refused("corridor-1/hall overlaps on/r")
+  })
 }

@@ -22,6 +22,7 @@ pub type Damage =
   | not_a_tile
   | unknown_version(u32)
   | wrong_checksum
+  | misnamed(TileName)
   | malformed(Text)
   | unbakeable(Fault)
   | false_link(Text, Text)
@@ -34,6 +35,7 @@ pub Damage is Shown {
       :not_a_tile => "it isn't a tile"
       :unknown_version(found) => "it's in version {found} of the format, not {version}"
       :wrong_checksum => "its checksum is wrong"
+      :misnamed(name) => "it holds the tile {name}"
       :malformed(field) => "it has an invalid {field}"
       :unbakeable(fault) => "{fault}"
       :false_link(from, to) => "the link from {from} to {to} doesn't match their edges"
