@@ -43,6 +43,21 @@ pub fn check(target: Path) {
   Console.print("checked {report.summary(join(tiles))}")
 }
 
+pub fn show(target: Path, name: Str) {
+  _lock = folder.lock(target, is_shared: true)
+  for line in report.tile_lines(join(read_floor_of(target, name)), name) { Console.print(line) }
+}
+
+// The named tile, and the others on its floor.
+fn read_floor_of(target: Path, name: Str) -> List<Tile> {
+  names = folder.tile_names(target)
+  if not names.has(name) {
+    fail Refusal { message: "{target} has no tile named {name}" }
+  }
+
+  folder.read_floor(target, names, folder.read_tile(target, name).floor)
+}
+
 fn join(tiles: [Tile]) -> Building {
   Building.join(tiles) catch clash { fail Refusal { message: "{clash}" } }
 }

@@ -2,6 +2,7 @@
 import file_trees
 import io
 import system
+import ./polygon { Floor }
 import ./tile { Tile }
 import ./tile_file { Damage }
 
@@ -47,6 +48,18 @@ pub fn tile_names(folder: Path) -> List<Text> {
 fn path_of(folder: Path, name: Str) -> Path { "{folder}/{name}.tile" }
 
 pub fn read_tile(folder: Path, name: Str) -> Tile { decode(name, io.read(path_of(folder, name))) }
+
+// Nothing links floors, so for a tile on another one, only the header and checksum are looked at.
+pub fn read_floor(folder: Path, names: [Text], floor: Floor) -> List<Tile> {
+  var tiles = List<Tile>()
+  for name in names {
+    file = io.read(path_of(folder, name))
+    header = tile_file.decode_header(file) catch damage { fail Damaged { name, damage } }
+    if header.floor == floor { tiles.push(decode(name, file)) }
+  }
+
+  tiles
+}
 
 fn decode(name: Str, file: [u8]) -> Tile {
   tile = tile_file.decode(file) catch damage { fail Damaged { name, damage } }

@@ -3,11 +3,13 @@ import error
 import io
 import system
 import ./commands { Refusal }
+import ./folder { Damaged }
 
 // Bakes apartment floors into linked tiles of walkable polygons.
 type Command =
   | bake(building: cli.File, drawing: cli.File)  // write a new folder of tiles from a drawing
   | check(building: cli.File)                    // validate every tile and link
+  | show(building: cli.File, tile: Text)         // list the polygons of a tile, and their openings
 
 Command is cli.Cli
 
@@ -15,6 +17,7 @@ fn run(command: Command) {
   match command {
     :bake(building, drawing) => commands.bake(building.path(), drawing.path())
     :check(building) => commands.check(building.path())
+    :show(building, tile) => commands.show(building.path(), tile)
   }
 }
 
@@ -27,6 +30,7 @@ fn main() -> u8 {
   run(command) catch failure {
     return match failure {
       Refusal(refusal) => stop(1, refusal.message)
+      Damaged(damaged) => stop(1, "{damaged}")
       io.Error(e) => stop(2, e.unquoted())
       error.Error(e) => stop(2, e.operator_message())
     }

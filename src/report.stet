@@ -22,3 +22,21 @@ pub fn summary(building: Building) -> Text {
 
   text
 }
+
+// Each of the tile's polygons, with its openings to neighbors inside and outside the tile.
+pub fn tile_lines(building: Building, tile: Str) -> List<Text> {
+  var lines = List<Text>()
+  for at, place in building.places {
+    if place.tile != tile { continue }
+
+    polygon = building.mesh.polygons[at]
+    if lines.is_empty() { lines.push("tile {tile} on floor {polygon.floor}") }
+    corners = polygon.outline.corners.map(corner => "{corner}").join(" ")
+    lines.push("{polygon.kind.name} {place.label} {corners}")
+    for link in building.mesh.links[at].sorted_by(each => each.to) {
+      lines.push("  {link.width} wide to {building.places[link.to]}, from {link.opening}")
+    }
+  }
+
+  lines
+}
