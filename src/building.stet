@@ -63,3 +63,7 @@ pub fn Building.connections(self, tile: Str) -> List<Connection> {
 
   connections
 }
+
+pub fn Building.neighbors(self, tile: Str) -> Set<TileName> {
+  Set.of(@connections(tile).map(connection => connection.outside.tile))
+}

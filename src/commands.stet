@@ -5,17 +5,13 @@ import ./building { Building }
 import ./drawing
 import ./folder { Damaged }
 import ./report
-import ./tile { Tile }
+import ./tile { Tile, TileName }
 
 // A drawing, a building or a request that's wrong, as opposed to a file that can't be accessed.
 pub data Refusal { message: Text }
 
 pub fn bake(target: Path, source: Path) {
-  tiles = drawing.parse(io.read_text(source))
-      .map(layout => layout.bake()) catch drawing.Mistake(mistake) {
-    fail in_drawing(source, mistake)
-  }
-
+  tiles = bake_drawing(source, _ => true)
   if tiles.is_empty() { fail Refusal { message: "{source} has no tiles" } }
 
   baked = join(tiles)
@@ -48,6 +44,49 @@ pub fn show(target: Path, name: Str) {
   for line in report.tile_lines(join(read_floor_of(target, name)), name) { Console.print(line) }
 }
 
+pub fn replace_tile(target: Path, name: Str, source: Path, allow_disconnect: Bool) {
+  // Replacing one apartment leaves all other tiles' bytes unchanged.
+  claim before io.save(path, _, _) { path == folder.path_of(target, name) }
+  claim never uses files except [files.read, io.lock, io.save]
+
+  [new] = bake_drawing(source, each => each == name)
+    else fail Refusal { message: "{source} has no tile named {name}" }
+
+  _lock = folder.lock(target, is_shared: false)
+  (after, lost) = swap_in(read_floor_of(target, name), new)
+  if not lost.is_empty() and not allow_disconnect {
+    fail Refusal {
+      message: "the new {name} doesn't meet {lost.join(" or ")} (--allow-disconnect accepts that)",
+    }
+  }
+
+  folder.save_tile(target, name, new)
+  for line in report.replacement_lines(after, name, lost) { Console.print(line) }
+}
+
+// Returns the floor with the new tile in the place of the old, and the neighbors that it has lost.
+fn swap_in(take tiles: List<Tile>, new: Tile) -> (Building, List<TileName>) {
+  at = tiles.find_where(tile => tile.name == new.name) else panic("the floor has the old tile")
+  if tiles[at].floor != new.floor {
+    fail Refusal { message: "{new.name} is on floor {tiles[at].floor}, not floor {new.floor}" }
+  }
+
+  neighbors = join(tiles).neighbors(new.name)
+  tiles[at] = new
+  after = join(tiles)
+  lost = neighbors.difference(after.neighbors(new.name)).keys()
+  (after, lost)
+}
+
+fn bake_drawing(source: Path, is_wanted: fn(Str) -> Bool) -> List<Tile> {
+  text = io.read_text(source)
+  drawing.parse(text)
+      .filter(layout => is_wanted(layout.name))
+      .map(layout => layout.bake()) catch mistake {
+    fail Refusal { message: "{source}:{mistake.line}: {mistake.message}" }
+  }
+}
+
 // The named tile, and the others on its floor.
 fn read_floor_of(target: Path, name: Str) -> List<Tile> {
   names = folder.tile_names(target)
@@ -60,8 +99,4 @@ fn read_floor_of(target: Path, name: Str) -> List<Tile> {
 
 fn join(tiles: [Tile]) -> Building {
   Building.join(tiles) catch clash { fail Refusal { message: "{clash}" } }
-}
-
-fn in_drawing(source: Path, mistake: drawing.Mistake) -> Refusal {
-  Refusal { message: "{source}:{mistake.line}: {mistake.message}" }
 }

@@ -45,7 +45,12 @@ pub fn tile_names(folder: Path) -> List<Text> {
   names
 }
 
-fn path_of(folder: Path, name: Str) -> Path { "{folder}/{name}.tile" }
+pub fn path_of(folder: Path, name: Str) -> Path { "{folder}/{name}.tile" }
+
+// After a crash the file is the old tile or the new one, and never a part of either.
+pub fn save_tile(folder: Path, name: Str, tile: Tile) {
+  io.save(path_of(folder, name), tile_file.encode(tile))
+}
 
 pub fn read_tile(folder: Path, name: Str) -> Tile { decode(name, io.read(path_of(folder, name))) }
 

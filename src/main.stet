@@ -10,6 +10,12 @@ type Command =
   | bake(building: cli.File, drawing: cli.File)  // write a new folder of tiles from a drawing
   | check(building: cli.File)                    // validate every tile and link
   | show(building: cli.File, tile: Text)         // list the polygons of a tile, and their openings
+  // swap a tile for its layout in a drawing
+  | replace(building: cli.File, tile: Text, drawing: cli.File, ReplaceOptions)
+
+data ReplaceOptions {
+  allow_disconnect: Bool,  // accept a layout that no longer meets one of its neighbors
+}
 
 Command is cli.Cli
 
@@ -18,6 +24,9 @@ fn run(command: Command) {
     :bake(building, drawing) => commands.bake(building.path(), drawing.path())
     :check(building) => commands.check(building.path())
     :show(building, tile) => commands.show(building.path(), tile)
+    :replace(building, tile, drawing, options) => {
+      commands.replace_tile(building.path(), tile, drawing.path(), options.allow_disconnect)
+    }
   }
 }
 

@@ -1,12 +1,18 @@
 // These tests run the real main on a simulated machine.
 import server/scenarios {
-  CommandResult, check_all_or_nothing, read_file_bytes, run_command, write_file,
+  CommandResult, check_all_or_nothing, check_concurrent, read_file_bytes, run_command, write_file,
 }
 
 const tower: [u8] = embed "../examples/tower.txt"
+const open_plan: [u8] = embed "../examples/open-plan.txt"
 
 fn with_drawings(scene: fn()) {
-  scenarios.run(main, autostart: false, files: [("tower.txt", tower)], scene)
+  scenarios.run(
+    main,
+    autostart: false,
+    files: [("tower.txt", tower), ("open-plan.txt", open_plan)],
+    scene,
+  )
 }
 
 fn with_building(scene: fn()) {
@@ -110,5 +116,89 @@ test "show lists a tile's polygons and openings" with scenarios {
     expect run_command("show b ../102") == refused("b has no tile named ../102")
     write_file("b/corridor-1.tile", "")
     expect run_command("show b 102") == refused("corridor-1.tile is damaged: it isn't a tile")
+  })
+}
+
+fn other_tiles() -> List<List<u8>> {
+  ["corridor-1", "balcony-101", "102", "corridor-2", "201"].map(name => tile_bytes(name))
+}
+
+test "replace reconnects a tile, changes no other, and can be undone" with scenarios {
+  with_building(() => {
+    (original, others) = (tile_bytes("101"), other_tiles())
+    expect run_command("replace b 101 open-plan.txt") == CommandResult {
+      stdout: """
+        replaced 101
+          101/front-door meets corridor-1/hall, 1000 wide
+          101/balcony-door meets balcony-101/deck, 2800 wide
+
+        """,
+    }
+
+    expect tile_bytes("101") != original and other_tiles() == others
+    expect run_command("show b corridor-1").stdout
+      .contains("1000 wide to 101/front-door, from 4000,1500 to 5000,1500")
+
+    expect run_command("replace b 101 tower.txt").exit_code == 0
+    expect tile_bytes("101") == original and other_tiles() == others
+  })
+}
+
+test "a layout that doesn't fit is refused, and changes nothing" with scenarios {
+  with_building(() => {
+    (original, others) = (tile_bytes("101"), other_tiles())
+    write_file("wide.txt", "floor 1\ntile 101\nroom r 0,1500 6001,1500 6001,8200 0,8200")
+    write_file("high.txt", "floor 2\ntile 101\nroom r 0,1500 5000,1500 5000,8200 0,8200")
+    write_file("gap.txt", "floor 1\ntile 101\nroom r 0,1501 5000,1501 5000,8199 0,8199")
+    write_file("new.txt", "floor 1\ntile 103\nroom r -9,0 0,0 0,9")
+    expect run_command("replace b 101 wide.txt").stderr
+      .starts_with("walkthrough: 101/r overlaps 102/studio")
+    expect run_command("replace b 101 high.txt") == refused("101 is on floor 1, not floor 2")
+    expect run_command("replace b 101 gap.txt") == refused(
+      "the new 101 doesn't meet corridor-1 or balcony-101 (--allow-disconnect accepts that)"
+    )
+    expect run_command("replace b 101 new.txt") == refused("new.txt has no tile named 101")
+    expect run_command("replace b 103 new.txt") == refused("b has no tile named 103")
+    expect tile_bytes("101") == original and other_tiles() == others
+  })
+}
+
+test "a layout may give up its balcony if that's allowed" with scenarios {
+  with_building(() => {
+    write_file("shut.txt", "floor 1\ntile 101\nroom r 0,1500 5000,1500 5000,8000 0,8000")
+    expect run_command("replace b 101 shut.txt").exit_code == 1
+    expect run_command("replace b 101 shut.txt --allow-disconnect") == CommandResult {
+      stdout: "replaced 101\n  101/r meets corridor-1/hall, 5000 wide\n  no longer meets balcony-101\n",
+    }
+  })
+}
+
+test "whatever fails, replace leaves the old layout or the new one" with scenarios {
+  with_building(() => {
+    check_all_or_nothing("replace b 101 open-plan.txt", reads: ["check b", "show b 101"])
+  })
+}
+
+// Each of the two layouts takes the wall between 101 and 102, so only one of them can go in.
+table Concurrent | arguments: Str {
+  grow_101       | "replace b 101 grown.txt"
+  grow_102       | "replace b 102 grown.txt"
+  check          | "check b"
+}
+
+test "two commands at once act as if one ran after the other" with scenarios {
+  (first, second) = (each(Concurrent.all), each(Concurrent.all))
+  with_building(() => {
+    write_file(
+      "grown.txt",
+      """
+        floor 1
+        tile 101
+        room r 0,1500 5950,1500 5950,8200 0,8200
+        tile 102
+        room r 5850,1500 12000,1500 12000,8000 5850,8000
+        """,
+    )
+    check_concurrent(first.arguments, second.arguments)
   })
 }

@@ -1,5 +1,6 @@
 // The text that the commands print.
 import ./building { Building }
+import ./tile { TileName }
 
 // The totals, and then a note for each tile that stands alone, which is usually a slip in a
 // drawing.
@@ -38,5 +39,15 @@ pub fn tile_lines(building: Building, tile: Str) -> List<Text> {
     }
   }
 
+  lines
+}
+
+pub fn replacement_lines(building: Building, tile: Str, lost: [TileName]) -> List<Text> {
+  var lines: List<Text> = ["replaced {tile}"]
+  for each in building.connections(tile) {
+    lines.push("  {each.inside} meets {each.outside}, {each.link.width} wide")
+  }
+
+  for neighbor in lost { lines.push("  no longer meets {neighbor}") }
   lines
 }
