@@ -1,0 +1,126 @@
+// Finds where someone can walk from one polygon, through openings of at least some width.
+import ./mesh { Link, Mesh }
+
+pub data Step { from: Size, link: Link }
+
+// A step is through one of the mesh's links, which is wide enough.
+spec fn can_take(step: Step, mesh: Mesh, width: Int) -> Bool {
+  step.from < mesh.links.size and mesh.links[step.from].has(step.link) and step.link.width >= width
+}
+
+// Each step starts where the one before it ended.
+pub spec fn is_route(steps: [Step], mesh: Mesh, start: Size, goal: Size, width: Int) -> Bool {
+  if steps.is_empty() { return start == goal }
+
+  steps[0].from == start
+    and steps[steps.size - 1].link.to == goal
+    and (every at in 1..steps.size { steps[at].from == steps[at - 1].link.to })
+    and every step in steps { can_take(step, mesh, width) }
+}
+
+type Arrival = not_reached | at_start | through(Step)
+
+// `arrivals` says how each of the mesh's polygons was first reached.
+pub type Routes {
+  pub readonly mesh: read Mesh,
+  pub readonly start: Size,
+  pub readonly width: Int,
+  arrivals: List<Arrival>,
+}
+  claim are_sound(@arrivals, @mesh, @start, @width)
+  claim every from in 0..@arrivals.size {
+    if @arrivals[from] is not :not_reached { is_explored(from, @arrivals, @mesh, @width) }
+  }
+
+spec fn are_sound(arrivals: [Arrival], mesh: Mesh, start: Size, width: Int) -> Bool {
+  arrivals.size == mesh.links.size
+    and start < arrivals.size
+    and arrivals[start] is :at_start
+    and every at, arrival in arrivals {
+      match arrival {
+        :not_reached => true
+        :at_start => at == start
+        :through(step) => can_take(step, mesh, width)
+          and step.link.to == at
+          and arrivals[step.from] is not :not_reached
+      }
+    }
+}
+
+// Everything one step away from this polygon has been reached.
+spec fn is_explored(from: Int, arrivals: [Arrival], mesh: Mesh, width: Int) -> Bool {
+  every link in mesh.links[from] {
+    if link.width >= width { arrivals[link.to] is not :not_reached }
+  }
+}
+
+// The search is breadth first, so each route has as few openings as it can.
+pub fn search(mesh: Mesh, start: Size, width: Int) -> Routes {
+  require start < mesh.links.size
+  claim result.mesh == mesh and result.start == start and result.width == width
+
+  var arrivals = List.filled(mesh.links.size, Arrival.not_reached)
+  arrivals[start] = :at_start
+  var queue: List<Size> = [start], next = 0
+  while next < queue.size {
+    invariant are_sound(arrivals, mesh, start, width)
+    invariant every at in queue { at < arrivals.size and arrivals[at] is not :not_reached }
+    invariant every at in 0..arrivals.size {
+      if arrivals[at] is not :not_reached {
+        queue[next..].has(at) or is_explored(at, arrivals, mesh, width)
+      }
+    }
+
+    explore(queue[next], mesh, width, edit arrivals, edit queue)
+    next += 1
+  }
+
+  Routes { mesh, start, width, arrivals }
+}
+
+fn explore(from: Size, mesh: Mesh, width: Int, edit arrivals: [Arrival], edit queue: List<Size>) {
+  require from < arrivals.size and arrivals.size == mesh.links.size
+  claim is_explored(from, arrivals, mesh, width)
+
+  for link in mesh.links[from] {
+    if link.width >= width and arrivals[link.to] is :not_reached {
+      arrivals[link.to] = :through(Step { from, link })
+      queue.push(link.to)
+    }
+  }
+}
+
+pub fn Routes.reaches(self, goal: Size) -> Bool {
+  require goal < @mesh.links.size
+
+  @arrivals[goal] is not :not_reached
+}
+
+pub fn Routes.steps_to(self, goal: Size) -> List<Step> {
+  require goal < @mesh.links.size and @reaches(goal)
+  claim is_route(result, @mesh, @start, goal, @width)
+
+  // A route never uses an opening narrower than the requested width, going by the corners.
+  claim every step in result { step.link.opening.is_at_least(@width) }
+
+  var steps = List<Step>(), at = goal
+  while @arrivals[at] is :through(step) {
+    invariant at < @arrivals.size and @reaches(at)
+    invariant is_route(steps.reversed(), @mesh, at, goal, @width)
+
+    steps.push(step)
+    at = step.from
+  }
+
+  steps.reversed()
+}
+
+// Wherever there's a route, the search gets there.
+pub proof fn nothing_is_missed(routes: Routes, steps: [Step], goal: Size) {
+  require is_route(steps, routes.mesh, routes.start, goal, routes.width)
+  claim routes.reaches(goal)
+
+  if steps.last() is some(last) {
+    nothing_is_missed(routes, steps[..steps.size - 1], last.from)
+  }
+}

@@ -1,0 +1,52 @@
+import ./helpers { room }
+import ./polygon { Polygon }
+
+fn linked(polygons: [Polygon]) -> Mesh {
+  var mesh = Mesh.unlinked(copy polygons)
+  mesh.link_neighbors((_, _) => true)
+  mesh
+}
+
+fn Routes.visits(self, goal: Size) -> List<Size> { @steps_to(goal).map(step => step.link.to) }
+
+test "a route goes the long way round to avoid a narrow opening" {
+  mesh = linked([
+    room("hall", (0, 0), (10, 10)),
+    room("kitchen", (10, 7), (20, 20)),
+    room("living", (0, 10), (10, 20)),
+  ])
+  expect search(mesh, 0, 3).visits(1) == [1]
+  expect search(mesh, 0, 4).visits(1) == [2, 1]
+  expect search(mesh, 0, 10).visits(1) == [2, 1]
+  expect not search(mesh, 0, 11).reaches(1)
+  expect search(mesh, 0, Int.max_value()).visits(0).is_empty()
+}
+
+type Shift = Int where 0 <= it <= 3
+type Width = Int where 0 <= it <= 5
+
+// Rows of three bricks, each 4 long, with every row shifted so that the openings differ.
+test "routes are as short as a slow search finds" (shifts: [Shift; 4], first: u8, width: Width) {
+  mesh = linked(List.filled_by(12, at => {
+    left = at % 3 * 4 + shifts[at / 3]
+    room("r", (left, at / 3 * 2), (left + 4, at / 3 * 2 + 2))
+  }))
+
+  start = Int(first) % 12
+  var distances = Map.of_pairs([(start, 0)])
+  for round in 0..12 {
+    for from, links in mesh.links {
+      for link in links {
+        if distances.get(from) == round and link.width >= width and not distances.has(link.to) {
+          distances[link.to] = round + 1
+        }
+      }
+    }
+  }
+
+  routes = search(mesh, start, width)
+  for goal in 0..12 {
+    expect routes.reaches(goal) == distances.has(goal)
+    if routes.reaches(goal) { expect distances.get(goal) == routes.steps_to(goal).size }
+  }
+}
