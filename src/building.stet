@@ -1,7 +1,7 @@
 // Tiles that have been connected at their edges. The connections are found whenever tiles are
 // loaded, and are never saved.
 import ./mesh { Link, Mesh, Overlap }
-import ./polygon { Polygon }
+import ./polygon { Name, Polygon }
 import ./tile { Tile, TileName }
 
 // What a polygon is called across the building, as in 101/living:2.
@@ -66,4 +66,23 @@ pub fn Building.connections(self, tile: Str) -> List<Connection> {
 
 pub fn Building.neighbors(self, tile: Str) -> Set<TileName> {
   Set.of(@connections(tile).map(connection => connection.outside.tile))
+}
+
+// Leaves out doors, and every polygon of a room that has already come up.
+pub fn Building.first_in_each_room(self, polygons: [Size]) -> List<Size> {
+  var rooms = Set<(TileName, Name)>(), firsts = List<Size>()
+  for at in polygons {
+    polygon = @mesh.polygons[at]
+    room = (@places[at].tile, polygon.name)
+    if polygon.kind is :room and not rooms.has(room) {
+      rooms.add(room)
+      firsts.push(at)
+    }
+  }
+
+  firsts
+}
+
+pub fn Building.room_count(self) -> Size {
+  @first_in_each_room(List.filled_by(@places.size, at => Size(at))).size
 }

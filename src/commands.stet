@@ -5,6 +5,7 @@ import ./building { Building }
 import ./drawing
 import ./folder { Damaged }
 import ./report
+import ./routes
 import ./tile { Tile, TileName }
 
 // A drawing, a building or a request that's wrong, as opposed to a file that can't be accessed.
@@ -42,6 +43,24 @@ pub fn check(target: Path) {
 pub fn show(target: Path, name: Str) {
   _lock = folder.lock(target, is_shared: true)
   for line in report.tile_lines(join(read_floor_of(target, name)), name) { Console.print(line) }
+}
+
+pub fn reach(target: Path, from: Str, width: Int) {
+  (name, some(label)) = from.cut('/')
+    else fail Refusal { message: "expected TILE/ROOM to start from, not {from}" }
+
+  _lock = folder.lock(target, is_shared: true)
+  floor = join(read_floor_of(target, name))
+  start = floor.places.find_where(place => place.tile == name and place.label == label)
+    else fail Refusal { message: "{name} has no room named {label}" }
+
+  found = routes.search(floor.mesh, start, width)
+  goals = floor.first_in_each_room(found.nearest_first).sorted()
+  for goal in goals {
+    Console.print(report.route_line(floor, goal, found.steps_to(goal)))
+  }
+
+  Console.print(report.reach_summary(floor, goals.size, width))
 }
 
 pub fn replace_tile(target: Path, name: Str, source: Path, allow_disconnect: Bool) {

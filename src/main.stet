@@ -12,9 +12,17 @@ type Command =
   | show(building: cli.File, tile: Text)         // list the polygons of a tile, and their openings
   // swap a tile for its layout in a drawing
   | replace(building: cli.File, tile: Text, drawing: cli.File, ReplaceOptions)
+  // list the rooms that can be reached from FROM, such as 101/hall, with a route to each
+  | reach(building: cli.File, from: Text, ReachOptions)
 
 data ReplaceOptions {
   allow_disconnect: Bool,  // accept a layout that no longer meets one of its neighbors
+}
+
+type Width = Int where it >= 0, "can't be negative"
+
+data ReachOptions {
+  width: Width,  // use only openings that are at least this wide
 }
 
 Command is cli.Cli
@@ -27,6 +35,7 @@ fn run(command: Command) {
     :replace(building, tile, drawing, options) => {
       commands.replace_tile(building.path(), tile, drawing.path(), options.allow_disconnect)
     }
+    :reach(building, from, options) => commands.reach(building.path(), from, options.width)
   }
 }
 

@@ -202,3 +202,52 @@ test "two commands at once act as if one ran after the other" with scenarios {
     check_concurrent(first.arguments, second.arguments)
   })
 }
+
+test "reach lists each room once, with its route" with scenarios {
+  with_building(() => {
+    to_hall = "corridor-1/hall -900-> 101/front-door -900-> 101/hall"
+    to_living = "{to_hall} -1000-> 101/living-door -1000-> 101/living"
+    expect run_command("reach b corridor-1/hall --width 800") == CommandResult {
+      stdout: """
+        101/hall: {to_hall}
+        101/living: {to_living}
+        102/studio: corridor-1/hall -800-> 102/front-door -800-> 102/studio
+        balcony-101/deck: {to_living} -1200-> 101/balcony-door -1200-> balcony-101/deck
+        corridor-1/hall: start
+        5 of 6 rooms on this floor reachable at width 800
+
+        """,
+    }
+
+    expect run_command("reach b 102/studio:2 --width 801").stdout
+      == "102/studio: start\n1 of 6 rooms on this floor reachable at width 801\n"
+  })
+}
+
+test "a new layout changes what can be reached" with scenarios {
+  with_building(() => {
+    expect not run_command("reach b corridor-1/hall --width 900").stdout.contains("101/bath:")
+    expect run_command("replace b 101 open-plan.txt").exit_code == 0
+    routes = run_command("reach b balcony-101/deck --width 900").stdout
+    to_living = "balcony-101/deck -2800-> 101/balcony-door -2800-> 101/living:2"
+    expect routes.contains("101/living: {to_living}\n")
+    expect routes.contains(
+      "101/bath: {to_living} -3200-> 101/living -900-> 101/bath-door -900-> 101/bath\n"
+    )
+    expect routes.ends_with("4 of 5 rooms on this floor reachable at width 900\n")
+  })
+}
+
+test "reach needs a real start, a width and sound tiles" with scenarios {
+  with_building(() => {
+    expect run_command("reach b hall --width 1")
+      == refused("expected TILE/ROOM to start from, not hall")
+    expect run_command("reach b 101/attic --width 1") == refused("101 has no room named attic")
+    expect run_command("reach b 999/hall --width 1") == refused("b has no tile named 999")
+    expect run_command("reach b 101/hall").exit_code == 2
+    expect run_command("reach b 101/hall --width -1").exit_code == 2
+    write_file("b/102.tile", tile_bytes("102")[..100])
+    expect run_command("reach b 101/hall --width 1")
+      == refused("102.tile is damaged: its checksum is wrong")
+  })
+}

@@ -1,5 +1,6 @@
 // The text that the commands print.
 import ./building { Building }
+import ./routes { Step }
 import ./tile { TileName }
 
 // The totals, and then a note for each tile that stands alone, which is usually a slip in a
@@ -50,4 +51,20 @@ pub fn replacement_lines(building: Building, tile: Str, lost: [TileName]) -> Lis
 
   for neighbor in lost { lines.push("  no longer meets {neighbor}") }
   lines
+}
+
+// The room, and then each polygon on the way to it, with the width of each opening in between.
+pub fn route_line(building: Building, goal: Size, steps: [Step]) -> Text {
+  room = "{building.places[goal].tile}/{building.mesh.polygons[goal].name}"
+  first = steps.first() else return "{room}: start"
+  var line = "{room}: {building.places[first.from]}"
+  for step in steps {
+    line.add(" -{step.link.width}-> {building.places[step.link.to]}")
+  }
+
+  line
+}
+
+pub fn reach_summary(floor: Building, reached: Size, width: Int) -> Text {
+  "{reached} of {floor.room_count().with_noun("room", "rooms")} on this floor reachable at width {width}"
 }

@@ -25,8 +25,10 @@ pub type Routes {
   pub readonly mesh: read Mesh,
   pub readonly start: Size,
   pub readonly width: Int,
+  pub readonly nearest_first: List<Size>,
   arrivals: List<Arrival>,
 }
+  claim lists_reached(@nearest_first, @arrivals)
   claim are_sound(@arrivals, @mesh, @start, @width)
   claim every from in 0..@arrivals.size {
     if @arrivals[from] is not :not_reached { is_explored(from, @arrivals, @mesh, @width) }
@@ -47,6 +49,13 @@ spec fn are_sound(arrivals: [Arrival], mesh: Mesh, start: Size, width: Int) -> B
     }
 }
 
+spec fn lists_reached(list: [Size], arrivals: [Arrival]) -> Bool {
+  (every at in list { at < arrivals.size and arrivals[at] is not :not_reached })
+    and every at in 0..arrivals.size {
+      if arrivals[at] is not :not_reached { list.has(at) }
+    }
+}
+
 // Everything one step away from this polygon has been reached.
 spec fn is_explored(from: Int, arrivals: [Arrival], mesh: Mesh, width: Int) -> Bool {
   every link in mesh.links[from] {
@@ -64,7 +73,7 @@ pub fn search(mesh: Mesh, start: Size, width: Int) -> Routes {
   var queue: List<Size> = [start], next = 0
   while next < queue.size {
     invariant are_sound(arrivals, mesh, start, width)
-    invariant every at in queue { at < arrivals.size and arrivals[at] is not :not_reached }
+    invariant lists_reached(queue, arrivals)
     invariant every at in 0..arrivals.size {
       if arrivals[at] is not :not_reached {
         queue[next..].has(at) or is_explored(at, arrivals, mesh, width)
@@ -75,7 +84,7 @@ pub fn search(mesh: Mesh, start: Size, width: Int) -> Routes {
     next += 1
   }
 
-  Routes { mesh, start, width, arrivals }
+  Routes { mesh, start, width, nearest_first: queue, arrivals }
 }
 
 fn explore(from: Size, mesh: Mesh, width: Int, edit arrivals: [Arrival], edit queue: List<Size>) {
@@ -118,7 +127,7 @@ pub fn Routes.steps_to(self, goal: Size) -> List<Step> {
 // Wherever there's a route, the search gets there.
 pub proof fn nothing_is_missed(routes: Routes, steps: [Step], goal: Size) {
   require is_route(steps, routes.mesh, routes.start, goal, routes.width)
-  claim routes.reaches(goal)
+  claim routes.reaches(goal) and routes.nearest_first.has(goal)
 
   if steps.last() is some(last) {
     nothing_is_missed(routes, steps[..steps.size - 1], last.from)
