@@ -113,7 +113,7 @@ fn read_floor_of(target: Path, name: Str) -> List<Tile> {
     fail Refusal { message: "{target} has no tile named {name}" }
   }
 
-  folder.read_floor(target, names, folder.read_tile(target, name).floor)
+  folder.read_floor(target, names, folder.floor_of(target, name))
 }
 
 fn join(tiles: [Tile]) -> Building {

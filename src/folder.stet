@@ -54,16 +54,24 @@ pub fn save_tile(folder: Path, name: Str, tile: Tile) {
 
 pub fn read_tile(folder: Path, name: Str) -> Tile { decode(name, io.read(path_of(folder, name))) }
 
+pub fn floor_of(folder: Path, name: Str) -> Floor {
+  decode_floor(name, io.read(path_of(folder, name)))
+}
+
 // Nothing links floors, so for a tile on another one, only the header and checksum are looked at.
 pub fn read_floor(folder: Path, names: [Text], floor: Floor) -> List<Tile> {
   var tiles = List<Tile>()
   for name in names {
     file = io.read(path_of(folder, name))
-    header = tile_file.decode_header(file) catch damage { fail Damaged { name, damage } }
-    if header.floor == floor { tiles.push(decode(name, file)) }
+    if decode_floor(name, file) == floor { tiles.push(decode(name, file)) }
   }
 
   tiles
+}
+
+fn decode_floor(name: Str, file: [u8]) -> Floor {
+  header = tile_file.decode_header(file) catch damage { fail Damaged { name, damage } }
+  header.floor
 }
 
 fn decode(name: Str, file: [u8]) -> Tile {

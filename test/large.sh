@@ -1,0 +1,46 @@
+#!/bin/sh
+# Runs each command of the built program, $PROGRAM, on buildings far larger than a real one.
+set -eu
+
+expect_last_line() {
+  expected=$1
+  shift
+  "$PROGRAM" "$@" > out
+  actual=$(tail -n 1 out)
+  [ "$actual" = "$expected" ] || { echo "$*: expected '$expected', but got '$actual'"; exit 1; }
+}
+
+box='function box(name, x, y, right, top) {
+  print "room " name, x "," y, right "," y, right "," top, x "," top
+}'
+
+# 50 floors, each with a corridor and 40 apartments of 50 rooms in a row.
+awk "$box"' BEGIN {
+  for (floor = 1; floor <= 50; floor++) {
+    print "floor " floor "\ntile corridor-" floor
+    box("hall", 0, 0, 40000, 1500)
+    for (flat = 0; flat < 40; flat++) {
+      print "tile " floor "-" flat
+      for (room = 1; room <= 50; room++) {
+        box("r" room, flat * 1000, room * 1500, flat * 1000 + 900, room * 1500 + 1500)
+      }
+    }
+  }
+}' > tower.txt
+expect_last_line "baked 2,050 tiles, 100,050 polygons and 100,000 links" bake tower tower.txt
+expect_last_line "  7-7/r1 meets corridor-7/hall, 900 wide" replace tower 7-7 tower.txt
+expect_last_line "checked 2,050 tiles, 100,050 polygons and 100,000 links" check tower
+expect_last_line "2,001 of 2,001 rooms on this floor reachable at width 900" \
+  reach tower corridor-7/hall --width 900
+
+# One tile, whose first room is a grid of 300 by 300 polygons.
+awk "$box"' BEGIN {
+  print "floor 1\ntile expo"
+  for (x = 0; x < 300; x++) for (y = 0; y < 300; y++) box("hall", x, y, x + 1, y + 1)
+  print "tile far"
+  box("exit", 300, 299, 301, 300)
+}' > expo.txt
+expect_last_line "baked 2 tiles, 90,001 polygons and 179,401 links" bake expo expo.txt
+expect_last_line "  expo/hall:90000 meets far/exit, 1 wide" replace expo expo expo.txt
+expect_last_line "  1 wide to far/exit, from 300,299 to 300,300" show expo expo
+expect_last_line "2 of 2 rooms on this floor reachable at width 1" reach expo expo/hall --width 1
