@@ -41,16 +41,14 @@ pub fn check(target: Path) {
 }
 
 pub fn show(target: Path, name: Str) {
-  _lock = folder.lock(target, is_shared: true)
-  for line in report.tile_lines(join(read_floor_of(target, name)), name) { Console.print(line) }
+  for line in report.tile_lines(load_floor_of(target, name), name) { Console.print(line) }
 }
 
 pub fn reach(target: Path, from: Str, width: Int) {
   (name, some(label)) = from.cut('/')
     else fail Refusal { message: "expected TILE/ROOM to start from, not {from}" }
 
-  _lock = folder.lock(target, is_shared: true)
-  floor = join(read_floor_of(target, name))
+  floor = load_floor_of(target, name)
   start = floor.places.find_where(place => place.tile == name and place.label == label)
     else fail Refusal { message: "{name} has no room named {label}" }
 
@@ -106,7 +104,14 @@ fn bake_drawing(source: Path, is_wanted: fn(Str) -> Bool) -> List<Tile> {
   }
 }
 
-// The named tile, and the others on its floor.
+// The lock ends here, before anything is printed, so output that waits in a pager can't hold up a
+// replacement.
+fn load_floor_of(target: Path, name: Str) -> Building {
+  _lock = folder.lock(target, is_shared: true)
+  join(read_floor_of(target, name))
+}
+
+// The named tile, and the others on its floor. The caller holds the folder's lock.
 fn read_floor_of(target: Path, name: Str) -> List<Tile> {
   names = folder.tile_names(target)
   if not names.has(name) {

@@ -33,6 +33,12 @@ expect_last_line "checked 2,050 tiles, 100,050 polygons and 100,000 links" check
 expect_last_line "2,001 of 2,001 rooms on this floor reachable at width 900" \
   reach tower corridor-7/hall --width 900
 
+# A reader that has stopped in the middle of its output doesn't keep a layout from being replaced.
+"$PROGRAM" reach tower corridor-7/hall --width 900 | {
+  read -r _
+  timeout 60 "$PROGRAM" replace tower 7-7 tower.txt > out
+}
+
 # One tile, whose first room is a grid of 300 by 300 polygons.
 awk "$box"' BEGIN {
   print "floor 1\ntile expo"
