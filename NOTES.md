@@ -21,3 +21,22 @@
 5. Every room that can be reached at that width is listed.
 6. A command that's refused or interrupted never leaves half a building or half a tile.
 7. A damaged tile is reported, and never walked through.
+
+## Other rules
+- `bake` only writes to a folder that's missing or empty, and whose parent exists. It never replaces
+  a building.
+- A tile's bytes depend only on its own drawing. So a damaged one can be mended by baking its drawing
+  into another folder and copying the file over. `replace` refuses to work on a damaged tile.
+- A building has no index, so a tile whose file was deleted isn't reported as missing. `bake` and
+  `check` do note any tile that's connected to no other, and still succeed.
+- `reach`, `show` and `replace` validate the links of one floor, but a bad checksum on any floor stops
+  them, since that tile's floor can't be known.
+- `replace` requires the new layout to meet the same tiles, at any place and width. It doesn't
+  require a way through the apartment from one of them to another.
+- `reach` starts in one polygon, which for `101/living` is the first with that name. A room counts as
+  reached once any of its polygons is. Seams inside a room are openings too.
+- `reach` lists rooms by their tile's file name, and then in the order that they were drawn.
+- A tile's name has only A-Z, a-z, 0-9, `_`, `.` and `-`, and doesn't start with `.` or `-`. Two names
+  in a drawing can't differ only in case. A room's or door's name has no space, `/`, `:`, `#`, `,` or
+  control character.
+- A repeated corner, or one along a straight side, is ignored, and doesn't split an opening.
