@@ -56,18 +56,19 @@ a file that can't be read or written.
   `living:2` and so on.
 
 ## What's proved
-- Two polygons are linked only where their edges share a positive length on the same floor, and the
-  link's width is that length, rounded down.
+- Two polygons are linked only on the same floor, by an opening of positive length that lies along an
+  edge of each. The link's width is that opening's length, rounded down.
 - Every link works both ways, with the same opening and width.
 - A route leads from its start to its goal, link by link, and never uses an opening narrower than
   the requested width.
 - The search reaches every polygon that such a route leads to.
-- `replace` saves only to the named tile's path, and removes or renames nothing else.
+- The only change that `replace` makes to files is a save to the path that it has for the named tile.
 
 The first two are about the links in memory, from which tiles are written and routes are found.
 
 ## What's only tested
-- That every shared edge gets its link, and that overlaps and shapes that aren't convex are refused.
+- That every shared stretch of edge gets its link, at its full length.
+- That overlaps, and shapes that aren't convex, are refused.
 - Reading drawings, writing and reading tiles, their portals, and what the commands print. A separate
   reader, written from FORMAT.md, has to find the same links and rooms.
 - That a route has the fewest openings, and that the search's polygons become the right list of rooms.

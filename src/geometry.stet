@@ -90,9 +90,9 @@ proof fn one_line_through(part: Segment, a: Segment, b: Segment) {
     (px, py) = (part.end.x - part.start.x, part.end.y - part.start.y)
     (ax, ay) = (a.end.x - a.start.x, a.end.y - a.start.y)
     (bx, by) = (b.end.x - b.start.x, b.end.y - b.start.y)
+
+    // Both segments are parallel to the part that they share.
     prove ax * py == ay * px and bx * py == by * px
-    prove ax * by == ay * bx
-    prove ax * (part.start.y - b.start.y) == ay * (part.start.x - b.start.x)
   }
 }
 

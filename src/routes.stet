@@ -72,6 +72,7 @@ pub fn search(mesh: Mesh, start: Size, width: Int) -> Routes {
   arrivals[start] = :at_start
   var queue: List<Size> = [start], next = 0
   while next < queue.size {
+    // Each polygon was reached by a real step, and is either explored or still in the queue.
     invariant are_sound(arrivals, mesh, start, width)
     invariant lists_reached(queue, arrivals)
     invariant every at in 0..arrivals.size {
