@@ -68,21 +68,33 @@ pub fn Building.neighbors(self, tile: Str) -> Set<TileName> {
   Set.of(@connections(tile).map(connection => connection.outside.tile))
 }
 
-// Leaves out doors, and every polygon of a room that has already come up.
-pub fn Building.first_in_each_room(self, polygons: [Size]) -> List<Size> {
-  var rooms = Set<(TileName, Name)>(), firsts = List<Size>()
-  for at in polygons {
-    polygon = @mesh.polygons[at]
-    room = (@places[at].tile, polygon.name)
-    if polygon.kind is :room and not rooms.has(room) {
-      rooms.add(room)
-      firsts.push(at)
-    }
-  }
+// The polygons of one tile that have one name are one room.
+pub data Room { tile: TileName, name: Name }
 
-  firsts
+// It's none for a door.
+pub fn Building.room_of(self, polygon: Size) -> Room? {
+  require polygon < @places.size
+
+  if @mesh.polygons[polygon].kind is :door { return none }
+  Room { tile: @places[polygon].tile, name: @mesh.polygons[polygon].name }
 }
 
-pub fn Building.room_count(self) -> Size {
-  @first_in_each_room(List.filled_by(@places.size, at => Size(at))).size
+// In the order that their first polygons were drawn.
+pub fn Building.rooms(self) -> List<Room> {
+  var rooms = Set<Room>()
+  for at in 0..@places.size {
+    if @room_of(at) is some(room) { rooms.add(room) }
+  }
+
+  rooms.keys()
+}
+
+// For each room that any of these polygons is in, the first such one, in the order of `rooms`.
+pub fn Building.first_in_each_room(self, polygons: [Size]) -> List<Size> {
+  var firsts = Map<Room, Size>()
+  for at in polygons {
+    if @room_of(at) is some(room) and not firsts.has(room) { firsts[room] = at }
+  }
+
+  @rooms().filter_map(room => firsts.get(room))
 }

@@ -53,7 +53,7 @@ pub fn reach(target: Path, from: Str, width: Int) {
     else fail Refusal { message: "{name} has no room named {label}" }
 
   found = routes.search(floor.mesh, start, width)
-  goals = floor.first_in_each_room(found.nearest_first).sorted()
+  goals = floor.first_in_each_room(found.nearest_first)
   for goal in goals {
     Console.print(report.route_line(floor, goal, found.steps_to(goal)))
   }

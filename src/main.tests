@@ -224,6 +224,28 @@ test "reach lists each room once, with its route" with scenarios {
   })
 }
 
+test "reach lists rooms as they were drawn, whichever polygon it enters them by" with scenarios {
+  with_drawings(() => {
+    write_file(
+      "row.txt",
+      """
+        floor 1
+        tile a
+        room living 0,0 2,0 2,2 0,2
+        room bath   4,0 6,0 6,2 4,2
+        room living 2,0 4,0 4,2 2,2
+        """,
+    )
+    expect run_command("bake b row.txt").exit_code == 0
+    expect run_command("reach b a/bath --width 2").stdout == """
+      a/living: a/bath -2-> a/living:2
+      a/bath: start
+      2 of 2 rooms on this floor reachable at width 2
+
+      """
+  })
+}
+
 test "a new layout changes what can be reached" with scenarios {
   with_building(() => {
     expect not run_command("reach b corridor-1/hall --width 900").stdout.contains("101/bath:")

@@ -66,5 +66,5 @@ pub fn route_line(building: Building, goal: Size, steps: [Step]) -> Text {
 }
 
 pub fn reach_summary(floor: Building, reached: Size, width: Int) -> Text {
-  "{reached.with_commas()} of {floor.room_count().with_noun("room", "rooms")} on this floor reachable at width {width}"
+  "{reached.with_commas()} of {floor.rooms().size.with_noun("room", "rooms")} on this floor reachable at width {width}"
 }
