@@ -1,19 +1,28 @@
 #!/usr/bin/env python3
-# Plays a sales suite. It reads the built program's tiles by FORMAT.md alone, connects them by their
-# portals, and holds the program's routes against that. The floors are random slanted triangles.
+# Plays a sales suite. It reads the built program's tiles by FORMAT.md alone, and connects them by
+# their portals. Those links, and all that the commands print, are held against links that are found
+# from the drawing by counting grid points. The floors are random slanted rooms and doors.
 import math
 import os
 import random
 import struct
 import subprocess
 import zlib
-from itertools import combinations
+from collections import Counter, defaultdict, namedtuple
+from itertools import combinations, permutations
 from pathlib import Path
 
+# `room` is TILE/NAME. A building is a dict of these, by labels such as TILE/NAME:2.
+Polygon = namedtuple("Polygon", "floor tile kind room corners")
 
-def run(*arguments):
-    command = [os.environ["PROGRAM"], *map(str, arguments)]
-    return subprocess.run(command, check=True, stdout=subprocess.PIPE, text=True).stdout
+# How often each case that's easy to get wrong came up.
+seen = Counter()
+
+
+def run(*arguments, exit_code=0):
+    done = subprocess.run([os.environ["PROGRAM"], *map(str, arguments)], capture_output=True, text=True)
+    assert done.returncode == exit_code, done
+    return done.stdout.splitlines()
 
 
 class Reader:
@@ -39,77 +48,209 @@ def points_on(segment):
     return {(x + (end_x - x) // steps * i, y + (end_y - y) // steps * i) for i in range(steps + 1)}
 
 
+def boundary(corners):
+    return set().union(*map(points_on, zip(corners, corners[1:] + corners[:1])))
+
+
+def width_of(opening):
+    (x, y), (end_x, end_y) = opening
+    return math.isqrt((end_x - x) ** 2 + (end_y - y) ** 2)
+
+
+def labeled(polygons):
+    counts, building = Counter(), {}
+    for polygon in sorted(polygons, key=lambda each: each.tile + ".tile"):
+        counts[polygon.room] += 1
+        building[polygon.room + (f":{counts[polygon.room]}" if counts[polygon.room] > 1 else "")] = polygon
+    return building
+
+
+def openings_between(shapes):
+    """Takes (floor, label, grid points), and returns the opening for each two labels that meet."""
+    shapes_at, shared = defaultdict(list), defaultdict(list)
+    for at, (floor, _, points) in enumerate(shapes):
+        for point in points:
+            shapes_at[floor, point].append(at)
+    for (_, point), here in shapes_at.items():
+        for pair in permutations(here, 2):
+            shared[pair].append(point)
+
+    found = [((shapes[a][1], shapes[b][1]), (min(points), max(points))) for (a, b), points in shared.items() if len(points) > 1]
+    assert len(dict(found)) == len(found)
+    return dict(found)
+
+
+def drawn_openings(building):
+    return openings_between([(each.floor, label, boundary(each.corners)) for label, each in building.items()])
+
+
 def load(folder):
-    """Returns the width of every link, by the names of the polygons at its two ends."""
-    widths, portals = {}, []
+    """Returns the building that's in the files, and its openings."""
+    building, links, portals = {}, [], []
     for path in Path(folder).glob("*.tile"):
         tile = Reader(path.read_bytes())
         assert tile.number() == 1 and tile.name() == path.stem
-        floor, names, links = tile.signed(), [], []
+        floor, polygons, records = tile.signed(), [], []
         for _ in range(tile.number()):
-            assert tile.number() == 0
-            names.append(f"{path.stem}/{tile.name()}")
-            tile.list(tile.point)
-            links.append(tile.list(lambda: (tile.number(), tile.segment(), tile.number())))
-            portals += [(floor, names[-1], points_on(each)) for each in tile.list(tile.segment)]
+            kind, name = ["room", "door"][tile.number()], tile.name()
+            polygons.append(Polygon(floor, path.stem, kind, f"{path.stem}/{name}", tile.list(tile.point)))
+            records.append((tile.list(lambda: (tile.number(), tile.segment(), tile.number())), tile.list(tile.segment)))
         assert tile.at == len(tile.data) - 4
-        for name, its_links in zip(names, links):
-            for neighbor, _, width in its_links:
-                widths[name, names[neighbor]] = width
 
-    for (floor_a, a, points_a), (floor_b, b, points_b) in combinations(portals, 2):
-        shared = points_a & points_b
-        if floor_a == floor_b and len(shared) > 1:
-            widths[a, b] = widths[b, a] = int(math.dist(min(shared), max(shared)))
-    return widths
+        building |= labeled(polygons)
+        labels = list(labeled(polygons))
+        for label, (its_links, its_portals) in zip(labels, records):
+            assert its_links == sorted(its_links)
+            assert all(width == width_of(opening) for _, opening, width in its_links)
+            links += [((label, labels[neighbor]), opening) for neighbor, opening, _ in its_links]
+            portals += [(floor, label, points_on(each)) for each in its_portals]
+
+    links += openings_between(portals).items()
+    assert len(dict(links)) == len(links)
+    return building, dict(links)
 
 
-def draw_tile(rng, floor, column, row):
-    """A sheared square of 3 by 3 cells, cut at random places and then into triangles."""
+def draw_tile(rng, floor, column, row, density=0.9):
+    """A sheared square of 3 by 3 cells, cut at random places and then mostly into triangles."""
     xs, ys = ([12 * at + cut for cut in [0, *sorted(rng.sample(range(1, 12), 2)), 12]] for at in (column, row))
-    lines = [f"floor {floor}", f"tile t{floor}{column}{row}"]
+    shapes = []
     for left, right in zip(xs, xs[1:]):
         for low, high in zip(ys, ys[1:]):
-            cell = [(left, low), (right, low), (right, high), (left, high)]
-            for corners in (cell[:3], [cell[0], cell[3], cell[2]]):
-                if len(lines) == 2 or rng.random() < 0.9:
-                    points = " ".join(f"{2 * x - y},{x + 3 * y}" for x, y in corners)
-                    lines.append(f"room r{len(lines)} {points}")
-    return "\n".join(lines) + "\n"
+            cell = [(2 * x - y, x + 3 * y) for x, y in [(left, low), (right, low), (right, high), (left, high)]]
+            for corners in [cell] if rng.random() < 0.2 else [cell[:3], [cell[0], *cell[2:]]]:
+                if not shapes or rng.random() < density:
+                    first = corners.index(min(corners))
+                    shapes.append(corners[first:] + corners[:first])
+
+    # A shape may join a room or a door that it meets. Every tile uses the same names.
+    tile, polygons = f"t{floor}{column}{row}", []
+    rng.shuffle(shapes)
+    for corners in shapes:
+        beside = [each for each in polygons if len(boundary(each.corners) & boundary(corners)) > 1]
+        if beside and rng.random() < 0.5:
+            polygons.append(rng.choice(beside)._replace(corners=corners))
+        else:
+            kind = "door" if rng.random() < 0.3 else "room"
+            polygons.append(Polygon(floor, tile, kind, f"{tile}/n{len(polygons)}", corners))
+    rng.shuffle(polygons)
+    return polygons
 
 
-def check_routes(folder, start):
-    widths = load(folder)
-    assert all(widths[b, a] == width for (a, b), width in widths.items())
-    assert f" {len(widths) // 2} links" in run("check", folder)
+def write_drawing(rng, path, polygons):
+    """Each polygon starts at any corner, goes either way, and may have every grid point of a side."""
+    lines, tile = [], None
+    for polygon in polygons:
+        if polygon.tile != tile:
+            tile = polygon.tile
+            lines += [f"floor {polygon.floor}", f"tile {tile}"]
+        points = polygon.corners
+        if rng.random() < 0.3:
+            points = sorted(points_on(points[:2])) + points[2:]
+        first = rng.randrange(len(points))
+        points = (points[first:] + points[:first])[:: rng.choice([1, -1])]
+        lines.append(" ".join([polygon.kind, polygon.room.split("/")[1], *(f"{x},{y}" for x, y in points)]))
+    Path(path).write_text("\n".join(lines))
+
+
+def check_show(folder, building, openings, tile):
+    lines = []
+    for label, polygon in building.items():
+        if polygon.tile == tile:
+            lines = lines or [f"tile {tile} on floor {polygon.floor}"]
+            lines.append(" ".join([polygon.kind, label.split("/")[1], *(f"{x},{y}" for x, y in polygon.corners)]))
+            for other in building:
+                if opening := openings.get((label, other)):
+                    ends = " to ".join(f"{x},{y}" for x, y in opening)
+                    lines.append(f"  {width_of(opening)} wide to {other}, from {ends}")
+    assert run("show", folder, tile) == lines
+
+
+def check_reach(folder, building, openings, start, least):
+    widths = {pair: width_of(opening) for pair, opening in openings.items() if width_of(opening) >= least}
+    distances, distance = {start: 0}, 0
+    while more := {b for a, b in widths if a in distances and b not in distances}:
+        distance += 1
+        distances |= dict.fromkeys(more, distance)
+
+    rooms = defaultdict(list)
+    for label, polygon in building.items():
+        if polygon.kind == "room" and polygon.floor == building[start].floor:
+            rooms[polygon.room].append(label)
+    reached = [room for room, labels in rooms.items() if distances.keys() & labels]
+
+    *lines, summary = run("reach", folder, start, "--width", least)
+    assert summary == f"{len(reached)} of {len(rooms)} rooms on this floor reachable at width {least}"
+    routes = [line.split(": ") for line in lines]
+    assert [room for room, _ in routes] == reached
+    for room, route in routes:
+        words = [start] if route == "start" else route.split()
+        assert words[0] == start and words[-1] in rooms[room]
+        assert len(words) // 2 == min(distances[label] for label in rooms[room] if label in distances)
+        for a, arrow, b in zip(words[::2], words[1::2], words[2::2]):
+            assert arrow == f"-{widths[a, b]}->"
+            seen["a route through a door"] += building[b].kind == "door"
+            seen["a route across a seam in a room"] += building[a].room == building[b].room
+            seen["an opening of just the width"] += widths[a, b] == least
+        seen["a room that's entered by a later polygon"] += words[-1] != room
+        seen["a room that's only partly reached"] += any(label not in distances for label in rooms[room])
+    seen["a start in a door"] += building[start].kind == "door"
+    seen["a start in a later polygon"] += ":" in start
+    seen["a room that isn't reached"] += len(rooms) - len(reached)
+
+
+def check_building(rng, folder, polygons):
+    building = labeled(polygons)
+    openings = drawn_openings(building)
+    assert load(folder) == (building, openings)
+    assert run("check", folder)[0] == f"checked 18 tiles, {len(building)} polygons and {len(openings) // 2} links"
+    check_show(folder, building, openings, "t111")
     for least in (0, 3, 5, 7, 10):
-        reached = {start}
-        while more := {b for (a, b), width in widths.items() if a in reached and width >= least} - reached:
-            reached |= more
-
-        routes = dict(line.split(": ") for line in run("reach", folder, start, "--width", least).splitlines()[:-1])
-        assert routes.keys() == reached and routes.pop(start) == "start"
-        for room, route in routes.items():
-            words = route.split()
-            assert words[0] == start and words[-1] == room
-            for a, arrow, b in zip(words[::2], words[1::2], words[2::2]):
-                assert arrow == f"-{widths[a, b]}->" and widths[a, b] >= least
+        for start in rng.choice([label for label in building if label.startswith("t111/")]), rng.choice(list(building)):
+            check_reach(folder, building, openings, start, least)
 
 
 def files_in(folder):
     return {path.name: (path.read_bytes(), path.stat().st_ino) for path in Path(folder).iterdir()}
 
 
+def connections(polygons, tile):
+    building = labeled(polygons)
+    openings = drawn_openings(building)
+    inside = [label for label in building if building[label].tile == tile]
+    return [(a, b, openings[a, b]) for a in inside for b in building if b not in inside and (a, b) in openings]
+
+
+def check_replace(rng, folder, polygons, layout):
+    """Returns the polygons with the layout in the place of the old one."""
+    tile, before = layout[0].tile, files_in(folder)
+    replaced = [each for each in polygons if each.tile != tile] + layout
+    old, new = connections(polygons, tile), connections(replaced, tile)
+    lost = {b.split("/")[0] for _, b, _ in old} - {b.split("/")[0] for _, b, _ in new}
+    seen["a layout that loses a neighbor" if lost else "a layout that keeps its neighbors"] += 1
+
+    write_drawing(rng, "layout.txt", layout)
+    if lost:
+        assert run("replace", folder, tile, "layout.txt", exit_code=1) == [] and files_in(folder) == before
+    lines = run("replace", folder, tile, "layout.txt", *["--allow-disconnect"] * bool(lost))
+    meetings = [f"replaced {tile}"] + [f"  {a} meets {b}, {width_of(opening)} wide" for a, b, opening in new]
+    assert lines[: len(meetings)] == meetings
+    assert sorted(lines[len(meetings) :]) == [f"  no longer meets {each}" for each in sorted(lost)]
+
+    after = files_in(folder)
+    assert before.pop(f"{tile}.tile")[0] != after.pop(f"{tile}.tile")[0] and before == after
+    return replaced
+
+
 for seed in range(10):
     rng, folder = random.Random(seed), f"building{seed}"
     tiles = [draw_tile(rng, floor, column, row) for floor in (1, 2) for column in range(3) for row in range(3)]
-    Path("drawing.txt").write_text("".join(tiles))
+    rng.shuffle(tiles)
+    polygons = sum(tiles, [])
+    write_drawing(rng, "drawing.txt", polygons)
     run("bake", folder, "drawing.txt")
-    check_routes(folder, "t111/r2")
+    check_building(rng, folder, polygons)
+    for density in (0.9, 0.3):
+        polygons = check_replace(rng, folder, polygons, draw_tile(rng, 1, 1, 1, density))
+        check_building(rng, folder, polygons)
 
-    before = files_in(folder)
-    Path("layout.txt").write_text(draw_tile(rng, 1, 1, 1))
-    run("replace", folder, "t111", "layout.txt", "--allow-disconnect")
-    after = files_in(folder)
-    assert before.pop("t111.tile")[0] != after.pop("t111.tile")[0] and before == after
-    check_routes(folder, "t111/r2")
+assert len(seen) == 10 and all(seen.values()), seen
