@@ -17,7 +17,16 @@ pub fn Point.is_before(self, other: Point) -> Bool {
 
 // Positive if going from a to b to c turns left, negative if it turns right, and otherwise 0.
 pub fn turn(a: Point, b: Point, c: Point) -> Int {
+  claim result == twice_area(a, b, c)
+
   (b.x - a.x) * (c.y - a.y) - (b.y - a.y) * (c.x - a.x)
+}
+
+// The shoelace formula for a triangle. It's positive if the corners go counterclockwise.
+pub spec fn twice_area(a: Point, b: Point, c: Point) -> Int {
+  opaque
+
+  a.x * b.y - b.x * a.y + b.x * c.y - c.x * b.y + c.x * a.y - a.x * c.y
 }
 
 // A straight line of positive length. It has no direction, so two that cover the same points are
@@ -93,6 +102,8 @@ proof fn one_line_through(part: Segment, a: Segment, b: Segment) {
 
     // Both segments are parallel to the part that they share.
     prove ax * py == ay * px and bx * py == by * px
+    prove ax * (b.start.y - a.start.y) == ay * (b.start.x - a.start.x)
+    prove ax * (b.end.y - a.start.y) == ay * (b.end.x - a.start.x)
   }
 }
 

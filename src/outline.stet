@@ -1,9 +1,21 @@
 // The shape of a convex polygon.
-import ./geometry { Point, Segment, turn }
+part outline_proofs
+
+import ./geometry { Point, Segment, lies_between, turn, twice_area }
 
 // The corners go counterclockwise from the first in `Point.is_before` order, and each one is a real
 // turn. So one shape has one outline however it was drawn, and a straight wall is a single edge.
 pub type Outline { pub readonly corners: List<Point> } where corners.size >= 3
+  claim is_convex(@corners)
+
+// Any three corners, taken in order, go counterclockwise.
+pub spec fn is_convex(corners: [Point]) -> Bool {
+  every k in 0..corners.size {
+    every j in 0..k {
+      every i in 0..j { twice_area(corners[i], corners[j], corners[k]) > 0 }
+    }
+  }
+}
 
 pub table Flaw | message: Str {
   no_area      | "has no area"
@@ -16,25 +28,35 @@ pub fn Outline.of(drawn: [Point]) -> Outline {
   points.dedup()
   if points.size > 1 and points.first() == points.last() { _ = points.pop() }
 
-  var corners = List<Point>(), left_turns = 0, reversals = 0, has_spike = false
+  var corners = List<Point>(), turns_left = false, has_spike = false
   for at, point in points {
     before = points[(at + points.size - 1) % points.size]
     after = points[(at + 1) % points.size]
     is_reversal = before.is_before(point) != point.is_before(after)
     bend = turn(before, point, after)
-    if is_reversal { reversals += 1 }
-    if bend > 0 { left_turns += 1 }
+    if bend > 0 { turns_left = true }
     if bend != 0 { corners.push(point) } else if is_reversal { has_spike = true }
   }
 
   if corners.size < 3 { fail Flaw.no_area }
 
-  // A star also turns the same way at every corner, but it goes out and back more than once.
-  if has_spike or reversals != 2 or 0 < left_turns < corners.size { fail Flaw.not_convex }
-
-  if left_turns == 0 { corners.reverse() }
+  if not turns_left { corners.reverse() }
   first = corners.find_min_by(corner => (corner.x, corner.y)) else panic("there are corners")
-  Outline { corners: corners[first..] + corners[..first] }
+  ordered = corners[first..] + corners[..first]
+  if has_spike or not goes_round_once(ordered) { fail Flaw.not_convex }
+
+  proof once_round_is_convex(ordered)
+  Outline { corners: ordered }
+}
+
+// A star also turns left at every corner, but seen from its first corner it sweeps back and forth.
+fn goes_round_once(corners: [Point]) -> Bool {
+  every at in 2..corners.size {
+    corners[0].is_before(corners[at - 1])
+      and corners[0].is_before(corners[at])
+      and turn(corners[0], corners[at - 1], corners[at]) > 0
+      and turn(corners[at - 2], corners[at - 1], corners[at]) > 0
+  }
 }
 
 fn Outline.corner_after(self, at: Size) -> Point { @corners[(at + 1) % @corners.size] }
@@ -42,23 +64,61 @@ fn Outline.corner_after(self, at: Size) -> Point { @corners[(at + 1) % @corners.
 // The edge from this corner to the next.
 pub fn Outline.edge(self, at: Size) -> Segment {
   require at < @corners.size
+  claim every part: Segment {
+    part.is_part_of(result.start, result.end) == @has_on_edge(at, part)
+  }
 
   Segment.between(@corners[at], @corner_after(at))
 }
 
+spec fn Outline.has_on_edge(self, at: Int, stretch: Segment) -> Bool {
+  0 <= at < @corners.size and stretch.is_part_of(@corners[at], @corners[(at + 1) % @corners.size])
+}
+
 pub spec fn Outline.runs_along(self, stretch: Segment) -> Bool {
-  any at in 0..@corners.size {
-    stretch.is_part_of(@corners[at], @corners[(at + 1) % @corners.size])
+  any at in 0..@corners.size { @has_on_edge(at, stretch) }
+}
+
+// A straight line has each outline on its own side. They may touch it.
+pub spec fn Outline.is_apart_from(self, other: Outline) -> Bool {
+  any from: Point {
+    any to: Point { separates(from, to, self, other) }
   }
+}
+
+pub spec fn separates(from: Point, to: Point, left: Outline, right: Outline) -> Bool {
+  from != to
+    and (every corner in left.corners { twice_area(from, to, corner) >= 0 })
+    and every corner in right.corners { twice_area(from, to, corner) <= 0 }
 }
 
 // The stretch of edge that both outlines have. Unless they overlap, there's at most one.
 pub fn Outline.shared_with(self, other: Outline) -> Segment? {
   claim if result is some(stretch) { @runs_along(stretch) and other.runs_along(stretch) }
 
+  // Nothing that they share is left out.
+  claim every part: Segment {
+    if @is_apart_from(other) and @runs_along(part) and other.runs_along(part) {
+      result is some(stretch) and part.is_part_of(stretch.start, stretch.end)
+    }
+  }
+
   for mine in 0..@corners.size {
+    invariant every part: Segment {
+      every at in 0..mine { not (@has_on_edge(at, part) and other.runs_along(part)) }
+    }
+
     for theirs in 0..other.corners.size {
-      if @edge(mine).shared_with(other.edge(theirs)) is some(stretch) { return stretch }
+      invariant every part: Segment {
+        every at in 0..theirs {
+          not (@has_on_edge(mine, part) and other.has_on_edge(at, part))
+        }
+      }
+
+      if @edge(mine).shared_with(other.edge(theirs)) is some(stretch) {
+        proof meet_at_one_edge(self, other, mine, theirs, stretch)
+        return stretch
+      }
     }
   }
 
@@ -67,14 +127,22 @@ pub fn Outline.shared_with(self, other: Outline) -> Segment? {
 
 // Whether the two have any area in common. Touching isn't overlapping.
 pub fn Outline.overlaps(self, other: Outline) -> Bool {
+  claim result or @is_apart_from(other) by { apart_both_ways(other, self) }
+
   not @has_edge_apart_from(other) and not other.has_edge_apart_from(self)
 }
 
 // Two convex shapes are apart exactly when one lies wholly beyond some edge of the other.
 fn Outline.has_edge_apart_from(self, other: Outline) -> Bool {
+  claim if result { @is_apart_from(other) }
+
   for at, corner in @corners {
     next = @corner_after(at)
-    if other.corners.all(point => turn(corner, next, point) <= 0) { return true }
+    if other.corners.all(point => turn(corner, next, point) <= 0) {
+      proof lies_left_of_edge(self, at)
+      prove separates(corner, next, self, other)
+      return true
+    }
   }
 
   false

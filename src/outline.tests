@@ -29,11 +29,29 @@ test "an L, a bow tie, a star, a spike and a double loop aren't convex" {
   expect drawn([(0, 0), (2, 0), (0, 2), (0, 0), (2, 0), (0, 2)]) fails :not_convex
 }
 
-test "of all the ways to visit five points of a 3 by 3 grid, only convex ones are accepted" {
+fn twice_area_inside(points: [Point]) -> Int {
+  List
+    .filled_by(points.size, at => {
+      next = points[(at + 1) % points.size]
+      points[at].x * next.y - next.x * points[at].y
+    })
+    .sum()
+}
+
+// Five points can't go round twice, so they're convex if each step has them all on the same side.
+test "of all the ways to visit five points of a 3 by 3 grid, just the convex ones are accepted" {
   for path in 0..9.pow(5) {
     cells = List.filled_by(5, step => path / 9.pow(step) % 9)
     points = cells.map(cell => Point { x: cell / 3, y: cell % 3 })
-    outline = Outline.of(points) catch _ { continue }
+    sides = List.filled_by(25, at => turn(points[at / 5], points[(at / 5 + 1) % 5], points[at % 5]))
+    is_one_sided = sides.any(side => side > 0) != sides.any(side => side < 0)
+    outline = Outline.of(points) catch _ {
+      expect not is_one_sided
+      continue
+    }
+
+    expect is_one_sided and outline.corners.all(corner => points.has(corner))
+    expect twice_area_inside(outline.corners) == twice_area_inside(points).abs()
     for at, corner in outline.corners {
       next = outline.corner_after(at)
       expect points.all(point => turn(corner, next, point) >= 0)

@@ -1,0 +1,226 @@
+// The geometry behind the claims in outline.stet.
+part of outline
+
+// Looking at each corner once is enough to know about every three.
+proof fn once_round_is_convex(corners: List<Point>) {
+  require goes_round_once(corners)
+  claim is_convex(corners)
+
+  prove every k in 0..corners.size {
+    every j in 0..k {
+      every i in 0..j { twice_area(corners[i], corners[j], corners[k]) > 0 }
+    }
+  } by {
+    three_corners(corners, i, j, k)
+  }
+}
+
+proof fn three_corners(corners: List<Point>, i: Int, j: Int, k: Int) {
+  require goes_round_once(corners) and 0 <= i < j < k < corners.size
+  claim twice_area(corners[i], corners[j], corners[k]) > 0
+  decreases k - i
+
+  if i == 0 {
+    seen_from_first(corners, j, k)
+  } else if i + 1 < j {
+    three_corners(corners, i, i + 1, j)
+    three_corners(corners, i + 1, j, k)
+    four_corners(corners, i, i + 1, j, k)
+  } else if j + 1 < k {
+    three_corners(corners, i, j, j + 1)
+    three_corners(corners, j, j + 1, k)
+    four_corners(corners, i, j, j + 1, k)
+  }
+}
+
+// Either of the middle corners can be cut out of two left turns in a row.
+proof fn four_corners(corners: List<Point>, i: Int, j: Int, k: Int, l: Int) {
+  require goes_round_once(corners) and 0 < i < j < k < l < corners.size
+  require twice_area(corners[i], corners[j], corners[k]) > 0
+  require twice_area(corners[j], corners[k], corners[l]) > 0
+  claim twice_area(corners[i], corners[j], corners[l]) > 0
+  claim twice_area(corners[i], corners[k], corners[l]) > 0
+
+  seen_from_first(corners, i, j)
+  seen_from_first(corners, i, k)
+  seen_from_first(corners, j, k)
+  seen_from_first(corners, j, l)
+  seen_from_first(corners, k, l)
+  cut_corner(corners[0], corners[i], corners[j], corners[k], corners[l])
+}
+
+proof fn cut_corner(o: Point, a: Point, b: Point, c: Point, d: Point) {
+  require twice_area(a, b, c) > 0 and twice_area(b, c, d) > 0
+  require twice_area(o, a, b) > 0 and twice_area(o, a, c) > 0 and twice_area(o, b, c) > 0
+  require twice_area(o, b, d) > 0 and twice_area(o, c, d) > 0
+  claim twice_area(a, b, d) > 0 and twice_area(a, c, d) > 0
+
+  prove twice_area(a, b, d) * twice_area(o, b, c)
+    == twice_area(a, b, c) * twice_area(o, b, d) + twice_area(b, c, d) * twice_area(o, a, b)
+  prove twice_area(a, c, d) * twice_area(o, b, c)
+    == twice_area(a, b, c) * twice_area(o, c, d) + twice_area(b, c, d) * twice_area(o, a, c)
+}
+
+proof fn seen_from_first(corners: List<Point>, j: Int, k: Int) {
+  require goes_round_once(corners) and 0 < j < k < corners.size
+  claim twice_area(corners[0], corners[j], corners[k]) > 0
+  decreases k
+
+  if j + 1 < k {
+    seen_from_first(corners, j, k - 1)
+    sweep(corners[0], corners[j], corners[k - 1], corners[k])
+  }
+}
+
+// Points that all come after `o` are within half a turn of each other, so their order is
+// transitive.
+proof fn sweep(o: Point, a: Point, b: Point, c: Point) {
+  require o.is_before(a) and o.is_before(b) and o.is_before(c)
+  require twice_area(o, a, b) > 0 and twice_area(o, b, c) > 0
+  claim twice_area(o, a, c) > 0
+
+  prove twice_area(o, a, c) * (b.x - o.x)
+    == twice_area(o, a, b) * (c.x - o.x) + twice_area(o, b, c) * (a.x - o.x)
+  prove a.x > o.x and b.x > o.x
+}
+
+proof fn lies_left_of_edge(outline: Outline, at: Int) {
+  require 0 <= at < outline.corners.size
+  claim outline.corners[at] != outline.corners[(at + 1) % outline.corners.size]
+  claim every corner in outline.corners {
+    twice_area(outline.corners[at], outline.corners[(at + 1) % outline.corners.size], corner) >= 0
+  }
+
+  corners = outline.corners
+  next = (at + 1) % corners.size
+  prove next == if at + 1 == corners.size { 0 } else { at + 1 }
+  prove every k in 0..corners.size {
+    if k == at or k == next {
+      twice_area(corners[at], corners[next], corners[k]) == 0
+    } else {
+      twice_area(corners[at], corners[next], corners[k]) > 0
+    }
+  } by {
+    any_order(corners[at], corners[next], corners[k])
+  }
+
+  third = if at == 0 { 2 } else if next == 0 { 1 } else { 0 }
+  any_order(corners[at], corners[next], corners[third])
+}
+
+proof fn any_order(a: Point, b: Point, c: Point) {
+  claim twice_area(a, b, c) == twice_area(b, c, a) and twice_area(a, b, c) == twice_area(c, a, b)
+  claim twice_area(a, b, c) == -twice_area(b, a, c)
+  claim if a == b or b == c or c == a { twice_area(a, b, c) == 0 }
+}
+
+pub proof fn apart_both_ways(a: Outline, b: Outline) {
+  claim if a.is_apart_from(b) { b.is_apart_from(a) }
+
+  prove every from: Point {
+    every to: Point {
+      if separates(from, to, a, b) { separates(to, from, b, a) }
+    }
+  } by {
+    turned_round(from, to)
+  }
+}
+
+proof fn turned_round(from: Point, to: Point) {
+  claim every point: Point { twice_area(to, from, point) == -twice_area(from, to, point) }
+}
+
+// Outlines that are apart can only meet on the line between them, where each has just one edge.
+proof fn meet_at_one_edge(a: Outline, b: Outline, mine: Int, theirs: Int, stretch: Segment) {
+  require a.has_on_edge(mine, stretch) and b.has_on_edge(theirs, stretch)
+  claim every part: Segment {
+    if a.is_apart_from(b) and a.runs_along(part) and b.runs_along(part) {
+      a.has_on_edge(mine, part) and b.has_on_edge(theirs, part)
+    }
+  }
+
+  prove every from: Point {
+    every to: Point {
+      every part: Segment {
+        every i in 0..a.corners.size {
+          every j in 0..b.corners.size {
+            if separates(from, to, a, b) and a.has_on_edge(i, part) and b.has_on_edge(j, part) {
+              i == mine and j == theirs
+            }
+          }
+        }
+      }
+    }
+  } by {
+    meet_on_the_line(from, to, a, b, mine, theirs, stretch)
+    meet_on_the_line(from, to, a, b, i, j, part)
+    one_edge_on_a_line(from, to, a, i, mine)
+    one_edge_on_a_line(from, to, b, j, theirs)
+  }
+}
+
+spec fn Outline.has_edge_on_line(self, at: Int, from: Point, to: Point) -> Bool {
+  0 <= at < @corners.size
+    and twice_area(from, to, @corners[at]) == 0
+    and twice_area(from, to, @corners[(at + 1) % @corners.size]) == 0
+}
+
+proof fn meet_on_the_line(
+  from: Point,
+  to: Point,
+  a: Outline,
+  b: Outline,
+  i: Int,
+  j: Int,
+  part: Segment,
+) {
+  require separates(from, to, a, b) and a.has_on_edge(i, part) and b.has_on_edge(j, part)
+  claim a.has_edge_on_line(i, from, to) and b.has_edge_on_line(j, from, to)
+
+  (a1, a2) = (a.corners[i], a.corners[(i + 1) % a.corners.size])
+  (b1, b2) = (b.corners[j], b.corners[(j + 1) % b.corners.size])
+  between_the_ends(from, to, a1, a2, part.start)
+  between_the_ends(from, to, a1, a2, part.end)
+  between_the_ends(from, to, b1, b2, part.start)
+  between_the_ends(from, to, b1, b2, part.end)
+}
+
+// The distance from a line changes steadily along an edge.
+proof fn between_the_ends(from: Point, to: Point, a: Point, b: Point, point: Point) {
+  require lies_between(point, a, b)
+
+  spec at_a = twice_area(from, to, a)
+  spec at_b = twice_area(from, to, b)
+  spec here = twice_area(from, to, point)
+  claim min(at_a, at_b) <= here <= max(at_a, at_b)
+  claim if at_a != at_b and here == at_a { point == a }
+  claim if at_a != at_b and here == at_b { point == b }
+
+  prove (here - at_a) * (b.x - a.x) == (at_b - at_a) * (point.x - a.x)
+  prove (here - at_a) * (b.y - a.y) == (at_b - at_a) * (point.y - a.y)
+}
+
+proof fn one_edge_on_a_line(from: Point, to: Point, outline: Outline, i: Int, j: Int) {
+  require from != to
+  require outline.has_edge_on_line(i, from, to) and outline.has_edge_on_line(j, from, to)
+  claim i == j
+
+  corners = outline.corners
+  next = (i + 1) % corners.size
+  prove next == if i + 1 == corners.size { 0 } else { i + 1 }
+  prove (j + 1) % corners.size == if j + 1 == corners.size { 0 } else { j + 1 }
+  third = if j == next { (j + 1) % corners.size } else { j }
+  no_area_on_a_line(from, to, corners[i], corners[next], corners[third])
+  any_order(corners[i], corners[next], corners[third])
+}
+
+proof fn no_area_on_a_line(from: Point, to: Point, a: Point, b: Point, c: Point) {
+  require from != to
+  require twice_area(from, to, a) == 0
+    and twice_area(from, to, b) == 0
+    and twice_area(from, to, c) == 0
+  claim twice_area(a, b, c) == 0
+
+  prove twice_area(a, b, c) * (to.x - from.x) == 0
+  prove twice_area(a, b, c) * (to.y - from.y) == 0
+}
