@@ -64,10 +64,14 @@ pub fn Mesh.link_neighbors(edit self, should_try: fn(Size, Size) -> Bool) {
     floors.get_or_insert(polygon.floor, []).push(nearby.Item(id, polygon.outline))
   }
 
-  for _, items in floors {
-    nearby.each_pair(items, (a, b) => if should_try(a, b) {
+  for _, edit items in floors {
+    tree = nearby.Tree.of(edit items)
+    var pairs = tree.pairs()
+    while pairs.next() is some((a, b)) {
+      if not should_try(a, b) { continue }
+
       if @polygons[a].outline.overlaps(@polygons[b].outline) { fail Overlap { a, b } }
       @link(a, b)
-    })
+    }
   }
 }

@@ -1,7 +1,7 @@
 // Finds which outlines may touch, without comparing every pair. It keeps their bounding boxes in a
 // tree, which is halved at each level.
-import ./geometry { Coordinate }
-import ./outline { Outline }
+import ./geometry { Coordinate, Point, Segment }
+import ./outline { Outline, separates }
 
 data Bounds { left: Coordinate, bottom: Coordinate, right: Coordinate, top: Coordinate }
 
@@ -18,12 +18,30 @@ fn Bounds.touches(self, other: Bounds) -> Bool {
   @left <= other.right and other.left <= @right and @bottom <= other.top and other.bottom <= @top
 }
 
-pub type Item { id: Size, bounds: Bounds }
+spec fn Bounds.contains(self, other: Bounds) -> Bool {
+  @left <= other.left and other.right <= @right and @bottom <= other.bottom and other.top <= @top
+}
+
+spec fn Bounds.has(self, point: Point) -> Bool {
+  @left <= point.x <= @right and @bottom <= point.y <= @top
+}
+
+pub type Item { pub readonly id: Size, bounds: Bounds }
+
+pub spec fn Item.surrounds(self, outline: Outline) -> Bool {
+  every corner in outline.corners { @bounds.has(corner) }
+}
+
+pub spec fn Item.touches(self, other: Item) -> Bool { @bounds.touches(other.bounds) }
 
 pub fn Item.new(id: Size, outline: Outline) -> Item {
+  claim result.id == id and result.surrounds(outline)
+
   first = outline.corners[0]
   var bounds = Bounds { left: first.x, bottom: first.y, right: first.x, top: first.y }
-  for corner in outline.corners {
+  for at, corner in outline.corners {
+    invariant every done in outline.corners[..at] { bounds.has(done) }
+
     bounds =
       bounds.union(Bounds { left: corner.x, bottom: corner.y, right: corner.x, top: corner.y })
   }
@@ -31,11 +49,52 @@ pub fn Item.new(id: Size, outline: Outline) -> Item {
   Item { id, bounds }
 }
 
-type Contents = item(Size) | halves(Tree, Tree)
-type Tree { bounds: Bounds, contents: Contents }
+// Nothing is lost by passing over outlines whose boxes don't touch.
+pub proof fn far_boxes_never_meet(a: Item, b: Item, in_a: Outline, in_b: Outline) {
+  require a.surrounds(in_a) and b.surrounds(in_b) and not a.touches(b)
+  claim in_a.is_apart_from(in_b)
+  claim every part: Segment { not (in_a.runs_along(part) and in_b.runs_along(part)) }
 
-fn Tree.of(edit items: [Item]) -> Tree {
+  if a.bounds.right < b.bounds.left {
+    prove separates(
+      Point { x: a.bounds.right, y: 0 },
+      Point { x: a.bounds.right, y: 1 },
+      in_a,
+      in_b,
+    )
+  } else if b.bounds.right < a.bounds.left {
+    prove separates(Point { x: a.bounds.left, y: 1 }, Point { x: a.bounds.left, y: 0 }, in_a, in_b)
+  } else if a.bounds.top < b.bounds.bottom {
+    prove separates(Point { x: 1, y: a.bounds.top }, Point { x: 0, y: a.bounds.top }, in_a, in_b)
+  } else {
+    prove separates(
+      Point { x: 0, y: a.bounds.bottom },
+      Point { x: 1, y: a.bounds.bottom },
+      in_a,
+      in_b,
+    )
+  }
+}
+
+type Contents = item(Size) | halves(Tree, Tree)
+
+pub type Tree { bounds: Bounds, contents: Contents }
+  claim if @contents is :halves(low, high) {
+    @bounds.contains(low.bounds) and @bounds.contains(high.bounds)
+  }
+
+pub spec fn Tree.has(self, item: Item) -> Bool {
+  claim if result { @bounds.contains(item.bounds) }
+
+  match @contents {
+    :item(id) => item.id == id and item.bounds == @bounds
+    :halves(low, high) => low.has(item) or high.has(item)
+  }
+}
+
+pub fn Tree.of(edit items: [Item]) -> Tree {
   require not items.is_empty()
+  claim every item in old items { result.has(item) }
 
   if items is [only] {
     return Tree { bounds: only.bounds, contents: :item(only.id) }
@@ -66,30 +125,70 @@ fn spread(items: [Item], position: fn(Item) -> Int) -> Int {
   high - low
 }
 
-fn Tree.each_pair_within<E>(self, visit: fn(Size, Size) fails E) {
-  :halves(low, high) = @contents else return
-  low.each_pair_within(visit)
-  high.each_pair_within(visit)
-  low.each_pair_with(high, visit)
-}
+// Somewhere to look for two items.
+type Search = within(read Tree) | between(read Tree, read Tree)
 
-fn Tree.each_pair_with<E>(self, other: Tree, visit: fn(Size, Size) fails E) {
-  if not @bounds.touches(other.bounds) { return }
-
-  match @contents {
-    :halves(low, high) => {
-      // The trees swap places, so that they take turns to be split.
-      other.each_pair_with(low, visit)
-      other.each_pair_with(high, visit)
-    }
-    :item(id) => match other.contents {
-      :halves(_, _) => other.each_pair_with(self, visit)
-      :item(other_id) => visit(min(id, other_id), max(id, other_id))
-    }
+spec fn Search.covers(self, a: Item, b: Item) -> Bool {
+  match self {
+    :within(tree) => tree.has(a) and tree.has(b)
+    :between(one, other) => (one.has(a) and other.has(b)) or (one.has(b) and other.has(a))
   }
 }
 
-// Visits the ids of every two items whose bounding boxes touch or overlap, once, lower id first.
-pub fn each_pair<E>(take items: List<Item>, visit: fn(Size, Size) fails E) {
-  if not items.is_empty() { Tree.of(edit items).each_pair_within(visit) }
+// The ids of every two items whose bounding boxes touch or overlap, once, lower id first. They're
+// found one at a time, since a drawing can have far more of them than it has links.
+pub type Pairs { stack: List<Search> }
+
+pub spec fn Pairs.will_give(self, a: Item, b: Item) -> Bool {
+  a.id < b.id and a.touches(b) and any search in @stack { search.covers(a, b) }
+}
+
+pub fn Tree.pairs(self) -> Pairs {
+  claim every a: Item {
+    every b: Item {
+      if @has(a) and @has(b) and a.id < b.id and a.touches(b) { result.will_give(a, b) }
+    }
+  }
+
+  Pairs { stack: [:within(self)] }
+}
+
+pub fn Pairs.next(edit self) -> (Size, Size)? {
+  // No pair is skipped.
+  claim every a: Item {
+    every b: Item {
+      if (old self).will_give(a, b) {
+        result is some(ids) and (ids == (a.id, b.id) or @will_give(a, b))
+      }
+    }
+  }
+
+  loop {
+    invariant every a: Item {
+      every b: Item {
+        if (old self).will_give(a, b) { @will_give(a, b) }
+      }
+    }
+
+    match try @stack.pop() {
+      :within(tree) => if tree.contents is :halves(low, high) {
+        @stack.push(:between(low, high))
+        @stack.push(:within(high))
+        @stack.push(:within(low))
+      }
+      :between(one, other) => if one.bounds.touches(other.bounds) {
+        match one.contents {
+          :halves(low, high) => {
+            // The trees swap places, so that they take turns to be split.
+            @stack.push(:between(other, high))
+            @stack.push(:between(other, low))
+          }
+          :item(id) => match other.contents {
+            :halves(_, _) => @stack.push(:between(other, one))
+            :item(other_id) => return (min(id, other_id), max(id, other_id))
+          }
+        }
+      }
+    }
+  }
 }

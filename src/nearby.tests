@@ -15,6 +15,11 @@ test "the tree finds the same pairs as comparing them all" (boxes: List<(Cell, C
     }
   }
 
-  each_pair(items, (a, b) => found.push((a, b)))
+  if not items.is_empty() {
+    tree = Tree.of(edit items)
+    var pairs = tree.pairs()
+    while pairs.next() is some((a, b)) { found.push((a, b)) }
+  }
+
   expect found.sorted() == expected.sorted()
 }
