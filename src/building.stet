@@ -1,7 +1,7 @@
 // Tiles that have been connected at their edges. The connections are found whenever tiles are
 // loaded, and are never saved.
 import ./mesh { Link, Mesh, Overlap }
-import ./polygon { Name, Polygon }
+import ./polygon { Name }
 import ./tile { Tile, TileName }
 
 // What a polygon is called across the building, as in 101/living:2.
@@ -22,27 +22,14 @@ pub Clash is Shown {
 }
 
 pub fn Building.join(tiles: [Tile]) -> Building {
-  var polygons = List<Polygon>(), places = List<Place>()
+  var meshes = List<read Mesh>(), places = List<Place>()
   for tile in tiles {
-    polygons.extend(tile.mesh.polygons)
+    meshes.push(tile.mesh)
     for label in tile.labels() { places.push(Place { tile: tile.name, label }) }
   }
 
-  var mesh = Mesh.unlinked(polygons), first = 0
-  for tile in tiles {
-    for from, links in tile.mesh.links {
-      for link in links {
-        if from < link.to { mesh.link(first + from, first + link.to) }
-      }
-    }
-
-    first += tile.mesh.polygons.size
-  }
-
   // Tiles can't overlap, so an edge that two of them share is where a portal of each one meets.
-  mesh.link_neighbors((a, b) => places[a].tile != places[b].tile) catch Overlap { a, b } {
-    fail Clash { a: places[a], b: places[b] }
-  }
+  mesh = Mesh.join(meshes) catch Overlap { a, b, .. } { fail Clash { a: places[a], b: places[b] } }
 
   Building { mesh, places }
 }

@@ -1,4 +1,5 @@
 import ./helpers { room }
+import ./polygon { Polygon }
 
 fn Building.describe(self, tile: Str) -> List<Text> {
   @connections(tile).map(each => "{each.inside} {each.outside} {each.link.width}")

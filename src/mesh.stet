@@ -1,7 +1,8 @@
 // Polygons and the links between them. Every link in the program is made here.
 import ./geometry { Segment }
 import ./nearby
-import ./polygon { Floor, Polygon }
+import ./outline { apart_both_ways }
+import ./polygon { Polygon }
 
 // `to` is a position in the mesh's polygons.
 pub data Link { to: Size, opening: Segment, width: Int }
@@ -10,23 +11,31 @@ pub type Mesh { pub readonly polygons: List<Polygon>, pub readonly links: List<L
   claim @links.size == @polygons.size
 
   // Polygons are linked only where their edges share a positive length on the same floor.
-  claim every from, links in @links {
-    every link in links {
-      link.to < @polygons.size
-        and link.to != from
-        and is_true_to(link, @polygons[from], @polygons[link.to])
-    }
-  }
+  claim are_true(@links, @polygons)
 
   // Every link works both ways.
-  claim every from, links in @links {
-    every link in links {
-      any back in @links[link.to] {
-        back.to == from and back.opening == link.opening and back.width == link.width
-      }
-    }
+  claim work_both_ways(@links)
+
+  // No link is there twice.
+  claim have_no_repeats(@links)
+
+  // Polygons on one floor don't overlap, and wherever their edges share a length, they're linked.
+  claim every a in 0..@polygons.size {
+    every b in 0..@polygons.size { a == b or is_settled(a, b, @links, @polygons) }
   }
 
+spec fn are_true(links: [List<Link>], polygons: [Polygon]) -> Bool {
+  every from, own in links {
+    every link in own {
+      from < polygons.size
+        and link.to < polygons.size
+        and link.to != from
+        and is_true_to(link, polygons[from], polygons[link.to])
+    }
+  }
+}
+
+// The opening is all that the two share, and the width is its length, rounded down.
 pub spec fn is_true_to(link: Link, a: Polygon, b: Polygon) -> Bool {
   a.floor == b.floor
     and a.outline.runs_along(link.opening)
@@ -34,44 +43,228 @@ pub spec fn is_true_to(link: Link, a: Polygon, b: Polygon) -> Bool {
     and link.width >= 1
     and link.opening.is_at_least(link.width)
     and not link.opening.is_at_least(link.width + 1)
+    and every part: Segment {
+      if share(a, b, part) { part.is_part_of(link.opening.start, link.opening.end) }
+    }
 }
 
-pub fn Mesh.unlinked(take polygons: List<Polygon>) -> Mesh {
+pub spec fn share(a: Polygon, b: Polygon, part: Segment) -> Bool {
+  a.floor == b.floor and a.outline.runs_along(part) and b.outline.runs_along(part)
+}
+
+spec fn work_both_ways(links: [List<Link>]) -> Bool {
+  every from, own in links {
+    every link in own {
+      link.to < links.size and any back in links[link.to] {
+        back.to == from and back.opening == link.opening and back.width == link.width
+      }
+    }
+  }
+}
+
+spec fn have_no_repeats(links: [List<Link>]) -> Bool {
+  every own in links {
+    every j in 0..own.size {
+      every i in 0..j { own[i].to != own[j].to }
+    }
+  }
+}
+
+spec fn is_linked(a: Int, b: Int, links: [List<Link>]) -> Bool {
+  0 <= a < links.size and any link in links[a] { link.to == b }
+}
+
+spec fn are_apart(a: Polygon, b: Polygon) -> Bool {
+  a.floor != b.floor or a.outline.is_apart_from(b.outline)
+}
+
+spec fn meet(a: Polygon, b: Polygon) -> Bool {
+  any part: Segment { share(a, b, part) }
+}
+
+spec fn is_settled(a: Int, b: Int, links: [List<Link>], polygons: [Polygon]) -> Bool {
+  0 <= a < polygons.size
+    and 0 <= b < polygons.size
+    and are_apart(polygons[a], polygons[b])
+    and if meet(polygons[a], polygons[b]) { is_linked(a, b, links) }
+}
+
+// The two at these positions have area in common.
+pub data Overlap { a: Size, b: Size, among: List<Polygon> }
+
+// Fails if two polygons overlap.
+pub fn Mesh.of(take polygons: List<Polygon>) -> Mesh {
+  claim if succeeds { result.polygons == old polygons }
+
+  groups = List.filled_by(polygons.size, at => Size(at))
+  Draft.unlinked(polygons).finish(groups)
+}
+
+// The same as `Mesh.of` all their polygons, but it doesn't search inside each mesh again.
+pub fn Mesh.join(meshes: [read Mesh]) -> Mesh {
+  claim if succeeds { result.polygons == meshes.flat_map(mesh => mesh.polygons) }
+
+  var draft = Draft.unlinked([]), groups = List<Size>()
+  for at, mesh in meshes {
+    invariant draft.polygons == meshes[..at].flat_map(each => each.polygons)
+    invariant draft.is_settled_within(groups) and every group in groups { group < at }
+
+    draft.add(mesh)
+    groups.grow_to(draft.polygons.size, at)
+  }
+
+  draft.finish(groups)
+}
+
+// A mesh that may still lack some links.
+type Draft { polygons: List<Polygon>, links: List<List<Link>> }
+  claim @links.size == @polygons.size
+  claim are_true(@links, @polygons)
+  claim work_both_ways(@links)
+  claim have_no_repeats(@links)
+
+fn Draft.unlinked(take polygons: List<Polygon>) -> Draft {
   links = List.filled(polygons.size, List<Link>())
-  Mesh { polygons, links }
+  Draft { polygons, links }
 }
 
-// Links two polygons if they share a stretch of edge. Call it once for each pair.
-pub fn Mesh.link(edit self, a: Size, b: Size) {
+spec fn Draft.has_settled(self, a: Int, b: Int) -> Bool { is_settled(a, b, @links, @polygons) }
+
+spec fn Draft.keeps_links_of(self, earlier: Draft) -> Bool {
+  every a in 0..earlier.links.size {
+    every b in 0..earlier.links.size {
+      if is_linked(a, b, earlier.links) { is_linked(a, b, @links) }
+    }
+  }
+}
+
+// `groups` has a number for each polygon.
+spec fn Draft.is_settled_within(self, groups: [Size]) -> Bool {
+  groups.size == @polygons.size and every b in 0..groups.size {
+    every a in 0..b { groups[a] != groups[b] or @has_settled(a, b) }
+  }
+}
+
+// Links two polygons if they share a stretch of edge, and aren't linked yet.
+fn Draft.link(edit self, a: Size, b: Size) {
   require a < b < @polygons.size
+  proved require are_apart(@polygons[a], @polygons[b])
+  claim @polygons == old @polygons and @keeps_links_of(old self)
+  claim @has_settled(a, b)
 
   if @polygons[a].floor != @polygons[b].floor { return }
 
   opening = @polygons[a].outline.shared_with(@polygons[b].outline) else return
+  if @has_link(a, b) { return }
+
   width = opening.length()
   @links[a].push(Link { to: b, opening, width })
   @links[b].push(Link { to: a, opening, width })
 }
 
-// Two polygons, by position, that have area in common.
-pub data Overlap { a: Size, b: Size }
+// It looks from the side that has fewer links, since a corridor may have thousands.
+fn Draft.has_link(self, a: Size, b: Size) -> Bool {
+  require a < @links.size and b < @links.size
+  claim result == is_linked(a, b, @links) and result == is_linked(b, a, @links)
 
-// Links every two polygons that share a stretch of edge, among the pairs that `should_try` accepts.
-// Fails if such a pair overlaps.
-pub fn Mesh.link_neighbors(edit self, should_try: fn(Size, Size) -> Bool) {
-  var floors = Map<Floor, List<nearby.Item>>()
-  for id, polygon in @polygons {
-    floors.get_or_insert(polygon.floor, []).push(nearby.Item(id, polygon.outline))
+  (from, to) = if @links[a].size <= @links[b].size { (a, b) } else { (b, a) }
+  @links[from].any(link => link.to == to)
+}
+
+fn Draft.add(edit self, mesh: Mesh) {
+  claim @polygons == old @polygons + mesh.polygons and @keeps_links_of(old self)
+  claim every b in old @polygons.size..@polygons.size {
+    every a in old @polygons.size..b { @has_settled(a, b) }
   }
 
-  for _, edit items in floors {
-    tree = nearby.Tree.of(edit items)
-    var pairs = tree.pairs()
-    while pairs.next() is some((a, b)) {
-      if not should_try(a, b) { continue }
-
-      if @polygons[a].outline.overlaps(@polygons[b].outline) { fail Overlap { a, b } }
-      @link(a, b)
+  first = @polygons.size
+  @polygons.extend(mesh.polygons)
+  @links.grow_to(@polygons.size, [])
+  for from, links in mesh.links {
+    invariant @polygons == old @polygons + mesh.polygons and @keeps_links_of(old self)
+    invariant every b in first..@polygons.size {
+      every a in first..min(b, first + from) { @has_settled(a, b) }
     }
+
+    spec before = self
+    for at, link in links {
+      invariant @polygons == before.polygons and @keeps_links_of(before)
+      invariant every done in links[..at] {
+        if from < done.to { @has_settled(first + from, first + done.to) }
+      }
+
+      if from < link.to { @link(first + from, first + link.to) }
+    }
+  }
+}
+
+// Looks for links and overlaps between polygons of different groups.
+fn Draft.finish(take self, groups: [Size]) -> Mesh {
+  proved require @is_settled_within(groups)
+  claim if succeeds { result.polygons == old @polygons }
+
+  var draft = self
+  floors =
+    List.filled_by(draft.polygons.size, at => Size(at)).group_by(at => draft.polygons[at].floor)
+  for _, ids in floors {
+    invariant draft.polygons == old @polygons and draft.is_settled_within(groups)
+    invariant every b in 0..draft.polygons.size {
+      every a in 0..b {
+        _rest.has(draft.polygons[b].floor) or draft.has_settled(a, b)
+      }
+    }
+
+    draft.link_among(ids, groups)
+  }
+
+  prove every a in 0..draft.polygons.size {
+    every b in 0..a { draft.has_settled(a, b) }
+  } by {
+    prove draft.has_settled(b, a)
+    apart_both_ways(draft.polygons[b].outline, draft.polygons[a].outline)
+  }
+
+  Draft { polygons, links } = take draft
+  Mesh { polygons, links }
+}
+
+fn Draft.link_among(edit self, ids: [Size], groups: [Size]) {
+  require not ids.is_empty()
+  proved require @is_settled_within(groups) and every id in ids { id < @polygons.size }
+  claim @polygons == old @polygons and @keeps_links_of(old self)
+  claim if succeeds {
+    every b in ids {
+      every a in ids { a >= b or @has_settled(a, b) }
+    }
+  }
+
+  var items = ids.map(id => nearby.Item(id, @polygons[id].outline))
+  spec boxes = items
+  tree = nearby.Tree.of(edit items)
+  var pairs = tree.pairs()
+  prove every a in boxes {
+    every b in boxes {
+      if a.id < b.id and not a.touches(b) { @has_settled(a.id, b.id) }
+    }
+  } by {
+    nearby.far_boxes_never_meet(a, b, @polygons[a.id].outline, @polygons[b.id].outline)
+  }
+
+  loop {
+    invariant @polygons == old @polygons and @keeps_links_of(old self)
+    invariant every a in boxes {
+      every b in boxes {
+        a.id >= b.id or @has_settled(a.id, b.id) or pairs.will_give(a, b)
+      }
+    }
+
+    (a, b) = pairs.next() else break
+    if groups[a] == groups[b] { continue }
+
+    if @polygons[a].outline.overlaps(@polygons[b].outline) {
+      fail Overlap { a, b, among: @polygons }
+    }
+
+    @link(a, b)
   }
 }

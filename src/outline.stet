@@ -59,7 +59,9 @@ fn goes_round_once(corners: [Point]) -> Bool {
   }
 }
 
-fn Outline.corner_after(self, at: Size) -> Point { @corners[(at + 1) % @corners.size] }
+fn Outline.corner_after(self, at: Size) -> Point {
+  @corners[if at + 1 == @corners.size { 0 } else { at + 1 }]
+}
 
 // The edge from this corner to the next.
 pub fn Outline.edge(self, at: Size) -> Segment {

@@ -1,16 +1,9 @@
 import ./helpers { room }
-import ./polygon { Polygon }
-
-fn linked(polygons: [Polygon]) -> Mesh {
-  var mesh = Mesh.unlinked(copy polygons)
-  mesh.link_neighbors((_, _) => true)
-  mesh
-}
 
 fn Routes.visits(self, goal: Size) -> List<Size> { @steps_to(goal).map(step => step.link.to) }
 
 test "a route goes the long way round to avoid a narrow opening" {
-  mesh = linked([
+  mesh = Mesh.of([
     room("hall", (0, 0), (10, 10)),
     room("kitchen", (10, 7), (20, 20)),
     room("living", (0, 10), (10, 20)),
@@ -27,7 +20,7 @@ type Width = Int where 0 <= it <= 5
 
 // Rows of three bricks, each 4 long, with every row shifted so that the openings differ.
 test "routes are as short as a slow search finds" (shifts: [Shift; 4], first: u8, width: Width) {
-  mesh = linked(List.filled_by(12, at => {
+  mesh = Mesh.of(List.filled_by(12, at => {
     left = at % 3 * 4 + shifts[at / 3]
     room("r", (left, at / 3 * 2), (left + 4, at / 3 * 2 + 2))
   }))

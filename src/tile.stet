@@ -36,9 +36,8 @@ pub fn Tile.bake(name: TileName, take polygons: List<Polygon>) -> Tile {
   require every polygon in polygons { polygon.floor == polygons[0].floor }
 
   floor = polygons.first()?.floor else fail Fault.empty
-  var mesh = Mesh.unlinked(polygons)
-  mesh.link_neighbors((_, _) => true) catch Overlap { a, b } {
-    labels = label_all(mesh.polygons)
+  mesh = Mesh.of(polygons) catch Overlap { a, b, among } {
+    labels = label_all(among)
     fail Fault.overlap(labels[a], labels[b])
   }
 
