@@ -13,6 +13,7 @@ pub Place is Shown {
 
 // `places` is in the same order as the mesh's polygons.
 pub type Building { pub readonly mesh: Mesh, pub readonly places: List<Place> }
+  claim @places.size == @mesh.polygons.size
 
 // Polygons of two tiles that have area in common.
 pub data Clash { a: Place, b: Place }
@@ -22,10 +23,23 @@ pub Clash is Shown {
 }
 
 pub fn Building.join(tiles: [Tile]) -> Building {
+  // It has each tile's polygons, under that tile's name.
+  claim if succeeds {
+    result.mesh.polygons == tiles.flat_map(tile => tile.mesh.polygons)
+      and result.places.map(place => place.tile)
+        == tiles.flat_map(tile => name_for_each_polygon(tile))
+  }
+
   var meshes = List<read Mesh>(), places = List<Place>()
-  for tile in tiles {
+  for at, tile in tiles {
+    invariant meshes.flat_map(each => each.polygons)
+      == tiles[..at].flat_map(each => each.mesh.polygons)
+    invariant places.map(place => place.tile)
+      == tiles[..at].flat_map(each => name_for_each_polygon(each))
+    invariant places.size == meshes.flat_map(each => each.polygons).size
+
     meshes.push(tile.mesh)
-    for label in tile.labels() { places.push(Place { tile: tile.name, label }) }
+    places.append(places_in(tile))
   }
 
   // Tiles can't overlap, so an edge that two of them share is where a portal of each one meets.
@@ -33,6 +47,14 @@ pub fn Building.join(tiles: [Tile]) -> Building {
 
   Building { mesh, places }
 }
+
+fn places_in(tile: Tile) -> List<Place> {
+  claim result.map(place => place.tile) == name_for_each_polygon(tile)
+
+  tile.labels().map(label => Place { tile: tile.name, label })
+}
+
+spec fn name_for_each_polygon(tile: Tile) -> [TileName] { tile.mesh.polygons.map(_ => tile.name) }
 
 // A link that leaves a tile.
 pub data Connection { inside: Place, outside: Place, link: Link }
@@ -58,9 +80,17 @@ pub fn Building.neighbors(self, tile: Str) -> Set<TileName> {
 // The polygons of one tile that have one name are one room.
 pub data Room { tile: TileName, name: Name }
 
-// It's none for a door.
-pub fn Building.room_of(self, polygon: Size) -> Room? {
+// Doors are in no room.
+pub spec fn Building.is_in(self, polygon: Int, room: Room) -> Bool {
+  0 <= polygon < @places.size
+    and @mesh.polygons[polygon].kind is :room
+    and @mesh.polygons[polygon].name == room.name
+    and @places[polygon].tile == room.tile
+}
+
+fn Building.room_of(self, polygon: Size) -> Room? {
   require polygon < @places.size
+  claim every room: Room { (result == room) == @is_in(polygon, room) }
 
   if @mesh.polygons[polygon].kind is :door { return none }
   Room { tile: @places[polygon].tile, name: @mesh.polygons[polygon].name }
@@ -68,8 +98,18 @@ pub fn Building.room_of(self, polygon: Size) -> Room? {
 
 // In the order that their first polygons were drawn.
 pub fn Building.rooms(self) -> List<Room> {
+  claim every room: Room {
+    result.has(room) == any at in 0..@places.size { @is_in(at, room) }
+  }
+
+  claim result.all_distinct(room => room)
+
   var rooms = Set<Room>()
   for at in 0..@places.size {
+    invariant every room: Room {
+      rooms.has(room) == any done in 0..at { @is_in(done, room) }
+    }
+
     if @room_of(at) is some(room) { rooms.add(room) }
   }
 
@@ -78,10 +118,44 @@ pub fn Building.rooms(self) -> List<Room> {
 
 // For each room that any of these polygons is in, the first such one, in the order of `rooms`.
 pub fn Building.first_in_each_room(self, polygons: [Size]) -> List<Size> {
+  // No room is left out.
+  claim every polygon in polygons {
+    every room: Room {
+      if @is_in(polygon, room) {
+        any first in result { @is_in(first, room) }
+      }
+    }
+  }
+
+  // Nothing else is listed.
+  claim every first in result {
+    any room: Room { @is_first_in(first, room, polygons) }
+  }
+
+  // No room is listed twice.
+  claim every j in 0..result.size {
+    every i in 0..j {
+      every room: Room { not (@is_in(result[i], room) and @is_in(result[j], room)) }
+    }
+  }
+
   var firsts = Map<Room, Size>()
-  for at in polygons {
-    if @room_of(at) is some(room) and not firsts.has(room) { firsts[room] = at }
+  for at, polygon in polygons {
+    invariant every room, first in firsts { @is_first_in(first, room, polygons) }
+    invariant every done in polygons[..at] {
+      every room: Room {
+        if @is_in(done, room) { firsts.has(room) }
+      }
+    }
+
+    if @room_of(polygon) is some(room) and not firsts.has(room) { firsts[room] = polygon }
   }
 
   @rooms().filter_map(room => firsts.get(room))
+}
+
+pub spec fn Building.is_first_in(self, polygon: Size, room: Room, polygons: [Size]) -> Bool {
+  @is_in(polygon, room) and any at in 0..polygons.size {
+    polygons[at] == polygon and every earlier in polygons[..at] { not @is_in(earlier, room) }
+  }
 }

@@ -34,6 +34,7 @@ pub Fault is Shown {
 
 pub fn Tile.bake(name: TileName, take polygons: List<Polygon>) -> Tile {
   require every polygon in polygons { polygon.floor == polygons[0].floor }
+  claim if succeeds { result.name == name and result.mesh.polygons == old polygons }
 
   floor = polygons.first()?.floor else fail Fault.empty
   mesh = Mesh.of(polygons) catch Overlap { a, b, among } {
@@ -65,6 +66,8 @@ fn check_names(mesh: Mesh) {
 
 // A room's first polygon goes by the room's name, and the others by NAME:2, NAME:3 and so on.
 fn label_all(polygons: [Polygon]) -> List<Text> {
+  claim result.size == polygons.size
+
   var counts = Map<Name, Int>(), labels = List<Text>()
   for polygon in polygons {
     edit count = counts.get_or_insert(polygon.name, 0)
