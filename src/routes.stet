@@ -20,18 +20,24 @@ pub spec fn is_route(steps: [Step], mesh: Mesh, start: Size, goal: Size, width: 
 
 type Arrival = not_reached | at_start | through(Step)
 
-// `arrivals` says how each of the mesh's polygons was first reached.
+// `arrivals` says how each of the mesh's polygons was first reached, and `distances` in how many
+// steps.
 pub type Routes {
   pub readonly mesh: read Mesh,
   pub readonly start: Size,
   pub readonly width: Int,
   pub readonly nearest_first: List<Size>,
   arrivals: List<Arrival>,
+  pub readonly distances: ProofOnly<List<Size>>,
 }
   claim lists_reached(@nearest_first, @arrivals)
   claim are_sound(@arrivals, @mesh, @start, @width)
+  claim count_steps(@distances, @arrivals)
+  claim are_in_order(@nearest_first, @distances)
   claim every from in 0..@arrivals.size {
-    if @arrivals[from] is not :not_reached { is_explored(from, @arrivals, @mesh, @width) }
+    if @arrivals[from] is not :not_reached {
+      is_explored(from, @arrivals, @distances, @mesh, @width)
+    }
   }
 
 spec fn are_sound(arrivals: [Arrival], mesh: Mesh, start: Size, width: Int) -> Bool {
@@ -56,10 +62,34 @@ spec fn lists_reached(list: [Size], arrivals: [Arrival]) -> Bool {
     }
 }
 
-// Everything one step away from this polygon has been reached.
-spec fn is_explored(from: Int, arrivals: [Arrival], mesh: Mesh, width: Int) -> Bool {
+spec fn count_steps(distances: [Size], arrivals: [Arrival]) -> Bool {
+  distances.size == arrivals.size and every at, arrival in arrivals {
+    match arrival {
+      :not_reached => true
+      :at_start => distances[at] == 0
+      :through(step) => step.from < distances.size and distances[at] == distances[step.from] + 1
+    }
+  }
+}
+
+spec fn are_in_order(list: [Size], distances: [Size]) -> Bool {
+  (every at in list { at < distances.size }) and every j in 0..list.size {
+    every i in 0..j { distances[list[i]] <= distances[list[j]] }
+  }
+}
+
+// Everything one step away from this polygon has been reached, in at most one more step.
+spec fn is_explored(
+  from: Int,
+  arrivals: [Arrival],
+  distances: [Size],
+  mesh: Mesh,
+  width: Int,
+) -> Bool {
   every link in mesh.links[from] {
-    if link.width >= width { arrivals[link.to] is not :not_reached }
+    if link.width >= width {
+      arrivals[link.to] is not :not_reached and distances[link.to] <= distances[from] + 1
+    }
   }
 }
 
@@ -71,26 +101,56 @@ pub fn search(mesh: Mesh, start: Size, width: Int) -> Routes {
   var arrivals = List.filled(mesh.links.size, Arrival.not_reached)
   arrivals[start] = :at_start
   var queue: List<Size> = [start], next = 0
+  spec var distances = mesh.links.map(_ => Size(0))
   while next < queue.size {
     // Each polygon was reached by a real step, and is either explored or still in the queue.
     invariant are_sound(arrivals, mesh, start, width)
     invariant lists_reached(queue, arrivals)
+    invariant count_steps(distances, arrivals) and are_in_order(queue, distances)
     invariant every at in 0..arrivals.size {
       if arrivals[at] is not :not_reached {
-        queue[next..].has(at) or is_explored(at, arrivals, mesh, width)
+        queue[next..].has(at) or is_explored(at, arrivals, distances, mesh, width)
       }
     }
 
+    // The queue is at most one step ahead of the polygon at its front.
+    invariant every at in queue { distances[at] < queue.size }
+    invariant every at in queue {
+      next == queue.size or distances[at] <= distances[queue[next]] + 1
+    }
+
+    spec earlier = arrivals
+    spec farther = distances[queue[next]] + 1
     explore(queue[next], mesh, width, edit arrivals, edit queue)
+    spec distances = range_list(0, arrivals.size)
+      .map(at => if earlier[at] is :not_reached { Size(farther) } else { distances[at] })
     next += 1
   }
 
-  Routes { mesh, start, width, nearest_first: queue, arrivals }
+  Routes { mesh, start, width, nearest_first: queue, arrivals, distances: proof_only(distances) }
 }
 
 fn explore(from: Size, mesh: Mesh, width: Int, edit arrivals: [Arrival], edit queue: List<Size>) {
   require from < arrivals.size and arrivals.size == mesh.links.size
-  claim is_explored(from, arrivals, mesh, width)
+  claim every link in mesh.links[from] {
+    if link.width >= width { arrivals[link.to] is not :not_reached }
+  }
+
+  // All that changes is that some new polygons are reached from this one, and join the queue.
+  claim arrivals.size == old arrivals.size and (old queue).is_prefix_of(queue)
+  claim every at in 0..arrivals.size {
+    if queue[old queue.size..].has(at) {
+      (old arrivals)[at] is :not_reached
+        and arrivals[at] is :through(step)
+        and step.from == from
+        and step.link.to == at
+        and can_take(step, mesh, width)
+    } else {
+      arrivals[at] == (old arrivals)[at]
+    }
+  }
+
+  claim every at in queue[old queue.size..] { at < arrivals.size }
 
   for link in mesh.links[from] {
     if link.width >= width and arrivals[link.to] is :not_reached {
@@ -109,6 +169,7 @@ pub fn Routes.reaches(self, goal: Size) -> Bool {
 pub fn Routes.steps_to(self, goal: Size) -> List<Step> {
   require goal < @mesh.links.size and @reaches(goal)
   claim is_route(result, @mesh, @start, goal, @width)
+  claim result.size == @distances[goal]
 
   // A route never uses an opening narrower than the requested width, going by the corners.
   claim every step in result { step.link.opening.is_at_least(@width) }
@@ -117,6 +178,7 @@ pub fn Routes.steps_to(self, goal: Size) -> List<Step> {
   while @arrivals[at] is :through(step) {
     invariant at < @arrivals.size and @reaches(at)
     invariant is_route(steps.reversed(), @mesh, at, goal, @width)
+    invariant steps.size + @distances[at] == @distances[goal]
 
     steps.push(step)
     at = step.from
@@ -125,10 +187,11 @@ pub fn Routes.steps_to(self, goal: Size) -> List<Step> {
   steps.reversed()
 }
 
-// Wherever there's a route, the search gets there.
+// Wherever there's a route, the search gets there, in no more steps.
 pub proof fn nothing_is_missed(routes: Routes, steps: [Step], goal: Size) {
   require is_route(steps, routes.mesh, routes.start, goal, routes.width)
   claim routes.reaches(goal) and routes.nearest_first.has(goal)
+  claim routes.distances[goal] <= steps.size
 
   if steps.last() is some(last) {
     nothing_is_missed(routes, steps[..steps.size - 1], last.from)
