@@ -4,8 +4,8 @@ import system
 import ./building { Building }
 import ./drawing
 import ./folder { Damaged }
+import ./listing { print_routes }
 import ./report
-import ./routes
 import ./tile { Tile, TileName }
 
 // A drawing, a building or a request that's wrong, as opposed to a file that can't be accessed.
@@ -45,6 +45,9 @@ pub fn show(target: Path, name: Str) {
 }
 
 pub fn reach(target: Path, from: Str, width: Int) {
+  claim before print_routes(_, _, used) { used == width }
+  claim if succeeds { print_routes.calls.size == 1 }
+
   (name, some(label)) = from.cut('/')
     else fail Refusal { message: "expected TILE/ROOM to start from, not {from}" }
 
@@ -52,13 +55,7 @@ pub fn reach(target: Path, from: Str, width: Int) {
   start = floor.places.find_where(place => place.tile == name and place.label == label)
     else fail Refusal { message: "{name} has no room named {label}" }
 
-  found = routes.search(floor.mesh, start, width)
-  goals = floor.first_in_each_room(found.nearest_first)
-  for goal in goals {
-    Console.print(report.route_line(floor, goal, found.steps_to(goal)))
-  }
-
-  Console.print(report.reach_summary(floor, goals.size, width))
+  print_routes(floor, start, width)
 }
 
 pub fn replace_tile(target: Path, name: Str, source: Path, allow_disconnect: Bool) {

@@ -89,6 +89,33 @@ spec fn is_settled(a: Int, b: Int, links: [List<Link>], polygons: [Polygon]) -> 
     and if meet(polygons[a], polygons[b]) { is_linked(a, b, links) }
 }
 
+// By the corners alone, there's an opening of at least this width between the two.
+pub spec fn can_pass(a: Polygon, b: Polygon, width: Int) -> Bool {
+  any part: Segment { share(a, b, part) and part.is_at_least(width) }
+}
+
+pub proof fn every_opening_is_a_link(mesh: Mesh, a: Size, b: Size, width: Int) {
+  require a != b and a < mesh.polygons.size and b < mesh.polygons.size
+  require can_pass(mesh.polygons[a], mesh.polygons[b], width)
+  claim any link in mesh.links[a] { link.to == b and link.width >= width }
+
+  prove is_settled(a, b, mesh.links, mesh.polygons)
+  prove every link in mesh.links[a] {
+    every part: Segment {
+      if link.to == b
+          and share(mesh.polygons[a], mesh.polygons[b], part)
+          and part.is_at_least(width) {
+        link.width >= width
+      }
+    }
+  } by {
+    geometry.no_shorter_than_its_part(link.opening, part, width)
+    if link.width < width {
+      geometry.at_least_anything_less(link.opening, width, link.width + 1)
+    }
+  }
+}
+
 // The two at these positions have area in common.
 pub data Overlap { a: Size, b: Size, among: List<Polygon> }
 

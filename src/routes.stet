@@ -1,5 +1,7 @@
 // Finds where someone can walk from one polygon, through openings of at least some width.
-import ./mesh { Link, Mesh }
+import ./geometry { at_least_anything_less }
+import ./mesh { Link, Mesh, can_pass, every_opening_is_a_link }
+import ./polygon { Polygon }
 
 pub data Step { from: Size, link: Link }
 
@@ -172,7 +174,9 @@ pub fn Routes.steps_to(self, goal: Size) -> List<Step> {
   claim result.size == @distances[goal]
 
   // A route never uses an opening narrower than the requested width, going by the corners.
-  claim every step in result { step.link.opening.is_at_least(@width) }
+  claim every step in result { step.link.opening.is_at_least(@width) } by {
+    at_least_anything_less(step.link.opening, step.link.width, @width)
+  }
 
   var steps = List<Step>(), at = goal
   while @arrivals[at] is :through(step) {
@@ -195,5 +199,35 @@ pub proof fn nothing_is_missed(routes: Routes, steps: [Step], goal: Size) {
 
   if steps.last() is some(last) {
     nothing_is_missed(routes, steps[..steps.size - 1], last.from)
+  }
+}
+
+// Some polygons that one could walk through in turn, going by their corners and not by any links.
+pub spec fn is_walk(
+  walk: [Size],
+  polygons: [Polygon],
+  start: Size,
+  goal: Size,
+  width: Int,
+) -> Bool {
+  not walk.is_empty()
+    and walk[0] == start
+    and walk[walk.size - 1] == goal
+    and (every at in walk { at < polygons.size })
+    and every at in 1..walk.size { can_pass(polygons[walk[at - 1]], polygons[walk[at]], width) }
+}
+
+// The same holds for any walk that the drawing allows.
+pub proof fn no_walk_is_missed(routes: Routes, walk: [Size], goal: Size) {
+  require is_walk(walk, routes.mesh.polygons, routes.start, goal, routes.width)
+  claim routes.reaches(goal) and routes.nearest_first.has(goal)
+  claim routes.distances[goal] < walk.size
+
+  if walk.size > 1 {
+    before = walk[walk.size - 2]
+    no_walk_is_missed(routes, walk[..walk.size - 1], before)
+    if before != goal {
+      every_opening_is_a_link(routes.mesh, before, goal, routes.width)
+    }
   }
 }
