@@ -12,6 +12,10 @@ import ./tile { Tile, TileName }
 pub data Refusal { message: Text }
 
 pub fn bake(target: Path, source: Path) {
+  // A building is only written once its tiles are known to fit together.
+  claim before folder.create(to, tiles) { to == target and Building.join(tiles) returned _ }
+  claim never uses files except [files.read, folder.create]
+
   tiles = bake_drawing(source, _ => true)
   if tiles.is_empty() { fail Refusal { message: "{source} has no tiles" } }
 
@@ -60,8 +64,15 @@ pub fn reach(target: Path, from: Str, width: Int) {
 
 pub fn replace_tile(target: Path, name: Str, source: Path, allow_disconnect: Bool) {
   // Replacing one apartment leaves all other tiles' bytes unchanged.
-  claim before io.save(path, _, _) { path == folder.path_of(target, name) }
+  claim before io.save(path, _, _) { not path.is_valid() or folder.is_path_of(path, target, name) }
   claim never uses files except [files.read, io.lock, io.save]
+
+  // What it saves is the named tile, and only once that's known to fit its floor.
+  claim before folder.save_tile(_, tile) { tile.name == name and swap_in(_, tile) returned _ }
+  claim if succeeds { io.save returned _ }
+
+  // A refusal changes nothing.
+  claim if fails Refusal(_) | Damaged(_) { io.save never called }
 
   [new] = bake_drawing(source, each => each == name)
     else fail Refusal { message: "{source} has no tile named {name}" }
@@ -74,7 +85,7 @@ pub fn replace_tile(target: Path, name: Str, source: Path, allow_disconnect: Boo
     }
   }
 
-  folder.save_tile(target, name, new)
+  folder.save_tile(target, new)
   for line in report.replacement_lines(after, name, lost) { Console.print(line) }
 }
 
@@ -93,6 +104,10 @@ fn swap_in(take tiles: List<Tile>, new: Tile) -> (Building, List<TileName>) {
 }
 
 fn bake_drawing(source: Path, is_wanted: fn(Str) -> Bool) -> List<Tile> {
+  claim if succeeds {
+    every tile in result { is_wanted(tile.name) }
+  }
+
   text = io.read_text(source)
   drawing.parse(text)
       .filter(layout => is_wanted(layout.name))

@@ -34,6 +34,8 @@ pub fn parse(text: Str) -> List<Layout> {
 }
 
 pub fn Layout.bake(self) -> Tile {
+  claim if succeeds { result.name == @name }
+
   Tile.bake(@name, @polygons) catch fault {
     fail Mistake { line: @line, message: "tile {@name}: {fault}" }
   }

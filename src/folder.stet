@@ -3,7 +3,7 @@ import file_trees
 import io
 import system
 import ./polygon { Floor }
-import ./tile { Tile }
+import ./tile { Tile, TileName }
 import ./tile_file { Damage }
 
 const extension = ".tile"
@@ -16,6 +16,11 @@ pub Damaged is Shown {
 
 // The folder appears whole or not at all, and never takes the place of one that has files in it.
 pub fn create(folder: Path, tiles: [Tile]) {
+  claim before file_trees.save_tree_with(to, _, _) { to == folder }
+  claim before file_trees.TreeWriter.add_file(_, file, _, _) {
+    any tile in tiles { is_file_of(file, tile.name) }
+  }
+
   options = system.TreeOptions {
     max_total_bytes: Size.largest(),
     max_entries: Size.largest(),
@@ -26,10 +31,14 @@ pub fn create(folder: Path, tiles: [Tile]) {
   file_trees.save_tree_with(
     folder,
     options,
-    tree => for tile in tiles {
-      tree.add_file("{tile.name}{extension}", add => add(tile_file.encode(tile)))
-    },
+    tree => for tile in tiles { add_tile(edit tree, tile) },
   )
+}
+
+fn add_tile(edit tree: file_trees.TreeWriter, tile: Tile) {
+  claim before file_trees.TreeWriter.add_file(_, file, _, _) { is_file_of(file, tile.name) }
+
+  tree.add_file(file_name(tile.name), add => add(tile_file.encode(tile)))
 }
 
 // Readers share this lock, so that none of them sees tiles from both before and after a change.
@@ -45,11 +54,38 @@ pub fn tile_names(folder: Path) -> List<Text> {
   names
 }
 
-pub fn path_of(folder: Path, name: Str) -> Path { "{folder}/{name}.tile" }
+// The name that FORMAT.md gives a tile's file.
+spec fn is_file_of(file: [u8], name: [u8]) -> Bool { file == name + ".tile" }
+
+fn file_name(name: Str) -> Text {
+  claim is_file_of(result, name)
+
+  "{name}{extension}"
+}
+
+// The path leads into the folder, and then to the file that `create` wrote for this name.
+pub spec fn is_path_of(path: Path, folder: Path, name: [u8]) -> Bool {
+  path.bytes.starts_with("/") == folder.bytes.starts_with("/")
+    and system.components_of(path.bytes) == system.components_of(folder.bytes) + [name + ".tile"]
+}
+
+fn path_of(folder: Path, name: Str) -> Path {
+  claim if succeeds and result.is_valid() and not name.has('/') { is_path_of(result, folder, name) }
+
+  folder.inside(file_name(name)) else fail io.error(folder, :invalid)
+}
+
+pub proof fn no_path_is_for_two_tiles(path: Path, folder: Path, a: TileName, b: TileName) {
+  claim if is_path_of(path, folder, a) and is_path_of(path, folder, b) { a == b }
+}
 
 // After a crash the file is the old tile or the new one, and never a part of either.
-pub fn save_tile(folder: Path, name: Str, tile: Tile) {
-  io.save(path_of(folder, name), tile_file.encode(tile))
+pub fn save_tile(folder: Path, tile: Tile) {
+  claim before io.save(path, bytes, _) {
+    (not path.is_valid() or is_path_of(path, folder, tile.name)) and bytes == tile_file.encode(tile)
+  }
+
+  io.save(path_of(folder, tile.name), tile_file.encode(tile))
 }
 
 pub fn read_tile(folder: Path, name: Str) -> Tile { decode(name, io.read(path_of(folder, name))) }

@@ -5,6 +5,9 @@ import system
 import ./commands { Refusal }
 import ./folder { Damaged }
 
+// No other command changes a file.
+claim never uses files except [files.read, folder.lock, commands.bake, commands.replace_tile]
+
 // Bakes apartment floors into linked tiles of walkable polygons.
 type Command =
   | bake(building: cli.File, drawing: cli.File)  // write a new folder of tiles from a drawing

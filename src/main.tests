@@ -144,6 +144,25 @@ test "replace reconnects a tile, changes no other, and can be undone" with scena
   })
 }
 
+test "tiles whose names are nearly the same each have their own file" with scenarios {
+  names = ["a", "a.", "a.tile", "a.tile.tile", "a.1", "a-1", "a_1", "a1", "a01"]
+  chosen = each(0..9)
+  with_drawings(() => {
+    for (file, room) in [("old.txt", "old"), ("new.txt", "new")] {
+      tiles = List.filled_by(9, x => "tile {names[x]}\nroom {room} {x},0 {x + 1},0 {x},1")
+      write_file(file, "floor 1\n{tiles.join("\n")}")
+    }
+
+    expect run_command("bake b old.txt").exit_code == 0
+    before = names.map(name => tile_bytes(name))
+    expect run_command("replace b/ {names[chosen]} new.txt").exit_code == 0
+    for at, name in names {
+      expect (tile_bytes(name) == before[at]) == (at != chosen)
+      expect run_command("show b {name}").stdout.contains("room new") == (at == chosen)
+    }
+  })
+}
+
 test "a layout that doesn't fit is refused, and changes nothing" with scenarios {
   with_building(() => {
     (original, others) = (tile_bytes("101"), other_tiles())
