@@ -35,6 +35,9 @@ test mistake_in {
   "room 0,0 1,0 1,1 0,1"                   => "3: a room needs a name, with no / : , or control characters"
   "room a 0,0 1,1"                         => "3: room a has no area"
   "room a 0,0 2,2 2,0 0,2"                 => "3: room a isn't convex"
+  "room a 0,0 1,0 0,1\ndoor a 1,0 1,1 0,1" => "2: tile A: a is both a room and a door"
+  "room a 0,0 1,0 0,1\nroom a 1,0 2,0 1,1" => "2: tile A: the polygons named a aren't all joined by their edges"
+  "room a 7"                               => "3: a corner is X,Y in whole numbers within 1,000,000,000 of 0, not 7"
   "room a 0.5,0"                           => "3: a corner is X,Y in whole numbers within 1,000,000,000 of 0, not 0.5,0"
   "room a 0,1000000001"                    => "3: a corner is X,Y in whole numbers within 1,000,000,000 of 0, not 0,1000000001"
 }

@@ -1,4 +1,5 @@
 // These tests run the real main on a simulated machine.
+import crc
 import server/scenarios {
   CommandResult, check_all_or_nothing, check_concurrent, read_file_bytes, run_command, write_file,
 }
@@ -55,6 +56,10 @@ test "bake writes nothing from a bad drawing" with scenarios {
 
 test "whatever fails, bake leaves the whole building or none of it" with scenarios {
   with_drawings(() => check_all_or_nothing("bake b tower.txt"))
+}
+
+test "of two bakes into one folder at once, one wins" with scenarios {
+  with_drawings(() => check_concurrent("bake b tower.txt", "bake b open-plan.txt"))
 }
 
 test "check accepts a baked building, and ignores other files" with scenarios {
@@ -192,6 +197,43 @@ test "a layout may give up its balcony if that's allowed" with scenarios {
   })
 }
 
+// The last number before the checksum is a coordinate of a portal.
+fn with_portal_moved(file: [u8]) -> List<u8> {
+  var changed = copy file[..file.size - 4]
+  changed[changed.size - 4] ^= 1
+  changed.put_le32(crc.crc32(0, changed))
+  changed
+}
+
+test "damage stops every command that needs the tile, until it's copied in afresh" with scenarios {
+  (name, has_good_checksum) = (each("101", "corridor-1", "201"), each(false, true))
+  with_building(() => {
+    good = tile_bytes(name)
+    write_file(
+      "b/{name}.tile",
+      if has_good_checksum { with_portal_moved(good) } else { good[..99] },
+    )
+    files = other_tiles() + [tile_bytes("101")]
+    expect run_command("check b").exit_code == 1
+
+    // Only the checksum of a tile on another floor is looked at.
+    for command in ["show b 101", "reach b 101/hall --width 1", "replace b 101 tower.txt"] {
+      outcome = run_command(command)
+      if name == "201" and has_good_checksum {
+        expect outcome.exit_code == 0
+      } else {
+        expect outcome.exit_code == 1 and outcome.stdout == ""
+        expect outcome.stderr.starts_with("walkthrough: {name}.tile is damaged: ")
+      }
+    }
+
+    expect other_tiles() + [tile_bytes("101")] == files
+    expect run_command("bake spare tower.txt").exit_code == 0
+    write_file("b/{name}.tile", read_file_bytes("spare/{name}.tile") else panic("it was baked"))
+    expect run_command("check b").exit_code == 0
+  })
+}
+
 test "whatever fails, replace leaves the old layout or the new one" with scenarios {
   with_building(() => {
     check_all_or_nothing("replace b 101 open-plan.txt", reads: ["check b", "show b 101"])
@@ -203,6 +245,7 @@ table Concurrent | arguments: Str {
   grow_101       | "replace b 101 grown.txt"
   grow_102       | "replace b 102 grown.txt"
   check          | "check b"
+  reach          | "reach b corridor-1/hall --width 800"
 }
 
 test "two commands at once act as if one ran after the other" with scenarios {

@@ -79,3 +79,28 @@ test "outlines overlap only if they have area in common" {
   wedge = drawn([(5, 15), (15, 5), (15, 15)])
   expect not room.overlaps(wedge) and not wedge.overlaps(room)
 }
+
+// The points of a grid 12 times as fine that are strictly inside the outline.
+fn Outline.fine_points(self) -> Set<Point> {
+  corners = @corners.map(corner => Point { x: corner.x * 12, y: corner.y * 12 })
+  Set.of(List.filled_by(24 * 24, at => Point { x: at / 24, y: at % 24 }).filter(point => {
+    every at in 0..corners.size {
+      turn(corners[at], corners[(at + 1) % corners.size], point) > 0
+    }
+  }))
+}
+
+// The claims would let every layout be refused as an overlap.
+test "on a small grid, slanted outlines overlap exactly when a point is inside both" {
+  var outlines = Set<Outline>()
+  for path in 0..9.pow(4) {
+    cells = List.filled_by(4, step => path / 9.pow(step) % 9)
+    outlines.add(drawn(cells.map(cell => (cell / 3, cell % 3))) catch _ { continue })
+  }
+
+  shapes = outlines.map(outline => (outline, outline.fine_points()))
+  expect shapes.size == 76 + 70  // The triangles, and the convex shapes with four corners.
+  for (a, in_a) in shapes {
+    for (b, in_b) in shapes { expect a.overlaps(b) == in_a.has_any(in_b) }
+  }
+}
