@@ -34,8 +34,6 @@ pub fn Building.join(tiles: [Tile]) -> Building {
   for at, tile in tiles {
     invariant meshes.flat_map(each => each.polygons)
       == tiles[..at].flat_map(each => each.mesh.polygons)
-    invariant places.map(place => place.tile)
-      == tiles[..at].flat_map(each => name_for_each_polygon(each))
     invariant places.size == meshes.flat_map(each => each.polygons).size
 
     meshes.push(tile.mesh)

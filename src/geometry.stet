@@ -102,6 +102,8 @@ proof fn one_line_through(part: Segment, a: Segment, b: Segment) {
 
     // Both segments are parallel to the part that they share.
     prove ax * py == ay * px and bx * py == by * px
+
+    // So both ends of one are on the other's line.
     prove ax * (b.start.y - a.start.y) == ay * (b.start.x - a.start.x)
     prove ax * (b.end.y - a.start.y) == ay * (b.end.x - a.start.x)
   }
@@ -126,7 +128,6 @@ pub proof fn no_shorter_than_its_part(whole: Segment, part: Segment, length: Int
 
   (px, py) = (part.end.x - part.start.x, (part.end.y - part.start.y).abs())
   (wx, wy) = (whole.end.x - whole.start.x, (whole.end.y - whole.start.y).abs())
-  prove 0 <= px <= wx and 0 <= py <= wy
   prove px * px <= wx * wx and py * py <= wy * wy
 }
 

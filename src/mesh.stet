@@ -99,7 +99,6 @@ pub proof fn every_opening_is_a_link(mesh: Mesh, a: Size, b: Size, width: Int) {
   require can_pass(mesh.polygons[a], mesh.polygons[b], width)
   claim any link in mesh.links[a] { link.to == b and link.width >= width }
 
-  prove is_settled(a, b, mesh.links, mesh.polygons)
   prove every link in mesh.links[a] {
     every part: Segment {
       if link.to == b
@@ -208,7 +207,6 @@ fn Draft.add(edit self, mesh: Mesh) {
   @polygons.extend(mesh.polygons)
   @links.grow_to(@polygons.size, [])
   for from, links in mesh.links {
-    invariant @polygons == old @polygons + mesh.polygons and @keeps_links_of(old self)
     invariant every b in first..@polygons.size {
       every a in first..min(b, first + from) { @has_settled(a, b) }
     }

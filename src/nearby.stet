@@ -39,9 +39,7 @@ pub fn Item.new(id: Size, outline: Outline) -> Item {
 
   first = outline.corners[0]
   var bounds = Bounds { left: first.x, bottom: first.y, right: first.x, top: first.y }
-  for at, corner in outline.corners {
-    invariant every done in outline.corners[..at] { bounds.has(done) }
-
+  for corner in outline.corners {
     bounds =
       bounds.union(Bounds { left: corner.x, bottom: corner.y, right: corner.x, top: corner.y })
   }

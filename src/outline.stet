@@ -106,17 +106,7 @@ pub fn Outline.shared_with(self, other: Outline) -> Segment? {
   }
 
   for mine in 0..@corners.size {
-    invariant every part: Segment {
-      every at in 0..mine { not (@has_on_edge(at, part) and other.runs_along(part)) }
-    }
-
     for theirs in 0..other.corners.size {
-      invariant every part: Segment {
-        every at in 0..theirs {
-          not (@has_on_edge(mine, part) and other.has_on_edge(at, part))
-        }
-      }
-
       if @edge(mine).shared_with(other.edge(theirs)) is some(stretch) {
         proof meet_at_one_edge(self, other, mine, theirs, stretch)
         return stretch
@@ -129,7 +119,7 @@ pub fn Outline.shared_with(self, other: Outline) -> Segment? {
 
 // Whether the two have any area in common. Touching isn't overlapping.
 pub fn Outline.overlaps(self, other: Outline) -> Bool {
-  claim result or @is_apart_from(other) by { apart_both_ways(other, self) }
+  claim result or @is_apart_from(other)
 
   not @has_edge_apart_from(other) and not other.has_edge_apart_from(self)
 }
@@ -142,7 +132,6 @@ fn Outline.has_edge_apart_from(self, other: Outline) -> Bool {
     next = @corner_after(at)
     if other.corners.all(point => turn(corner, next, point) <= 0) {
       proof lies_left_of_edge(self, at)
-      prove separates(corner, next, self, other)
       return true
     }
   }

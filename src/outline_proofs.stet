@@ -41,6 +41,7 @@ proof fn four_corners(corners: List<Point>, i: Int, j: Int, k: Int, l: Int) {
   claim twice_area(corners[i], corners[j], corners[l]) > 0
   claim twice_area(corners[i], corners[k], corners[l]) > 0
 
+  // The first corner sees all four in order.
   seen_from_first(corners, i, j)
   seen_from_first(corners, i, k)
   seen_from_first(corners, j, k)
@@ -81,7 +82,6 @@ proof fn sweep(o: Point, a: Point, b: Point, c: Point) {
 
   prove twice_area(o, a, c) * (b.x - o.x)
     == twice_area(o, a, b) * (c.x - o.x) + twice_area(o, b, c) * (a.x - o.x)
-  prove a.x > o.x and b.x > o.x
 }
 
 proof fn lies_left_of_edge(outline: Outline, at: Int) {
@@ -90,22 +90,6 @@ proof fn lies_left_of_edge(outline: Outline, at: Int) {
   claim every corner in outline.corners {
     twice_area(outline.corners[at], outline.corners[(at + 1) % outline.corners.size], corner) >= 0
   }
-
-  corners = outline.corners
-  next = (at + 1) % corners.size
-  prove next == if at + 1 == corners.size { 0 } else { at + 1 }
-  prove every k in 0..corners.size {
-    if k == at or k == next {
-      twice_area(corners[at], corners[next], corners[k]) == 0
-    } else {
-      twice_area(corners[at], corners[next], corners[k]) > 0
-    }
-  } by {
-    any_order(corners[at], corners[next], corners[k])
-  }
-
-  third = if at == 0 { 2 } else if next == 0 { 1 } else { 0 }
-  any_order(corners[at], corners[next], corners[third])
 }
 
 proof fn any_order(a: Point, b: Point, c: Point) {
@@ -116,18 +100,6 @@ proof fn any_order(a: Point, b: Point, c: Point) {
 
 pub proof fn apart_both_ways(a: Outline, b: Outline) {
   claim if a.is_apart_from(b) { b.is_apart_from(a) }
-
-  prove every from: Point {
-    every to: Point {
-      if separates(from, to, a, b) { separates(to, from, b, a) }
-    }
-  } by {
-    turned_round(from, to)
-  }
-}
-
-proof fn turned_round(from: Point, to: Point) {
-  claim every point: Point { twice_area(to, from, point) == -twice_area(from, to, point) }
 }
 
 // Outlines that are apart can only meet on the line between them, where each has just one edge.
@@ -207,8 +179,6 @@ proof fn one_edge_on_a_line(from: Point, to: Point, outline: Outline, i: Int, j:
 
   corners = outline.corners
   next = (i + 1) % corners.size
-  prove next == if i + 1 == corners.size { 0 } else { i + 1 }
-  prove (j + 1) % corners.size == if j + 1 == corners.size { 0 } else { j + 1 }
   third = if j == next { (j + 1) % corners.size } else { j }
   no_area_on_a_line(from, to, corners[i], corners[next], corners[third])
   any_order(corners[i], corners[next], corners[third])
