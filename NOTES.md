@@ -14,7 +14,7 @@
 
 ## Rules that must always hold
 1. Nobody walks through a wall or a ceiling: two polygons are linked only where their edges share a
-   positive length on the same floor. Wherever they do, they're linked.
+   positive length on the same floor. Wherever they do, they're linked once, along all of it.
 2. Every link works both ways, with the same width.
 3. Replacing one apartment leaves every other tile's bytes as they were.
 4. A route never uses an opening narrower than the width that was asked for.
@@ -35,7 +35,8 @@
   require a way through the apartment from one of them to another.
 - `reach` starts in one polygon, which for `101/living` is the first with that name. A room counts as
   reached once any of its polygons is. Seams inside a room are openings too.
-- `reach` lists rooms by their tile's file name, and then in the order that they were drawn.
+- `reach` lists rooms by their tile's file name, and then in the order that their first polygons
+  were drawn.
 - A tile's name has only A-Z, a-z, 0-9, `_`, `.` and `-`, and doesn't start with `.` or `-`. Two names
   in a drawing can't differ only in case. A room's or door's name has no space, `/`, `:`, `#`, `,` or
   control character.

@@ -56,23 +56,42 @@ a file that can't be read or written.
   `living:2` and so on.
 
 ## What's proved
-- Two polygons are linked only on the same floor, by an opening of positive length that lies along an
-  edge of each. The link's width is that opening's length, rounded down.
+**Links.** These hold in memory, for each tile and each floor that's baked or loaded.
+- Every polygon is convex, and no two on one floor overlap.
+- Two polygons are linked exactly when they're on the same floor and their edges share a positive
+  length. They're linked once, the opening is all that they share, and the width is its length,
+  rounded down.
 - Every link works both ways, with the same opening and width.
-- A route leads from its start to its goal, link by link, and never uses an opening narrower than
-  the requested width.
-- The search reaches every polygon that such a route leads to.
-- The only change that `replace` makes to files is a save to the path that it has for the named tile.
 
-The first two are about the links in memory, from which tiles are written and routes are found.
+The proofs stop at the polygons' corners. That those are the corners that were drawn, and that a
+valid shape or layout isn't refused, are only tested.
+
+**Routes.**
+- `reach` prints a line for every room that the corners let you walk to at the requested width, and
+  for no other room, no door and no room twice.
+- Each route leads from the start to its room, link by link, and never uses a narrower opening. No
+  other way into that room at that width has fewer openings.
+
+These start from the loaded floor and starting polygon, and stop at the steps that each line is made
+from. Picking that floor and polygon, the lines' text and order, and the last line's counts are only
+tested.
+
+**Files.**
+- `bake` names a tile's file NAME.tile, and writes nothing until the tiles are known to fit together.
+- The only change that `replace` makes is to save the named tile to NAME.tile in the building's
+  folder, which is no other tile's path. If it refuses a layout or a damaged tile, it saves nothing.
+- No other command changes a file.
+
+These are about paths, and not about what a disk does with them. A disk may ignore case, and that a
+drawing can't have two names that differ only in case is only tested.
 
 ## What's only tested
-- That every shared stretch of edge gets its link, at its full length.
-- That overlaps, and shapes that aren't convex, are refused.
-- Reading drawings, writing and reading tiles, their portals, and what the commands print. A separate
-  reader, written from FORMAT.md, has to find the same links and rooms.
-- That a route has the fewest openings, and that the search's polygons become the right list of rooms.
-- That `replace` reconnects the tile, and that the other files' bytes are the same afterward.
+- Reading drawings, writing and reading tiles, and their portals. A separate reader, written from
+  FORMAT.md, has to find the polygons and links that were drawn, on random floors with doors and with
+  rooms of several polygons. What the commands print is held against those too.
+- That `bake` writes every tile, and that after `replace` the other files' bytes are the same.
+- That `replace` refuses a layout that's on another floor or loses a neighbor.
+- That a damaged tile stops the commands that need it.
 - That a kill, a power cut or a failing disk leaves the old state or the new one, and that two
   commands at once take turns.
 

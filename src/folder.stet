@@ -75,12 +75,14 @@ fn path_of(folder: Path, name: Str) -> Path {
   folder.inside(file_name(name)) else fail io.error(folder, :invalid)
 }
 
+// So replacing one tile can't write over another.
 pub proof fn no_path_is_for_two_tiles(path: Path, folder: Path, a: TileName, b: TileName) {
   claim if is_path_of(path, folder, a) and is_path_of(path, folder, b) { a == b }
 }
 
 // After a crash the file is the old tile or the new one, and never a part of either.
 pub fn save_tile(folder: Path, tile: Tile) {
+  // A save to an invalid path just fails.
   claim before io.save(path, bytes, _) {
     (not path.is_valid() or is_path_of(path, folder, tile.name)) and bytes == tile_file.encode(tile)
   }

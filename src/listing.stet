@@ -29,6 +29,7 @@ pub fn print_routes(floor: Building, start: Size, width: Int) {
     every report.route_line(_, earlier, _) returned _ { not are_one_room(earlier, goal, floor) }
   }
 
+  // Each line that's made is printed.
   claim after report.route_line(_, _, _) returned line { Console.print(line) called }
 
   found = routes.search(floor.mesh, start, width)
