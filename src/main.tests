@@ -234,6 +234,16 @@ test "damage stops every command that needs the tile, until it's copied in afres
   })
 }
 
+test "an apartment whose file holds a tile of another floor isn't just left out" with scenarios {
+  with_building(() => {
+    write_file("b/101.tile", tile_bytes("201"))
+    write_file("both.txt", "floor 1\ntile 102\nroom r 0,1500 12000,1500 12000,8000 0,8000")
+    for command in ["reach b corridor-1/hall --width 800", "replace b 102 both.txt"] {
+      expect run_command(command) == refused("101.tile is damaged: it holds the tile 201")
+    }
+  })
+}
+
 test "whatever fails, replace leaves the old layout or the new one" with scenarios {
   with_building(() => {
     check_all_or_nothing("replace b 101 open-plan.txt", reads: ["check b", "show b 101"])
