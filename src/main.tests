@@ -6,6 +6,7 @@ import server/scenarios {
 
 const tower: [u8] = embed "../examples/tower.txt"
 const open_plan: [u8] = embed "../examples/open-plan.txt"
+const tower_tiles: List<Text> = ["corridor-1", "101", "balcony-101", "102", "corridor-2", "201"]
 
 fn with_drawings(scene: fn()) {
   scenarios.run(
@@ -33,7 +34,7 @@ test "bake writes a file for each tile, and won't write over a building" with sc
   with_drawings(() => {
     expect run_command("bake b tower.txt")
       == CommandResult { stdout: "baked 6 tiles, 15 polygons and 13 links\n" }
-    for name in ["corridor-1", "101", "balcony-101", "102", "corridor-2", "201"] {
+    for name in tower_tiles {
       expect read_file_bytes("b/{name}.tile") is some(file) and file.starts_with("WALK")
     }
 
@@ -240,6 +241,32 @@ test "an apartment whose file holds a tile of another floor isn't just left out"
     write_file("both.txt", "floor 1\ntile 102\nroom r 0,1500 12000,1500 12000,8000 0,8000")
     for command in ["reach b corridor-1/hall --width 800", "replace b 102 both.txt"] {
       expect run_command(command) == refused("101.tile is damaged: it holds the tile 201")
+    }
+  })
+}
+
+// The other tiles' files, and this one's own when it's cut short, doubled or has a new floor.
+fn mishaps_of(name: Str) -> List<List<u8>> {
+  good = tile_bytes(name)
+  var moved = copy good
+  moved[12 + name.size] ^= 3
+  others = tower_tiles.filter(other => other != name).map(other => tile_bytes(other))
+  others + [[], good[..good.size - 1], good + good, moved]
+}
+
+test "whatever happens to any tile's file, every command reports it as check does" with scenarios {
+  name = tower_tiles[each(0..tower_tiles.size)]
+  with_building(() => {
+    for file in mishaps_of(name) {
+      write_file("b/{name}.tile", file)
+      files = tower_tiles.map(tile => tile_bytes(tile))
+      (complaint, _) = run_command("check b").stderr.cut('\n')
+      expect complaint.starts_with("walkthrough: {name}.tile is damaged: ")
+      for command in ["show b 102", "reach b 101/hall --width 1", "replace b 101 open-plan.txt"] {
+        expect run_command(command) == CommandResult { exit_code: 1, stderr: "{complaint}\n" }
+      }
+
+      expect tower_tiles.map(tile => tile_bytes(tile)) == files
     }
   })
 }
