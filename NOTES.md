@@ -29,8 +29,9 @@
   into another folder and copying the file over. `replace` refuses to work on a damaged tile.
 - A building has no index, so a tile whose file was deleted isn't reported as missing. `bake` and
   `check` do note any tile that's connected to no other, and still succeed.
-- `reach`, `show` and `replace` validate the links of one floor, but a bad checksum on any floor stops
-  them, since that tile's floor can't be known.
+- `reach`, `show` and `replace` validate the links of one floor. But any file that has a bad checksum,
+  or holds a tile of another name, stops them, since the named tile's floor can't be known. So a
+  spare copy of a tile in the building's folder can't end in `.tile`.
 - `replace` requires the new layout to meet the same tiles, at any place and width. It doesn't
   require a way through the apartment from one of them to another.
 - `reach` starts in one polygon, which for `101/living` is the first with that name. A room counts as

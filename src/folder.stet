@@ -109,12 +109,17 @@ pub fn read_floor(folder: Path, names: [Text], floor: Floor) -> List<Tile> {
 
 fn decode_floor(name: Str, file: [u8]) -> Floor {
   header = tile_file.decode_header(file) catch damage { fail Damaged { name, damage } }
+  check_name(name, header.name)
   header.floor
 }
 
 fn decode(name: Str, file: [u8]) -> Tile {
   tile = tile_file.decode(file) catch damage { fail Damaged { name, damage } }
-  if tile.name != name { fail Damaged { name, damage: :misnamed(tile.name) } }
-
+  check_name(name, tile.name)
   tile
+}
+
+// A file that holds some other tile says nothing about this one, not even which floor it's on.
+fn check_name(name: Str, found: TileName) {
+  if found != name { fail Damaged { name, damage: :misnamed(found) } }
 }

@@ -217,7 +217,7 @@ test "damage stops every command that needs the tile, until it's copied in afres
     files = other_tiles() + [tile_bytes("101")]
     expect run_command("check b").exit_code == 1
 
-    // Only the checksum of a tile on another floor is looked at.
+    // Only the header and checksum of a tile on another floor are looked at.
     for command in ["show b 101", "reach b 101/hall --width 1", "replace b 101 tower.txt"] {
       outcome = run_command(command)
       if name == "201" and has_good_checksum {
