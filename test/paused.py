@@ -1,0 +1,38 @@
+#!/usr/bin/env python3
+# A command whose terminal is paused, as by Ctrl-S or a stalled connection, holds up no other.
+import os
+import pty
+import subprocess
+import termios
+import time
+from pathlib import Path
+
+program = os.environ["PROGRAM"]
+
+
+def run(command):
+    return subprocess.run([program, *command.split()], capture_output=True, text=True, timeout=20)
+
+
+def check_paused(command, other):
+    """Runs the other command while this one waits to print, and returns both exit codes."""
+    screen, terminal = pty.openpty()
+    termios.tcflow(terminal, termios.TCOOFF)
+    paused = subprocess.Popen([program, *command.split()], stdout=terminal, stderr=terminal)
+    try:
+        time.sleep(0.3)
+        exit_code = run(other).returncode
+        assert paused.poll() is None, f"{command} didn't wait to print"
+    finally:
+        termios.tcflow(terminal, termios.TCOON)
+        paused.wait()
+        os.close(screen)
+        os.close(terminal)
+    return paused.returncode, exit_code
+
+
+Path("two.txt").write_text("floor 1\ntile a\nroom r 0,0 1,0 0,1\ntile b\nroom r 1,0 1,1 0,1\n")
+assert run("bake sound two.txt").returncode == 0
+
+assert check_paused("replace sound a two.txt", "reach sound a/r --width 1") == (0, 0)
+assert check_paused("check sound", "replace sound b two.txt") == (0, 0)
