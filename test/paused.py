@@ -2,6 +2,7 @@
 # A command whose terminal is paused, as by Ctrl-S or a stalled connection, holds up no other.
 import os
 import pty
+import re
 import subprocess
 import termios
 import time
@@ -33,6 +34,13 @@ def check_paused(command, other):
 
 Path("two.txt").write_text("floor 1\ntile a\nroom r 0,0 1,0 0,1\ntile b\nroom r 1,0 1,1 0,1\n")
 assert run("bake sound two.txt").returncode == 0
+assert run("bake damaged two.txt").returncode == 0
+Path("damaged/b.tile").write_text("")
 
-assert check_paused("replace sound a two.txt", "reach sound a/r --width 1") == (0, 0)
-assert check_paused("check sound", "replace sound b two.txt") == (0, 0)
+# Each command that's in --help, on a sound building and a damaged one. bake refuses both.
+arguments = {"bake": "two.txt", "check": "", "show": "a", "replace": "a two.txt", "reach": "a/r --width 1"}
+assert re.findall(r"^  (\w+) BUILDING", run("--help").stdout, re.M) == list(arguments)
+for command, rest in arguments.items():
+    for building, exit_code in ("sound", 0), ("damaged", 1):
+        exit_codes = check_paused(f"{command} {building} {rest}", f"replace {building} a two.txt")
+        assert exit_codes == (2 if command == "bake" else exit_code, exit_code), (command, building, exit_codes)
