@@ -34,6 +34,7 @@
   spare copy of a tile in the building's folder can't end in `.tile`.
 - `replace` requires the new layout to meet the same tiles, at any place and width. It doesn't
   require a way through the apartment from one of them to another.
+- Commands take turns at a building's files, but one whose output is paused holds up no other.
 - `reach` starts in one polygon, which for `101/living` is the first with that name. A room counts as
   reached once any of its polygons is. Seams inside a room are openings too.
 - `reach` lists rooms by their tile's file name, and then in the order that their first polygons

@@ -25,20 +25,22 @@ pub fn bake(target: Path, source: Path) {
 }
 
 pub fn check(target: Path) {
-  _lock = folder.lock(target, is_shared: true)
+  lock = folder.lock(target, is_shared: true)
   names = folder.tile_names(target)
   if names.is_empty() { fail Refusal { message: "{target} has no tiles" } }
 
-  var tiles = List<Tile>()
+  var tiles = List<Tile>(), damaged = List<Damaged>()
   for name in names {
-    tiles.push(folder.read_tile(target, name) catch Damaged(damaged) {
-      Log.line("walkthrough: {system.unquoted_line("{damaged}")}")
+    tiles.push(folder.read_tile(target, name) catch Damaged(each) {
+      damaged.push(each)
       continue
     })
   }
 
-  if tiles.size < names.size {
-    fail Refusal { message: "damaged tiles: {names.size - tiles.size} of {names.size}" }
+  _ = take lock
+  for each in damaged { Log.line("walkthrough: {system.unquoted_line("{each}")}") }
+  if not damaged.is_empty() {
+    fail Refusal { message: "damaged tiles: {damaged.size} of {names.size}" }
   }
 
   Console.print("checked {report.summary(join(tiles))}")
@@ -77,7 +79,7 @@ pub fn replace_tile(target: Path, name: Str, source: Path, allow_disconnect: Boo
   [new] = bake_drawing(source, each => each == name)
     else fail Refusal { message: "{source} has no tile named {name}" }
 
-  _lock = folder.lock(target, is_shared: false)
+  lock = folder.lock(target, is_shared: false)
   (after, lost) = swap_in(read_floor_of(target, name), new)
   if not lost.is_empty() and not allow_disconnect {
     fail Refusal {
@@ -86,6 +88,7 @@ pub fn replace_tile(target: Path, name: Str, source: Path, allow_disconnect: Boo
   }
 
   folder.save_tile(target, new)
+  _ = take lock
   for line in report.replacement_lines(after, name, lost) { Console.print(line) }
 }
 
@@ -116,8 +119,6 @@ fn bake_drawing(source: Path, is_wanted: fn(Str) -> Bool) -> List<Tile> {
   }
 }
 
-// The lock ends here, before anything is printed, so output that waits in a pager can't hold up a
-// replacement.
 fn load_floor_of(target: Path, name: Str) -> Building {
   _lock = folder.lock(target, is_shared: true)
   join(read_floor_of(target, name))
