@@ -74,6 +74,20 @@ test "check accepts a baked building, and ignores other files" with scenarios {
   })
 }
 
+test "a building is the same however its path is written" with scenarios {
+  path = each("b/", "./b", "b//", "b/.", "b/./", "./b/./.", "b/../b")
+  with_building(() => {
+    for command in [
+      "check B",
+      "show B 101",
+      "reach B 101/hall --width 1",
+      "replace B 101 tower.txt",
+    ] {
+      expect run_command(command.replace("B", path)) == run_command(command.replace("B", "b"))
+    }
+  })
+}
+
 test "check names every damaged tile" with scenarios {
   with_building(() => {
     write_file("b/101.tile", tile_bytes("101")[..100])
