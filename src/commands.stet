@@ -67,7 +67,7 @@ pub fn reach(target: Path, from: Str, width: Int) {
 pub fn replace_tile(target: Path, name: Str, source: Path, allow_disconnect: Bool) {
   // Replacing one apartment leaves all other tiles' bytes unchanged.
   claim before io.save(path, _, _) { not path.is_valid() or folder.is_path_of(path, target, name) }
-  claim never uses files except [files.read, io.lock, io.save]
+  claim never uses files except [files.read, io.Folder.open_to_edit, io.Folder.lock, io.save]
 
   // What it saves is the named tile, and only once that's known to fit its floor.
   claim before folder.save_tile(_, tile) { tile.name == name and swap_in(_, tile) returned _ }

@@ -43,7 +43,10 @@ fn add_tile(edit tree: file_trees.TreeWriter, tile: Tile) {
 
 // Readers share this lock, so that none of them sees tiles from both before and after a change.
 // Release it before printing, or output that waits in a pager would hold up other commands.
-pub fn lock(folder: Path, is_shared: Bool) -> io.Lock { io.lock("{folder}/", shared: is_shared) }
+pub fn lock(folder: Path, is_shared: Bool) -> io.Lock {
+  opened = if is_shared { io.Folder.open_to_read(folder) } else { io.Folder.open_to_edit(folder) }
+  opened.lock(shared: is_shared)
+}
 
 // Hidden files aren't tiles: an interrupted save may leave one, and so may a file manager.
 pub fn tile_names(folder: Path) -> List<Text> {

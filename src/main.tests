@@ -70,7 +70,7 @@ test "check accepts a baked building, and ignores other files" with scenarios {
     expect run_command("check b")
       == CommandResult { stdout: "checked 6 tiles, 15 polygons and 13 links\n" }
     expect run_command("check .") == refused(". has no tiles")
-    expect run_command("check lost") == refused("lost/: no such file or folder", 2)
+    expect run_command("check lost") == refused("lost: no such file or folder", 2)
   })
 }
 
