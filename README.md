@@ -78,8 +78,10 @@ tested.
 
 **Files.**
 - `bake` names a tile's file NAME.tile, and writes nothing until the tiles are known to fit together.
+  It doesn't replace a folder that has files in it.
 - The only change that `replace` makes is to save the named tile to NAME.tile in the building's
   folder, which is no other tile's path. If it refuses a layout or a damaged tile, it saves nothing.
+- The layout that it saves overlaps none of the other tiles that were loaded for its floor.
 - No other command changes a file.
 
 These are about paths, and not about what a disk does with them. A disk may ignore case, and that a
@@ -91,8 +93,9 @@ drawing can't have two names that differ only in case is only tested.
   rooms of several polygons. What the commands print is held against those too.
 - That `bake` writes every tile, and that after `replace` the other files' bytes are the same.
 - That `replace` refuses a layout that's on another floor or loses a neighbor.
-- That a damaged tile stops the commands that need it.
+- That every tile of a floor is loaded, and that a damaged or misnamed one stops the commands that
+  need it.
 - That a kill, a power cut or a failing disk leaves the old state or the new one, and that two
-  commands at once take turns.
+  commands at once take turns, even if one's output is paused.
 
 Whenever a tile is loaded, its checksum, links and portals are checked at run time.

@@ -70,7 +70,10 @@ pub fn replace_tile(target: Path, name: Str, source: Path, allow_disconnect: Boo
   claim never uses files except [files.read, io.Folder.open_to_edit, io.Folder.lock, io.save]
 
   // What it saves is the named tile, and only once that's known to fit its floor.
-  claim before folder.save_tile(_, tile) { tile.name == name and swap_in(_, tile) returned _ }
+  claim before folder.save_tile(_, tile) {
+    tile.name == name and any read_floor_of(_, _) returned floor { was_fitted(tile, floor) }
+  }
+
   claim if succeeds { io.save returned _ }
 
   // A refusal changes nothing.
@@ -92,8 +95,17 @@ pub fn replace_tile(target: Path, name: Str, source: Path, allow_disconnect: Boo
   for line in report.replacement_lines(after, name, lost) { Console.print(line) }
 }
 
+// The tile has been joined to all the others of the floor, so it overlaps none of them.
+spec fn was_fitted(new: Tile, floor: [Tile]) -> Bool {
+  any Building.join(joined) returned _ {
+    joined.has(new) and every tile in floor { tile.name == new.name or joined.has(tile) }
+  }
+}
+
 // Returns the floor with the new tile in the place of the old, and the neighbors that it has lost.
 fn swap_in(take tiles: List<Tile>, new: Tile) -> (Building, List<TileName>) {
+  claim if succeeds { was_fitted(new, old tiles) }
+
   at = tiles.find_where(tile => tile.name == new.name) else panic("the floor has the old tile")
   if tiles[at].floor != new.floor {
     fail Refusal { message: "{new.name} is on floor {tiles[at].floor}, not floor {new.floor}" }

@@ -16,7 +16,8 @@ pub Damaged is Shown {
 
 // The folder appears whole or not at all, and never takes the place of one that has files in it.
 pub fn create(folder: Path, tiles: [Tile]) {
-  claim before file_trees.save_tree_with(to, _, _) { to == folder }
+  claim before file_trees.save_tree_with(to, how, _) { to == folder and not how.replace_target }
+  claim never uses files except [file_trees.save_tree_with, file_trees.TreeWriter.add_file]
   claim before file_trees.TreeWriter.add_file(_, file, _, _) {
     any tile in tiles { is_file_of(file, tile.name) }
   }

@@ -6,7 +6,13 @@ import ./commands { Refusal }
 import ./folder { Damaged }
 
 // No other command changes a file.
-claim never uses files except [files.read, folder.lock, commands.bake, commands.replace_tile]
+claim never uses files except [
+  files.read,
+  io.Folder.open_to_edit,
+  io.Folder.lock,
+  commands.bake,
+  commands.replace_tile,
+]
 
 // Bakes apartment floors into linked tiles of walkable polygons.
 type Command =
