@@ -1,14 +1,26 @@
 # Notes
 
 ## Open questions about the spec
+- **Does a narrow polygon count as an opening?** Here it doesn't, so a route may be offered that a
+  wheelchair couldn't take. Only shared edges are measured. A passage that's 600 across, with 900
+  doors in its long sides, passes at 900. So does a 900 door that slants by 600 through a 200 wall,
+  though it leaves a gap of under 400. To have a pinch measured, draw a seam across it. The
+  alternative is to measure the clearance inside each polygon.
 - **Is a doorway one opening if two polygons meet in the middle of it?** Here it's two, since an
   opening is what one pair of polygons shares. A 900 door that straddles a seam in the corridor may
-  count as 400 and 500. That can hide a route, but never offers one that's too narrow.
-- **Does a narrow polygon count as an opening?** Here it doesn't. Only shared edges are measured, so
-  a passage that's 600 across, with 900 doors in its long sides, passes at 900. To have a pinch
-  measured, draw a seam across it.
+  count as 400 and 500, and then the whole apartment is unreachable at 800. That can hide a route,
+  but never offers one that's too narrow.
+- **Where does a walk start in a room of several polygons?** Here `101/living` is the first that was
+  drawn. If that's a 600 alcove, nothing else is reached at 900, though the room is reached from next
+  door. `101/living:2` starts in the second. The alternative is to start in all of them at once.
 - **What if an alternative layout misses the corridor or the balcony?** Here it's refused, unless
-  the user allows it by an option.
+  the user allows it by an option. The same goes for any tile that the old layout met. So after a
+  layout that touched the apartment next door, going back to the original needs the option too.
+- **Must an alternative layout have a way in?** Here it only has to meet the same tiles, at any place
+  and width. If its front door stops 1 short of its living room, `replace` and `check` both succeed,
+  and only `reach` shows it. The alternative is to refuse a tile whose polygons aren't all joined.
+- **Should a missing tile be reported?** Here a building has no index, so if a tile's file is deleted,
+  every command carries on without it. The alternative is a list of tiles, written by `bake`.
 - **Can an apartment have two floors?** Here a tile is on one floor, since nothing links floors. A
   duplex is drawn as two tiles.
 
@@ -24,22 +36,22 @@
 
 ## Other rules
 - `bake` only writes to a folder that's missing or empty, and whose parent exists. It never replaces
-  a building.
+  a building. It needs the folder's own name, and refuses `.`, `tower/.` or a link.
+- A tile's file can't be a link that leaves the building's folder, and `replace` won't save over any
+  link.
 - A tile's bytes depend only on its own drawing. So a damaged one can be mended by baking its drawing
   into another folder and copying the file over. `replace` refuses to work on a damaged tile.
-- A building has no index, so a tile whose file was deleted isn't reported as missing. `bake` and
-  `check` do note any tile that's connected to no other, and still succeed.
+- `bake` and `check` note any tile that's connected to no other, and still succeed.
 - `reach`, `show` and `replace` validate the links of one floor. But any file that has a bad checksum,
   or holds a tile of another name, stops them, since the named tile's floor can't be known. So a
   spare copy of a tile in the building's folder can't end in `.tile`.
-- `replace` requires the new layout to meet the same tiles, at any place and width. It doesn't
-  require a way through the apartment from one of them to another.
 - Commands take turns at a building's files, but one whose output is paused holds up no other.
-- `reach` starts in one polygon, which for `101/living` is the first with that name. A room counts as
-  reached once any of its polygons is. Seams inside a room are openings too.
+- A room counts as reached once any of its polygons is. Seams inside a room are openings too.
 - `reach` lists rooms by their tile's file name, and then in the order that their first polygons
   were drawn.
 - A tile's name has only A-Z, a-z, 0-9, `_`, `.` and `-`, and doesn't start with `.` or `-`. Two names
   in a drawing can't differ only in case. A room's or door's name has no space, `/`, `:`, `#`, `,` or
   control character.
+- A drawing is UTF-8, and its lines end in LF or CR LF. A `#` starts a comment even inside a word, so
+  `tile apt#101` is named `apt`.
 - A repeated corner, or one along a straight side, is ignored, and doesn't split an opening.

@@ -35,7 +35,7 @@ Build it with `stet release -o out/walkthrough`, and put out/ on your PATH.
 - `reach` gives the route with the fewest openings to each room, and the width of each opening.
 - `replace` takes the named tile from a drawing, so the original drawing swaps it back. It refuses a
   layout that overlaps another tile or is on another floor. It also refuses one that no longer meets
-  a tile that the old one met, unless you pass `--allow-disconnect`.
+  a tile that the old one met, even on the way back, unless you pass `--allow-disconnect`.
 - `check` holds every tile's links and portals against its corners, and looks for overlaps.
 
 It exits with 1 if a drawing, a tile or a request is refused, and with 2 for a wrong command line or
@@ -72,9 +72,12 @@ valid shape or layout isn't refused, are only tested.
 - Each route leads from the start to its room, link by link, and never uses a narrower opening. No
   other way into that room at that width has fewer openings.
 
-These start from the loaded floor and starting polygon, and stop at the steps that each line is made
-from. Picking that floor and polygon, the lines' text and order, and the last line's counts are only
-tested.
+An opening is the edge that two polygons share, so a route may still pass through a polygon that's
+narrower than the width.
+
+These start from the width, the loaded floor and the starting polygon, and stop at the steps that each
+line is made from. Getting those three from the command line, the lines' text and order, and the last
+line's counts are only tested.
 
 **Files.**
 - `bake` names a tile's file NAME.tile, and writes nothing until the tiles are known to fit together.
