@@ -386,3 +386,54 @@ test "reach needs a real start, a width and sound tiles" with scenarios {
       == refused("102.tile is damaged: its checksum is wrong")
   })
 }
+
+// 101's door straddles a seam in the hall, and a wall comes to a point in the middle of 102's. The
+// rooms of 103 share 449.7 and 452.5 with the lobby's slanted side.
+const seams = """
+  floor 1
+  tile corridor
+  room lobby -2000,0 0,0 0,1500 -500,1500
+  room hall  0,0 6000,0 6000,1500 0,1500
+  room hall  6000,0 12000,0 12000,1500 6000,1500
+  tile 101
+  door front  5600,1500 6500,1500 6500,1700 5600,1700
+  room living 4000,1700 8000,1700 8000,5000 4000,5000
+  tile 102
+  door front 9000,1500 10000,1500 10000,1700 9000,1700
+  room left  8200,1700 9500,1700 9400,5000 8200,5000
+  room right 9500,1700 12000,1700 12000,5000 9600,5000
+  tile 103
+  room bay  -1500,500 -1182,818 -2182,1818 -2500,1500
+  room nook -1182,818 -862,1138 -1862,2138 -2182,1818
+  """
+
+fn with_seams(scene: fn()) {
+  with_drawings(() => {
+    write_file("seams.txt", seams)
+    expect run_command("bake b seams.txt")
+      == CommandResult { stdout: "baked 4 tiles, 10 polygons and 11 links\n" }
+    scene()
+  })
+}
+
+test "a doorway across a seam counts whole, unless a wall touches the seam" with scenarios {
+  with_seams(() => {
+    others = """
+      103/bay: corridor/lobby -902-> 103/bay
+      103/nook: corridor/lobby -902-> 103/nook
+      corridor/lobby: start
+      corridor/hall: corridor/lobby -1500-> corridor/hall
+      """
+    expect run_command("reach b corridor/lobby --width 900") == CommandResult {
+      stdout: """
+        101/living: corridor/lobby -1500-> corridor/hall -900-> 101/front -900-> 101/living
+        {others}
+        5 of 7 rooms on this floor reachable at width 900
+
+        """,
+    }
+
+    expect run_command("reach b corridor/lobby --width 901")
+      == CommandResult { stdout: "{others}\n4 of 7 rooms on this floor reachable at width 901\n" }
+  })
+}
