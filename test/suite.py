@@ -84,6 +84,32 @@ def drawn_openings(building):
     return openings_between([(each.floor, label, boundary(each.corners)) for label, each in building.items()])
 
 
+def whole_openings(building, openings):
+    """Stretches each opening both ways, a grid point at a time, as far as it's shared and meets no wall."""
+    owners = Counter()
+    for each in building.values():
+        for edge in zip(each.corners, each.corners[1:] + each.corners[:1]):
+            points = sorted(points_on(edge))
+            owners.update((each.floor, frozenset(step)) for step in zip(points, points[1:]))
+    by_a_wall = {(floor, point) for (floor, step), count in owners.items() if count == 1 for point in step}
+
+    def far_end(floor, before, point):
+        while True:
+            after = (2 * point[0] - before[0], 2 * point[1] - before[1])
+            if owners[floor, frozenset([point, after])] < 2:
+                return point
+            if (floor, point) in by_a_wall:
+                seen["a wall that parts two openings on one line"] += 1
+                return point
+            before, point = point, after
+
+    wholes = {}
+    for (a, b), opening in openings.items():
+        floor, points = building[a].floor, sorted(points_on(opening))
+        wholes[a, b] = far_end(floor, points[1], points[0]), far_end(floor, points[-2], points[-1])
+    return wholes
+
+
 def load(folder):
     """Returns the building that's in the files, and its openings."""
     building, links, portals = {}, [], []
@@ -165,8 +191,8 @@ def check_show(folder, building, openings, tile):
     assert run("show", folder, tile) == lines
 
 
-def check_reach(folder, building, openings, start, least):
-    widths = {pair: width_of(opening) for pair, opening in openings.items() if width_of(opening) >= least}
+def check_reach(folder, building, openings, wholes, start, least):
+    widths = {pair: width_of(whole) for pair, whole in wholes.items() if width_of(whole) >= least}
     distances, distance = {start: 0}, 0
     while more := {b for a, b in widths if a in distances and b not in distances}:
         distance += 1
@@ -191,6 +217,12 @@ def check_reach(folder, building, openings, start, least):
             seen["a route through a door"] += building[b].kind == "door"
             seen["a route across a seam in a room"] += building[a].room == building[b].room
             seen["an opening of just the width"] += widths[a, b] == least
+            if width_of(openings[a, b]) < least:
+                parts = {openings[pair] for pair in wholes if wholes[pair] == wholes[a, b]}
+                seen["a step that only the whole opening allows"] += 1
+                seen["such a step between tiles"] += building[a].tile != building[b].tile
+                seen["an opening of three parts or more"] += len(parts) >= 3
+                seen["parts whose own widths add up to less"] += sum(map(width_of, parts)) < widths[a, b]
         seen["a room that's entered by a later polygon"] += words[-1] != room
         seen["a room that's only partly reached"] += any(label not in distances for label in rooms[room])
     seen["a start in a door"] += building[start].kind == "door"
@@ -204,9 +236,10 @@ def check_building(rng, folder, polygons):
     assert load(folder) == (building, openings)
     assert run("check", folder)[0] == f"checked 18 tiles, {len(building)} polygons and {len(openings) // 2} links"
     check_show(folder, building, openings, "t111")
-    for least in (0, 3, 5, 7, 10):
+    wholes = whole_openings(building, openings)
+    for least in (0, 3, 5, 7, 10, 15, 22, 37):
         for start in rng.choice([label for label in building if label.startswith("t111/")]), rng.choice(list(building)):
-            check_reach(folder, building, openings, start, least)
+            check_reach(folder, building, openings, wholes, start, least)
 
 
 def files_in(folder):
@@ -253,4 +286,4 @@ for seed in range(10):
         polygons = check_replace(rng, folder, polygons, draw_tile(rng, 1, 1, 1, density))
         check_building(rng, folder, polygons)
 
-assert len(seen) == 10 and all(seen.values()), seen
+assert len(seen) == 15 and all(seen.values()), seen
