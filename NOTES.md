@@ -6,10 +6,6 @@
   doors in its long sides, passes at 900. So does a 900 door that slants by 600 through a 200 wall,
   though it leaves a gap of under 400. To have a pinch measured, draw a seam across it. The
   alternative is to measure the clearance inside each polygon.
-- **Is a doorway one opening if two polygons meet in the middle of it?** Here it's two, since an
-  opening is what one pair of polygons shares. A 900 door that straddles a seam in the corridor may
-  count as 400 and 500, and then the whole apartment is unreachable at 800. That can hide a route,
-  but never offers one that's too narrow.
 - **Where does a walk start in a room of several polygons?** Here `101/living` is the first that was
   drawn. If that's a 600 alcove, nothing else is reached at 900, though the room is reached from next
   door. `101/living:2` starts in the second. The alternative is to start in all of them at once.
@@ -29,7 +25,8 @@
    positive length on the same floor. Wherever they do, they're linked once, along all of it.
 2. Every link works both ways, with the same width.
 3. Replacing one apartment leaves every other tile's bytes as they were.
-4. A route never uses an opening narrower than the width that was asked for.
+4. A route never uses an opening narrower than the width that was asked for. Shared stretches that
+   lie end to end on one line are one opening, unless a wall touches the point where they meet.
 5. Every room that can be reached at that width is listed.
 6. A command that's refused or interrupted never leaves half a building or half a tile.
 7. A damaged tile is reported, and never walked through.

@@ -51,6 +51,9 @@ a file that can't be read or written.
 - Each `room` or `door` line is a convex polygon, with its corners in either direction. Corners are
   whole numbers within 1,000,000,000 of 0, in any unit. Widths are in the same unit, rounded down.
 - **A wall is a gap.** Polygons are linked wherever their edges share a length, and can't overlap.
+- **A seam doesn't narrow a doorway.** For `reach`, shared stretches that lie end to end on one
+  straight line are one opening, unless a wall touches the point where they meet. Its width is its
+  whole length, rounded down once. `show` and `replace` give the width of each stretch.
 - A door is walked through like a room, but `reach` doesn't list it.
 - Draw a room that isn't convex as several joined polygons with one name. They're shown as `living`,
   `living:2` and so on.

@@ -4,12 +4,12 @@ import ./report
 import ./routes { Routes, is_route, is_walk }
 
 pub fn print_routes(floor: Building, start: Size, width: Int) {
-  require start < floor.places.size
+  require start < floor.places.size and floor.mesh.is_one_floor()
 
   // Each route leads to a room, and never uses an opening narrower than the requested width.
   claim before report.route_line(_, goal, steps) {
     is_route(steps, floor.mesh, start, goal, width)
-      and (every step in steps { step.link.opening.is_at_least(width) })
+      and (every step in steps { step.opening.is_at_least(width) })
       and any room: Room { floor.is_in(goal, room) }
   }
 

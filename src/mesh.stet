@@ -4,7 +4,8 @@ import ./nearby
 import ./outline { apart_both_ways }
 import ./polygon { Polygon }
 
-// `to` is a position in the mesh's polygons.
+// `to` is a position in the mesh's polygons. `opening` and `width` are those of FORMAT.md, and
+// cover just these two polygons. A route goes by the whole opening, which openings.stet finds.
 pub data Link { to: Size, opening: Segment, width: Int }
 
 pub type Mesh { pub readonly polygons: List<Polygon>, pub readonly links: List<List<Link>> }
@@ -37,15 +38,16 @@ spec fn are_true(links: [List<Link>], polygons: [Polygon]) -> Bool {
 
 // The opening is all that the two share, and the width is its length, rounded down.
 pub spec fn is_true_to(link: Link, a: Polygon, b: Polygon) -> Bool {
-  a.floor == b.floor
-    and a.outline.runs_along(link.opening)
-    and b.outline.runs_along(link.opening)
+  is_all_shared(link.opening, a, b)
     and link.width >= 1
     and link.opening.is_at_least(link.width)
     and not link.opening.is_at_least(link.width + 1)
-    and every part: Segment {
-      if share(a, b, part) { part.is_part_of(link.opening.start, link.opening.end) }
-    }
+}
+
+pub spec fn is_all_shared(stretch: Segment, a: Polygon, b: Polygon) -> Bool {
+  share(a, b, stretch) and every part: Segment {
+    if share(a, b, part) { part.is_part_of(stretch.start, stretch.end) }
+  }
 }
 
 pub spec fn share(a: Polygon, b: Polygon, part: Segment) -> Bool {
@@ -89,30 +91,44 @@ spec fn is_settled(a: Int, b: Int, links: [List<Link>], polygons: [Polygon]) -> 
     and if meet(polygons[a], polygons[b]) { is_linked(a, b, links) }
 }
 
-// By the corners alone, there's an opening of at least this width between the two.
-pub spec fn can_pass(a: Polygon, b: Polygon, width: Int) -> Bool {
-  any part: Segment { share(a, b, part) and part.is_at_least(width) }
+pub fn Mesh.is_one_floor(self) -> Bool {
+  @polygons.all(polygon => polygon.floor == @polygons[0].floor)
 }
 
-pub proof fn every_opening_is_a_link(mesh: Mesh, a: Size, b: Size, width: Int) {
-  require a != b and a < mesh.polygons.size and b < mesh.polygons.size
-  require can_pass(mesh.polygons[a], mesh.polygons[b], width)
-  claim any link in mesh.links[a] { link.to == b and link.width >= width }
-
-  prove every link in mesh.links[a] {
-    every part: Segment {
-      if link.to == b
-          and share(mesh.polygons[a], mesh.polygons[b], part)
-          and part.is_at_least(width) {
-        link.width >= width
-      }
-    }
-  } by {
-    geometry.no_shorter_than_its_part(link.opening, part, width)
-    if link.width < width {
-      geometry.at_least_anything_less(link.opening, width, link.width + 1)
+// What each two linked polygons share, once.
+pub fn Mesh.shared_stretches(self) -> List<Segment> {
+  var stretches = List<Segment>()
+  for from, links in @links {
+    for link in links {
+      if link.to < from { stretches.push(link.opening) }
     }
   }
+
+  stretches
+}
+
+// The stretch is on this polygon's edge, and no other polygon shares any of it.
+pub spec fn is_unshared(stretch: Segment, of: Int, polygons: [Polygon]) -> Bool {
+  0 <= of < polygons.size
+    and polygons[of].outline.runs_along(stretch)
+    and every other in 0..polygons.size {
+      every part: Segment {
+        if part.is_part_of(stretch.start, stretch.end) and other != of {
+          not share(polygons[of], polygons[other], part)
+        }
+      }
+    }
+}
+
+// The stretches of a polygon's edges that no other polygon shares, edge by edge.
+pub fn Mesh.unshared(self, of: Size) -> List<Segment> {
+  require of < @polygons.size
+
+  outline = @polygons[of].outline
+  shared = @links[of].map(link => link.opening)
+  var stretches = List<Segment>()
+  for at in 0..outline.corners.size { stretches.append(outline.edge(at).without(shared)) }
+  stretches
 }
 
 // The two at these positions have area in common.

@@ -59,7 +59,7 @@ pub fn route_line(building: Building, goal: Size, steps: [Step]) -> Text {
   first = steps.first() else return "{room}: start"
   var line = "{room}: {building.places[first.from]}"
   for step in steps {
-    line.add(" -{step.link.width}-> {building.places[step.link.to]}")
+    line.add(" -{step.opening.length()}-> {building.places[step.link.to]}")
   }
 
   line

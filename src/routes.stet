@@ -1,13 +1,18 @@
 // Finds where someone can walk from one polygon, through openings of at least some width.
-import ./geometry { at_least_anything_less }
-import ./mesh { Link, Mesh, can_pass, every_opening_is_a_link }
+import ./geometry { Segment }
+import ./mesh { Link, Mesh }
+import ./openings { Openings, can_pass, is_in_opening }
 import ./polygon { Polygon }
 
-pub data Step { from: Size, link: Link }
+// `opening` is the whole opening that the link is in.
+pub data Step { from: Size, link: Link, opening: Segment }
 
-// A step is through one of the mesh's links, which is wide enough.
+// A step is through one of the mesh's links, in an opening that's wide enough.
 spec fn can_take(step: Step, mesh: Mesh, width: Int) -> Bool {
-  step.from < mesh.links.size and mesh.links[step.from].has(step.link) and step.link.width >= width
+  step.from < mesh.links.size
+    and mesh.links[step.from].has(step.link)
+    and is_in_opening(step.link.opening, step.opening, mesh.polygons)
+    and step.opening.is_at_least(width)
 }
 
 // Each step starts where the one before it ended.
@@ -80,6 +85,12 @@ spec fn are_in_order(list: [Size], distances: [Size]) -> Bool {
   }
 }
 
+spec fn is_wide_enough(link: Link, mesh: Mesh, width: Int) -> Bool {
+  any whole: Segment {
+    is_in_opening(link.opening, whole, mesh.polygons) and whole.is_at_least(width)
+  }
+}
+
 // Everything one step away from this polygon has been reached, in at most one more step.
 spec fn is_explored(
   from: Int,
@@ -89,7 +100,7 @@ spec fn is_explored(
   width: Int,
 ) -> Bool {
   every link in mesh.links[from] {
-    if link.width >= width {
+    if is_wide_enough(link, mesh, width) {
       arrivals[link.to] is not :not_reached and distances[link.to] <= distances[from] + 1
     }
   }
@@ -97,9 +108,10 @@ spec fn is_explored(
 
 // The search is breadth first, so each route has as few openings as it can.
 pub fn search(mesh: Mesh, start: Size, width: Int) -> Routes {
-  require start < mesh.links.size
+  require start < mesh.links.size and mesh.is_one_floor()
   claim result.mesh == mesh and result.start == start and result.width == width
 
+  openings = Openings.of(mesh)
   var arrivals = List.filled(mesh.links.size, Arrival.not_reached)
   arrivals[start] = :at_start
   var queue: List<Size> = [start], next = 0
@@ -123,7 +135,7 @@ pub fn search(mesh: Mesh, start: Size, width: Int) -> Routes {
 
     spec earlier = arrivals
     spec farther = distances[queue[next]] + 1
-    explore(queue[next], mesh, width, edit arrivals, edit queue)
+    explore(queue[next], openings, width, edit arrivals, edit queue)
     spec distances = range_list(0, arrivals.size)
       .map(at => if earlier[at] is :not_reached { Size(farther) } else { distances[at] })
     next += 1
@@ -132,10 +144,16 @@ pub fn search(mesh: Mesh, start: Size, width: Int) -> Routes {
   Routes { mesh, start, width, nearest_first: queue, arrivals, distances: proof_only(distances) }
 }
 
-fn explore(from: Size, mesh: Mesh, width: Int, edit arrivals: [Arrival], edit queue: List<Size>) {
-  require from < arrivals.size and arrivals.size == mesh.links.size
-  claim every link in mesh.links[from] {
-    if link.width >= width { arrivals[link.to] is not :not_reached }
+fn explore(
+  from: Size,
+  openings: Openings,
+  width: Int,
+  edit arrivals: [Arrival],
+  edit queue: List<Size>,
+) {
+  require from < arrivals.size and arrivals.size == openings.mesh.links.size
+  claim every link in openings.mesh.links[from] {
+    if is_wide_enough(link, openings.mesh, width) { arrivals[link.to] is not :not_reached }
   }
 
   // All that changes is that some new polygons are reached from this one, and join the queue.
@@ -146,7 +164,7 @@ fn explore(from: Size, mesh: Mesh, width: Int, edit arrivals: [Arrival], edit qu
         and arrivals[at] is :through(step)
         and step.from == from
         and step.link.to == at
-        and can_take(step, mesh, width)
+        and can_take(step, openings.mesh, width)
     } else {
       arrivals[at] == (old arrivals)[at]
     }
@@ -154,9 +172,12 @@ fn explore(from: Size, mesh: Mesh, width: Int, edit arrivals: [Arrival], edit qu
 
   claim every at in queue[old queue.size..] { at < arrivals.size }
 
-  for link in mesh.links[from] {
-    if link.width >= width and arrivals[link.to] is :not_reached {
-      arrivals[link.to] = :through(Step { from, link })
+  for link in openings.mesh.links[from] {
+    if arrivals[link.to] is not :not_reached { continue }
+
+    opening = openings.around(link)
+    if opening.length() >= width {
+      arrivals[link.to] = :through(Step { from, link, opening })
       queue.push(link.to)
     }
   }
@@ -174,9 +195,7 @@ pub fn Routes.steps_to(self, goal: Size) -> List<Step> {
   claim result.size == @distances[goal]
 
   // A route never uses an opening narrower than the requested width, going by the corners.
-  claim every step in result { step.link.opening.is_at_least(@width) } by {
-    at_least_anything_less(step.link.opening, step.link.width, @width)
-  }
+  claim every step in result { step.opening.is_at_least(@width) }
 
   var steps = List<Step>(), at = goal
   while @arrivals[at] is :through(step) {
@@ -214,7 +233,9 @@ pub spec fn is_walk(
     and walk[0] == start
     and walk[walk.size - 1] == goal
     and (every at in walk { at < polygons.size })
-    and every at in 1..walk.size { can_pass(polygons[walk[at - 1]], polygons[walk[at]], width) }
+    and every at in 1..walk.size {
+      can_pass(polygons[walk[at - 1]], polygons[walk[at]], width, polygons)
+    }
 }
 
 // The same holds for any walk that the drawing allows.
@@ -226,8 +247,5 @@ pub proof fn no_walk_is_missed(routes: Routes, walk: [Size], goal: Size) {
   if walk.size > 1 {
     before = walk[walk.size - 2]
     no_walk_is_missed(routes, walk[..walk.size - 1], before)
-    if before != goal {
-      every_opening_is_a_link(routes.mesh, before, goal, routes.width)
-    }
   }
 }

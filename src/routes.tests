@@ -5,18 +5,46 @@ fn Routes.visits(self, goal: Size) -> List<Size> { @steps_to(goal).map(step => s
 test "a route goes the long way round to avoid a narrow opening" {
   mesh = Mesh.of([
     room("hall", (0, 0), (10, 10)),
-    room("kitchen", (10, 7), (20, 20)),
-    room("living", (0, 10), (10, 20)),
+    room("kitchen", (10, 7), (20, 21)),
+    room("living", (0, 11), (10, 21)),
+    room("arch", (-1, 10), (9, 11)),
   ])
   expect search(mesh, 0, 3).visits(1) == [1]
-  expect search(mesh, 0, 4).visits(1) == [2, 1]
-  expect search(mesh, 0, 10).visits(1) == [2, 1]
-  expect not search(mesh, 0, 11).reaches(1)
+  expect search(mesh, 0, 4).visits(1) == [3, 2, 1]
+  expect search(mesh, 0, 9).visits(1) == [3, 2, 1]
+  expect not search(mesh, 0, 10).reaches(1)
   expect search(mesh, 0, Int.max_value()).visits(0).is_empty()
 }
 
+test "a route may go through a narrow part of a wide opening" {
+  mesh = Mesh.of([
+    room("hall", (0, 0), (10, 10)),
+    room("kitchen", (10, 7), (20, 20)),
+    room("living", (0, 10), (10, 20)),
+  ])
+  expect search(mesh, 0, 13).visits(1) == [1]
+  expect search(mesh, 0, 13).visits(2) == [1, 2]
+  expect not search(mesh, 0, 14).reaches(1)
+}
+
 type Shift = Int where 0 <= it <= 3
-type Width = Int where 0 <= it <= 5
+type Width = Int where 0 <= it <= 13
+
+// Two rows are open wherever they meet. A seam in a row carries on through rows with the same
+// shift.
+fn width_between(a: Size, b: Size, shifts: [Shift]) -> Int {
+  (row, other_row) = (a / 3, b / 3)
+  if row != other_row { return 12 - (shifts[row] - shifts[other_row]).abs() }
+
+  var width = 0
+  for other in 0..4 {
+    if shifts[min(row, other)..max(row, other) + 1].all(shift => shift == shifts[row]) {
+      width += 2
+    }
+  }
+
+  width
+}
 
 // Rows of three bricks, each 4 long, with every row shifted so that the openings differ.
 test "routes are as short as a slow search finds" (shifts: [Shift; 4], first: u8, width: Width) {
@@ -30,7 +58,8 @@ test "routes are as short as a slow search finds" (shifts: [Shift; 4], first: u8
   for round in 0..12 {
     for from, links in mesh.links {
       for link in links {
-        if distances.get(from) == round and link.width >= width and not distances.has(link.to) {
+        is_wide_enough = width_between(from, link.to, shifts) >= width
+        if distances.get(from) == round and is_wide_enough and not distances.has(link.to) {
           distances[link.to] = round + 1
         }
       }

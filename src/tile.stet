@@ -85,10 +85,4 @@ pub fn Tile.links(self, from: Size) -> List<Link> { @mesh.links[from].sorted_by(
 
 // The stretches of a polygon's edges that no other polygon of the tile shares. Each is a wall,
 // except where a portal of another tile meets it.
-pub fn Tile.portals(self, of: Size) -> List<Segment> {
-  outline = @mesh.polygons[of].outline
-  openings = @mesh.links[of].map(link => link.opening)
-  var portals = List<Segment>()
-  for at in 0..outline.corners.size { portals.append(outline.edge(at).without(openings)) }
-  portals
-}
+pub fn Tile.portals(self, of: Size) -> List<Segment> { @mesh.unshared(of) }
