@@ -437,3 +437,63 @@ test "a doorway across a seam counts whole, unless a wall touches the seam" with
       == CommandResult { stdout: "{others}\n4 of 7 rooms on this floor reachable at width 901\n" }
   })
 }
+
+test "replace refuses a layout whose front door stops short, unless that's allowed" with scenarios {
+  with_seams(() => {
+    write_file(
+      "short.txt",
+      """
+        floor 1
+        tile 101
+        door front  5600,1500 6500,1500 6500,1699 5600,1699
+        room living 4000,1700 8000,1700 8000,5000 4000,5000
+        """,
+    )
+    (original, parts) = (tile_bytes("101"), "101 is in 2 separate parts: front, living")
+    expect run_command("replace b 101 short.txt")
+      == refused("the new {parts} (--allow-disconnect accepts that)")
+    expect tile_bytes("101") == original
+
+    expect run_command("replace b 101 short.txt --allow-disconnect") == CommandResult {
+      stdout: """
+        replaced 101
+          101/front meets corridor/hall, 400 wide
+          101/front meets corridor/hall:2, 500 wide
+        note: {parts}
+
+        """,
+    }
+
+    expect run_command("check b")
+      == CommandResult { stdout: "checked 4 tiles, 10 polygons and 10 links\nnote: {parts}\n" }
+  })
+}
+
+test "bake notes each tile that's in parts, after the other notes" with scenarios {
+  with_drawings(() => {
+    write_file(
+      "yard.txt",
+      """
+        floor 0
+        tile stores
+        room c 0,0 10,0 10,10 0,10
+        room a 10,10 20,10 20,20 10,20
+        room b 40,0 50,0 50,10 40,10
+        door hatch 0,-1 1,-1 1,0 0,0
+        tile sheds
+        room west 100,0 110,0 110,10 100,10
+        room east 111,0 120,0 120,10 111,10
+        """,
+    )
+    expect run_command("bake yard yard.txt") == CommandResult {
+      stdout: """
+        baked 2 tiles, 6 polygons and 1 link
+        note: stores isn't connected to any other tile
+        note: sheds isn't connected to any other tile
+        note: stores is in 3 separate parts: c, a, b
+        note: sheds is in 2 separate parts: west, east
+
+        """,
+    }
+  })
+}
