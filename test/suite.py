@@ -19,9 +19,9 @@ Polygon = namedtuple("Polygon", "floor tile kind room corners")
 seen = Counter()
 
 
-def run(*arguments, exit_code=0):
+def run(*arguments, exit_code=0, error=""):
     done = subprocess.run([os.environ["PROGRAM"], *map(str, arguments)], capture_output=True, text=True)
-    assert done.returncode == exit_code, done
+    assert done.returncode == exit_code and error in done.stderr, done
     return done.stdout.splitlines()
 
 
@@ -230,11 +230,38 @@ def check_reach(folder, building, openings, wholes, start, least):
     seen["a room that isn't reached"] += len(rooms) - len(reached)
 
 
+def parts_of(polygons, tile):
+    """The name of each polygon that can't be walked to from an earlier one, inside the tile."""
+    building = labeled(each for each in polygons if each.tile == tile)
+    openings, reached, names = drawn_openings(building), set(), []
+    for label, polygon in building.items():
+        if label not in reached:
+            names.append(polygon.room.split("/")[1])
+            reached.add(label)
+            while more := {b for a, b in openings if a in reached} - reached:
+                reached |= more
+    return names
+
+
+def parts_notes(polygons, tiles):
+    parts = {tile: parts_of(polygons, tile) for tile in tiles}
+    return [f"note: {tile} is in {len(names)} separate parts: {', '.join(names)}" for tile, names in parts.items() if len(names) > 1]
+
+
+def check_notes(lines, polygons, tiles):
+    pairs = [(a.split("/")[0], b.split("/")[0]) for a, b in drawn_openings(labeled(polygons))]
+    connected = {a for a, b in pairs if a != b}
+    alone = [f"note: {tile} isn't connected to any other tile" for tile in tiles if tile not in connected]
+    assert lines == alone + parts_notes(polygons, tiles)
+
+
 def check_building(rng, folder, polygons):
     building = labeled(polygons)
     openings = drawn_openings(building)
     assert load(folder) == (building, openings)
-    assert run("check", folder)[0] == f"checked 18 tiles, {len(building)} polygons and {len(openings) // 2} links"
+    summary, *notes = run("check", folder)
+    assert summary == f"checked 18 tiles, {len(building)} polygons and {len(openings) // 2} links"
+    check_notes(notes, polygons, sorted({each.tile for each in polygons}))
     check_show(folder, building, openings, "t111")
     wholes = whole_openings(building, openings)
     for least in (0, 3, 5, 7, 10, 15, 22, 37):
@@ -260,14 +287,23 @@ def check_replace(rng, folder, polygons, layout):
     old, new = connections(polygons, tile), connections(replaced, tile)
     lost = {b.split("/")[0] for _, b, _ in old} - {b.split("/")[0] for _, b, _ in new}
     seen["a layout that loses a neighbor" if lost else "a layout that keeps its neighbors"] += 1
+    had, has = parts_of(polygons, tile), parts_of(layout, tile)
+    is_cut = len(has) > len(had)
+    seen["a layout in more parts, which keeps its neighbors"] += is_cut and not lost
+    seen["a layout in more parts, which loses a neighbor"] += is_cut and bool(lost)
+    seen["a layout in as many parts as before"] += 1 < len(has) == len(had) and not lost
+    seen["a layout in fewer parts, but still several"] += 1 < len(has) < len(had) and not lost
 
     write_drawing(rng, "layout.txt", layout)
-    if lost:
-        assert run("replace", folder, tile, "layout.txt", exit_code=1) == [] and files_in(folder) == before
-    lines = run("replace", folder, tile, "layout.txt", *["--allow-disconnect"] * bool(lost))
+    if lost or is_cut:
+        error = "doesn't meet" if lost else f": {', '.join(has)} (--allow-disconnect"
+        assert run("replace", folder, tile, "layout.txt", exit_code=1, error=error) == [] and files_in(folder) == before
+    lines = run("replace", folder, tile, "layout.txt", *["--allow-disconnect"] * bool(lost or is_cut))
     meetings = [f"replaced {tile}"] + [f"  {a} meets {b}, {width_of(opening)} wide" for a, b, opening in new]
     assert lines[: len(meetings)] == meetings
-    assert sorted(lines[len(meetings) :]) == [f"  no longer meets {each}" for each in sorted(lost)]
+    losses, notes = lines[len(meetings) :][: len(lost)], lines[len(meetings) + len(lost) :]
+    assert sorted(losses) == [f"  no longer meets {each}" for each in sorted(lost)]
+    assert notes == parts_notes(layout, [tile])
 
     after = files_in(folder)
     assert before.pop(f"{tile}.tile")[0] != after.pop(f"{tile}.tile")[0] and before == after
@@ -280,10 +316,10 @@ for seed in range(10):
     rng.shuffle(tiles)
     polygons = sum(tiles, [])
     write_drawing(rng, "drawing.txt", polygons)
-    run("bake", folder, "drawing.txt")
+    check_notes(run("bake", folder, "drawing.txt")[1:], polygons, [each[0].tile for each in tiles])
     check_building(rng, folder, polygons)
-    for density in (0.9, 0.3):
+    for density in (0.9, 0.3, 0.7):
         polygons = check_replace(rng, folder, polygons, draw_tile(rng, 1, 1, 1, density))
         check_building(rng, folder, polygons)
 
-assert len(seen) == 15 and all(seen.values()), seen
+assert len(seen) == 19 and all(seen.values()), seen
