@@ -12,9 +12,6 @@
 - **What if an alternative layout misses the corridor or the balcony?** Here it's refused, unless
   the user allows it by an option. The same goes for any tile that the old layout met. So after a
   layout that touched the apartment next door, going back to the original needs the option too.
-- **Must an alternative layout have a way in?** Here it only has to meet the same tiles, at any place
-  and width. If its front door stops 1 short of its living room, `replace` and `check` both succeed,
-  and only `reach` shows it. The alternative is to refuse a tile whose polygons aren't all joined.
 - **Should a missing tile be reported?** Here a building has no index, so if a tile's file is deleted,
   every command carries on without it. The alternative is a list of tiles, written by `bake`.
 - **Can an apartment have two floors?** Here a tile is on one floor, since nothing links floors. A

@@ -35,8 +35,14 @@ Build it with `stet release -o out/walkthrough`, and put out/ on your PATH.
 - `reach` gives the route with the fewest openings to each room, and the width of each opening.
 - `replace` takes the named tile from a drawing, so the original drawing swaps it back. It refuses a
   layout that overlaps another tile or is on another floor. It also refuses one that no longer meets
-  a tile that the old one met, even on the way back, unless you pass `--allow-disconnect`.
+  a tile that the old one met, or is in more parts than it, unless you pass `--allow-disconnect`.
 - `check` holds every tile's links and portals against its corners, and looks for overlaps.
+
+A tile's *parts* are the groups of its polygons that its own links join, at any width. `bake` and
+`check` note each tile that has several, as `replace` does for its own, and still succeed. Each part
+is named for its first polygon:
+
+    note: 101 is in 2 separate parts: front, living
 
 It exits with 1 if a drawing, a tile or a request is refused, and with 2 for a wrong command line or
 a file that can't be read or written.

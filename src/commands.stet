@@ -21,7 +21,7 @@ pub fn bake(target: Path, source: Path) {
 
   baked = join(tiles)
   folder.create(target, tiles)
-  Console.print("baked {report.summary(baked)}")
+  Console.print("baked {report.summary(baked, tiles)}")
 }
 
 pub fn check(target: Path) {
@@ -43,7 +43,7 @@ pub fn check(target: Path) {
     fail Refusal { message: "damaged tiles: {damaged.size} of {names.size}" }
   }
 
-  Console.print("checked {report.summary(join(tiles))}")
+  Console.print("checked {report.summary(join(tiles), tiles)}")
 }
 
 pub fn show(target: Path, name: Str) {
@@ -74,6 +74,13 @@ pub fn replace_tile(target: Path, name: Str, source: Path, allow_disconnect: Boo
     tile.name == name and any read_floor_of(_, _) returned floor { was_fitted(tile, floor) }
   }
 
+  // It doesn't cut a tile into more parts, unless that's allowed.
+  claim before folder.save_tile(_, tile) {
+    allow_disconnect or any read_floor_of(_, _) returned floor {
+      any had in floor { had.name == name and tile.parts().size <= had.parts().size }
+    }
+  }
+
   claim if succeeds { io.save returned _ }
 
   // A refusal changes nothing.
@@ -83,16 +90,21 @@ pub fn replace_tile(target: Path, name: Str, source: Path, allow_disconnect: Boo
     else fail Refusal { message: "{source} has no tile named {name}" }
 
   lock = folder.lock(target, is_shared: false)
-  (after, lost) = swap_in(read_floor_of(target, name), new)
-  if not lost.is_empty() and not allow_disconnect {
-    fail Refusal {
-      message: "the new {name} doesn't meet {lost.join(" or ")} (--allow-disconnect accepts that)",
-    }
+  Swap { after, replaced, lost } = swap_in(read_floor_of(target, name), new)
+  if not allow_disconnect and disconnection(replaced, new, lost) is some(reason) {
+    fail Refusal { message: "the new {reason} (--allow-disconnect accepts that)" }
   }
 
   folder.save_tile(target, new)
   _ = take lock
-  for line in report.replacement_lines(after, name, lost) { Console.print(line) }
+  for line in report.replacement_lines(after, new, lost) { Console.print(line) }
+}
+
+// How a new layout could keep a buyer out of somewhere that the old one led to.
+fn disconnection(replaced: Tile, new: Tile, lost: [TileName]) -> Text? {
+  if not lost.is_empty() { return "{new.name} doesn't meet {lost.join(" or ")}" }
+  if new.parts().size > replaced.parts().size { return report.separate_parts(new) }
+  none
 }
 
 // The tile has been joined to all the others of the floor, so it overlaps none of them.
@@ -102,8 +114,10 @@ spec fn was_fitted(new: Tile, floor: [Tile]) -> Bool {
   }
 }
 
-// Returns the floor with the new tile in the place of the old, and the neighbors that it has lost.
-fn swap_in(take tiles: List<Tile>, new: Tile) -> (Building, List<TileName>) {
+// A floor with a new tile in the place of the one that it replaced, and the neighbors that it lost.
+data Swap { after: Building, replaced: Tile, lost: List<TileName> }
+
+fn swap_in(take tiles: List<Tile>, new: Tile) -> Swap {
   claim if succeeds { was_fitted(new, old tiles) }
 
   at = tiles.find_where(tile => tile.name == new.name) else panic("the floor has the old tile")
@@ -112,10 +126,10 @@ fn swap_in(take tiles: List<Tile>, new: Tile) -> (Building, List<TileName>) {
   }
 
   neighbors = join(tiles).neighbors(new.name)
-  tiles[at] = new
+  replaced = replace(edit tiles[at], new)
   after = join(tiles)
   lost = neighbors.difference(after.neighbors(new.name)).keys()
-  (after, lost)
+  Swap { after, replaced, lost }
 }
 
 fn bake_drawing(source: Path, is_wanted: fn(Str) -> Bool) -> List<Tile> {

@@ -25,7 +25,7 @@ type Command =
   | reach(building: cli.File, from: Text, ReachOptions)
 
 data ReplaceOptions {
-  allow_disconnect: Bool,  // accept a layout that no longer meets one of its neighbors
+  allow_disconnect: Bool,  // accept a layout that loses a neighbor, or is in more separate parts
 }
 
 type Width = Int where it >= 0, "can't be negative"

@@ -1,11 +1,11 @@
 // The text that the commands print.
 import ./building { Building }
 import ./routes { Step }
-import ./tile { TileName }
+import ./tile { Tile, TileName }
 
-// The totals, and then a note for each tile that stands alone, which is usually a slip in a
-// drawing.
-pub fn summary(building: Building) -> Text {
+// The totals, and then a note for each tile that stands alone or is in parts, which is usually a
+// slip in a drawing.
+pub fn summary(building: Building, tiles: [Tile]) -> Text {
   var is_connected = Map<Text, Bool>()
   for from, place in building.places {
     edit has_connection = is_connected.get_or_insert(place.tile, false)
@@ -14,15 +14,25 @@ pub fn summary(building: Building) -> Text {
     }
   }
 
-  tiles = is_connected.size.with_noun("tile", "tiles")
+  count = is_connected.size.with_noun("tile", "tiles")
   polygons = building.places.size.with_noun("polygon", "polygons")
   links = (building.mesh.links.sum(each => each.size) / 2).with_noun("link", "links")
-  var text = "{tiles}, {polygons} and {links}"
+  var text = "{count}, {polygons} and {links}"
   for tile, has_connection in is_connected {
     if not has_connection { text.add("\nnote: {tile} isn't connected to any other tile") }
   }
 
+  for note in tiles.filter_map(tile => note_on_parts(tile)) { text.add("\n{note}") }
   text
+}
+
+fn note_on_parts(tile: Tile) -> Text? {
+  if tile.parts().size > 1 { "note: {separate_parts(tile)}" } else { none }
+}
+
+pub fn separate_parts(tile: Tile) -> Text {
+  parts = tile.parts()
+  "{tile.name} is in {parts.size.with_commas()} separate parts: {parts.join(", ")}"
 }
 
 // Each of the tile's polygons, with its openings to neighbors inside and outside the tile.
@@ -43,13 +53,14 @@ pub fn tile_lines(building: Building, tile: Str) -> List<Text> {
   lines
 }
 
-pub fn replacement_lines(building: Building, tile: Str, lost: [TileName]) -> List<Text> {
-  var lines: List<Text> = ["replaced {tile}"]
-  for each in building.connections(tile) {
+pub fn replacement_lines(building: Building, tile: Tile, lost: [TileName]) -> List<Text> {
+  var lines: List<Text> = ["replaced {tile.name}"]
+  for each in building.connections(tile.name) {
     lines.push("  {each.inside} meets {each.outside}, {each.link.width} wide")
   }
 
   for neighbor in lost { lines.push("  no longer meets {neighbor}") }
+  if note_on_parts(tile) is some(note) { lines.push(note) }
   lines
 }
 

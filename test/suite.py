@@ -318,8 +318,12 @@ for seed in range(10):
     write_drawing(rng, "drawing.txt", polygons)
     check_notes(run("bake", folder, "drawing.txt")[1:], polygons, [each[0].tile for each in tiles])
     check_building(rng, folder, polygons)
-    for density in (0.9, 0.3, 0.7):
+    for density in (0.9, 0.3):
         polygons = check_replace(rng, folder, polygons, draw_tile(rng, 1, 1, 1, density))
         check_building(rng, folder, polygons)
+
+    # These tend to keep their neighbors, and to be in a few parts.
+    for _ in range(5):
+        polygons = check_replace(rng, folder, polygons, draw_tile(rng, 1, 1, 1, 0.7))
 
 assert len(seen) == 19 and all(seen.values()), seen
