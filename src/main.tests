@@ -1,7 +1,8 @@
 // These tests run the real main on a simulated machine.
 import crc
 import server/scenarios {
-  CommandResult, check_all_or_nothing, check_concurrent, read_file_bytes, run_command, write_file,
+  CommandResult, check_all_or_nothing, check_concurrent, read_file, read_file_bytes, remove_file,
+  run_command, write_file,
 }
 
 const tower: [u8] = embed "../examples/tower.txt"
@@ -492,6 +493,33 @@ test "bake notes each tile that's in parts, after the other notes" with scenario
         note: sheds isn't connected to any other tile
         note: stores is in 3 separate parts: c, a, b
         note: sheds is in 2 separate parts: west, east
+
+        """,
+    }
+  })
+}
+
+test "a building that was copied without one of its tiles is refused" with scenarios {
+  with_building(() => {
+    expect read_file("b/tiles.txt") == "corridor-1\n101\nbalcony-101\n102\ncorridor-2\n201\n"
+    remove_file("b/102.tile")
+    expect run_command("reach b corridor-1/hall --width 1") == refused("102.tile is missing")
+    expect run_command("check b") == CommandResult {
+      exit_code: 1,
+      stderr: "walkthrough: 102.tile is missing\nwalkthrough: missing tiles: 1 of 6\n",
+    }
+  })
+}
+
+test "check names the missing tiles of a building that has only its list" with scenarios {
+  with_drawings(() => {
+    write_file("copy/tiles.txt", "101\r\n\r\n102")
+    expect run_command("check copy") == CommandResult {
+      exit_code: 1,
+      stderr: """
+        walkthrough: 101.tile is missing
+        walkthrough: 102.tile is missing
+        walkthrough: missing tiles: 2 of 2
 
         """,
     }
