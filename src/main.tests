@@ -525,3 +525,51 @@ test "check names the missing tiles of a building that has only its list" with s
     }
   })
 }
+
+// Whether each of the tower's tiles is in the list, and what has become of its file.
+type Fate = kept | lost | emptied
+data Entry { is_listed: Bool, fate: Fate }
+
+test "any listed tile that's lost stops every command, and check names it" (
+  entries: [Entry; 6],
+  asked: u8,
+) with scenarios {
+  with_building(() => {
+    var list = "", missing = List<Text>(), damaged = List<Text>()
+    for at, name in tower_tiles {
+      if entries[at].is_listed { list.add("{name}\n{name}\r\n\n") }
+      match entries[at].fate {
+        :kept => {}
+        :lost => {
+          remove_file("b/{name}.tile")
+          if entries[at].is_listed { missing.push("walkthrough: {name}.tile is missing") }
+        }
+        :emptied => {
+          write_file("b/{name}.tile", "")
+          damaged.push("walkthrough: {name}.tile is damaged: it isn't a tile")
+        }
+      }
+    }
+
+    write_file("b/tiles.txt", list)
+    name = tower_tiles[Int(asked) % 6]
+    commands = ["show b {name}", "reach b {name}/hall --width 1", "replace b {name} tower.txt"]
+    files = tower_tiles.map(tile => read_file_bytes("b/{tile}.tile"))
+    (checked, outcomes) = (run_command("check b"), commands.map(command => run_command(command)))
+    expect tower_tiles.map(tile => read_file_bytes("b/{tile}.tile")) == files
+    expect read_file("b/tiles.txt") == list
+
+    if missing.first() is some(first) {
+      expect checked.exit_code == 1 and checked.stdout == ""
+      complaints = checked.stderr.lines().map(line => "{line}")
+      expect complaints[..complaints.size - 1] == missing + damaged.sorted()
+      expect outcomes.all(outcome => outcome == CommandResult { exit_code: 1, stderr: "{first}\n" })
+    } else {
+      // Otherwise the list makes no difference.
+      remove_file("b/tiles.txt")
+      expect run_command("check b") == checked
+      expect commands.map(command => run_command(command)) == outcomes
+      expect read_file("b/tiles.txt") is none
+    }
+  })
+}
