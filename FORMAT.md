@@ -1,6 +1,8 @@
 # The tile format, version 1
 
-A building is a folder with a file NAME.tile for each tile. Hidden and other files are ignored.
+A building is a folder with a file NAME.tile for each tile. It may also have tiles.txt, which names
+the tiles that have to be there. `bake` writes each name on a line that ends in LF, in drawn order, and
+README.md says how people may edit it. Hidden and other files are ignored.
 
 Every number is four bytes, little-endian. Floors and coordinates are signed, and the rest aren't.
 A *list* is a count and then that many items. A *name* is a list of UTF-8 bytes. A *point* is x and

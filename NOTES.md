@@ -12,8 +12,6 @@
 - **What if an alternative layout misses the corridor or the balcony?** Here it's refused, unless
   the user allows it by an option. The same goes for any tile that the old layout met. So after a
   layout that touched the apartment next door, going back to the original needs the option too.
-- **Should a missing tile be reported?** Here a building has no index, so if a tile's file is deleted,
-  every command carries on without it. The alternative is a list of tiles, written by `bake`.
 - **Can an apartment have two floors?** Here a tile is on one floor, since nothing links floors. A
   duplex is drawn as two tiles.
 
@@ -21,24 +19,30 @@
 1. Nobody walks through a wall or a ceiling: two polygons are linked only where their edges share a
    positive length on the same floor. Wherever they do, they're linked once, along all of it.
 2. Every link works both ways, with the same width.
-3. Replacing one apartment leaves every other tile's bytes as they were.
+3. Replacing one apartment leaves every other file's bytes as they were.
 4. A route never uses an opening narrower than the width that was asked for. Shared stretches that
    lie end to end on one line are one opening, unless a wall touches the point where they meet.
 5. Every room that can be reached at that width is listed.
 6. A command that's refused or interrupted never leaves half a building or half a tile.
 7. A damaged tile is reported, and never walked through.
+8. No command succeeds on a building that lacks a tile that's in its tiles.txt.
 
 ## Other rules
 - `bake` only writes to a folder that's missing or empty, and whose parent exists. It never replaces
   a building. It needs the folder's own name, and refuses `.`, `tower/.` or a link.
 - A tile's file can't be a link that leaves the building's folder, and `replace` won't save over any
   link.
-- A tile's bytes depend only on its own drawing. So a damaged one can be mended by baking its drawing
-  into another folder and copying the file over. `replace` refuses to work on a damaged tile.
+- A tile's bytes depend only on its own drawing. So a damaged or missing one can be mended by baking
+  its drawing into another folder and copying the file over. `replace` refuses to work on such a tile.
 - `bake` and `check` note any tile that's connected to no other, and still succeed.
 - `reach`, `show` and `replace` validate the links of one floor. But any file that has a bad checksum,
   or holds a tile of another name, stops them, since the named tile's floor can't be known. So a
   spare copy of a tile in the building's folder can't end in `.tile`.
+- `check` names the missing tiles in the list's order, and then the damaged ones. `show`, `reach` and
+  `replace` name the first that's missing. A tile's file or a tiles.txt that's there but can't be
+  read, such as a folder or a broken link, exits with 2.
+- In tiles.txt, a line of only whitespace is blank, and a byte order mark at the start is ignored. A
+  space beside a name isn't allowed, and nor is a comment.
 - Commands take turns at a building's files, but one whose output is paused holds up no other.
 - A room counts as reached once any of its polygons is. Seams inside a room are openings too.
 - `reach` lists rooms by their tile's file name, and then in the order that their first polygons

@@ -31,7 +31,7 @@ Build it with `stet release -o out/walkthrough`, and put out/ on your PATH.
     $ walkthrough check tower
     checked 6 tiles, 14 polygons and 12 links
 
-- `bake` makes a new folder with a file for each tile. FORMAT.md has their layout.
+- `bake` makes a new folder with a file for each tile, and their names in tiles.txt. FORMAT.md has their layout.
 - `reach` gives the route with the fewest openings to each room, and the width of each opening.
 - `replace` takes the named tile from a drawing, so the original drawing swaps it back. It refuses a
   layout that overlaps another tile or is on another floor. It also refuses one that no longer meets
@@ -44,7 +44,12 @@ is named for its first polygon:
 
     note: 101 is in 2 separate parts: front, living
 
-It exits with 1 if a drawing, a tile or a request is refused, and with 2 for a wrong command line or
+If a tile in tiles.txt has no file, every command that reads the building stops and says so, whichever
+floor it was asked about. To retire an apartment, delete both its line and its file, since a tile
+that isn't listed is still loaded. The list may have CR LF, blank lines, repeats and no last newline,
+and any other line has to be a tile's name. A building needn't have a list.
+
+It exits with 1 if a drawing, a tile, the list or a request is refused, and with 2 for a wrong command line or
 a file that can't be read or written.
 
 ## Drawings

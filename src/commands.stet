@@ -3,10 +3,11 @@ import io
 import system
 import ./building { Building }
 import ./drawing
-import ./folder { Damaged }
+import ./folder { Contents, Damaged, Missing }
 import ./listing { print_routes }
 import ./report
 import ./tile { Tile, TileName }
+import ./tile_list { BadList }
 
 // A drawing, a building or a request that's wrong, as opposed to a file that can't be accessed.
 pub data Refusal { message: Text }
@@ -26,8 +27,8 @@ pub fn bake(target: Path, source: Path) {
 
 pub fn check(target: Path) {
   lock = folder.lock(target, is_shared: true)
-  names = folder.tile_names(target)
-  if names.is_empty() { fail Refusal { message: "{target} has no tiles" } }
+  Contents { names, missing } = folder.contents(target)
+  if names.is_empty() and missing.is_empty() { fail Refusal { message: "{target} has no tiles" } }
 
   var tiles = List<Tile>(), damaged = List<Damaged>()
   for name in names {
@@ -38,9 +39,12 @@ pub fn check(target: Path) {
   }
 
   _ = take lock
-  for each in damaged { Log.line("walkthrough: {system.unquoted_line("{each}")}") }
-  if not damaged.is_empty() {
-    fail Refusal { message: "damaged tiles: {damaged.size} of {names.size}" }
+  complaints = missing.map(each => "{each}") + damaged.map(each => "{each}")
+  for complaint in complaints { Log.line("walkthrough: {system.unquoted_line(complaint)}") }
+  if not complaints.is_empty() {
+    fail Refusal {
+      message: report.fault_counts(missing.size, damaged.size, names.size + missing.size),
+    }
   }
 
   Console.print("checked {report.summary(join(tiles), tiles)}")
@@ -84,7 +88,7 @@ pub fn replace_tile(target: Path, name: Str, source: Path, allow_disconnect: Boo
   claim if succeeds { io.save returned _ }
 
   // A refusal changes nothing.
-  claim if fails Refusal(_) | Damaged(_) { io.save never called }
+  claim if fails Refusal(_) | Damaged(_) | Missing(_) | BadList(_) { io.save never called }
 
   [new] = bake_drawing(source, each => each == name)
     else fail Refusal { message: "{source} has no tile named {name}" }
@@ -152,7 +156,8 @@ fn load_floor_of(target: Path, name: Str) -> Building {
 
 // The named tile, and the others on its floor. The caller holds the folder's lock.
 fn read_floor_of(target: Path, name: Str) -> List<Tile> {
-  names = folder.tile_names(target)
+  Contents { names, missing } = folder.contents(target)
+  if missing.first() is some(first) { fail first }
   if not names.has(name) {
     fail Refusal { message: "{target} has no tile named {name}" }
   }

@@ -1,10 +1,11 @@
-// A building on disk, which is a folder with a file for each tile.
+// A building on disk, which is a folder with a file for each tile, and a list of them.
 import file_trees
 import io
 import system
 import ./polygon { Floor }
 import ./tile { Tile, TileName }
 import ./tile_file { Damage }
+import ./tile_list
 
 const extension = ".tile"
 
@@ -14,12 +15,19 @@ pub Damaged is Shown {
   fn text(self) -> Text { "{@name}{extension} is damaged: {@damage}" }
 }
 
+// A tile that's in the list, and has no file.
+pub data Missing { name: TileName }
+
+pub Missing is Shown {
+  fn text(self) -> Text { "{@name}{extension} is missing" }
+}
+
 // The folder appears whole or not at all, and never takes the place of one that has files in it.
 pub fn create(folder: Path, tiles: [Tile]) {
   claim before file_trees.save_tree_with(to, how, _) { to == folder and not how.replace_target }
   claim never uses files except [file_trees.save_tree_with, file_trees.TreeWriter.add_file]
   claim before file_trees.TreeWriter.add_file(_, file, _, _) {
-    any tile in tiles { is_file_of(file, tile.name) }
+    file == "tiles.txt" or any tile in tiles { is_file_of(file, tile.name) }
   }
 
   options = system.TreeOptions {
@@ -29,11 +37,10 @@ pub fn create(folder: Path, tiles: [Tile]) {
     allow_empty_target: true,
   }
 
-  file_trees.save_tree_with(
-    folder,
-    options,
-    tree => for tile in tiles { add_tile(edit tree, tile) },
-  )
+  file_trees.save_tree_with(folder, options, tree => {
+    for tile in tiles { add_tile(edit tree, tile) }
+    tree.add_file(tile_list.file, add => add(tile_list.encode(tiles.map(tile => tile.name))))
+  })
 }
 
 fn add_tile(edit tree: file_trees.TreeWriter, tile: Tile) {
@@ -49,10 +56,27 @@ pub fn lock(folder: Path, is_shared: Bool) -> io.Lock {
   opened.lock(shared: is_shared)
 }
 
+// `names` has every tile that has a file, whether or not it's in the list.
+pub data Contents { names: List<Text>, missing: List<Missing> }
+
+pub fn contents(folder: Path) -> Contents {
+  files = io.list_names(folder)
+  present = Set.of(files)
+  listed: List<TileName> = if present.has(tile_list.file) { read_list(folder) } else { [] }
+  missing = listed.filter(name => not present.has(file_name(name)))
+  Contents { names: tile_names(files), missing: missing.map(name => Missing { name }) }
+}
+
+// Bytes that aren't UTF-8 are no tile's name, so they're refused like any other bad line.
+fn read_list(folder: Path) -> List<TileName> {
+  path = folder.inside(tile_list.file) else fail io.error(folder, :invalid)
+  tile_list.decode(io.read(path).utf8_lossy())
+}
+
 // Hidden files aren't tiles: an interrupted save may leave one, and so may a file manager.
-pub fn tile_names(folder: Path) -> List<Text> {
+fn tile_names(files: [Text]) -> List<Text> {
   var names = List<Text>()
-  for file in io.list_names(folder) {
+  for file in files {
     if file.strip_suffix(extension) is some(name) and not file.starts_with(".") { names.push(name) }
   }
 

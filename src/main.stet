@@ -3,7 +3,8 @@ import error
 import io
 import system
 import ./commands { Refusal }
-import ./folder { Damaged }
+import ./folder { Damaged, Missing }
+import ./tile_list { BadList }
 
 // No other command changes a file.
 claim never uses files except [
@@ -58,6 +59,8 @@ fn main() -> u8 {
     return match failure {
       Refusal(refusal) => stop(1, refusal.message)
       Damaged(damaged) => stop(1, "{damaged}")
+      Missing(missing) => stop(1, "{missing}")
+      BadList(bad) => stop(1, "{bad}")
       io.Error(e) => stop(2, e.unquoted())
       error.Error(e) => stop(2, e.operator_message())
     }

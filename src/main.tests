@@ -573,3 +573,33 @@ test "any listed tile that's lost stops every command, and check names it" (
     }
   })
 }
+
+test "check counts the missing tiles and the damaged ones" with scenarios {
+  with_building(() => {
+    remove_file("b/201.tile")
+    write_file("b/101.tile", "")
+    expect run_command("check b").stderr
+      .ends_with("\nwalkthrough: missing tiles: 1 of 6, damaged tiles: 1 of 6\n")
+  })
+}
+
+test "a bad line in the list stops every command" with scenarios {
+  with_building(() => {
+    original = tile_bytes("101")
+    for line in [copy "102 # sold".bytes, [0xff]] {
+      write_file("b/tiles.txt", concat(["101\n", line]))
+      for command in [
+        "check b",
+        "show b 101",
+        "reach b 101/hall --width 1",
+        "replace b 101 open-plan.txt",
+      ] {
+        expect run_command(command) == refused(
+          "tiles.txt:2: a tile's name has only A-Z a-z 0-9 _ . - and can't start with . or -"
+        )
+      }
+    }
+
+    expect tile_bytes("101") == original
+  })
+}

@@ -35,6 +35,13 @@ pub fn separate_parts(tile: Tile) -> Text {
   "{tile.name} is in {parts.size.with_commas()} separate parts: {parts.join(", ")}"
 }
 
+pub fn fault_counts(missing: Size, damaged: Size, total: Int) -> Text {
+  var counts = List<Text>()
+  if missing > 0 { counts.push("missing tiles: {missing} of {total}") }
+  if damaged > 0 { counts.push("damaged tiles: {damaged} of {total}") }
+  counts.join(", ")
+}
+
 // Each of the tile's polygons, with its openings to neighbors inside and outside the tile.
 pub fn tile_lines(building: Building, tile: Str) -> List<Text> {
   var lines = List<Text>()

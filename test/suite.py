@@ -317,6 +317,7 @@ for seed in range(10):
     polygons = sum(tiles, [])
     write_drawing(rng, "drawing.txt", polygons)
     check_notes(run("bake", folder, "drawing.txt")[1:], polygons, [each[0].tile for each in tiles])
+    assert Path(folder, "tiles.txt").read_bytes().decode() == "".join(f"{each[0].tile}\n" for each in tiles)
     check_building(rng, folder, polygons)
     for density in (0.9, 0.3):
         polygons = check_replace(rng, folder, polygons, draw_tile(rng, 1, 1, 1, density))
