@@ -1,4 +1,5 @@
 // Points and segments with integer coordinates. All of the arithmetic is exact.
+part geometry_proofs
 
 // With this limit a coordinate fits in a tile's 32 bits, and a cross product fits in an Int.
 pub const max_coordinate = 1_000_000_000
@@ -109,11 +110,71 @@ proof fn one_line_through(part: Segment, a: Segment, b: Segment) {
   }
 }
 
+pub spec fn Segment.overlaps(self, other: Segment) -> Bool {
+  any part: Segment {
+    part.is_part_of(@start, @end) and part.is_part_of(other.start, other.end)
+  }
+}
+
 // What's left of this segment, in order, once the `holes` that lie along it are cut out.
 pub fn Segment.without(self, holes: [Segment]) -> List<Segment> {
+  claim every piece in result {
+    piece.is_part_of(@start, @end) and every hole in holes { not piece.overlaps(hole) }
+  }
+
+  // Nothing else is cut out.
+  claim every part: Segment {
+    if part.is_part_of(@start, @end) and every hole in holes { not part.overlaps(hole) } {
+      any piece in result { part.is_part_of(piece.start, piece.end) }
+    }
+  }
+
+  var cuts = holes.filter_map(hole => @shared_with(hole))
+  cuts.sort_by(each => (each.start.x, each.start.y))
+  proof cuts_stand_for_holes(self, holes, cuts)
+  @gaps_between(cuts)
+}
+
+// These two go by the order of the ends alone, which is enough for segments on one line.
+spec fn Segment.is_within(self, other: Segment) -> Bool {
+  not @start.is_before(other.start) and not other.end.is_before(@end)
+}
+
+spec fn Segment.is_clear_of(self, other: Segment) -> Bool {
+  not @start.is_before(other.end) or not other.start.is_before(@end)
+}
+
+// The pieces before, between and after some parts of this segment.
+fn Segment.gaps_between(self, cuts: [Segment]) -> List<Segment> {
+  proved require every cut in cuts { cut.is_part_of(@start, @end) }
+  proved require every j in 0..cuts.size {
+    every i in 0..j { not cuts[j].start.is_before(cuts[i].start) }
+  }
+
+  claim every piece in result {
+    piece.is_part_of(@start, @end) and every cut in cuts { piece.is_clear_of(cut) }
+  }
+
+  claim every part: Segment {
+    if part.is_within(self) and every cut in cuts { part.is_clear_of(cut) } {
+      any piece in result { part.is_within(piece) }
+    }
+  }
+
   var pieces = List<Segment>(), start = @start
-  cuts = holes.filter_map(hole => @shared_with(hole))
-  for cut in cuts.sorted_by(each => (each.start.x, each.start.y)) {
+  for at, cut in cuts {
+    invariant lies_between(start, @start, @end)
+    invariant every done in cuts[..at] { not start.is_before(done.end) }
+    invariant every piece in pieces {
+      piece.is_part_of(@start, @end) and every other in cuts { piece.is_clear_of(other) }
+    }
+
+    invariant every part: Segment {
+      if part.is_within(self) and every other in cuts { part.is_clear_of(other) } {
+        not part.start.is_before(start) or any piece in pieces { part.is_within(piece) }
+      }
+    }
+
     if start.is_before(cut.start) { pieces.push(Segment { start, end: cut.start }) }
     if start.is_before(cut.end) { start = cut.end }
   }

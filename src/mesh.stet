@@ -1,7 +1,7 @@
 // Polygons and the links between them. Every link in the program is made here.
 import ./geometry { Segment }
 import ./nearby
-import ./outline { apart_both_ways }
+import ./outline { apart_both_ways, runs_along_its_parts }
 import ./polygon { Polygon }
 
 // `to` is a position in the mesh's polygons. `opening` and `width` are those of FORMAT.md, and
@@ -123,12 +123,57 @@ pub spec fn is_unshared(stretch: Segment, of: Int, polygons: [Polygon]) -> Bool 
 // The stretches of a polygon's edges that no other polygon shares, edge by edge.
 pub fn Mesh.unshared(self, of: Size) -> List<Segment> {
   require of < @polygons.size
+  claim every stretch in result { is_unshared(stretch, of, @polygons) }
+
+  // None is left out.
+  claim every part: Segment {
+    if is_unshared(part, of, @polygons) {
+      any stretch in result { part.is_part_of(stretch.start, stretch.end) }
+    }
+  }
 
   outline = @polygons[of].outline
   shared = @links[of].map(link => link.opening)
   var stretches = List<Segment>()
-  for at in 0..outline.corners.size { stretches.append(outline.edge(at).without(shared)) }
+  prove every part: Segment {
+    is_unshared(part, of, @polygons)
+      == (outline.runs_along(part) and every hole in shared { not part.overlaps(hole) })
+  } by {
+    unshared_is_unlinked(self, of, part)
+  }
+
+  for at in 0..outline.corners.size {
+    invariant every stretch in stretches { is_unshared(stretch, of, @polygons) }
+    invariant every part: Segment {
+      every done in 0..at {
+        if is_unshared(part, of, @polygons) and outline.has_on_edge(done, part) {
+          any stretch in stretches { part.is_part_of(stretch.start, stretch.end) }
+        }
+      }
+    }
+
+    stretches.append(outline.edge(at).without(shared))
+  }
+
   stretches
+}
+
+proof fn unshared_is_unlinked(mesh: Mesh, of: Size, stretch: Segment) {
+  require of < mesh.polygons.size
+  claim is_unshared(stretch, of, mesh.polygons)
+    == (mesh.polygons[of].outline.runs_along(stretch)
+      and every link in mesh.links[of] { not stretch.overlaps(link.opening) })
+
+  prove every link in mesh.links[of] {
+    every part: Segment {
+      if part.is_part_of(link.opening.start, link.opening.end) {
+        share(mesh.polygons[of], mesh.polygons[link.to], part)
+      }
+    }
+  } by {
+    runs_along_its_parts(mesh.polygons[of].outline, link.opening, part)
+    runs_along_its_parts(mesh.polygons[link.to].outline, link.opening, part)
+  }
 }
 
 // The two at these positions have area in common.

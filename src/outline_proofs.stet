@@ -102,6 +102,17 @@ pub proof fn apart_both_ways(a: Outline, b: Outline) {
   claim if a.is_apart_from(b) { b.is_apart_from(a) }
 }
 
+pub proof fn runs_along_its_parts(outline: Outline, stretch: Segment, part: Segment) {
+  require outline.runs_along(stretch) and part.is_part_of(stretch.start, stretch.end)
+  claim outline.runs_along(part)
+
+  prove every at in 0..outline.corners.size {
+    if outline.has_on_edge(at, stretch) { outline.has_on_edge(at, part) }
+  } by {
+    geometry.parts_go_by_order(outline.edge(at), part, stretch)
+  }
+}
+
 // Outlines that are apart can only meet on the line between them, where each has just one edge.
 proof fn meet_at_one_edge(a: Outline, b: Outline, mine: Int, theirs: Int, stretch: Segment) {
   require a.has_on_edge(mine, stretch) and b.has_on_edge(theirs, stretch)

@@ -1,0 +1,103 @@
+// The geometry behind the claims about parts of a segment.
+part of geometry
+
+// Along one line, being between two points is a matter of order.
+pub proof fn points_go_by_order(line: Segment, part: Segment, point: Point) {
+  require part.is_part_of(line.start, line.end)
+  claim lies_between(point, part.start, part.end)
+    == (lies_between(point, line.start, line.end)
+      and not point.is_before(part.start)
+      and not part.end.is_before(point))
+
+  (px, py) = (part.end.x - part.start.x, part.end.y - part.start.y)
+  (lx, ly) = (line.end.x - line.start.x, line.end.y - line.start.y)
+  off_part = px * (point.y - part.start.y) - py * (point.x - part.start.x)
+  off_line = lx * (point.y - line.start.y) - ly * (point.x - line.start.x)
+  prove lx * py == ly * px
+  prove off_part * lx == off_line * px and off_part * ly == off_line * py
+  prove (off_part == 0) == (off_line == 0)
+}
+
+pub proof fn parts_go_by_order(line: Segment, a: Segment, b: Segment) {
+  require b.is_part_of(line.start, line.end)
+  claim a.is_part_of(b.start, b.end) == (a.is_part_of(line.start, line.end) and a.is_within(b))
+
+  points_go_by_order(line, b, a.start)
+  points_go_by_order(line, b, a.end)
+}
+
+proof fn overlaps_go_by_order(line: Segment, a: Segment, b: Segment) {
+  require a.is_part_of(line.start, line.end) and b.is_part_of(line.start, line.end)
+  claim a.overlaps(b) == not a.is_clear_of(b)
+
+  if not a.is_clear_of(b) {
+    common = Segment {
+      start: if a.start.is_before(b.start) { b.start } else { a.start },
+      end: if a.end.is_before(b.end) { a.end } else { b.end },
+    }
+
+    parts_go_by_order(line, common, a)
+    parts_go_by_order(line, common, b)
+  } else {
+    prove every part: Segment {
+      not (part.is_part_of(a.start, a.end) and part.is_part_of(b.start, b.end))
+    } by {
+      parts_go_by_order(line, part, a)
+      parts_go_by_order(line, part, b)
+    }
+  }
+}
+
+proof fn clear_of_the_cut(line: Segment, piece: Segment, hole: Segment) {
+  require piece.is_part_of(line.start, line.end)
+  claim piece.overlaps(hole) == (line.shared_with(hole) is some(cut) and not piece.is_clear_of(cut))
+
+  prove every part: Segment {
+    if part.is_part_of(piece.start, piece.end) { part.is_part_of(line.start, line.end) }
+  } by {
+    parts_go_by_order(line, part, piece)
+  }
+
+  if line.shared_with(hole) is some(cut) {
+    overlaps_go_by_order(line, piece, cut)
+    prove every part: Segment {
+      if part.is_part_of(cut.start, cut.end) { part.is_part_of(hole.start, hole.end) }
+    } by {
+      parts_go_by_order(hole, part, cut)
+    }
+  }
+}
+
+// On one line, cutting by order is the same as cutting by overlap.
+proof fn cuts_stand_for_holes(line: Segment, holes: [Segment], cuts: [Segment]) {
+  require every cut in cuts {
+    any hole in holes { line.shared_with(hole) == cut }
+  }
+
+  require every hole in holes {
+    if line.shared_with(hole) is some(cut) { cuts.has(cut) }
+  }
+
+  claim every part: Segment {
+    if part.is_part_of(line.start, line.end) {
+      (every hole in holes { not part.overlaps(hole) })
+        == every cut in cuts { part.is_clear_of(cut) }
+    }
+  } by {
+    prove every hole in holes {
+      part.overlaps(hole) == (line.shared_with(hole) is some(cut) and not part.is_clear_of(cut))
+    } by {
+      clear_of_the_cut(line, part, hole)
+    }
+  }
+
+  claim every part: Segment {
+    every piece: Segment {
+      if part.is_part_of(line.start, line.end) and piece.is_part_of(line.start, line.end) {
+        part.is_part_of(piece.start, piece.end) == part.is_within(piece)
+      }
+    }
+  } by {
+    parts_go_by_order(line, part, piece)
+  }
+}
