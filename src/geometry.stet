@@ -54,6 +54,15 @@ pub spec fn Segment.is_part_of(self, a: Point, b: Point) -> Bool {
   lies_between(@start, a, b) and lies_between(@end, a, b)
 }
 
+pub spec fn Segment.passes_through(self, point: Point) -> Bool {
+  lies_between(point, @start, @end) and point != @start and point != @end
+}
+
+// The two lie end to end on one line.
+pub spec fn Segment.leads_straight_to(self, next: Segment) -> Bool {
+  @end == next.start and twice_area(@start, @end, next.end) == 0
+}
+
 pub spec fn Segment.is_at_least(self, length: Int) -> Bool {
   (across, up) = (@end.x - @start.x, @end.y - @start.y)
   length <= 0 or length * length <= across * across + up * up

@@ -101,3 +101,32 @@ proof fn cuts_stand_for_holes(line: Segment, holes: [Segment], cuts: [Segment]) 
     parts_go_by_order(line, part, piece)
   }
 }
+
+pub proof fn joint_lies_between(first: Segment, second: Segment) {
+  require first.leads_straight_to(second)
+  claim lies_between(first.end, first.start, second.end)
+}
+
+// Two segments on one line overlap if one ends in the middle of the other.
+pub proof fn overlap_up_to(line: Segment, other: Segment) {
+  require line.passes_through(other.end) and twice_area(line.start, line.end, other.start) == 0
+  claim line.overlaps(other)
+
+  prove twice_area(line.start, line.end, other.end) == 0
+  prove line.shared_with(other) is not none
+}
+
+// Two segments that carry straight on from the same end of a third overlap.
+pub proof fn no_fork(middle: Segment, a: Segment, b: Segment) {
+  require (middle.leads_straight_to(a) and middle.leads_straight_to(b))
+    or (a.leads_straight_to(middle) and b.leads_straight_to(middle))
+  claim a.overlaps(b)
+
+  (mx, my) = (middle.end.x - middle.start.x, middle.end.y - middle.start.y)
+  (ax, ay) = (a.end.x - a.start.x, a.end.y - a.start.y)
+  (bx, by) = (b.end.x - b.start.x, b.end.y - b.start.y)
+  prove ax * my == ay * mx and bx * my == by * mx
+  prove ax * by == ay * bx
+  prove turn(a.start, a.end, b.start) == 0 and turn(a.start, a.end, b.end) == 0
+  prove a.shared_with(b) is not none
+}

@@ -1,7 +1,9 @@
 // Polygons and the links between them. Every link in the program is made here.
+part mesh_proofs
+
 import ./geometry { Segment }
 import ./nearby
-import ./outline { apart_both_ways, runs_along_its_parts }
+import ./outline { apart_both_ways, no_edge_crosses, no_three_share, runs_along_its_parts }
 import ./polygon { Polygon }
 
 // `to` is a position in the mesh's polygons. `opening` and `width` are those of FORMAT.md, and
@@ -95,13 +97,36 @@ pub fn Mesh.is_one_floor(self) -> Bool {
   @polygons.all(polygon => polygon.floor == @polygons[0].floor)
 }
 
+pub spec fn is_shared(stretch: Segment, polygons: [Polygon]) -> Bool {
+  any a in 0..polygons.size {
+    any b in 0..a { is_all_shared(stretch, polygons[a], polygons[b]) }
+  }
+}
+
 // What each two linked polygons share, once.
 pub fn Mesh.shared_stretches(self) -> List<Segment> {
+  claim every stretch: Segment { result.has(stretch) == is_shared(stretch, @polygons) }
+
   var stretches = List<Segment>()
   for from, links in @links {
+    invariant every stretch in stretches { is_shared(stretch, @polygons) }
+    invariant every done in 0..from {
+      every link in @links[done] { link.to > done or stretches.has(link.opening) }
+    }
+
     for link in links {
       if link.to < from { stretches.push(link.opening) }
     }
+  }
+
+  prove every stretch: Segment {
+    every a in 0..@polygons.size {
+      every b in 0..a {
+        if is_all_shared(stretch, @polygons[a], @polygons[b]) { stretches.has(stretch) }
+      }
+    }
+  } by {
+    all_that_is_shared_is_a_link(self, a, b, stretch)
   }
 
   stretches
@@ -156,24 +181,6 @@ pub fn Mesh.unshared(self, of: Size) -> List<Segment> {
   }
 
   stretches
-}
-
-proof fn unshared_is_unlinked(mesh: Mesh, of: Size, stretch: Segment) {
-  require of < mesh.polygons.size
-  claim is_unshared(stretch, of, mesh.polygons)
-    == (mesh.polygons[of].outline.runs_along(stretch)
-      and every link in mesh.links[of] { not stretch.overlaps(link.opening) })
-
-  prove every link in mesh.links[of] {
-    every part: Segment {
-      if part.is_part_of(link.opening.start, link.opening.end) {
-        share(mesh.polygons[of], mesh.polygons[link.to], part)
-      }
-    }
-  } by {
-    runs_along_its_parts(mesh.polygons[of].outline, link.opening, part)
-    runs_along_its_parts(mesh.polygons[link.to].outline, link.opening, part)
-  }
 }
 
 // The two at these positions have area in common.

@@ -1,7 +1,7 @@
 // The openings of one floor. A link has only the stretch that its two polygons share, so a doorway
 // that straddles a seam is several links, but one opening.
-import ./geometry { Point, Segment, lies_between, turn, twice_area }
-import ./mesh { Link, Mesh, is_all_shared, is_unshared }
+import ./geometry { Point, Segment, lies_between, turn }
+import ./mesh { Link, Mesh, is_all_shared, is_shared, is_unshared }
 import ./polygon { Polygon }
 
 spec fn is_by_a_wall(point: Point, polygons: [Polygon]) -> Bool {
@@ -12,18 +12,11 @@ spec fn is_by_a_wall(point: Point, polygons: [Polygon]) -> Bool {
   }
 }
 
-spec fn is_shared(stretch: Segment, polygons: [Polygon]) -> Bool {
-  any a in 0..polygons.size {
-    any b in 0..a { is_all_shared(stretch, polygons[a], polygons[b]) }
-  }
-}
-
 // Two shared stretches lie end to end on one line, and no wall touches the point where they meet.
 spec fn runs_into(first: Segment, second: Segment, polygons: [Polygon]) -> Bool {
   is_shared(first, polygons)
     and is_shared(second, polygons)
-    and first.end == second.start
-    and twice_area(first.start, first.end, second.end) == 0
+    and first.leads_straight_to(second)
     and not is_by_a_wall(first.end, polygons)
 }
 

@@ -205,3 +205,145 @@ proof fn no_area_on_a_line(from: Point, to: Point, a: Point, b: Point, c: Point)
   prove twice_area(a, b, c) * (to.x - from.x) == 0
   prove twice_area(a, b, c) * (to.y - from.y) == 0
 }
+
+// Two points on a line see the same side of it as the line does, or the other if they face back.
+proof fn sides_agree(from: Point, to: Point, a: Point, b: Point, point: Point) {
+  require from != to and a != b and twice_area(from, to, a) == 0 and twice_area(from, to, b) == 0
+
+  spec seen = if from.is_before(to) == a.is_before(b) {
+    twice_area(from, to, point)
+  } else {
+    -twice_area(from, to, point)
+  }
+
+  claim (twice_area(a, b, point) > 0) == (seen > 0) and (twice_area(a, b, point) < 0) == (seen < 0)
+
+  prove (to.x - from.x) * (b.y - a.y) == (to.y - from.y) * (b.x - a.x)
+  prove (to.x == from.x) == (b.x == a.x)
+  prove twice_area(a, b, point) * (to.x - from.x) == twice_area(from, to, point) * (b.x - a.x)
+  prove twice_area(a, b, point) * (to.y - from.y) == twice_area(from, to, point) * (b.y - a.y)
+}
+
+spec fn Outline.goes_forward(self, at: Int) -> Bool {
+  0 <= at < @corners.size and @corners[at].is_before(@corners[(at + 1) % @corners.size])
+}
+
+// An outline is on the left of its edges, so an edge on the line goes the line's way if the outline
+// is on the line's left, and the other way if it's on the right.
+proof fn edge_direction(from: Point, to: Point, outline: Outline, at: Int) {
+  require from != to and outline.has_edge_on_line(at, from, to)
+  claim if every corner in outline.corners { twice_area(from, to, corner) >= 0 } {
+    outline.goes_forward(at) == from.is_before(to)
+  }
+
+  claim if every corner in outline.corners { twice_area(from, to, corner) <= 0 } {
+    outline.goes_forward(at) != from.is_before(to)
+  }
+
+  corners = outline.corners
+  next = (at + 1) % corners.size
+  third = (next + 1) % corners.size
+  any_order(corners[at], corners[next], corners[third])
+  prove twice_area(corners[at], corners[next], corners[third]) > 0
+  sides_agree(from, to, corners[at], corners[next], corners[third])
+}
+
+proof fn meet_head_on(a: Outline, b: Outline, i: Int, j: Int, part: Segment) {
+  require a.is_apart_from(b) and a.has_on_edge(i, part) and b.has_on_edge(j, part)
+  claim a.goes_forward(i) != b.goes_forward(j)
+
+  prove every from: Point {
+    every to: Point {
+      if separates(from, to, a, b) { a.goes_forward(i) != b.goes_forward(j) }
+    }
+  } by {
+    meet_on_the_line(from, to, a, b, i, j, part)
+    edge_direction(from, to, a, i)
+    edge_direction(from, to, b, j)
+  }
+}
+
+// A stretch has only two sides.
+pub proof fn no_three_share(a: Outline, b: Outline, c: Outline, part: Segment) {
+  require a.is_apart_from(b) and a.is_apart_from(c) and b.is_apart_from(c)
+  claim not (a.runs_along(part) and b.runs_along(part) and c.runs_along(part))
+
+  prove every i in 0..a.corners.size {
+    every j in 0..b.corners.size {
+      every k in 0..c.corners.size {
+        if a.has_on_edge(i, part) and b.has_on_edge(j, part) { not c.has_on_edge(k, part) }
+      }
+    }
+  } by {
+    if c.has_on_edge(k, part) {
+      meet_head_on(a, b, i, j, part)
+      meet_head_on(a, c, i, k, part)
+      meet_head_on(b, c, j, k, part)
+    }
+  }
+}
+
+// What touches the middle of an edge lies wholly beyond that edge.
+proof fn lies_beyond_edge(a: Outline, at: Int, b: Outline, stretch: Segment, point: Point) {
+  require a.is_apart_from(b) and 0 <= at < a.corners.size and b.runs_along(stretch)
+
+  spec here = a.corners[at]
+  spec next = a.corners[(at + 1) % a.corners.size]
+
+  require lies_between(point, here, next) and point != here and point != next
+  require point == stretch.start or point == stretch.end
+
+  claim twice_area(here, next, stretch.start) <= 0 and twice_area(here, next, stretch.end) <= 0
+
+  prove every from: Point {
+    every to: Point {
+      every j in 0..b.corners.size {
+        if separates(from, to, a, b) and b.has_on_edge(j, stretch) {
+          twice_area(here, next, stretch.start) <= 0 and twice_area(here, next, stretch.end) <= 0
+        }
+      }
+    }
+  } by {
+    (b1, b2) = (b.corners[j], b.corners[(j + 1) % b.corners.size])
+    between_the_ends(from, to, b1, b2, stretch.start)
+    between_the_ends(from, to, b1, b2, stretch.end)
+    between_the_ends(from, to, here, next, point)
+    edge_direction(from, to, a, at)
+    sides_agree(from, to, here, next, stretch.start)
+    sides_agree(from, to, here, next, stretch.end)
+  }
+}
+
+// If two stretches lie end to end, an edge can only pass through that point by running along them.
+pub proof fn no_edge_crosses(
+  a: Outline,
+  edge: Segment,
+  b: Outline,
+  first: Segment,
+  c: Outline,
+  second: Segment,
+) {
+  require a.is_apart_from(b) and a.is_apart_from(c)
+  require a.runs_along(edge) and b.runs_along(first) and c.runs_along(second)
+  require first.leads_straight_to(second) and edge.passes_through(first.end)
+  claim edge.overlaps(first)
+
+  prove every at in 0..a.corners.size {
+    if a.has_on_edge(at, edge) { edge.overlaps(first) }
+  } by {
+    (here, next) = (a.corners[at], a.corners[(at + 1) % a.corners.size])
+    geometry.points_go_by_order(a.edge(at), edge, first.end)
+    lies_beyond_edge(a, at, b, first, first.end)
+    lies_beyond_edge(a, at, c, second, first.end)
+    geometry.joint_lies_between(first, second)
+    between_the_ends(here, next, first.start, second.end, first.end)
+    between_the_ends(here, next, here, next, edge.start)
+    between_the_ends(here, next, here, next, edge.end)
+    any_order(here, next, here)
+    any_order(here, next, next)
+    prove twice_area(here, next, first.end) == 0
+    prove twice_area(here, next, first.start) == 0
+    no_area_on_a_line(here, next, edge.start, edge.end, first.start)
+    geometry.overlap_up_to(edge, first)
+  }
+}
