@@ -130,3 +130,15 @@ pub proof fn no_fork(middle: Segment, a: Segment, b: Segment) {
   prove turn(a.start, a.end, b.start) == 0 and turn(a.start, a.end, b.end) == 0
   prove a.shared_with(b) is not none
 }
+
+pub proof fn goes_on_as_its_end_does(whole: Segment, end: Segment, next: Segment) {
+  require end.is_part_of(whole.start, whole.end) and end.end == whole.end
+  require end.leads_straight_to(next)
+  claim whole.leads_straight_to(next)
+
+  (wx, wy) = (whole.end.x - whole.start.x, whole.end.y - whole.start.y)
+  (ex, ey) = (end.end.x - end.start.x, end.end.y - end.start.y)
+  (nx, ny) = (next.end.x - next.start.x, next.end.y - next.start.y)
+  prove wx * ey == wy * ex and nx * ey == ny * ex
+  prove wx * ny == wy * nx
+}

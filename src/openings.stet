@@ -1,7 +1,12 @@
 // The openings of one floor. A link has only the stretch that its two polygons share, so a doorway
 // that straddles a seam is several links, but one opening.
+part openings_proofs
+
 import ./geometry { Point, Segment, lies_between, turn }
-import ./mesh { Link, Mesh, is_all_shared, is_shared, is_unshared }
+import ./mesh {
+  Link, Mesh, every_link_is_shared, is_all_shared, is_shared, is_unshared, no_wall_crosses,
+  shared_stretches_never_overlap,
+}
 import ./polygon { Polygon }
 
 spec fn is_by_a_wall(point: Point, polygons: [Polygon]) -> Bool {
@@ -20,12 +25,16 @@ spec fn runs_into(first: Segment, second: Segment, polygons: [Polygon]) -> Bool 
     and not is_by_a_wall(first.end, polygons)
 }
 
+spec fn is_run(parts: [Segment], polygons: [Polygon]) -> Bool {
+  not parts.is_empty()
+    and every at in 1..parts.size { runs_into(parts[at - 1], parts[at], polygons) }
+}
+
 // Each part runs into the next, and there are no more to add at either end.
 spec fn is_opening(whole: Segment, parts: [Segment], polygons: [Polygon]) -> Bool {
-  not parts.is_empty()
+  is_run(parts, polygons)
     and whole.start == parts[0].start
     and whole.end == parts[parts.size - 1].end
-    and (every at in 1..parts.size { runs_into(parts[at - 1], parts[at], polygons) })
     and (every other: Segment { not runs_into(other, parts[0], polygons) })
     and every other: Segment { not runs_into(parts[parts.size - 1], other, polygons) }
 }
@@ -47,33 +56,95 @@ pub spec fn can_pass(a: Polygon, b: Polygon, width: Int, polygons: [Polygon]) ->
 
 // `wholes` has the whole opening for the stretch of each link.
 pub type Openings { pub readonly mesh: read Mesh, wholes: Map<Segment, Segment> }
+  claim @mesh.is_one_floor()
+  claim every stretch, whole in @wholes { is_in_opening(stretch, whole, @mesh.polygons) }
+  claim every links in @mesh.links {
+    every link in links { @wholes.has(link.opening) }
+  }
 
 pub fn Openings.of(mesh: Mesh) -> Openings {
   require mesh.is_one_floor()
   claim result.mesh == mesh
 
   stretches = mesh.shared_stretches()
-  joints = Joints.of(stretches, wall_ends(mesh))
+  joints = Joints.of(stretches, mesh)
   var wholes = Map<Segment, Segment>()
-  for stretch in stretches {
+  for at, stretch in stretches {
+    invariant every part, whole in wholes { is_in_opening(part, whole, mesh.polygons) }
+    invariant every done in stretches[..at] { wholes.has(done) }
+
     if wholes.has(stretch) { continue }
 
     parts = joints.parts_around(stretch)
     whole = Segment { start: parts[0].start, end: parts[parts.size - 1].end }
-    for part in parts { wholes[part] = whole }
+    prove is_opening(whole, parts, mesh.polygons)
+    for count, part in parts {
+      invariant every done in stretches[..at] { wholes.has(done) }
+      invariant every done in parts[..count] { wholes.has(done) }
+
+      wholes[part] = whole
+    }
   }
 
+  proof every_link_is_shared(mesh)
   Openings { mesh, wholes }
 }
 
 // The whole opening that one of the mesh's links is in.
-pub fn Openings.around(self, link: Link) -> Segment { @wholes[link.opening] }
+pub fn Openings.around(self, link: Link) -> Segment {
+  claim is_in_opening(link.opening, result, @mesh.polygons)
+
+  // So joining stretches never makes a way narrower.
+  claim link.opening.is_part_of(result.start, result.end) by {
+    prove every parts: List<Segment> {
+      if is_opening(result, parts, @mesh.polygons) and parts.has(link.opening) {
+        link.opening.is_part_of(result.start, result.end)
+      }
+    } by {
+      runs_are_straight(parts, parts.size - 1, @mesh.polygons)
+    }
+  }
+
+  // It's in no other.
+  claim every whole: Segment {
+    if is_in_opening(link.opening, whole, @mesh.polygons) { whole == result }
+  } by {
+    in_one_opening(@mesh, link.opening, whole, result)
+  }
+
+  @wholes[link.opening]
+}
+
+spec fn has_wall_ends(ends: Set<Point>, of: Int, polygons: [Polygon]) -> Bool {
+  every wall: Segment {
+    if is_unshared(wall, of, polygons) {
+      any whole: Segment {
+        is_unshared(whole, of, polygons)
+          and wall.is_part_of(whole.start, whole.end)
+          and ends.has(whole.start)
+          and ends.has(whole.end)
+      }
+    }
+  }
+}
 
 // Where two shared stretches lie end to end, a wall can only touch with one of its ends.
 fn wall_ends(mesh: Mesh) -> Set<Point> {
+  claim every end in result { is_by_a_wall(end, mesh.polygons) }
+  claim every of in 0..mesh.polygons.size { has_wall_ends(result, of, mesh.polygons) }
+
   var ends = Set<Point>()
   for of in 0..mesh.polygons.size {
-    for wall in mesh.unshared(of) {
+    invariant every end in ends { is_by_a_wall(end, mesh.polygons) }
+    invariant every done in 0..of { has_wall_ends(ends, done, mesh.polygons) }
+
+    spec before = ends
+    walls = mesh.unshared(of)
+    for at, wall in walls {
+      invariant every end in ends { is_by_a_wall(end, mesh.polygons) }
+      invariant every end in before { ends.has(end) }
+      invariant every done in walls[..at] { ends.has(done.start) and ends.has(done.end) }
+
       ends.add(wall.start)
       ends.add(wall.end)
     }
@@ -83,36 +154,120 @@ fn wall_ends(mesh: Mesh) -> Set<Point> {
 }
 
 // The shared stretches that start or end at each point, unless a wall ends there too.
-type Joints { stretches_at: Map<Point, List<Segment>> }
+type Joints { mesh: read Mesh, stretches_at: Map<Point, List<Segment>> }
+  claim every _, stretches in @stretches_at {
+    every stretch in stretches { is_shared(stretch, @mesh.polygons) }
+  }
 
-fn Joints.of(stretches: [Segment], wall_ends: Set<Point>) -> Joints {
-  var stretches_at = Map<Point, List<Segment>>()
-  for stretch in stretches {
-    for end in [stretch.start, stretch.end] {
-      if not wall_ends.has(end) { stretches_at.get_or_insert(end, []).push(stretch) }
+  claim every first: Segment {
+    every second: Segment {
+      runs_into(first, second, @mesh.polygons)
+        == (first.leads_straight_to(second)
+          and is_shared(first, @mesh.polygons)
+          and is_shared(second, @mesh.polygons)
+          and @stretches_at.has(first.end))
     }
   }
 
-  Joints { stretches_at }
+  claim every stretch: Segment {
+    if is_shared(stretch, @mesh.polygons) {
+      every point, stretches in @stretches_at {
+        if point == stretch.start or point == stretch.end { stretches.has(stretch) }
+      }
+    }
+  }
+
+fn Joints.of(stretches: [Segment], mesh: Mesh) -> Joints {
+  proved require mesh.is_one_floor()
+  proved require every stretch: Segment {
+    stretches.has(stretch) == is_shared(stretch, mesh.polygons)
+  }
+
+  claim result.mesh == mesh
+
+  walled = wall_ends(mesh)
+  var stretches_at = Map<Point, List<Segment>>()
+  for at, stretch in stretches {
+    invariant every point, here in stretches_at {
+      not walled.has(point) and every each in here { stretches.has(each) }
+    }
+
+    invariant every done in stretches[..at] {
+      (walled.has(done.start) or (stretches_at.get(done.start) is some(here) and here.has(done)))
+        and (walled.has(done.end)
+          or (stretches_at.get(done.end) is some(there) and there.has(done)))
+    }
+
+    if not walled.has(stretch.start) { stretches_at.get_or_insert(stretch.start, []).push(stretch) }
+    if not walled.has(stretch.end) { stretches_at.get_or_insert(stretch.end, []).push(stretch) }
+  }
+
+  prove every first in stretches {
+    every second in stretches {
+      if first.leads_straight_to(second) {
+        walled.has(first.end) == is_by_a_wall(first.end, mesh.polygons)
+      }
+    }
+  } by {
+    ends_are_enough(mesh, walled, first, second)
+  }
+
+  Joints { mesh, stretches_at }
 }
 
 fn Joints.before(self, stretch: Segment) -> Segment? {
+  proved require is_shared(stretch, @mesh.polygons)
+  claim if result is some(other) {
+    runs_into(other, stretch, @mesh.polygons)
+  } else {
+    every other: Segment { not runs_into(other, stretch, @mesh.polygons) }
+  }
+
   (try @stretches_at.get(stretch.start)).first_where(other => are_in_line(other, stretch))
 }
 
 fn Joints.after(self, stretch: Segment) -> Segment? {
+  proved require is_shared(stretch, @mesh.polygons)
+  claim if result is some(other) {
+    runs_into(stretch, other, @mesh.polygons)
+  } else {
+    every other: Segment { not runs_into(stretch, other, @mesh.polygons) }
+  }
+
   (try @stretches_at.get(stretch.end)).first_where(other => are_in_line(stretch, other))
 }
 
 fn are_in_line(first: Segment, second: Segment) -> Bool {
+  claim result == first.leads_straight_to(second)
+
   first.end == second.start and turn(first.start, first.end, second.end) == 0
 }
 
 // The parts of the opening that this stretch is in, in order.
 fn Joints.parts_around(self, stretch: Segment) -> List<Segment> {
+  proved require is_shared(stretch, @mesh.polygons)
+  claim is_run(result, @mesh.polygons) and result.has(stretch)
+  claim every other: Segment { not runs_into(other, result[0], @mesh.polygons) }
+  claim every other: Segment {
+    not runs_into(result[result.size - 1], other, @mesh.polygons)
+  }
+
   var parts: List<Segment> = [stretch]
-  while @before(parts[parts.size - 1]) is some(part) { parts.push(part) }
+  while @before(parts[parts.size - 1]) is some(part) {
+    invariant is_run(parts.reversed(), @mesh.polygons) and parts[0] == stretch
+    invariant is_shared(parts[parts.size - 1], @mesh.polygons)
+
+    parts.push(part)
+  }
+
   parts.reverse()
-  while @after(parts[parts.size - 1]) is some(part) { parts.push(part) }
+  spec first = parts[0]
+  while @after(parts[parts.size - 1]) is some(part) {
+    invariant is_run(parts, @mesh.polygons) and parts.has(stretch) and parts[0] == first
+    invariant is_shared(parts[parts.size - 1], @mesh.polygons)
+
+    parts.push(part)
+  }
+
   parts
 }

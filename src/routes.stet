@@ -1,6 +1,6 @@
 // Finds where someone can walk from one polygon, through openings of at least some width.
-import ./geometry { Segment }
-import ./mesh { Link, Mesh }
+import ./geometry { Segment, at_least_anything_less }
+import ./mesh { Link, Mesh, all_that_is_shared_is_a_link, is_all_shared }
 import ./openings { Openings, can_pass, is_in_opening }
 import ./polygon { Polygon }
 
@@ -176,6 +176,8 @@ fn explore(
     if arrivals[link.to] is not :not_reached { continue }
 
     opening = openings.around(link)
+    proof at_least_anything_less(opening, opening.length(), width)
+    proof at_least_anything_less(opening, width, opening.length() + 1)
     if opening.length() >= width {
       arrivals[link.to] = :through(Step { from, link, opening })
       queue.push(link.to)
@@ -238,6 +240,20 @@ pub spec fn is_walk(
     }
 }
 
+proof fn every_opening_is_a_link(mesh: Mesh, a: Size, b: Size, width: Int) {
+  require a != b and a < mesh.polygons.size and b < mesh.polygons.size
+  require can_pass(mesh.polygons[a], mesh.polygons[b], width, mesh.polygons)
+  claim any link in mesh.links[a] { link.to == b and is_wide_enough(link, mesh, width) }
+
+  prove every stretch: Segment {
+    if is_all_shared(stretch, mesh.polygons[a], mesh.polygons[b]) {
+      any link in mesh.links[a] { link.to == b and link.opening == stretch }
+    }
+  } by {
+    all_that_is_shared_is_a_link(mesh, a, b, stretch)
+  }
+}
+
 // The same holds for any walk that the drawing allows.
 pub proof fn no_walk_is_missed(routes: Routes, walk: [Size], goal: Size) {
   require is_walk(walk, routes.mesh.polygons, routes.start, goal, routes.width)
@@ -247,5 +263,8 @@ pub proof fn no_walk_is_missed(routes: Routes, walk: [Size], goal: Size) {
   if walk.size > 1 {
     before = walk[walk.size - 2]
     no_walk_is_missed(routes, walk[..walk.size - 1], before)
+    if before != goal {
+      every_opening_is_a_link(routes.mesh, before, goal, routes.width)
+    }
   }
 }
