@@ -3,7 +3,7 @@ import io
 import system
 import ./building { Building }
 import ./drawing
-import ./folder { Contents, Damaged, Missing }
+import ./folder { Contents, Damaged, Missing, lacked_no_tile }
 import ./listing { print_routes }
 import ./report
 import ./tile { Tile, TileName }
@@ -26,6 +26,8 @@ pub fn bake(target: Path, source: Path) {
 }
 
 pub fn check(target: Path) {
+  claim if succeeds { lacked_no_tile(target) }
+
   lock = folder.lock(target, is_shared: true)
   Contents { names, missing } = folder.contents(target)
   if names.is_empty() and missing.is_empty() { fail Refusal { message: "{target} has no tiles" } }
@@ -51,12 +53,14 @@ pub fn check(target: Path) {
 }
 
 pub fn show(target: Path, name: Str) {
+  claim if succeeds { lacked_no_tile(target) }
+
   for line in report.tile_lines(load_floor_of(target, name), name) { Console.print(line) }
 }
 
 pub fn reach(target: Path, from: Str, width: Int) {
   claim before print_routes(_, _, used) { used == width }
-  claim if succeeds { print_routes.calls.size == 1 }
+  claim if succeeds { print_routes.calls.size == 1 and lacked_no_tile(target) }
 
   (name, some(label)) = from.cut('/')
     else fail Refusal { message: "expected TILE/ROOM to start from, not {from}" }
@@ -85,7 +89,7 @@ pub fn replace_tile(target: Path, name: Str, source: Path, allow_disconnect: Boo
     }
   }
 
-  claim if succeeds { io.save returned _ }
+  claim if succeeds { io.save returned _ and lacked_no_tile(target) }
 
   // A refusal changes nothing.
   claim if fails Refusal(_) | Damaged(_) | Missing(_) | BadList(_) { io.save never called }

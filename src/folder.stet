@@ -59,7 +59,21 @@ pub fn lock(folder: Path, is_shared: Bool) -> io.Lock {
 // `names` has every tile that has a file, whether or not it's in the list.
 pub data Contents { names: List<Text>, missing: List<Missing> }
 
+// The folder has been looked at, and had no list, or else a file for each tile in its list.
+pub spec fn lacked_no_tile(folder: Path) -> Bool {
+  any io.list_names(listed) returned files {
+    listed == folder
+      and (not files.has("tiles.txt") or any read_list(from) returned names {
+        from == folder and every name in names {
+          any file in files { is_file_of(file, name) }
+        }
+      })
+  }
+}
+
 pub fn contents(folder: Path) -> Contents {
+  claim if succeeds and result.missing.is_empty() { lacked_no_tile(folder) }
+
   files = io.list_names(folder)
   present = Set.of(files)
   listed: List<TileName> = if present.has(tile_list.file) { read_list(folder) } else { [] }
@@ -69,6 +83,14 @@ pub fn contents(folder: Path) -> Contents {
 
 // Bytes that aren't UTF-8 are no tile's name, so they're refused like any other bad line.
 fn read_list(folder: Path) -> List<TileName> {
+  claim if succeeds {
+    any io.read(path, _) returned bytes {
+      (not path.is_valid() or leads_to(path, folder, "tiles.txt"))
+        and tile_list.decode(bytes.utf8_lossy()) returns names
+        and names == result
+    }
+  }
+
   path = folder.inside(tile_list.file) else fail io.error(folder, :invalid)
   tile_list.decode(io.read(path).utf8_lossy())
 }
@@ -94,8 +116,12 @@ fn file_name(name: Str) -> Text {
 
 // The path leads into the folder, and then to the file that `create` wrote for this name.
 pub spec fn is_path_of(path: Path, folder: Path, name: [u8]) -> Bool {
+  leads_to(path, folder, name + ".tile")
+}
+
+spec fn leads_to(path: Path, folder: Path, file: [u8]) -> Bool {
   path.bytes.starts_with("/") == folder.bytes.starts_with("/")
-    and system.components_of(path.bytes) == system.components_of(folder.bytes) + [name + ".tile"]
+    and system.components_of(path.bytes) == system.components_of(folder.bytes) + [file]
 }
 
 fn path_of(folder: Path, name: Str) -> Path {
@@ -107,6 +133,11 @@ fn path_of(folder: Path, name: Str) -> Path {
 // So replacing one tile can't write over another.
 pub proof fn no_path_is_for_two_tiles(path: Path, folder: Path, a: TileName, b: TileName) {
   claim if is_path_of(path, folder, a) and is_path_of(path, folder, b) { a == b }
+}
+
+// Nor over the list.
+pub proof fn no_tile_has_the_path_of_the_list(path: Path, folder: Path, name: TileName) {
+  claim not (is_path_of(path, folder, name) and leads_to(path, folder, "tiles.txt"))
 }
 
 // After a crash the file is the old tile or the new one, and never a part of either.

@@ -38,6 +38,17 @@ data ReachOptions {
 Command is cli.Cli
 
 fn run(command: Command) {
+  // No command succeeds on a building that lacks a listed tile. `bake` only makes a new one.
+  claim if succeeds {
+    match command {
+      :bake(_, _) => true
+      :check(building)
+        | :show(building, _)
+        | :replace(building, _, _, _)
+        | :reach(building, _, _) => folder.lacked_no_tile(building.path())
+    }
+  }
+
   match command {
     :bake(building, drawing) => commands.bake(building.path(), drawing.path())
     :check(building) => commands.check(building.path())

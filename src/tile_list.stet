@@ -13,6 +13,13 @@ pub fn encode(names: [TileName]) -> Text { names.map(name => "{name}\n").join(""
 
 // Each name once, in the order of the list.
 pub fn decode(text: Str) -> List<TileName> {
+  // No line is passed over, unless it's blank.
+  claim if succeeds {
+    every line in text.lines() {
+      line.is_blank() or any name in result { name == line }
+    }
+  }
+
   var names = Set<TileName>()
   for index, line in text.lines() {
     if line.is_blank() { continue }
