@@ -174,9 +174,6 @@ fn Segment.gaps_between(self, cuts: [Segment]) -> List<Segment> {
   for at, cut in cuts {
     invariant lies_between(start, @start, @end)
     invariant every done in cuts[..at] { not start.is_before(done.end) }
-    invariant every piece in pieces {
-      piece.is_part_of(@start, @end) and every other in cuts { piece.is_clear_of(other) }
-    }
 
     invariant every part: Segment {
       if part.is_within(self) and every other in cuts { part.is_clear_of(other) } {

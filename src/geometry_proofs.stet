@@ -22,6 +22,7 @@ pub proof fn parts_go_by_order(line: Segment, a: Segment, b: Segment) {
   require b.is_part_of(line.start, line.end)
   claim a.is_part_of(b.start, b.end) == (a.is_part_of(line.start, line.end) and a.is_within(b))
 
+  // It's so for each end.
   points_go_by_order(line, b, a.start)
   points_go_by_order(line, b, a.end)
 }
@@ -37,14 +38,6 @@ proof fn overlaps_go_by_order(line: Segment, a: Segment, b: Segment) {
     }
 
     parts_go_by_order(line, common, a)
-    parts_go_by_order(line, common, b)
-  } else {
-    prove every part: Segment {
-      not (part.is_part_of(a.start, a.end) and part.is_part_of(b.start, b.end))
-    } by {
-      parts_go_by_order(line, part, a)
-      parts_go_by_order(line, part, b)
-    }
   }
 }
 
@@ -58,14 +51,7 @@ proof fn clear_of_the_cut(line: Segment, piece: Segment, hole: Segment) {
     parts_go_by_order(line, part, piece)
   }
 
-  if line.shared_with(hole) is some(cut) {
-    overlaps_go_by_order(line, piece, cut)
-    prove every part: Segment {
-      if part.is_part_of(cut.start, cut.end) { part.is_part_of(hole.start, hole.end) }
-    } by {
-      parts_go_by_order(hole, part, cut)
-    }
-  }
+  if line.shared_with(hole) is some(cut) { overlaps_go_by_order(line, piece, cut) }
 }
 
 // On one line, cutting by order is the same as cutting by overlap.
@@ -112,7 +98,6 @@ pub proof fn overlap_up_to(line: Segment, other: Segment) {
   require line.passes_through(other.end) and twice_area(line.start, line.end, other.start) == 0
   claim line.overlaps(other)
 
-  prove twice_area(line.start, line.end, other.end) == 0
   prove line.shared_with(other) is not none
 }
 
@@ -127,7 +112,6 @@ pub proof fn no_fork(middle: Segment, a: Segment, b: Segment) {
   (bx, by) = (b.end.x - b.start.x, b.end.y - b.start.y)
   prove ax * my == ay * mx and bx * my == by * mx
   prove ax * by == ay * bx
-  prove turn(a.start, a.end, b.start) == 0 and turn(a.start, a.end, b.end) == 0
   prove a.shared_with(b) is not none
 }
 
@@ -140,5 +124,4 @@ pub proof fn goes_on_as_its_end_does(whole: Segment, end: Segment, next: Segment
   (ex, ey) = (end.end.x - end.start.x, end.end.y - end.start.y)
   (nx, ny) = (next.end.x - next.start.x, next.end.y - next.start.y)
   prove wx * ey == wy * ex and nx * ey == ny * ex
-  prove wx * ny == wy * nx
 }

@@ -169,13 +169,6 @@ pub fn Mesh.unshared(self, of: Size) -> List<Segment> {
 
   for at in 0..outline.corners.size {
     invariant every stretch in stretches { is_unshared(stretch, of, @polygons) }
-    invariant every part: Segment {
-      every done in 0..at {
-        if is_unshared(part, of, @polygons) and outline.has_on_edge(done, part) {
-          any stretch in stretches { part.is_part_of(stretch.start, stretch.end) }
-        }
-      }
-    }
 
     stretches.append(outline.edge(at).without(shared))
   }

@@ -15,7 +15,6 @@ proof fn unshared_is_unlinked(mesh: Mesh, of: Size, stretch: Segment) {
     }
   } by {
     runs_along_its_parts(mesh.polygons[of].outline, link.opening, part)
-    runs_along_its_parts(mesh.polygons[link.to].outline, link.opening, part)
   }
 }
 
@@ -24,12 +23,10 @@ pub proof fn all_that_is_shared_is_a_link(mesh: Mesh, a: Size, b: Size, stretch:
   require is_all_shared(stretch, mesh.polygons[a], mesh.polygons[b])
   claim any link in mesh.links[a] { link.to == b and link.opening == stretch }
 
-  prove is_linked(a, b, mesh.links)
   prove every link in mesh.links[a] {
     if link.to == b { link.opening == stretch }
   } by {
     prove stretch.is_part_of(link.opening.start, link.opening.end)
-    prove link.opening.is_part_of(stretch.start, stretch.end)
     geometry.parts_go_by_order(stretch, stretch, link.opening)
   }
 }
@@ -81,8 +78,6 @@ pub proof fn no_wall_crosses(mesh: Mesh, of: Size, wall: Segment, first: Segment
   claim not wall.passes_through(first.end)
 
   polygons = mesh.polygons
-  prove any b in 0..polygons.size { b != of and polygons[b].outline.runs_along(first) }
-  prove any c in 0..polygons.size { c != of and polygons[c].outline.runs_along(second) }
   prove every b in 0..polygons.size {
     every c in 0..polygons.size {
       if b != of
@@ -108,7 +103,6 @@ pub proof fn no_wall_crosses(mesh: Mesh, of: Size, wall: Segment, first: Segment
         }
       } by {
         runs_along_its_parts(polygons[of].outline, wall, part)
-        runs_along_its_parts(polygons[b].outline, first, part)
       }
     }
   }

@@ -255,19 +255,12 @@ fn Joints.parts_around(self, stretch: Segment) -> List<Segment> {
   var parts: List<Segment> = [stretch]
   while @before(parts[parts.size - 1]) is some(part) {
     invariant is_run(parts.reversed(), @mesh.polygons) and parts[0] == stretch
-    invariant is_shared(parts[parts.size - 1], @mesh.polygons)
 
     parts.push(part)
   }
 
   parts.reverse()
-  spec first = parts[0]
-  while @after(parts[parts.size - 1]) is some(part) {
-    invariant is_run(parts, @mesh.polygons) and parts.has(stretch) and parts[0] == first
-    invariant is_shared(parts[parts.size - 1], @mesh.polygons)
-
-    parts.push(part)
-  }
+  while @after(parts[parts.size - 1]) is some(part) { parts.push(part) }
 
   parts
 }

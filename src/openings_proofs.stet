@@ -62,8 +62,6 @@ proof fn same_start(
   claim one.start == other.start
   decreases i
 
-  if i > 0 { prove runs_into(a[i - 1], a[i], mesh.polygons) }
-  if j > 0 { prove runs_into(b[j - 1], b[j], mesh.polygons) }
   if i > 0 and j > 0 {
     geometry.no_fork(a[i], a[i - 1], b[j - 1])
     shared_stretches_never_overlap(mesh, a[i - 1], b[j - 1])
@@ -85,8 +83,6 @@ proof fn same_end(
   claim one.end == other.end
   decreases a.size - i
 
-  if i + 1 < a.size { prove runs_into(a[i], a[i + 1], mesh.polygons) }
-  if j + 1 < b.size { prove runs_into(b[j], b[j + 1], mesh.polygons) }
   if i + 1 < a.size and j + 1 < b.size {
     geometry.no_fork(a[i], a[i + 1], b[j + 1])
     shared_stretches_never_overlap(mesh, a[i + 1], b[j + 1])
@@ -102,7 +98,6 @@ proof fn runs_are_straight(parts: [Segment], last: Int, polygons: [Polygon]) {
 
   if last > 0 {
     runs_are_straight(parts, last - 1, polygons)
-    prove runs_into(parts[last - 1], parts[last], polygons)
     so_far = Segment { start: parts[0].start, end: parts[last - 1].end }
     whole = Segment { start: parts[0].start, end: parts[last].end }
     geometry.goes_on_as_its_end_does(so_far, parts[last - 1], parts[last])

@@ -218,7 +218,6 @@ proof fn sides_agree(from: Point, to: Point, a: Point, b: Point, point: Point) {
 
   claim (twice_area(a, b, point) > 0) == (seen > 0) and (twice_area(a, b, point) < 0) == (seen < 0)
 
-  prove (to.x - from.x) * (b.y - a.y) == (to.y - from.y) * (b.x - a.x)
   prove (to.x == from.x) == (b.x == a.x)
   prove twice_area(a, b, point) * (to.x - from.x) == twice_area(from, to, point) * (b.x - a.x)
   prove twice_area(a, b, point) * (to.y - from.y) == twice_area(from, to, point) * (b.y - a.y)
@@ -244,7 +243,6 @@ proof fn edge_direction(from: Point, to: Point, outline: Outline, at: Int) {
   next = (at + 1) % corners.size
   third = (next + 1) % corners.size
   any_order(corners[at], corners[next], corners[third])
-  prove twice_area(corners[at], corners[next], corners[third]) > 0
   sides_agree(from, to, corners[at], corners[next], corners[third])
 }
 
@@ -276,6 +274,7 @@ pub proof fn no_three_share(a: Outline, b: Outline, c: Outline, part: Segment) {
     }
   } by {
     if c.has_on_edge(k, part) {
+      // Each two of the three edges would go opposite ways.
       meet_head_on(a, b, i, j, part)
       meet_head_on(a, c, i, k, part)
       meet_head_on(b, c, j, k, part)
