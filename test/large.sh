@@ -50,3 +50,19 @@ expect_last_line "baked 2 tiles, 90,001 polygons and 179,401 links" bake expo ex
 expect_last_line "  expo/hall:90000 meets far/exit, 1 wide" replace expo expo expo.txt
 expect_last_line "  1 wide to far/exit, from 300,299 to 300,300" show expo expo
 expect_last_line "2 of 2 rooms on this floor reachable at width 1" reach expo expo/hall --width 1
+
+# One opening of 100,000 stretches, and then a layout in 50,000 parts.
+for step in 1 2; do
+  awk -v step=$step "$box"' BEGIN {
+    print "floor 1\ntile quay"
+    box("walk", 0, 0, 100000, 1)
+    print "tile stalls"
+    for (x = 0; x < 100000; x += step) box("s" x, x, 1, x + 1, 2)
+  }' > market$step.txt
+done
+expect_last_line "baked 2 tiles, 100,001 polygons and 199,999 links" bake market market1.txt
+expect_last_line "100,001 of 100,001 rooms on this floor reachable at width 100000" \
+  reach market quay/walk --width 100000
+parts=$(seq -f 's%.0f' -s ', ' 0 2 99998)
+expect_last_line "note: stalls is in 50,000 separate parts: $parts" \
+  replace market stalls market2.txt --allow-disconnect
