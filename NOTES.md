@@ -1,19 +1,10 @@
 # Notes
 
 ## Open questions about the spec
-- **Does a narrow polygon count as an opening?** Here it doesn't, so a route may be offered that a
-  wheelchair couldn't take. Only shared edges are measured. A passage that's 600 across, with 900
-  doors in its long sides, passes at 900. So does a 900 door that slants by 600 through a 200 wall,
-  though it leaves a gap of under 400. To have a pinch measured, draw a seam across it. The
-  alternative is to measure the clearance inside each polygon.
-- **Where does a walk start in a room of several polygons?** Here `101/living` is the first that was
-  drawn. If that's a 600 alcove, nothing else is reached at 900, though the room is reached from next
-  door. `101/living:2` starts in the second. The alternative is to start in all of them at once.
-- **What if an alternative layout misses the corridor or the balcony?** Here it's refused, unless
-  the user allows it by an option. The same goes for any tile that the old layout met. So after a
-  layout that touched the apartment next door, going back to the original needs the option too.
-- **Can an apartment have two floors?** Here a tile is on one floor, since nothing links floors. A
-  duplex is drawn as two tiles.
+- **Is counting parts enough, once a tile has several?** `replace` compares only the counts, as the
+  ticket says. So if 101 is already in two parts, as when its store opens off the corridor, a layout
+  with no store and a front door that stops short is accepted, with just the note. The alternative is
+  to refuse any layout with a part that meets no other tile.
 
 ## Rules that must always hold
 1. Nobody walks through a wall or a ceiling: two polygons are linked only where their edges share a
@@ -44,7 +35,7 @@
 - In tiles.txt, a line of only whitespace is blank, and a byte order mark at the start is ignored. A
   space beside a name isn't allowed, and nor is a comment.
 - Commands take turns at a building's files, but one whose output is paused holds up no other.
-- A room counts as reached once any of its polygons is. Seams inside a room are openings too.
+- A room counts as reached once any of its polygons is. Seams inside a room are measured too.
 - `reach` lists rooms by their tile's file name, and then in the order that their first polygons
   were drawn.
 - A tile's name has only A-Z, a-z, 0-9, `_`, `.` and `-`, and doesn't start with `.` or `-`. Two names
@@ -52,4 +43,4 @@
   control character.
 - A drawing is UTF-8, and its lines end in LF or CR LF. A `#` starts a comment even inside a word, so
   `tile apt#101` is named `apt`.
-- A repeated corner, or one along a straight side, is ignored, and doesn't split an opening.
+- A repeated corner, or one along a straight side, is ignored, and doesn't split a link.

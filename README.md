@@ -31,7 +31,8 @@ Build it with `stet release -o out/walkthrough`, and put out/ on your PATH.
     $ walkthrough check tower
     checked 6 tiles, 14 polygons and 12 links
 
-- `bake` makes a new folder with a file for each tile, and their names in tiles.txt. FORMAT.md has their layout.
+- `bake` makes a new folder with a file for each tile, and their names in tiles.txt. FORMAT.md
+  has their layout.
 - `reach` gives the route with the fewest openings to each room, and the width of each opening.
 - `replace` takes the named tile from a drawing, so the original drawing swaps it back. It refuses a
   layout that overlaps another tile or is on another floor. It also refuses one that no longer meets
@@ -44,13 +45,13 @@ is named for its first polygon:
 
     note: 101 is in 2 separate parts: front, living
 
-If a tile in tiles.txt has no file, every command that reads the building stops and says so, whichever
-floor it was asked about. To retire an apartment, delete both its line and its file, since a tile
-that isn't listed is still loaded. The list may have CR LF, blank lines, repeats and no last newline,
-and any other line has to be a tile's name. A building needn't have a list.
+If a tile in tiles.txt has no file, `check`, `show`, `reach` and `replace` stop and say so, whichever
+floor was asked about. To retire an apartment, delete both its line and its file, since a tile that
+isn't listed is still loaded. The list may have CR LF, blank lines, repeats and no last newline, and
+any other line has to be a tile's name. A building with no list is whatever tiles its folder has.
 
-It exits with 1 if a drawing, a tile, the list or a request is refused, and with 2 for a wrong command line or
-a file that can't be read or written.
+It exits with 1 if a drawing, a tile, the list or a request is refused, and with 2 for a wrong command
+line or a file that can't be read or written.
 
 ## Drawings
 
@@ -63,19 +64,31 @@ a file that can't be read or written.
   whole numbers within 1,000,000,000 of 0, in any unit. Widths are in the same unit, rounded down.
 - **A wall is a gap.** Polygons are linked wherever their edges share a length, and can't overlap.
 - **A seam doesn't narrow a doorway.** For `reach`, shared stretches that lie end to end on one
-  straight line are one opening, unless a wall touches the point where they meet. Its width is its
-  whole length, rounded down once. `show` and `replace` give the width of each stretch.
+  straight line are one opening, unless a wall touches the point where they meet. A wall is any
+  stretch of an edge that no other polygon on the floor shares. An opening's width is its whole
+  length, rounded down once. `show` and `replace` give the width of each stretch.
 - A door is walked through like a room, but `reach` doesn't list it.
 - Draw a room that isn't convex as several joined polygons with one name. They're shown as `living`,
   `living:2` and so on.
+
+## Limits
+- `--width` measures openings, and not the space inside a polygon. A passage that's 600 across, with
+  900 doors in its long sides, passes at 900. So does a 900 door that slants through a wall and leaves
+  a gap of under 400. To have a pinch measured, draw a seam across it.
+- A walk starts in a room's first polygon, unless you name another, as in `101/living:2`. If the first
+  is a narrow alcove, nothing else may be reached.
+- Losing any neighbor needs `--allow-disconnect`, even when swapping back from a layout that touched
+  the apartment next door.
+- A tile is on one floor, and nothing links floors. Draw a duplex as two tiles.
+- If standard output can't be written, the exit is 101, though the save may have happened.
 
 ## What's proved
 **Links.** These hold in memory, for each tile and each floor that's baked or loaded.
 - Every polygon is convex, and no two on one floor overlap.
 - Two polygons are linked exactly when they're on the same floor and their edges share a positive
-  length. They're linked once, the opening is all that they share, and the width is its length,
-  rounded down.
-- Every link works both ways, with the same opening and width.
+  length. They're linked once, the link's stretch is all that they share, and its width is that
+  stretch's length, rounded down.
+- Every link works both ways, with the same stretch and width.
 
 The proofs stop at the polygons' corners. That those are the corners that were drawn, and that a
 valid shape or layout isn't refused, are only tested.
@@ -85,21 +98,24 @@ valid shape or layout isn't refused, are only tested.
   for no other room, no door and no room twice.
 - Each route leads from the start to its room, link by link, and never uses a narrower opening. No
   other way into that room at that width has fewer openings.
-
-An opening is the edge that two polygons share, so a route may still pass through a polygon that's
-narrower than the width.
+- Each step is measured by the whole opening that it goes through, with openings and walls as they're
+  defined above. That opening has all of the step's own stretch.
 
 These start from the width, the loaded floor and the starting polygon, and stop at the steps that each
-line is made from. Getting those three from the command line, the lines' text and order, and the last
-line's counts are only tested.
+line is made from. Getting those three from the command line, the lines' text and order, the
+numbers on their arrows, and the last line's counts are only tested.
 
 **Files.**
 - `bake` names a tile's file NAME.tile, and writes nothing until the tiles are known to fit together.
   It doesn't replace a folder that has files in it.
 - The only change that `replace` makes is to save the named tile to NAME.tile in the building's
-  folder, which is no other tile's path. If it refuses a layout or a damaged tile, it saves nothing.
-- The layout that it saves overlaps none of the other tiles that were loaded for its floor.
+  folder, which is neither another tile's path nor the list's. If it refuses a layout, a damaged or
+  missing tile or a bad list, it saves nothing.
+- The layout that it saves overlaps none of the other tiles that were loaded for its floor. Without
+  `--allow-disconnect`, it's in no more parts than the old one. Finding the parts is only tested.
 - No other command changes a file.
+- If the building has a tiles.txt, `check`, `show`, `reach` and `replace` succeed only if the folder
+  has NAME.tile for each of its lines that isn't blank.
 
 These are about paths, and not about what a disk does with them. A disk may ignore case, and that a
 drawing can't have two names that differ only in case is only tested.
@@ -108,7 +124,10 @@ drawing can't have two names that differ only in case is only tested.
 - Reading drawings, writing and reading tiles, and their portals. A separate reader, written from
   FORMAT.md, has to find the polygons and links that were drawn, on random floors with doors and with
   rooms of several polygons. What the commands print is held against those too.
-- That `bake` writes every tile, and that after `replace` the other files' bytes are the same.
+- That `bake` writes every tile and lists it, and that after `replace` the other files' bytes are the
+  same.
+- Which lists are accepted, and what's said of a missing tile or a bad line.
+- A tile's parts, and the notes on them.
 - That `replace` refuses a layout that's on another floor or loses a neighbor.
 - That every tile of a floor is loaded, and that a damaged or misnamed one stops the commands that
   need it.
