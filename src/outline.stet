@@ -73,7 +73,7 @@ pub fn Outline.edge(self, at: Size) -> Segment {
   Segment.between(@corners[at], @corner_after(at))
 }
 
-pub spec fn Outline.has_on_edge(self, at: Int, stretch: Segment) -> Bool {
+spec fn Outline.has_on_edge(self, at: Int, stretch: Segment) -> Bool {
   0 <= at < @corners.size and stretch.is_part_of(@corners[at], @corners[(at + 1) % @corners.size])
 }
 
