@@ -1,10 +1,7 @@
 # Notes
 
 ## Open questions about the spec
-- **Is counting parts enough, once a tile has several?** `replace` compares only the counts, as the
-  ticket says. So if 101 is already in two parts, as when its store opens off the corridor, a layout
-  with no store and a front door that stops short is accepted, with just the note. The alternative is
-  to refuse any layout with a part that meets no other tile.
+None.
 
 ## Rules that must always hold
 1. Nobody walks through a wall or a ceiling: two polygons are linked only where their edges share a
@@ -17,20 +14,30 @@
 6. A command that's refused or interrupted never leaves half a building or half a tile.
 7. A damaged tile is reported, and never walked through.
 8. No command succeeds on a building that lacks a tile that's in its tiles.txt.
+9. Placing a layout never distorts it: the same polygons are linked to each other, at the same widths.
+10. After `replace --layout`, the tile's bytes are those that `bake` writes for that tile with that
+    layout.
+11. `options` says `fits` exactly when `replace --layout` would accept that layout without
+    `--allow-disconnect`. It changes nothing.
 
 ## Other rules
 - `bake` only writes to a folder that's missing or empty, and whose parent exists. It never replaces
   a building. It needs the folder's own name, and refuses `.`, `tower/.` or a link.
 - A tile's file can't be a link that leaves the building's folder, and `replace` won't save over any
   link.
-- A tile's bytes depend only on its own drawing. So a damaged or missing one can be mended by baking
-  its drawing into another folder and copying the file over. `replace` refuses to work on such a tile.
+- A tile's bytes depend only on its own drawing and any layout that it uses. So a damaged or missing
+  one can be mended by baking its drawing into another folder and copying the file over. `replace`
+  refuses to work on such a tile.
+- A tile has its own copy of its layout's polygons. Editing a catalog changes no tile until it's
+  replaced.
 - `bake` and `check` note any tile that's connected to no other, and still succeed.
-- `reach`, `show` and `replace` validate the links of one floor. But any file that has a bad checksum,
-  or holds a tile of another name, stops them, since the named tile's floor can't be known. So a
-  spare copy of a tile in the building's folder can't end in `.tile`.
-- `check` names the missing tiles in the list's order, and then the damaged ones. `show`, `reach` and
-  `replace` name the first that's missing. A tile's file or a tiles.txt that's there but can't be
+- `reach`, `show`, `replace` and `options` validate the links of one floor, and stop if its tiles
+  already overlap. But any file that has a bad checksum, or holds a tile of another name, stops them,
+  since the named tile's floor can't be known. So a spare copy of a tile in the building's folder
+  can't end in `.tile`.
+- `options` judges the layout, and not whether the tile's file can be written.
+- `check` names the missing tiles in the list's order, and then the damaged ones. The other commands
+  name the first that's missing. A tile's file or a tiles.txt that's there but can't be
   read, such as a folder or a broken link, exits with 2.
 - In tiles.txt, a line of only whitespace is blank, and a byte order mark at the start is ignored. A
   space beside a name isn't allowed, and nor is a comment.
@@ -41,6 +48,13 @@
 - A tile's name has only A-Z, a-z, 0-9, `_`, `.` and `-`, and doesn't start with `.` or `-`. Two names
   in a drawing can't differ only in case. A room's or door's name has no space, `/`, `:`, `#`, `,` or
   control character.
+- `use` and `--layout` need a layout's name in its exact case. `{floor}` works only in a tile's name.
+  Below floor 0 it has a minus sign, so `b{floor}` is a name there and `{floor}01` isn't.
+- `at 0,0` is a placement like any other. `mirror`, `turn` and `use` each need an `at`.
+- A corner that's placed out of range is reported at its own line, or at the tile's line if it comes
+  from a layout. If two tile lines give one name, the later line is reported.
+- `replace` and `options` stop at any mistake in a drawing, except in how the polygons of a tile that
+  they don't take fit together, or that it has none.
 - A drawing is UTF-8, and its lines end in LF or CR LF. A `#` starts a comment even inside a word, so
   `tile apt#101` is named `apt`.
 - A repeated corner, or one along a straight side, is ignored, and doesn't split a link.

@@ -79,6 +79,8 @@ line or a file that can't be read or written.
   is a narrow alcove, nothing else may be reached.
 - Losing any neighbor needs `--allow-disconnect`, even when swapping back from a layout that touched
   the apartment next door.
+- Parts are only counted. If a tile is already in two, as when its store opens off the corridor, any
+  layout in two parts may replace it with just the note, even one whose front door stops short.
 - A tile is on one floor, and nothing links floors. Draw a duplex as two tiles.
 - If standard output can't be written, the exit is 101, though the save may have happened.
 
