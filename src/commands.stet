@@ -147,8 +147,8 @@ fn bake_drawing(source: Path, is_wanted: fn(Str) -> Bool) -> List<Tile> {
 
   text = io.read_text(source)
   drawing.parse(text)
-      .filter(layout => is_wanted(layout.name))
-      .map(layout => layout.bake()) catch mistake {
+      .filter(drawn => is_wanted(drawn.name))
+      .map(drawn => drawn.bake()) catch mistake {
     fail Refusal { message: "{source}:{mistake.line}: {mistake.message}" }
   }
 }

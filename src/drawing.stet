@@ -5,7 +5,7 @@ import ./polygon { Floor, Kind, Name, Polygon }
 import ./tile { Tile, TileName }
 
 // One tile as it's drawn, starting on this line.
-pub data Layout { name: TileName, line: Int, floor: Floor, polygons: List<Polygon> = [] }
+pub data DrawnTile { name: TileName, line: Int, floor: Floor, polygons: List<Polygon> = [] }
 
 pub data Mistake { line: Int, message: Text }
 
@@ -13,7 +13,7 @@ pub data Mistake { line: Int, message: Text }
 data BadLine { message: Text }
 
 type Reader {
-  layouts: List<Layout> = [],
+  tiles: List<DrawnTile> = [],
   floor: Floor? = none,
   is_in_tile: Bool = false,
 
@@ -21,7 +21,7 @@ type Reader {
   line_of_tile: Map<Text, Int> = Map(),
 }
 
-pub fn parse(text: Str) -> List<Layout> {
+pub fn parse(text: Str) -> List<DrawnTile> {
   var reader = Reader {}
   for index, line in text.trim_prefix("\u{feff}").lines() {
     (content, _) = line.cut('#')
@@ -30,10 +30,10 @@ pub fn parse(text: Str) -> List<Layout> {
     }
   }
 
-  reader.layouts
+  reader.tiles
 }
 
-pub fn Layout.bake(self) -> Tile {
+pub fn DrawnTile.bake(self) -> Tile {
   claim if succeeds { result.name == @name }
 
   Tile.bake(@name, @polygons) catch fault {
@@ -70,7 +70,7 @@ fn Reader.start_tile(edit self, word: Str, line: Int) {
   }
 
   @line_of_tile[name.lower_ascii()] = line
-  @layouts.push(Layout { name, line, floor })
+  @tiles.push(DrawnTile { name, line, floor })
   @is_in_tile = true
 }
 
@@ -85,8 +85,8 @@ fn Reader.add_polygon(edit self, kind: Kind, words: [Str]) {
     fail BadLine { message: "{kind.name} {name} {flaw.message}" }
   }
 
-  edit layout = @layouts[@layouts.size - 1]
-  layout.polygons.push(Polygon { kind, name, floor: layout.floor, outline })
+  edit drawn = @tiles[@tiles.size - 1]
+  drawn.polygons.push(Polygon { kind, name, floor: drawn.floor, outline })
 }
 
 fn parse_floor(word: Str) -> Floor? { Floor.of(try word.to_int()) }

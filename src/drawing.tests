@@ -4,15 +4,15 @@ test "a drawing has floors, tiles and polygons, and may come from any editor" {
   text = "\u{feff}floor -1 # basement\r\n\r\ntile B1\r\n\troom küche  0,0 -4,0 -4,3 0,3\r\nfloor 2\ntile 201"
   kitchen = room("küche", (-4, 0), (0, 3), floor: -1)
   expect parse(text) == [
-    Layout { name: "B1", line: 3, floor: -1, polygons: [kitchen] },
-    Layout { name: "201", line: 6, floor: 2 },
+    DrawnTile { name: "B1", line: 3, floor: -1, polygons: [kitchen] },
+    DrawnTile { name: "201", line: 6, floor: 2 },
   ]
 }
 
 // The mistake in a drawing that ends with these lines, which start at line 3.
 fn mistake_in(lines: Str) -> Text {
   {
-    for layout in parse("floor 1\ntile A\n{lines}") { _ = layout.bake() }
+    for drawn in parse("floor 1\ntile A\n{lines}") { _ = drawn.bake() }
   } catch mistake {
     return "{mistake.line}: {mistake.message}"
   }
