@@ -2,6 +2,7 @@
 part outline_proofs
 
 import ./geometry { Point, Segment, lies_between, turn, twice_area }
+import ./placement { Placement }
 
 // The corners go counterclockwise from the first in `Point.is_before` order, and each one is a real
 // turn. So one shape has one outline however it was drawn, and a straight wall is a single edge.
@@ -41,12 +42,27 @@ pub fn Outline.of(drawn: [Point]) -> Outline {
   if corners.size < 3 { fail Flaw.no_area }
 
   if not turns_left { corners.reverse() }
-  first = corners.find_min_by(corner => (corner.x, corner.y)) else panic("there are corners")
-  ordered = corners[first..] + corners[..first]
+  ordered = from_lowest(corners)
   if has_spike or not goes_round_once(ordered) { fail Flaw.not_convex }
 
   proof once_round_is_convex(ordered)
   Outline { corners: ordered }
+}
+
+// It's none if a corner ends up out of range.
+pub fn Outline.placed(self, placement: Placement) -> Outline? {
+  var corners = List<Point>()
+  for corner in @corners { corners.push(try placement.apply(corner)) }
+
+  // In a mirror they go clockwise.
+  if placement.is_mirrored { corners.reverse() }
+  Outline { corners: from_lowest(corners) }
+}
+
+// The same ring of corners, starting from the first in `Point.is_before` order.
+fn from_lowest(corners: [Point]) -> List<Point> {
+  first = corners.find_min_by(corner => (corner.x, corner.y)) else panic("there are corners")
+  corners[first..] + corners[..first]
 }
 
 // A star also turns left at every corner, but seen from its first corner it sweeps back and forth.

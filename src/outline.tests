@@ -14,6 +14,16 @@ test "a shape has one outline however it's drawn" {
   expect "{box(0, 0, 4, 2).corners.map(corner => "{corner}").join(" ")}" == "0,0 4,0 4,2 0,2"
 }
 
+test "a placed outline is the one that its placed points would make" (placement: Placement) {
+  shape = drawn([(-3, 0), (4, -2), (4, 5), (0, 9), (-3, 5)])
+  points = shape.corners.filter_map(corner => placement.apply(corner))
+  if points.size == shape.corners.size {
+    expect shape.placed(placement) == Outline.of(points)
+  } else {
+    expect shape.placed(placement) is none
+  }
+}
+
 test "a shape needs area" {
   expect drawn([]) fails :no_area
   expect drawn([(1, 1), (1, 1), (1, 1)]) fails :no_area
