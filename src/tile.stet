@@ -3,6 +3,7 @@
 import graph
 import ./geometry { Segment }
 import ./mesh { Link, Mesh, Overlap }
+import ./placement { Placement }
 import ./polygon { Floor, Name, Polygon }
 
 // A tile's name is also its file's, so it keeps to characters that every file system accepts.
@@ -16,7 +17,23 @@ fn is_tile_name(text: Str) -> Bool {
     and text.bytes.all(byte => byte.is_letter() or byte.is_digit() or byte is '.' | '-' | '_')
 }
 
-pub type Tile { pub readonly name: TileName, pub readonly floor: Floor, pub readonly mesh: Mesh }
+// What a placed tile remembers: its placement, and the layout that it took its polygons from.
+pub data Origin { placement: Placement, layout: TileName? = none }
+
+// The words that follow a tile's name in a drawing.
+pub Origin is Shown {
+  fn text(self) -> Text {
+    if @layout is some(layout) { "{@placement} use {layout}" } else { "{@placement}" }
+  }
+}
+
+// The mesh is in the building's coordinates, whether or not the tile was placed.
+pub type Tile {
+  pub readonly name: TileName,
+  pub readonly floor: Floor,
+  pub readonly origin: Origin?,
+  pub readonly mesh: Mesh,
+}
 
 // Why some polygons don't make a tile.
 pub type Fault = empty | overlap(Text, Text) | split(Name) | room_and_door(Name)
@@ -32,7 +49,7 @@ pub Fault is Shown {
   }
 }
 
-pub fn Tile.bake(name: TileName, take polygons: List<Polygon>) -> Tile {
+pub fn Tile.bake(name: TileName, take polygons: List<Polygon>, origin: Origin? = none) -> Tile {
   require every polygon in polygons { polygon.floor == polygons[0].floor }
   claim if succeeds { result.name == name and result.mesh.polygons == old polygons }
 
@@ -43,7 +60,7 @@ pub fn Tile.bake(name: TileName, take polygons: List<Polygon>) -> Tile {
   }
 
   check_names(mesh)
-  Tile { name, floor, mesh }
+  Tile { name, floor, origin, mesh }
 }
 
 // Polygons with one name have to be one place. Otherwise two bedrooms that were given the same name

@@ -5,14 +5,18 @@ import cursor { Cursor }
 import ./geometry { Coordinate, Point, Segment }
 import ./mesh { Link }
 import ./outline { Outline }
+import ./placement { Placement, Turn }
 import ./polygon { Floor, Kind, Name, Polygon }
-import ./tile { Fault, Tile, TileName }
+import ./tile { Fault, Origin, Tile, TileName }
 
 const signature = "WALK"
-const version = 1
 const checksum_size = 4
 
-pub data Header { name: TileName, floor: Floor }
+// A tile with no placement is still written in the first version, which every sales suite reads.
+const plain_version = 1
+const placed_version = 2
+
+pub data Header { name: TileName, floor: Floor, origin: Origin? = none }
 
 // What a file says about one polygon.
 data Entry { polygon: Polygon, links: List<Link>, portals: List<Segment> }
@@ -33,7 +37,8 @@ pub Damage is Shown {
   fn text(self) -> Text {
     match self {
       :not_a_tile => "it isn't a tile"
-      :unknown_version(found) => "it's in version {found} of the format, not {version}"
+      :unknown_version(found) =>
+        "it's in version {found} of the format, not {plain_version} or {placed_version}"
       :wrong_checksum => "its checksum is wrong"
       :misnamed(name) => "it holds the tile {name}"
       :malformed(field) => "it has an invalid {field}"
@@ -46,7 +51,7 @@ pub Damage is Shown {
 }
 
 pub fn encode(tile: Tile) -> List<u8> {
-  write(Header { name: tile.name, floor: tile.floor }, entries_of(tile))
+  write(Header { name: tile.name, floor: tile.floor, origin: tile.origin }, entries_of(tile))
 }
 
 fn entries_of(tile: Tile) -> List<Entry> {
@@ -57,9 +62,10 @@ fn entries_of(tile: Tile) -> List<Entry> {
 
 fn write(header: Header, entries: [Entry]) -> List<u8> {
   var out = copy signature.bytes
-  out.put_le32(version)
+  out.put_le32(if header.origin is none { plain_version } else { placed_version })
   put_name(edit out, header.name)
   out.put_le32(u32.wrap(header.floor))
+  if header.origin is some(origin) { put_origin(edit out, origin) }
   out.put_le32(u32(entries.size))
   for entry in entries {
     out.put_le32(match entry.polygon.kind {
@@ -85,6 +91,13 @@ fn write(header: Header, entries: [Entry]) -> List<u8> {
   out
 }
 
+fn put_origin(edit out: List<u8>, origin: Origin) {
+  put_point(edit out, origin.placement.at)
+  out.put_le32(if origin.placement.is_mirrored { 1 } else { 0 })
+  out.put_le32(origin.placement.turn.degrees)
+  if origin.layout is some(layout) { put_name(edit out, layout) } else { put_name(edit out, "") }
+}
+
 fn put_name(edit out: List<u8>, name: Str) {
   out.put_le32(u32(name.size))
   out.extend(name)
@@ -102,18 +115,18 @@ fn put_segment(edit out: List<u8>, segment: Segment) {
 
 // Reads just enough to say which tile this is, and where.
 pub fn decode_header(file: [u8]) -> Header {
-  var input = open(file)
-  read_header(edit input) catch cursor.Error(_) { fail Damage.malformed("length") }
+  var (version, input) = open(file)
+  read_header(edit input, version) catch cursor.Error(_) { fail Damage.malformed("length") }
 }
 
 // A checksum only catches accidents, so this also holds every link and portal against the corners.
 pub fn decode(file: [u8]) -> Tile {
-  var input = open(file)
-  (header, entries) = read_contents(edit input) catch cursor.Error(_) {
+  var (version, input) = open(file)
+  (header, entries) = read_contents(edit input, version) catch cursor.Error(_) {
     fail Damage.malformed("length")
   }
 
-  tile = Tile.bake(header.name, entries.map(entry => entry.polygon)) catch fault {
+  tile = Tile.bake(header.name, entries.map(entry => entry.polygon), header.origin) catch fault {
     fail Damage.unbakeable(fault)
   }
 
@@ -139,27 +152,48 @@ fn explain_links(labels: [Text], from: Size, recorded: [Link], real: [Link]) -> 
   }
 }
 
-// Returns a cursor over what lies between the version and the checksum.
-fn open(file: [u8]) -> Cursor {
+// Returns the version, and a cursor over what lies between that and the checksum.
+fn open(file: [u8]) -> (u32, Cursor) {
   rest = file.strip_prefix(signature) else fail Damage.not_a_tile
-  found = rest.le32(0) else fail Damage.malformed("length")
-  if found != version { fail Damage.unknown_version(found) }
+  version = rest.le32(0) else fail Damage.malformed("length")
+  if version != plain_version and version != placed_version { fail Damage.unknown_version(version) }
 
   contents = rest.slice(4, rest.size - checksum_size) else fail Damage.malformed("length")
   end = file.size - checksum_size
   if file.le32(end) != crc.crc32(0, file[..end]) { fail Damage.wrong_checksum }
 
-  cursor.new(contents)
+  (version, cursor.new(contents))
 }
 
-fn read_header(edit input: Cursor) -> Header {
+fn read_header(edit input: Cursor, version: u32) -> Header {
   name = TileName.of(read_text(edit input)) else fail Damage.malformed("name")
-  Header { name, floor: i32.wrap(input.le32()) }
+  floor = i32.wrap(input.le32())
+  if version == plain_version { return Header { name, floor } }
+  Header { name, floor, origin: read_origin(edit input) }
+}
+
+fn read_origin(edit input: Cursor) -> Origin {
+  at = read_point(edit input)
+  is_mirrored = match input.le32() {
+    0 => false
+    1 => true
+    else => fail Damage.malformed("mirror")
+  }
+
+  degrees = input.le32()
+  turn = Turn.all.first_where(each => each.degrees == degrees) else fail Damage.malformed("turn")
+  placement = Placement { at, is_mirrored, turn }
+
+  name = read_text(edit input)
+  if name.is_empty() { return Origin { placement } }
+
+  layout = TileName.of(name) else fail Damage.malformed("name")
+  Origin { placement, layout }
 }
 
 // Lists grow as their items are read, so a false count runs out of input and not of memory.
-fn read_contents(edit input: Cursor) -> (Header, List<Entry>) {
-  header = read_header(edit input)
+fn read_contents(edit input: Cursor, version: u32) -> (Header, List<Entry>) {
+  header = read_header(edit input, version)
   var entries = List<Entry>()
   for _ in 0..input.le32() {
     polygon = read_polygon(edit input, header.floor)

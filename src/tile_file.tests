@@ -4,6 +4,13 @@ fn sample() -> Tile {
   drawing.parse("floor -1\ntile A\nroom r 0,0 0,4 -3,0\ndoor d 0,0 0,4 3,0")[0].bake()
 }
 
+fn placed_sample(layout: TileName?) -> Tile {
+  placement = Placement { at: Point { x: 7, y: -8 }, is_mirrored: true, turn: :three_quarters }
+  Tile.bake("A", sample().mesh.polygons, Origin { placement, layout })
+}
+
+fn samples() -> List<Tile> { [sample(), placed_sample(none), placed_sample("L")] }
+
 fn numbers(values: [Int]) -> List<u8> { values.flat_map(value => u32.wrap(value).le_bytes()) }
 
 // Sales suites depend on these bytes, so a change here needs a new version.
@@ -25,6 +32,26 @@ test "a tile is written as FORMAT.md says" {
     numbers([2, 0, 0, 3, 0, 0, 4, 3, 0]),
     numbers([0x5accf661]),
   ])
+}
+
+test "a placed tile is in version 2, with its placement and layout after its floor" {
+  (plain, layout) = (encode(sample()), each("", "open"))
+  var expected = concat([
+    "WALK",
+    numbers([2, 1]),
+    "A",
+    numbers([-1, 7, -8, 1, 270, layout.size]),
+    layout,
+    plain[17..plain.size - 4],
+  ])
+  expected.put_le32(crc.crc32(0, expected))
+  expect encode(placed_sample(TileName.of(layout))) == expected
+}
+
+test "any placement reads back as it was written" (placement: Placement) {
+  origin = Origin { placement, layout: TileName.of(each("", "open")) }
+  tile = Tile.bake("A", sample().mesh.polygons, origin)
+  expect decode(encode(tile)) == tile
 }
 
 test "a tile reads back as it was written" {
@@ -55,7 +82,7 @@ test "links and portals that don't match the corners are found" {
 }
 
 test "a file that's cut short or has a bit flipped is refused" {
-  file = encode(sample())
+  file = encode(samples()[each(0..3)])
   for size in 0..file.size { expect decode(file[..size]) fails _ }
   for bit in 0..file.size * 8 {
     var flipped = copy file
@@ -64,11 +91,11 @@ test "a file that's cut short or has a bit flipped is refused" {
   }
 
   expect decode("floor 1") fails :not_a_tile
-  expect decode(concat(["WALK", numbers([2])])) fails :unknown_version(2)
+  expect decode(concat(["WALK", numbers([3])])) fails :unknown_version(3)
 }
 
 test "with a good checksum, a changed file is refused or is exactly some tile's" {
-  file = encode(sample())
+  file = encode(samples()[each(0..3)])
   for at in 0..file.size - checksum_size {
     for byte in [u8(0), 1, 2, 4, 'x', 0x7f, 0xff] {
       var changed = copy file[..file.size - checksum_size]
