@@ -55,7 +55,10 @@ pub fn check(target: Path) {
 pub fn show(target: Path, name: Str) {
   claim if succeeds { lacked_no_tile(target) }
 
-  for line in report.tile_lines(load_floor_of(target, name), name) { Console.print(line) }
+  floor = load_floor_of(target, name)
+  for line in report.tile_lines(join(floor), floor[position_of(name, floor)]) {
+    Console.print(line)
+  }
 }
 
 pub fn reach(target: Path, from: Str, width: Int) {
@@ -65,7 +68,7 @@ pub fn reach(target: Path, from: Str, width: Int) {
   (name, some(label)) = from.cut('/')
     else fail Refusal { message: "expected TILE/ROOM to start from, not {from}" }
 
-  floor = load_floor_of(target, name)
+  floor = join(load_floor_of(target, name))
   start = floor.places.find_where(place => place.tile == name and place.label == label)
     else fail Refusal { message: "{name} has no room named {label}" }
 
@@ -128,7 +131,7 @@ data Swap { after: Building, replaced: Tile, lost: List<TileName> }
 fn swap_in(take tiles: List<Tile>, new: Tile) -> Swap {
   claim if succeeds { was_fitted(new, old tiles) }
 
-  at = tiles.find_where(tile => tile.name == new.name) else panic("the floor has the old tile")
+  at = position_of(new.name, tiles)
   if tiles[at].floor != new.floor {
     fail Refusal { message: "{new.name} is on floor {tiles[at].floor}, not floor {new.floor}" }
   }
@@ -153,9 +156,9 @@ fn bake_drawing(source: Path, is_wanted: fn(Str) -> Bool) -> List<Tile> {
   }
 }
 
-fn load_floor_of(target: Path, name: Str) -> Building {
+fn load_floor_of(target: Path, name: Str) -> List<Tile> {
   _lock = folder.lock(target, is_shared: true)
-  join(read_floor_of(target, name))
+  read_floor_of(target, name)
 }
 
 // The named tile, and the others on its floor. The caller holds the folder's lock.
@@ -167,6 +170,10 @@ fn read_floor_of(target: Path, name: Str) -> List<Tile> {
   }
 
   folder.read_floor(target, names, folder.floor_of(target, name))
+}
+
+fn position_of(name: Str, floor: [Tile]) -> Size {
+  floor.find_where(tile => tile.name == name) else panic("a tile is on its own floor")
 }
 
 fn join(tiles: [Tile]) -> Building {

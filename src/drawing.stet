@@ -1,11 +1,20 @@
 // Reads the text in which floors are drawn. README.md describes it.
 import ./geometry { Coordinate, Point, max_coordinate }
 import ./outline { Flaw, Outline }
+import ./placement { Placement, Turn }
 import ./polygon { Floor, Kind, Name, Polygon }
-import ./tile { Tile, TileName }
+import ./tile { Origin, Tile, TileName }
 
-// One tile as it's drawn, starting on this line.
-pub data DrawnTile { name: TileName, line: Int, floor: Floor, polygons: List<Polygon> = [] }
+const expected_tile = "expected tile NAME or tile NAME at X,Y [mirror] [turn 90|180|270]"
+
+// One tile as it's drawn, starting on this line. Its polygons have already been placed.
+pub data DrawnTile {
+  name: TileName,
+  line: Int,
+  floor: Floor,
+  origin: Origin? = none,
+  polygons: List<Polygon> = [],
+}
 
 pub data Mistake { line: Int, message: Text }
 
@@ -36,7 +45,7 @@ pub fn parse(text: Str) -> List<DrawnTile> {
 pub fn DrawnTile.bake(self) -> Tile {
   claim if succeeds { result.name == @name }
 
-  Tile.bake(@name, @polygons) catch fault {
+  Tile.bake(@name, @polygons, @origin) catch fault {
     fail Mistake { line: @line, message: "tile {@name}: {fault}" }
   }
 }
@@ -46,8 +55,9 @@ fn Reader.read(edit self, words: [Str], line: Int) {
     [] => {}
     ["floor", number] => @start_floor(number)
     ["floor", ..] => fail BadLine { message: "expected floor NUMBER" }
-    ["tile", name] => @start_tile(name, line)
-    ["tile", ..] => fail BadLine { message: "expected tile NAME" }
+    ["tile", name] => @start_tile(name, none, line)
+    ["tile", name, "at", at, ..] => @start_tile(name, parse_origin(at, words[4..]), line)
+    ["tile", ..] => fail BadLine { message: expected_tile }
     [keyword, ..] => {
       kind = Kind.from_name(keyword)
         else fail BadLine { message: "expected floor, tile, room or door, not {keyword}" }
@@ -62,7 +72,7 @@ fn Reader.start_floor(edit self, word: Str) {
   @is_in_tile = false
 }
 
-fn Reader.start_tile(edit self, word: Str, line: Int) {
+fn Reader.start_tile(edit self, word: Str, origin: Origin?, line: Int) {
   floor = @floor else fail BadLine { message: "a tile needs a floor line above it" }
   name = TileName.of(word) else fail BadLine { message: "{word}: {tile.name_rule}" }
   if @line_of_tile.get(name.lower_ascii()) is some(earlier) {
@@ -70,7 +80,7 @@ fn Reader.start_tile(edit self, word: Str, line: Int) {
   }
 
   @line_of_tile[name.lower_ascii()] = line
-  @tiles.push(DrawnTile { name, line, floor })
+  @tiles.push(DrawnTile { name, line, floor, origin })
   @is_in_tile = true
 }
 
@@ -81,19 +91,51 @@ fn Reader.add_polygon(edit self, kind: Kind, words: [Str]) {
 
   name = Name.of(words.first() else "")
     else fail BadLine { message: "a {kind.name} needs a name, with no / : , or control characters" }
-  outline = Outline.of(words[1..].map(word => parse_point(word))) catch Flaw(flaw) {
+  var outline = Outline.of(words[1..].map(word => parse_point(word, "corner"))) catch Flaw(flaw) {
     fail BadLine { message: "{kind.name} {name} {flaw.message}" }
   }
 
   edit drawn = @tiles[@tiles.size - 1]
+  if drawn.origin is some(origin) {
+    outline = outline.placed(origin.placement)
+      else fail BadLine { message: "{kind.name} {name} is out of range {origin.placement}" }
+  }
+
   drawn.polygons.push(Polygon { kind, name, floor: drawn.floor, outline })
 }
 
 fn parse_floor(word: Str) -> Floor? { Floor.of(try word.to_int()) }
 
-fn parse_point(word: Str) -> Point {
+// `words` is what follows `at X,Y` on a tile's line.
+fn parse_origin(at: Str, words: [Str]) -> Origin {
+  var placement = Placement { at: parse_point(at, "position") }, rest = words
+  if rest is ["mirror", ..] {
+    placement.is_mirrored = true
+    rest = rest[1..]
+  }
+
+  if rest is ["turn", degrees, ..] {
+    placement.turn = parse_turn(degrees)
+    rest = rest[2..]
+  }
+
+  if not rest.is_empty() { fail BadLine { message: expected_tile } }
+
+  Origin { placement }
+}
+
+fn parse_turn(word: Str) -> Turn {
+  match word {
+    "90" => :quarter
+    "180" => :half
+    "270" => :three_quarters
+    else => fail BadLine { message: "a turn is 90, 180 or 270, not {word}" }
+  }
+}
+
+fn parse_point(word: Str, noun: Str) -> Point {
   try_parse_point(word) else fail BadLine {
-    message: "a corner is X,Y in whole numbers within {max_coordinate.with_commas()} of 0, not {word}",
+    message: "a {noun} is X,Y in whole numbers within {max_coordinate.with_commas()} of 0, not {word}",
   }
 }
 

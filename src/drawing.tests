@@ -28,7 +28,7 @@ test mistake_in {
   "floor"                                  => "3: expected floor NUMBER"
   "floor 2147483648"                       => "3: a floor is a whole number that fits in 32 bits, not 2147483648"
   "floor 2\nroom a 0,0 1,0 0,1"            => "4: a room needs a tile line above it"
-  "tile a b"                               => "3: expected tile NAME"
+  "tile a b"                               => "3: {expected_tile}"
   "floor 2\ntile a"                        => "4: the tile on line 2 is already named a"
   "tile ../x"                              => "3: ../x: {tile.name_rule}"
   "door"                                   => "3: a door needs a name, with no / : , or control characters"
@@ -40,6 +40,38 @@ test mistake_in {
   "room a 7"                               => "3: a corner is X,Y in whole numbers within 1,000,000,000 of 0, not 7"
   "room a 0.5,0"                           => "3: a corner is X,Y in whole numbers within 1,000,000,000 of 0, not 0.5,0"
   "room a 0,1000000001"                    => "3: a corner is X,Y in whole numbers within 1,000,000,000 of 0, not 0,1000000001"
+}
+
+test "a placement's words come in one order" {
+  for words in [
+    "at",
+    "mirror",
+    "turn 90",
+    "mirror at 0,0",
+    "at 0,0 at 0,0",
+    "at 0,0 turn",
+    "at 0,0 turn 90 mirror",
+    "at 0,0 mirror mirror",
+    "at 0,0 turn 90 turn 90",
+  ] {
+    expect mistake_in("tile B {words}") == "3: {expected_tile}"
+  }
+
+  for degrees in ["0", "45", "-90", "360"] {
+    expect mistake_in("tile B at 0,0 turn {degrees}")
+      == "3: a turn is 90, 180 or 270, not {degrees}"
+  }
+}
+
+test "the limit holds for a position, and for corners before and after placing" {
+  start = "room a 0,0 1,0 0,1\ntile B at"
+  rule = "is X,Y in whole numbers within 1,000,000,000 of 0"
+  expect mistake_in("{start} 1000000001,0") == "4: a position {rule}, not 1000000001,0"
+  expect mistake_in("{start} -9,0\nroom b 0,0 1000000001,0 0,1")
+    == "5: a corner {rule}, not 1000000001,0"
+  expect mistake_in("{start} 1000000000,0\nroom b 0,0 1,0 0,1")
+    == "5: room b is out of range at 1000000000,0"
+  expect mistake_in("{start} 1000000000,0 mirror\nroom b 0,0 1,0 0,1") == "none"
 }
 
 expect parse("tile A") fails Mistake { line: 1, message: "a tile needs a floor line above it" }

@@ -603,3 +603,23 @@ test "a bad line in the list stops every command" with scenarios {
     expect tile_bytes("101") == original
   })
 }
+
+test "a placed tile is as if it were drawn in place, and takes each drawing's placement"
+    with scenarios {
+  with_building(() => {
+    (original, shown) = (tile_bytes("balcony-101"), run_command("show b balcony-101").stdout)
+    for (placement, corners) in [
+      ("at 0,0", "0,8200 5800,8200 4800,9700 1000,9700"),
+      ("at 5800,8200 mirror", "0,0 5800,0 4800,1500 1000,1500"),
+      ("at 0,8200 mirror turn 270", "0,0 0,5800 1500,4800 1500,1000"),
+    ] {
+      write_file("placed.txt", "floor 1\ntile balcony-101 {placement}\nroom deck {corners}")
+      expect run_command("replace b balcony-101 placed.txt").exit_code == 0
+      expect run_command("show b balcony-101").stdout
+        == shown.replace("floor 1", "floor 1 {placement}")
+    }
+
+    expect run_command("replace b balcony-101 tower.txt").exit_code == 0
+    expect tile_bytes("balcony-101") == original
+  })
+}

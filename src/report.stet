@@ -43,13 +43,15 @@ pub fn fault_counts(missing: Size, damaged: Size, total: Int) -> Text {
 }
 
 // Each of the tile's polygons, with its openings to neighbors inside and outside the tile.
-pub fn tile_lines(building: Building, tile: Str) -> List<Text> {
-  var lines = List<Text>()
+pub fn tile_lines(building: Building, tile: Tile) -> List<Text> {
+  var heading = "tile {tile.name} on floor {tile.floor}"
+  if tile.origin is some(origin) { heading.add(" {origin}") }
+
+  var lines: List<Text> = [heading]
   for at, place in building.places {
-    if place.tile != tile { continue }
+    if place.tile != tile.name { continue }
 
     polygon = building.mesh.polygons[at]
-    if lines.is_empty() { lines.push("tile {tile} on floor {polygon.floor}") }
     corners = polygon.outline.corners.map(corner => "{corner}").join(" ")
     lines.push("{polygon.kind.name} {place.label} {corners}")
     for link in building.mesh.links[at].sorted_by(each => each.to) {
