@@ -149,9 +149,7 @@ fn bake_drawing(source: Path, is_wanted: fn(Str) -> Bool) -> List<Tile> {
   }
 
   text = io.read_text(source)
-  drawing.parse(text)
-      .filter(drawn => is_wanted(drawn.name))
-      .map(drawn => drawn.bake()) catch mistake {
+  drawing.parse(text).bake(is_wanted) catch mistake {
     fail Refusal { message: "{source}:{mistake.line}: {mistake.message}" }
   }
 }

@@ -1,14 +1,16 @@
 // Reads the text in which floors are drawn. README.md describes it.
 import ./geometry { Coordinate, Point, max_coordinate }
+import ./layout { Layout, drawing_board }
 import ./outline { Flaw, Outline }
 import ./placement { Placement, Turn }
 import ./polygon { Floor, Kind, Name, Polygon }
 import ./tile { Origin, Tile, TileName }
 
-const expected_tile = "expected tile NAME or tile NAME at X,Y [mirror] [turn 90|180|270]"
+const expected_tile =
+  "expected tile NAME or tile NAME at X,Y [mirror] [turn 90|180|270] [use LAYOUT]"
 
-// One tile as it's drawn, starting on this line. Its polygons have already been placed.
-pub data DrawnTile {
+// One tile as it's drawn, starting on this line. Its own polygons have already been placed.
+data DrawnTile {
   name: TileName,
   line: Int,
   floor: Floor,
@@ -16,21 +18,31 @@ pub data DrawnTile {
   polygons: List<Polygon> = [],
 }
 
+data DrawnLayout { name: TileName, line: Int, polygons: List<Polygon> = [] }
+
 pub data Mistake { line: Int, message: Text }
 
 // A mistake that doesn't know its line yet.
 data BadLine { message: Text }
 
+// Both are in the order that they were drawn.
+pub type Drawing { tiles: List<DrawnTile>, pub readonly layouts: Map<Text, Layout> }
+
+// What the next room or door belongs to.
+type Owner = nothing | last_tile | last_layout
+
 type Reader {
   tiles: List<DrawnTile> = [],
+  layouts: List<DrawnLayout> = [],
   floor: Floor? = none,
-  is_in_tile: Bool = false,
+  owner: Owner = :nothing,
 
   // The names are in lower case, since some file systems would give "A" and "a" the same file.
   line_of_tile: Map<Text, Int> = Map(),
+  line_of_layout: Map<Text, Int> = Map(),
 }
 
-pub fn parse(text: Str) -> List<DrawnTile> {
+pub fn parse(text: Str) -> Drawing {
   var reader = Reader {}
   for index, line in text.trim_prefix("\u{feff}").lines() {
     (content, _) = line.cut('#')
@@ -39,14 +51,54 @@ pub fn parse(text: Str) -> List<DrawnTile> {
     }
   }
 
-  reader.tiles
+  layouts = Map.of(reader.layouts, drawn => ("{drawn.name}", drawn.bake()))
+  drawing = Drawing { tiles: reader.tiles, layouts }
+
+  // A layout may come after its use, so this is the first chance to find a bad one.
+  for drawn in drawing.tiles {
+    if drawing.layout_of(drawn) is some((layout, placement)) {
+      _ = layout.polygons_at(drawn.floor, placement) catch far { fail drawn.mistake("{far}") }
+    }
+  }
+
+  drawing
 }
 
-pub fn DrawnTile.bake(self) -> Tile {
-  claim if succeeds { result.name == @name }
+pub fn Drawing.bake(self, is_wanted: fn(Str) -> Bool) -> List<Tile> {
+  claim if succeeds {
+    every tile in result { is_wanted(tile.name) }
+  }
 
-  Tile.bake(@name, @polygons, @origin) catch fault {
-    fail Mistake { line: @line, message: "tile {@name}: {fault}" }
+  @tiles.filter(drawn => is_wanted(drawn.name)).map(drawn => @bake_tile(drawn))
+}
+
+fn Drawing.bake_tile(self, drawn: DrawnTile) -> Tile {
+  claim if succeeds { result.name == drawn.name }
+
+  if @layout_of(drawn) is some((layout, placement)) {
+    return layout.place(drawn.name, drawn.floor, placement) catch far {
+      fail drawn.mistake("{far}")
+    }
+  }
+
+  Tile.bake(drawn.name, drawn.polygons, drawn.origin) catch fault { fail drawn.mistake("{fault}") }
+}
+
+// The layout that a tile uses, and where. It's none if the tile has its own polygons.
+fn Drawing.layout_of(self, drawn: DrawnTile) -> (read Layout, Placement)? {
+  origin = try drawn.origin
+  name = try origin.layout
+  layout = @layouts.get(name) else fail drawn.mistake("there's no layout named {name}")
+  (layout, origin.placement)
+}
+
+fn DrawnTile.mistake(self, reason: Str) -> Mistake {
+  Mistake { line: @line, message: "tile {@name}: {reason}" }
+}
+
+fn DrawnLayout.bake(self) -> Layout {
+  Layout.bake(@name, @polygons) catch fault {
+    fail Mistake { line: @line, message: "layout {@name}: {fault}" }
   }
 }
 
@@ -58,9 +110,11 @@ fn Reader.read(edit self, words: [Str], line: Int) {
     ["tile", name] => @start_tile(name, none, line)
     ["tile", name, "at", at, ..] => @start_tile(name, parse_origin(at, words[4..]), line)
     ["tile", ..] => fail BadLine { message: expected_tile }
+    ["layout", name] => @start_layout(name, line)
+    ["layout", ..] => fail BadLine { message: "expected layout NAME" }
     [keyword, ..] => {
       kind = Kind.from_name(keyword)
-        else fail BadLine { message: "expected floor, tile, room or door, not {keyword}" }
+        else fail BadLine { message: "expected floor, tile, layout, room or door, not {keyword}" }
       @add_polygon(kind, words[1..])
     }
   }
@@ -69,39 +123,68 @@ fn Reader.read(edit self, words: [Str], line: Int) {
 fn Reader.start_floor(edit self, word: Str) {
   @floor = parse_floor(word)
     else fail BadLine { message: "a floor is a whole number that fits in 32 bits, not {word}" }
-  @is_in_tile = false
+  @owner = :nothing
 }
 
 fn Reader.start_tile(edit self, word: Str, origin: Origin?, line: Int) {
   floor = @floor else fail BadLine { message: "a tile needs a floor line above it" }
-  name = TileName.of(word) else fail BadLine { message: "{word}: {tile.name_rule}" }
-  if @line_of_tile.get(name.lower_ascii()) is some(earlier) {
-    fail BadLine { message: "the tile on line {earlier} is already named {name}" }
+  name = new_name("tile", word, line, edit @line_of_tile)
+  @tiles.push(DrawnTile { name, line, floor, origin })
+  @owner = :last_tile
+}
+
+fn Reader.start_layout(edit self, word: Str, line: Int) {
+  name = new_name("layout", word, line, edit @line_of_layout)
+  @layouts.push(DrawnLayout { name, line })
+  @owner = :last_layout
+}
+
+// Checks the name of a tile or a layout, and adds it to those that are taken.
+fn new_name(noun: Str, word: Str, line: Int, edit taken: Map<Text, Int>) -> TileName {
+  name = parse_name(noun, word)
+  if taken.get(name.lower_ascii()) is some(earlier) {
+    fail BadLine { message: "the {noun} on line {earlier} is already named {name}" }
   }
 
-  @line_of_tile[name.lower_ascii()] = line
-  @tiles.push(DrawnTile { name, line, floor, origin })
-  @is_in_tile = true
+  taken[name.lower_ascii()] = line
+  name
 }
 
 fn Reader.add_polygon(edit self, kind: Kind, words: [Str]) {
-  if not @is_in_tile {
-    fail BadLine { message: "a {kind.name} needs a tile line above it" }
+  match @owner {
+    :nothing => fail BadLine { message: "a {kind.name} needs a tile or layout line above it" }
+    :last_tile => @tiles[@tiles.size - 1].add(parse_polygon(kind, words))
+    :last_layout => @layouts[@layouts.size - 1].polygons.push(parse_polygon(kind, words))
+  }
+}
+
+fn DrawnTile.add(edit self, take polygon: Polygon) {
+  origin = @origin else {
+    @polygons.push(Polygon { ..polygon, floor: @floor })
+    return
   }
 
+  if origin.layout is not none {
+    fail BadLine { message: "a tile that uses a layout can't have its own {polygon.kind.name}" }
+  }
+
+  @polygons.push(polygon.placed(@floor, origin.placement) catch far {
+    fail BadLine { message: "{far}" }
+  })
+}
+
+fn parse_polygon(kind: Kind, words: [Str]) -> Polygon {
   name = Name.of(words.first() else "")
     else fail BadLine { message: "a {kind.name} needs a name, with no / : , or control characters" }
-  var outline = Outline.of(words[1..].map(word => parse_point(word, "corner"))) catch Flaw(flaw) {
+  outline = Outline.of(words[1..].map(word => parse_point(word, "corner"))) catch Flaw(flaw) {
     fail BadLine { message: "{kind.name} {name} {flaw.message}" }
   }
 
-  edit drawn = @tiles[@tiles.size - 1]
-  if drawn.origin is some(origin) {
-    outline = outline.placed(origin.placement)
-      else fail BadLine { message: "{kind.name} {name} is out of range {origin.placement}" }
-  }
+  Polygon { kind, name, floor: drawing_board, outline }
+}
 
-  drawn.polygons.push(Polygon { kind, name, floor: drawn.floor, outline })
+fn parse_name(noun: Str, word: Str) -> TileName {
+  TileName.of(word) else fail BadLine { message: "{word}: a {noun}'s {tile.name_rule}" }
 }
 
 fn parse_floor(word: Str) -> Floor? { Floor.of(try word.to_int()) }
@@ -119,9 +202,11 @@ fn parse_origin(at: Str, words: [Str]) -> Origin {
     rest = rest[2..]
   }
 
-  if not rest.is_empty() { fail BadLine { message: expected_tile } }
-
-  Origin { placement }
+  match rest {
+    [] => Origin { placement }
+    ["use", name] => Origin { placement, layout: parse_name("layout", name) }
+    else => fail BadLine { message: expected_tile }
+  }
 }
 
 fn parse_turn(word: Str) -> Turn {

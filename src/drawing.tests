@@ -3,7 +3,7 @@ import ./helpers { room }
 test "a drawing has floors, tiles and polygons, and may come from any editor" {
   text = "\u{feff}floor -1 # basement\r\n\r\ntile B1\r\n\troom küche  0,0 -4,0 -4,3 0,3\r\nfloor 2\ntile 201"
   kitchen = room("küche", (-4, 0), (0, 3), floor: -1)
-  expect parse(text) == [
+  expect parse(text).tiles == [
     DrawnTile { name: "B1", line: 3, floor: -1, polygons: [kitchen] },
     DrawnTile { name: "201", line: 6, floor: 2 },
   ]
@@ -11,9 +11,7 @@ test "a drawing has floors, tiles and polygons, and may come from any editor" {
 
 // The mistake in a drawing that ends with these lines, which start at line 3.
 fn mistake_in(lines: Str) -> Text {
-  {
-    for drawn in parse("floor 1\ntile A\n{lines}") { _ = drawn.bake() }
-  } catch mistake {
+  _ = (parse("floor 1\ntile A\n{lines}").bake(_ => true)) catch mistake {
     return "{mistake.line}: {mistake.message}"
   }
 
@@ -24,13 +22,13 @@ test mistake_in {
   "door d 0,0 1000000000,0 0,-1000000000"  => "none"
   ""                                       => "2: tile A: it has no polygons"
   "room a 0,0 2,0 0,2\nroom b 0,0 1,0 0,1" => "2: tile A: a overlaps b"
-  "wall w 0,0 1,1"                         => "3: expected floor, tile, room or door, not wall"
+  "wall w 0,0 1,1"                         => "3: expected floor, tile, layout, room or door, not wall"
   "floor"                                  => "3: expected floor NUMBER"
   "floor 2147483648"                       => "3: a floor is a whole number that fits in 32 bits, not 2147483648"
-  "floor 2\nroom a 0,0 1,0 0,1"            => "4: a room needs a tile line above it"
+  "floor 2\nroom a 0,0 1,0 0,1"            => "4: a room needs a tile or layout line above it"
   "tile a b"                               => "3: {expected_tile}"
   "floor 2\ntile a"                        => "4: the tile on line 2 is already named a"
-  "tile ../x"                              => "3: ../x: {tile.name_rule}"
+  "tile ../x"                              => "3: ../x: a tile's {tile.name_rule}"
   "door"                                   => "3: a door needs a name, with no / : , or control characters"
   "room 0,0 1,0 1,1 0,1"                   => "3: a room needs a name, with no / : , or control characters"
   "room a 0,0 1,1"                         => "3: room a has no area"
@@ -75,3 +73,47 @@ test "the limit holds for a position, and for corners before and after placing" 
 }
 
 expect parse("tile A") fails Mistake { line: 1, message: "a tile needs a floor line above it" }
+
+test "a layout may come before or after its use, share a tile's name, and leaves the floor alone" {
+  text = """
+    layout a
+    room early 0,0 2,0 2,1 0,1
+    floor 3
+    tile a at 10,0 use b
+    layout b
+    room late 0,0 1,0 1,1 0,1
+    tile b at 0,0 turn 90 use a
+    """
+  expect parse(text).bake(_ => true).flat_map(tile => tile.mesh.polygons)
+    == [room("late", (10, 0), (11, 1), floor: 3), room("early", (-1, 0), (0, 2), floor: 3)]
+}
+
+// The mistake that's found without baking any tile. These lines start at line 4.
+fn mistake_after_layout(lines: Str) -> Text {
+  _ = parse("floor 1\nlayout L\nroom a 0,0 2,0 0,2\n{lines}") catch mistake {
+    return "{mistake.line}: {mistake.message}"
+  }
+
+  "none"
+}
+
+test mistake_after_layout {
+  "tile L at 999999998,0 use L"              => "none"
+  "tile A at 999999999,0 use L"              => "4: tile A: room a is out of range at 999999999,0"
+  "tile A at 0,0 use l"                      => "4: tile A: there's no layout named l"
+  "tile A at 0,0 use a/b"                    => "4: a/b: a layout's {tile.name_rule}"
+  "tile A use L"                             => "4: {expected_tile}"
+  "tile A at 0,0 use"                        => "4: {expected_tile}"
+  "tile A at 0,0 use L mirror"               => "4: {expected_tile}"
+  "tile A at 0,0 use L\ndoor d 0,0 1,0 0,-1" => "5: a tile that uses a layout can't have its own door"
+  "floor 2\ndoor d 0,0 1,0 0,-1"             => "5: a door needs a tile or layout line above it"
+  "layout"                                   => "4: expected layout NAME"
+  "layout M at 0,0"                          => "4: expected layout NAME"
+  "layout -x"                                => "4: -x: a layout's {tile.name_rule}"
+  "layout l"                                 => "4: the layout on line 2 is already named l"
+  "layout M"                                 => "4: layout M: it has no polygons"
+  "room b 0,0 1,1"                           => "4: room b has no area"
+  "room b 0,0 1,0 0,1"                       => "2: layout L: a overlaps b"
+  "door a 0,0 1,0 0,-1"                      => "2: layout L: a is both a room and a door"
+  "room a 5,0 6,0 5,1"                       => "2: layout L: the polygons named a aren't all joined by their edges"
+}

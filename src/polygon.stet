@@ -1,5 +1,6 @@
 // A walkable polygon, which is all or part of a room or a doorway.
 import ./outline { Outline }
+import ./placement { Placement }
 
 pub type Floor = i32
 
@@ -18,3 +19,14 @@ fn is_name(text: Str) -> Bool {
 }
 
 pub data Polygon { kind: Kind, name: Name, floor: Floor, outline: Outline }
+
+pub data OutOfRange { kind: Kind, name: Name, placement: Placement }
+
+pub OutOfRange is Shown {
+  fn text(self) -> Text { "{@kind.name} {@name} is out of range {@placement}" }
+}
+
+pub fn Polygon.placed(self, floor: Floor, placement: Placement) -> Polygon {
+  outline = @outline.placed(placement) else fail OutOfRange { kind: @kind, name: @name, placement }
+  Polygon { kind: @kind, name: @name, floor, outline }
+}

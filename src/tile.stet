@@ -9,7 +9,7 @@ import ./polygon { Floor, Name, Polygon }
 // A tile's name is also its file's, so it keeps to characters that every file system accepts.
 pub type TileName = Text where is_tile_name(it)
 
-pub const name_rule = "a tile's name has only A-Z a-z 0-9 _ . - and can't start with . or -"
+pub const name_rule = "name has only A-Z a-z 0-9 _ . - and can't start with . or -"
 
 fn is_tile_name(text: Str) -> Bool {
   not text.is_empty()

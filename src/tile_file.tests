@@ -1,7 +1,7 @@
 import ./drawing
 
 fn sample() -> Tile {
-  drawing.parse("floor -1\ntile A\nroom r 0,0 0,4 -3,0\ndoor d 0,0 0,4 3,0")[0].bake()
+  drawing.parse("floor -1\ntile A\nroom r 0,0 0,4 -3,0\ndoor d 0,0 0,4 3,0").bake(_ => true)[0]
 }
 
 fn placed_sample(layout: TileName?) -> Tile {

@@ -6,7 +6,7 @@ pub const file = "tiles.txt"
 pub data BadList { line: Int }
 
 pub BadList is Shown {
-  fn text(self) -> Text { "{file}:{@line}: {tile.name_rule}" }
+  fn text(self) -> Text { "{file}:{@line}: a tile's {tile.name_rule}" }
 }
 
 pub fn encode(names: [TileName]) -> Text { names.map(name => "{name}\n").join("") }
