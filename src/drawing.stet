@@ -9,14 +9,17 @@ import ./tile { Origin, Tile, TileName }
 const expected_tile =
   "expected tile NAME or tile NAME at X,Y [mirror] [turn 90|180|270] [use LAYOUT]"
 
-// One tile as it's drawn, starting on this line. Its own polygons have already been placed.
-data DrawnTile {
-  name: TileName,
-  line: Int,
-  floor: Floor,
-  origin: Origin? = none,
-  polygons: List<Polygon> = [],
-}
+const max_floors_in_range = 1000
+
+// The floors that are named on this line.
+data Floors { first: Floor, last: Floor, line: Int }
+
+// One tile as it's drawn, starting on this line. Its name may have {floor} in it. Its own polygons
+// have been placed, but are still on the drawing board.
+data DrawnTile { name: Text, line: Int, origin: Origin? = none, polygons: List<Polygon> = [] }
+
+// A drawn tile on one of its floors. `drawn` is a position in the drawing's tiles.
+data Instance { name: TileName, floor: Floor, floor_line: Int, drawn: Size }
 
 data DrawnLayout { name: TileName, line: Int, polygons: List<Polygon> = [] }
 
@@ -25,16 +28,21 @@ pub data Mistake { line: Int, message: Text }
 // A mistake that doesn't know its line yet.
 data BadLine { message: Text }
 
-// Both are in the order that they were drawn.
-pub type Drawing { tiles: List<DrawnTile>, pub readonly layouts: Map<Text, Layout> }
+// Everything is in drawn order.
+pub type Drawing {
+  tiles: List<DrawnTile>,
+  instances: List<Instance>,
+  pub readonly layouts: Map<Text, Layout>,
+}
 
 // What the next room or door belongs to.
 type Owner = nothing | last_tile | last_layout
 
 type Reader {
   tiles: List<DrawnTile> = [],
+  instances: List<Instance> = [],
   layouts: List<DrawnLayout> = [],
-  floor: Floor? = none,
+  floors: Floors? = none,
   owner: Owner = :nothing,
 
   // The names are in lower case, since some file systems would give "A" and "a" the same file.
@@ -51,13 +59,16 @@ pub fn parse(text: Str) -> Drawing {
     }
   }
 
+  // A range's tiles go floor by floor.
+  reader.instances.sort_by(each => (each.floor_line, each.floor))
+
   layouts = Map.of(reader.layouts, drawn => ("{drawn.name}", drawn.bake()))
-  drawing = Drawing { tiles: reader.tiles, layouts }
+  drawing = Drawing { tiles: reader.tiles, instances: reader.instances, layouts }
 
   // A layout may come after its use, so this is the first chance to find a bad one.
   for drawn in drawing.tiles {
     if drawing.layout_of(drawn) is some((layout, placement)) {
-      _ = layout.polygons_at(drawn.floor, placement) catch far { fail drawn.mistake("{far}") }
+      _ = layout.polygons_at(drawing_board, placement) catch far { fail drawn.mistake("{far}") }
     }
   }
 
@@ -69,19 +80,20 @@ pub fn Drawing.bake(self, is_wanted: fn(Str) -> Bool) -> List<Tile> {
     every tile in result { is_wanted(tile.name) }
   }
 
-  @tiles.filter(drawn => is_wanted(drawn.name)).map(drawn => @bake_tile(drawn))
+  @instances.filter(each => is_wanted(each.name)).map(each => @bake_tile(each))
 }
 
-fn Drawing.bake_tile(self, drawn: DrawnTile) -> Tile {
-  claim if succeeds { result.name == drawn.name }
+fn Drawing.bake_tile(self, instance: Instance) -> Tile {
+  claim if succeeds { result.name == instance.name }
 
+  Instance { name, floor, .. } = instance
+  drawn = @tiles[instance.drawn]
   if @layout_of(drawn) is some((layout, placement)) {
-    return layout.place(drawn.name, drawn.floor, placement) catch far {
-      fail drawn.mistake("{far}")
-    }
+    return layout.place(name, floor, placement) catch far { fail drawn.mistake("{far}") }
   }
 
-  Tile.bake(drawn.name, drawn.polygons, drawn.origin) catch fault { fail drawn.mistake("{fault}") }
+  polygons = drawn.polygons.map(polygon => Polygon { ..polygon, floor })
+  Tile.bake(name, polygons, drawn.origin) catch fault { fail drawn.mistake("{fault}") }
 }
 
 // The layout that a tile uses, and where. It's none if the tile has its own polygons.
@@ -105,8 +117,9 @@ fn DrawnLayout.bake(self) -> Layout {
 fn Reader.read(edit self, words: [Str], line: Int) {
   match words {
     [] => {}
-    ["floor", number] => @start_floor(number)
-    ["floor", ..] => fail BadLine { message: "expected floor NUMBER" }
+    ["floor", number] => @start_floors(number, number, line)
+    ["floor", from, "to", to] => @start_floors(from, to, line)
+    ["floor", ..] => fail BadLine { message: "expected floor NUMBER or floor NUMBER to NUMBER" }
     ["tile", name] => @start_tile(name, none, line)
     ["tile", name, "at", at, ..] => @start_tile(name, parse_origin(at, words[4..]), line)
     ["tile", ..] => fail BadLine { message: expected_tile }
@@ -120,16 +133,28 @@ fn Reader.read(edit self, words: [Str], line: Int) {
   }
 }
 
-fn Reader.start_floor(edit self, word: Str) {
-  @floor = parse_floor(word)
-    else fail BadLine { message: "a floor is a whole number that fits in 32 bits, not {word}" }
+fn Reader.start_floors(edit self, from: Str, to: Str, line: Int) {
+  (first, last) = (parse_floor(from), parse_floor(to))
+  if last < first {
+    fail BadLine { message: "a range of floors can't fall from {first} to {last}" }
+  }
+
+  if Int(last) - first + 1 > max_floors_in_range {
+    fail BadLine { message: "a range has at most {max_floors_in_range.with_commas()} floors" }
+  }
+
+  @floors = Floors { first, last, line }
   @owner = :nothing
 }
 
 fn Reader.start_tile(edit self, word: Str, origin: Origin?, line: Int) {
-  floor = @floor else fail BadLine { message: "a tile needs a floor line above it" }
-  name = new_name("tile", word, line, edit @line_of_tile)
-  @tiles.push(DrawnTile { name, line, floor, origin })
+  floors = @floors else fail BadLine { message: "a tile needs a floor line above it" }
+  for floor in floors.first..=floors.last {
+    name = new_name("tile", word.replace(`{floor}`, "{floor}"), line, edit @line_of_tile)
+    @instances.push(Instance { name, floor, floor_line: floors.line, drawn: @tiles.size })
+  }
+
+  @tiles.push(DrawnTile { name: word, line, origin })
   @owner = :last_tile
 }
 
@@ -160,7 +185,7 @@ fn Reader.add_polygon(edit self, kind: Kind, words: [Str]) {
 
 fn DrawnTile.add(edit self, take polygon: Polygon) {
   origin = @origin else {
-    @polygons.push(Polygon { ..polygon, floor: @floor })
+    @polygons.push(polygon)
     return
   }
 
@@ -168,7 +193,7 @@ fn DrawnTile.add(edit self, take polygon: Polygon) {
     fail BadLine { message: "a tile that uses a layout can't have its own {polygon.kind.name}" }
   }
 
-  @polygons.push(polygon.placed(@floor, origin.placement) catch far {
+  @polygons.push(polygon.placed(drawing_board, origin.placement) catch far {
     fail BadLine { message: "{far}" }
   })
 }
@@ -187,7 +212,12 @@ fn parse_name(noun: Str, word: Str) -> TileName {
   TileName.of(word) else fail BadLine { message: "{word}: a {noun}'s {tile.name_rule}" }
 }
 
-fn parse_floor(word: Str) -> Floor? { Floor.of(try word.to_int()) }
+fn parse_floor(word: Str) -> Floor {
+  try_parse_floor(word)
+    else fail BadLine { message: "a floor is a whole number that fits in 32 bits, not {word}" }
+}
+
+fn try_parse_floor(word: Str) -> Floor? { Floor.of(try word.to_int()) }
 
 // `words` is what follows `at X,Y` on a tile's line.
 fn parse_origin(at: Str, words: [Str]) -> Origin {

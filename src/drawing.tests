@@ -2,11 +2,12 @@ import ./helpers { room }
 
 test "a drawing has floors, tiles and polygons, and may come from any editor" {
   text = "\u{feff}floor -1 # basement\r\n\r\ntile B1\r\n\troom küche  0,0 -4,0 -4,3 0,3\r\nfloor 2\ntile 201"
-  kitchen = room("küche", (-4, 0), (0, 3), floor: -1)
-  expect parse(text).tiles == [
-    DrawnTile { name: "B1", line: 3, floor: -1, polygons: [kitchen] },
-    DrawnTile { name: "201", line: 6, floor: 2 },
-  ]
+  kitchen = room("küche", (-4, 0), (0, 3), floor: drawing_board)
+  drawing = parse(text)
+  expect drawing.tiles
+    == [DrawnTile { name: "B1", line: 3, polygons: [kitchen] }, DrawnTile { name: "201", line: 6 }]
+  expect drawing.instances.map(each => "{each.name} {each.floor}") == ["B1 -1", "201 2"]
+  expect drawing.bake(name => name == "B1")[0].mesh.polygons == [Polygon { ..kitchen, floor: -1 }]
 }
 
 // The mistake in a drawing that ends with these lines, which start at line 3.
@@ -23,7 +24,7 @@ test mistake_in {
   ""                                       => "2: tile A: it has no polygons"
   "room a 0,0 2,0 0,2\nroom b 0,0 1,0 0,1" => "2: tile A: a overlaps b"
   "wall w 0,0 1,1"                         => "3: expected floor, tile, layout, room or door, not wall"
-  "floor"                                  => "3: expected floor NUMBER"
+  "floor"                                  => "3: expected floor NUMBER or floor NUMBER to NUMBER"
   "floor 2147483648"                       => "3: a floor is a whole number that fits in 32 bits, not 2147483648"
   "floor 2\nroom a 0,0 1,0 0,1"            => "4: a room needs a tile or layout line above it"
   "tile a b"                               => "3: {expected_tile}"
@@ -116,4 +117,42 @@ test mistake_after_layout {
   "room b 0,0 1,0 0,1"                       => "2: layout L: a overlaps b"
   "door a 0,0 1,0 0,-1"                      => "2: layout L: a is both a room and a door"
   "room a 5,0 6,0 5,1"                       => "2: layout L: the polygons named a aren't all joined by their edges"
+}
+
+// The tiles that these lines make, and their floors. A semicolon ends a line.
+fn repeated(lines: Str) -> Text {
+  drawn = lines.split(';')
+    .map(line => if line.contains("tile") { "{line} at 0,0 use L" } else { "{line}" })
+  tiles = (parse("{drawn.join("\n")}\nlayout L\nroom r 0,0 1,0 0,1")
+      .bake(_ => true)) catch mistake {
+    return "{mistake.line}: {mistake.message}"
+  }
+
+  tiles.map(tile => "{tile.name}@{tile.floor}").join(" ")
+}
+
+test repeated {
+  `floor 9 to 10; tile b{floor}; tile a{floor}`  => "b9@9 a9@9 b10@10 a10@10"
+  `floor 5 to 6; tile {floor}; floor 1; tile x`  => "5@5 6@6 x@1"
+  `floor -1 to 0; tile b{floor}.{floor}`         => "b-1.-1@-1 b0.0@0"
+  `floor +07; tile {floor}01`                    => "701@7"
+  `floor 4 to 4; tile a`                         => "a@4"
+  `floor 2147483646 to 2147483647; tile {floor}` => "2147483646@2147483646 2147483647@2147483647"
+  `floor 1 to 2; tile a`                         => "2: the tile on line 2 is already named a"
+  `floor 1 to 11; tile {floor}1; tile 1{floor}`  => "3: the tile on line 2 is already named 11"
+  `floor -1; tile {floor}01`                     => "2: -101: a tile's {tile.name_rule}"
+  `floor 1; tile {Floor}`                        => "2: \{Floor}: a tile's {tile.name_rule}"
+  `floor 1; layout {floor}`                      => "2: \{floor}: a layout's {tile.name_rule}"
+  `floor 2 to 1`                                 => "1: a range of floors can't fall from 2 to 1"
+  `floor 0 to 1000`                              => "1: a range has at most 1,000 floors"
+  `floor -2147483648 to 2147483647`              => "1: a range has at most 1,000 floors"
+  `floor 1 to x`                                 => "1: a floor is a whole number that fits in 32 bits, not x"
+  `floor 1 2`                                    => "1: expected floor NUMBER or floor NUMBER to NUMBER"
+}
+
+expect repeated(`floor 1 to 1000; tile {floor}`).ends_with(" 999@999 1000@1000")
+
+test "a layout doesn't end a range" {
+  expect repeated(`floor 1 to 2; tile a{floor}; layout M; room r 0,0 1,0 0,1; tile b{floor}`)
+    == "a1@1 b1@1 a2@2 b2@2"
 }

@@ -4,7 +4,7 @@ import ./placement { Placement }
 import ./polygon { Floor, Polygon }
 import ./tile { Origin, Tile, TileName }
 
-// A layout is on no floor of the building, but its polygons have to be on one to be linked.
+// The floor that a drawn polygon is on until it goes into a tile. Any number would do.
 pub const drawing_board: Floor = 0
 
 pub type Layout { pub readonly name: TileName, mesh: Mesh }

@@ -7,6 +7,7 @@ import server/scenarios {
 
 const tower: [u8] = embed "../examples/tower.txt"
 const open_plan: [u8] = embed "../examples/open-plan.txt"
+const stacked: [u8] = embed "../examples/stacked.txt"
 const tower_tiles: List<Text> = ["corridor-1", "101", "balcony-101", "102", "corridor-2", "201"]
 
 fn with_drawings(scene: fn()) {
@@ -621,5 +622,53 @@ test "a placed tile is as if it were drawn in place, and takes each drawing's pl
 
     expect run_command("replace b balcony-101 tower.txt").exit_code == 0
     expect tile_bytes("balcony-101") == original
+  })
+}
+
+fn with_stacked(scene: fn()) {
+  with_drawings(() => {
+    write_file("stacked.txt", stacked)
+    expect run_command("bake b stacked.txt")
+      == CommandResult { stdout: "baked 12 tiles, 28 polygons and 26 links\n" }
+    scene()
+  })
+}
+
+const stacked_tiles: List<Text> = [9, 10].flat_map(floor => {
+  ["corridor-{floor}", "{floor}01", "{floor}02", "{floor}03", "{floor}04", "balcony-{floor}02"]
+})
+
+test "one layout fills a range of floors" with scenarios {
+  with_stacked(() => {
+    expect read_file("b/tiles.txt") == "{stacked_tiles.join("\n")}\n"
+    expect read_file_bytes("b/classic.tile") is none
+    expect run_command("show b 1003") == CommandResult {
+      stdout: """
+        tile 1003 on floor 10 at 12000,-700 mirror turn 270 use classic
+        door front 12000,300 12200,300 12200,1200 12000,1200
+          900 wide to 1003/living, from 12200,300 to 12200,1200
+          900 wide to corridor-10/hall, from 12000,300 to 12000,1200
+        room living 12200,-700 18000,-700 18000,5100 12200,5100
+          900 wide to 1003/front, from 12200,300 to 12200,1200
+          1200 wide to 1003/terrace, from 18000,1300 to 18000,2500
+        door terrace 18000,1300 18200,1300 18200,2500 18000,2500
+          1200 wide to 1003/living, from 18000,1300 to 18000,2500
+
+        """,
+    }
+  })
+}
+
+test "a range's names can't be used again, and layouts alone are no building" with scenarios {
+  with_drawings(() => {
+    box = "layout box\nroom r 0,0 10,0 10,10 0,10\n"
+    write_file("box.txt", box)
+    write_file(
+      "twice.txt",
+      "{box}floor 1 to 3\ntile \{floor}01 at 0,0 use box\nfloor 4\ntile 201 at 0,0 use box\n",
+    )
+    expect run_command("bake twice twice.txt")
+      == refused("twice.txt:6: the tile on line 4 is already named 201")
+    expect run_command("bake box box.txt") == refused("box.txt has no tiles")
   })
 }
