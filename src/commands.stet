@@ -6,7 +6,8 @@ import ./drawing
 import ./folder { Contents, Damaged, Missing, lacked_no_tile }
 import ./listing { print_routes }
 import ./report
-import ./tile { Tile, TileName }
+import ./slot { Slot, Swap, was_fitted }
+import ./tile { Tile }
 import ./tile_list { BadList }
 
 // A drawing, a building or a request that's wrong, as opposed to a file that can't be accessed.
@@ -101,9 +102,15 @@ pub fn replace_tile(target: Path, name: Str, source: Path, allow_disconnect: Boo
     else fail Refusal { message: "{source} has no tile named {name}" }
 
   lock = folder.lock(target, is_shared: false)
-  Swap { after, replaced, lost } = swap_in(read_floor_of(target, name), new)
-  if not allow_disconnect and disconnection(replaced, new, lost) is some(reason) {
-    fail Refusal { message: "the new {reason} (--allow-disconnect accepts that)" }
+  floor = read_floor_of(target, name)
+  at = position_of(name, floor)
+  if floor[at].floor != new.floor {
+    fail Refusal { message: "{name} is on floor {floor[at].floor}, not floor {new.floor}" }
+  }
+
+  slot = slot_at(floor, at)
+  Swap { after, lost } = slot.swap_in(new, allow_disconnect) catch misfit {
+    fail Refusal { message: report.misfit(new, misfit) }
   }
 
   folder.save_tile(target, new)
@@ -111,36 +118,8 @@ pub fn replace_tile(target: Path, name: Str, source: Path, allow_disconnect: Boo
   for line in report.replacement_lines(after, new, lost) { Console.print(line) }
 }
 
-// How a new layout could keep a buyer out of somewhere that the old one led to.
-fn disconnection(replaced: Tile, new: Tile, lost: [TileName]) -> Text? {
-  if not lost.is_empty() { return "{new.name} doesn't meet {lost.join(" or ")}" }
-  if new.parts().size > replaced.parts().size { return report.separate_parts(new) }
-  none
-}
-
-// The tile has been joined to all the others of the floor, so it overlaps none of them.
-spec fn was_fitted(new: Tile, floor: [Tile]) -> Bool {
-  any Building.join(joined) returned _ {
-    joined.has(new) and every tile in floor { tile.name == new.name or joined.has(tile) }
-  }
-}
-
-// A floor with a new tile in the place of the one that it replaced, and the neighbors that it lost.
-data Swap { after: Building, replaced: Tile, lost: List<TileName> }
-
-fn swap_in(take tiles: List<Tile>, new: Tile) -> Swap {
-  claim if succeeds { was_fitted(new, old tiles) }
-
-  at = position_of(new.name, tiles)
-  if tiles[at].floor != new.floor {
-    fail Refusal { message: "{new.name} is on floor {tiles[at].floor}, not floor {new.floor}" }
-  }
-
-  neighbors = join(tiles).neighbors(new.name)
-  replaced = replace(edit tiles[at], new)
-  after = join(tiles)
-  lost = neighbors.difference(after.neighbors(new.name)).keys()
-  Swap { after, replaced, lost }
+fn slot_at(take floor: List<Tile>, at: Size) -> Slot {
+  Slot.of(floor, at) catch clash { fail Refusal { message: "{clash}" } }
 }
 
 fn bake_drawing(source: Path, is_wanted: fn(Str) -> Bool) -> List<Tile> {

@@ -1,6 +1,7 @@
 // The text that the commands print.
 import ./building { Building }
 import ./routes { Step }
+import ./slot { Misfit }
 import ./tile { Tile, TileName }
 
 // The totals, and then a note for each tile that stands alone or is in parts, which is usually a
@@ -60,6 +61,15 @@ pub fn tile_lines(building: Building, tile: Tile) -> List<Text> {
   }
 
   lines
+}
+
+pub fn misfit(new: Tile, reason: Misfit) -> Text {
+  hint = "(--allow-disconnect accepts that)"
+  match reason {
+    :overlap(clash) => "{clash}"
+    :loses(lost) => "the new {new.name} doesn't meet {lost.join(" or ")} {hint}"
+    :more_parts => "the new {separate_parts(new)} {hint}"
+  }
 }
 
 pub fn replacement_lines(building: Building, tile: Tile, lost: [TileName]) -> List<Text> {
