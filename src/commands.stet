@@ -2,9 +2,11 @@
 import io
 import system
 import ./building { Building }
-import ./drawing
+import ./drawing { Drawing, Mistake }
 import ./folder { Contents, Damaged, Missing, lacked_no_tile }
+import ./layout { Layout }
 import ./listing { print_routes }
+import ./placement { Placement }
 import ./report
 import ./slot { Slot, Swap, was_fitted }
 import ./tile { Tile }
@@ -76,7 +78,7 @@ pub fn reach(target: Path, from: Str, width: Int) {
   print_routes(floor, start, width)
 }
 
-pub fn replace_tile(target: Path, name: Str, source: Path, allow_disconnect: Bool) {
+pub fn replace_tile(target: Path, name: Str, source: Path, layout: Text?, allow_disconnect: Bool) {
   // Replacing one apartment leaves all other tiles' bytes unchanged.
   claim before io.save(path, _, _) { not path.is_valid() or folder.is_path_of(path, target, name) }
   claim never uses files except [files.read, io.Folder.open_to_edit, io.Folder.lock, io.save]
@@ -98,16 +100,11 @@ pub fn replace_tile(target: Path, name: Str, source: Path, allow_disconnect: Boo
   // A refusal changes nothing.
   claim if fails Refusal(_) | Damaged(_) | Missing(_) | BadList(_) { io.save never called }
 
-  [new] = bake_drawing(source, each => each == name)
-    else fail Refusal { message: "{source} has no tile named {name}" }
-
+  replacement = read_replacement(source, name, layout)
   lock = folder.lock(target, is_shared: false)
   floor = read_floor_of(target, name)
   at = position_of(name, floor)
-  if floor[at].floor != new.floor {
-    fail Refusal { message: "{name} is on floor {floor[at].floor}, not floor {new.floor}" }
-  }
-
+  new = replacement.tile_for(floor[at])
   slot = slot_at(floor, at)
   Swap { after, lost } = slot.swap_in(new, allow_disconnect) catch misfit {
     fail Refusal { message: report.misfit(new, misfit) }
@@ -116,6 +113,44 @@ pub fn replace_tile(target: Path, name: Str, source: Path, allow_disconnect: Boo
   folder.save_tile(target, new)
   _ = take lock
   for line in report.replacement_lines(after, new, lost) { Console.print(line) }
+}
+
+// A layout only becomes a tile once the old tile has been read.
+type Replacement = tile(Tile) | layout(Layout)
+
+fn read_replacement(source: Path, name: Str, layout: Text?) -> Replacement {
+  if layout is some(wanted) {
+    catalog = read_drawing(source)
+    found = catalog.layouts.get(wanted)
+      else fail Refusal { message: "{source} has no layout named {wanted}" }
+    return :layout(found)
+  }
+
+  [new] = bake_drawing(source, each => each == name)
+    else fail Refusal { message: "{source} has no tile named {name}" }
+  :tile(new)
+}
+
+fn Replacement.tile_for(take self, current: Tile) -> Tile {
+  match take self {
+    :tile(new) => {
+      if new.floor != current.floor {
+        fail Refusal { message: "{new.name} is on floor {current.floor}, not floor {new.floor}" }
+      }
+
+      new
+    }
+    :layout(layout) => {
+      placement = placement_of(current)
+      layout.place(current.name, current.floor, placement) catch far {
+        fail Refusal { message: "layout {layout.name}: {far}" }
+      }
+    }
+  }
+}
+
+fn placement_of(tile: Tile) -> Placement {
+  tile.origin?.placement else fail Refusal { message: "{tile.name} has no placement" }
 }
 
 fn slot_at(take floor: List<Tile>, at: Size) -> Slot {
@@ -127,10 +162,16 @@ fn bake_drawing(source: Path, is_wanted: fn(Str) -> Bool) -> List<Tile> {
     every tile in result { is_wanted(tile.name) }
   }
 
+  read_drawing(source).bake(is_wanted) catch Mistake(mistake) { fail refusal_for(source, mistake) }
+}
+
+fn read_drawing(source: Path) -> Drawing {
   text = io.read_text(source)
-  drawing.parse(text).bake(is_wanted) catch mistake {
-    fail Refusal { message: "{source}:{mistake.line}: {mistake.message}" }
-  }
+  drawing.parse(text) catch mistake { fail refusal_for(source, mistake) }
+}
+
+fn refusal_for(source: Path, mistake: Mistake) -> Refusal {
+  Refusal { message: "{source}:{mistake.line}: {mistake.message}" }
 }
 
 fn load_floor_of(target: Path, name: Str) -> List<Tile> {

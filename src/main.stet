@@ -26,8 +26,11 @@ type Command =
   | reach(building: cli.File, from: Text, ReachOptions)
 
 data ReplaceOptions {
+  layout: Text?,           // use this layout of the drawing, at the placement that the tile has now
   allow_disconnect: Bool,  // accept a layout that loses a neighbor, or is in more separate parts
 }
+
+ReplaceOptions is cli.Cli { layout as "--layout NAME" }
 
 type Width = Int where it >= 0, "can't be negative"
 
@@ -54,7 +57,13 @@ fn run(command: Command) {
     :check(building) => commands.check(building.path())
     :show(building, tile) => commands.show(building.path(), tile)
     :replace(building, tile, drawing, options) => {
-      commands.replace_tile(building.path(), tile, drawing.path(), options.allow_disconnect)
+      commands.replace_tile(
+        building.path(),
+        tile,
+        drawing.path(),
+        options.layout,
+        options.allow_disconnect,
+      )
     }
     :reach(building, from, options) => commands.reach(building.path(), from, options.width)
   }

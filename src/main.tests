@@ -8,6 +8,7 @@ import server/scenarios {
 const tower: [u8] = embed "../examples/tower.txt"
 const open_plan: [u8] = embed "../examples/open-plan.txt"
 const stacked: [u8] = embed "../examples/stacked.txt"
+const catalog: [u8] = embed "../examples/catalog.txt"
 const tower_tiles: List<Text> = ["corridor-1", "101", "balcony-101", "102", "corridor-2", "201"]
 
 fn with_drawings(scene: fn()) {
@@ -628,6 +629,7 @@ test "a placed tile is as if it were drawn in place, and takes each drawing's pl
 fn with_stacked(scene: fn()) {
   with_drawings(() => {
     write_file("stacked.txt", stacked)
+    write_file("catalog.txt", catalog)
     expect run_command("bake b stacked.txt")
       == CommandResult { stdout: "baked 12 tiles, 28 polygons and 26 links\n" }
     scene()
@@ -670,5 +672,115 @@ test "a range's names can't be used again, and layouts alone are no building" wi
     expect run_command("bake twice twice.txt")
       == refused("twice.txt:6: the tile on line 4 is already named 201")
     expect run_command("bake box box.txt") == refused("box.txt has no tiles")
+  })
+}
+
+fn stacked_files(folder: Str) -> List<List<u8>> {
+  files = stacked_tiles.map(name => "{name}.tile") + ["tiles.txt"]
+  files.map(file => read_file_bytes("{folder}/{file}") else panic("it was baked"))
+}
+
+test "a layout from a catalog goes in at the tile's placement, and can be undone" with scenarios {
+  with_stacked(() => {
+    original = stacked_files("b")
+    expect run_command("replace b 902 catalog.txt --layout open") == CommandResult {
+      stdout: """
+        replaced 902
+          902/front meets corridor-9/hall, 1000 wide
+          902/terrace meets balcony-902/deck, 2800 wide
+
+        """,
+    }
+
+    to_hall = "904/living -900-> 904/front -900-> corridor-9/hall"
+    to_902 = "{to_hall} -1000-> 902/front -1000-> 902/living"
+    expect run_command("reach b 904/living --width 900") == CommandResult {
+      stdout: """
+        901/living: {to_hall} -900-> 901/front -900-> 901/living
+        902/living: {to_902}
+        903/living: {to_hall} -900-> 903/front -900-> 903/living
+        904/living: start
+        balcony-902/deck: {to_902} -2800-> 902/terrace -2800-> balcony-902/deck
+        corridor-9/hall: {to_hall}
+        6 of 6 rooms on this floor reachable at width 900
+
+        """,
+    }
+
+    expect run_command("replace b 902 stacked.txt") == CommandResult {
+      stdout: """
+        replaced 902
+          902/front meets corridor-9/hall, 900 wide
+          902/terrace meets balcony-902/deck, 1200 wide
+
+        """,
+    }
+
+    expect stacked_files("b") == original
+  })
+}
+
+test "replacing with a layout leaves the files that bake would write" with scenarios {
+  with_stacked(() => {
+    changed = stacked.replace("turn 270 use classic", "turn 270 use shell")
+    write_file("changed.txt", concat([
+      changed,
+      "layout shell\nroom living 0,200 5800,200 5800,6000 0,6000",
+    ]))
+    expect run_command("bake changed changed.txt").exit_code == 0
+    for name in ["903", "1003"] {
+      expect run_command("replace b {name} catalog.txt --layout shell --allow-disconnect").stdout
+        .starts_with("replaced {name}\n  no longer meets corridor-")
+    }
+
+    expect stacked_files("b") == stacked_files("changed")
+  })
+}
+
+test "a layout from a catalog can be refused, and then changes nothing" with scenarios {
+  with_stacked(() => {
+    (original, hint) = (stacked_files("b"), "(--allow-disconnect accepts that)")
+    for (request, message) in [
+      ("902 catalog.txt --layout Open", "catalog.txt has no layout named Open"),
+      ("905 catalog.txt --layout open", "b has no tile named 905"),
+      ("902 catalog.txt", "catalog.txt has no tile named 902"),
+      ("corridor-9 catalog.txt --layout open", "corridor-9 has no placement"),
+      ("902 catalog.txt --layout long", "902/living overlaps balcony-902/deck"),
+      (
+        "902 catalog.txt --layout far",
+        "layout far: room living is out of range at 12000,1500 mirror",
+      ),
+    ] {
+      expect run_command("replace b {request} --allow-disconnect") == refused(message)
+    }
+
+    expect run_command("replace b 902 catalog.txt --layout shell")
+      == refused("the new 902 doesn't meet corridor-9 or balcony-902 {hint}")
+    expect run_command("replace b 902 catalog.txt --layout short")
+      == refused("the new 902 is in 2 separate parts: front, living {hint}")
+    expect stacked_files("b") == original
+  })
+}
+
+test "a mistake in an unused layout stops every command that reads the drawing" with scenarios {
+  with_stacked(() => {
+    write_file("bad.txt", concat([
+      "layout unused\nroom a 0,0 2,0 0,2\nroom b 0,0 1,0 0,1\n",
+      stacked,
+    ]))
+    for command in [
+      "bake c bad.txt",
+      "replace b 902 bad.txt",
+      "replace b 902 bad.txt --layout classic",
+    ] {
+      expect run_command(command) == refused("bad.txt:1: layout unused: a overlaps b")
+    }
+  })
+}
+
+test "a layout never goes in at a placement that another command has changed" with scenarios {
+  with_stacked(() => {
+    write_file("moved.txt", stacked.replace("12000,1500 mirror", "11900,1500 mirror"))
+    check_concurrent("replace b 902 moved.txt", "replace b 902 catalog.txt --layout open")
   })
 }
