@@ -115,6 +115,21 @@ pub fn replace_tile(target: Path, name: Str, source: Path, layout: Text?, allow_
   for line in report.replacement_lines(after, new, lost) { Console.print(line) }
 }
 
+pub fn options(target: Path, name: Str, source: Path) {
+  claim if succeeds { lacked_no_tile(target) }
+
+  catalog = read_drawing(source)
+  if catalog.layouts.is_empty() { fail Refusal { message: "{source} has no layouts" } }
+
+  floor = load_floor_of(target, name)
+  at = position_of(name, floor)
+  placement = placement_of(floor[at])
+  slot = slot_at(floor, at)
+  for _, layout in catalog.layouts {
+    Console.print(report.option_line(layout.name, slot.answer(layout, placement)))
+  }
+}
+
 // A layout only becomes a tile once the old tile has been read.
 type Replacement = tile(Tile) | layout(Layout)
 
@@ -179,7 +194,8 @@ fn load_floor_of(target: Path, name: Str) -> List<Tile> {
   read_floor_of(target, name)
 }
 
-// The named tile, and the others on its floor. The caller holds the folder's lock.
+// The named tile and the others on its floor, in the order of their file names. The caller holds
+// the folder's lock.
 fn read_floor_of(target: Path, name: Str) -> List<Tile> {
   Contents { names, missing } = folder.contents(target)
   if missing.first() is some(first) { fail first }

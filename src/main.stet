@@ -22,6 +22,8 @@ type Command =
   | show(building: cli.File, tile: Text)         // list the polygons of a tile, and their openings
   // swap a tile for its layout in a drawing
   | replace(building: cli.File, tile: Text, drawing: cli.File, ReplaceOptions)
+  // say which of a drawing's layouts would fit a placed tile
+  | options(building: cli.File, tile: Text, drawing: cli.File)
   // list the rooms that can be reached from FROM, such as 101/hall, with a route to each
   | reach(building: cli.File, from: Text, ReachOptions)
 
@@ -48,6 +50,7 @@ fn run(command: Command) {
       :check(building)
         | :show(building, _)
         | :replace(building, _, _, _)
+        | :options(building, _, _)
         | :reach(building, _, _) => folder.lacked_no_tile(building.path())
     }
   }
@@ -65,6 +68,7 @@ fn run(command: Command) {
         options.allow_disconnect,
       )
     }
+    :options(building, tile, drawing) => commands.options(building.path(), tile, drawing.path())
     :reach(building, from, options) => commands.reach(building.path(), from, options.width)
   }
 }

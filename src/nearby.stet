@@ -151,6 +151,9 @@ pub fn Tree.pairs(self) -> Pairs {
   Pairs { stack: [:within(self)] }
 }
 
+// Just the pairs that have an item from each tree.
+pub fn Tree.pairs_with(self, other: Tree) -> Pairs { Pairs { stack: [:between(self, other)] } }
+
 pub fn Pairs.next(edit self) -> (Size, Size)? {
   // No pair is skipped.
   claim every a: Item {

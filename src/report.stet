@@ -1,7 +1,7 @@
 // The text that the commands print.
 import ./building { Building }
 import ./routes { Step }
-import ./slot { Misfit }
+import ./slot { Answer, Misfit }
 import ./tile { Tile, TileName }
 
 // The totals, and then a note for each tile that stands alone or is in parts, which is usually a
@@ -69,6 +69,16 @@ pub fn misfit(new: Tile, reason: Misfit) -> Text {
     :overlap(clash) => "{clash}"
     :loses(lost) => "the new {new.name} doesn't meet {lost.join(" or ")} {hint}"
     :more_parts => "the new {separate_parts(new)} {hint}"
+  }
+}
+
+pub fn option_line(layout: Str, answer: Answer) -> Text {
+  match answer {
+    :out_of_range => "{layout}: out of range"
+    :overlaps(tiles) => "{layout}: overlaps {tiles.join(", ")}"
+    :loses(tiles) => "{layout}: doesn't meet {tiles.join(", ")}"
+    :in_parts(count) => "{layout}: in {count.with_commas()} separate parts"
+    :fits => "{layout}: fits"
   }
 }
 

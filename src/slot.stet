@@ -1,5 +1,9 @@
 // Decides whether a new tile may take an old one's place.
 import ./building { Building, Clash }
+import ./layout { Layout }
+import ./nearby
+import ./placement { Placement }
+import ./polygon { OutOfRange, Polygon }
 import ./tile { Tile, TileName }
 
 // The position of a tile among those of its floor, and the ones that it meets.
@@ -42,4 +46,61 @@ pub spec fn was_fitted(new: Tile, floor: [Tile]) -> Bool {
   any Building.join(joined) returned _ {
     joined.has(new) and every tile in floor { tile.name == new.name or joined.has(tile) }
   }
+}
+
+// The lists are in the order of the floor's tiles.
+pub type Answer =
+  | out_of_range
+  | overlaps(List<TileName>)
+  | loses(List<TileName>)
+  | in_parts(Size)
+  | fits
+
+// What would come of putting a layout in the slot, if nothing may be disconnected.
+pub fn Slot.answer(self, layout: Layout, placement: Placement) -> Answer {
+  current = @floor[@at]
+  new = layout.place(current.name, current.floor, placement) catch OutOfRange(_) {
+    return :out_of_range
+  }
+
+  _ = (copy self).swap_in(new, allow_disconnect: false) catch misfit {
+    return match misfit {
+      :overlap(_) => :overlaps(@overlapped_by(new))
+      :loses(lost) => :loses(@in_order(Set.of(lost)))
+      :more_parts => :in_parts(new.parts().size)
+    }
+  }
+
+  :fits
+}
+
+fn Slot.in_order(self, names: Set<TileName>) -> List<TileName> {
+  @floor.map(tile => tile.name).filter(name => names.has(name))
+}
+
+// Joining a floor stops at the first overlap, so this looks for them all.
+fn Slot.overlapped_by(self, new: Tile) -> List<TileName> {
+  mine = new.mesh.polygons
+  my_tree = tree_of(mine, first_id: 0)
+  var names = List<TileName>()
+  for at, other in @floor {
+    if at != @at and any_overlap(mine, my_tree, other.mesh.polygons) { names.push(other.name) }
+  }
+
+  names
+}
+
+fn any_overlap(mine: [Polygon], my_tree: nearby.Tree, theirs: [Polygon]) -> Bool {
+  their_tree = tree_of(theirs, first_id: mine.size)
+  var pairs = my_tree.pairs_with(their_tree)
+  while pairs.next() is some((a, b)) {
+    if mine[a].outline.overlaps(theirs[b - mine.size].outline) { return true }
+  }
+
+  false
+}
+
+fn tree_of(polygons: [Polygon], first_id: Size) -> nearby.Tree {
+  var items = List.filled_by(polygons.size, at => nearby.Item(first_id + at, polygons[at].outline))
+  nearby.Tree.of(edit items)
 }

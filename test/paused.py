@@ -32,13 +32,13 @@ def check_paused(command, other):
     return paused.returncode, exit_code
 
 
-Path("two.txt").write_text("floor 1\ntile a\nroom r 0,0 1,0 0,1\ntile b\nroom r 1,0 1,1 0,1\n")
+Path("two.txt").write_text("layout l\nroom r 0,0 1,0 0,1\nfloor 1\ntile a at 0,0 use l\ntile b\nroom r 1,0 1,1 0,1\n")
 assert run("bake sound two.txt").returncode == 0
 assert run("bake damaged two.txt").returncode == 0
 Path("damaged/b.tile").write_text("")
 
 # Each command that's in --help, on a sound building and a damaged one. bake refuses both.
-arguments = {"bake": "two.txt", "check": "", "show": "a", "replace": "a two.txt", "reach": "a/r --width 1"}
+arguments = {"bake": "two.txt", "check": "", "show": "a", "replace": "a two.txt", "options": "a two.txt", "reach": "a/r --width 1"}
 assert re.findall(r"^  (\w+) BUILDING", run("--help").stdout, re.M) == list(arguments)
 for command, rest in arguments.items():
     for building, exit_code in ("sound", 0), ("damaged", 1):
