@@ -5,15 +5,20 @@
 import math
 import os
 import random
+import shutil
 import struct
 import subprocess
 import zlib
 from collections import Counter, defaultdict, namedtuple
+from fractions import Fraction
 from itertools import combinations, permutations
 from pathlib import Path
 
 # `room` is TILE/NAME. A building is a dict of these, by labels such as TILE/NAME:2.
 Polygon = namedtuple("Polygon", "floor tile kind room corners")
+
+# `layout` is "" for a placed tile that has its own polygons.
+Origin = namedtuple("Origin", "at mirror turn layout")
 
 # How often each case that's easy to get wrong came up.
 seen = Counter()
@@ -111,12 +116,15 @@ def whole_openings(building, openings):
 
 
 def load(folder):
-    """Returns the building that's in the files, and its openings."""
-    building, links, portals = {}, [], []
+    """Returns the building that's in the files, its openings, and the origins of its placed tiles."""
+    building, links, portals, origins = {}, [], [], {}
     for path in Path(folder).glob("*.tile"):
         tile = Reader(path.read_bytes())
-        assert tile.number() == 1 and tile.name() == path.stem
+        version = tile.number()
+        assert version in (1, 2) and tile.name() == path.stem
         floor, polygons, records = tile.signed(), [], []
+        if version == 2:
+            origins[path.stem] = Origin(tile.point(), tile.number(), tile.number(), tile.name())
         for _ in range(tile.number()):
             kind, name = ["room", "door"][tile.number()], tile.name()
             polygons.append(Polygon(floor, path.stem, kind, f"{path.stem}/{name}", tile.list(tile.point)))
@@ -133,7 +141,7 @@ def load(folder):
 
     links += openings_between(portals).items()
     assert len(dict(links)) == len(links)
-    return building, dict(links)
+    return building, dict(links), origins
 
 
 def draw_tile(rng, floor, column, row, density=0.9):
@@ -178,11 +186,41 @@ def write_drawing(rng, path, polygons):
     Path(path).write_text("\n".join(lines))
 
 
-def check_show(folder, building, openings, tile):
+def words_for(origin):
+    if not origin:
+        return ""
+    (x, y), mirror, turn, layout = origin
+    return f" at {x},{y}" + " mirror" * mirror + f" turn {turn}" * bool(turn) + f" use {layout}" * bool(layout)
+
+
+def unplaced_lines(polygons, origin):
+    """The lines that come to these polygons once they're placed. It undoes each step, last first."""
+    def unplaced(x, y):
+        x, y = x - origin.at[0], y - origin.at[1]
+        for _ in range(origin.turn // 90):
+            x, y = y, -x
+        return f"{-x if origin.mirror else x},{y}"
+
+    return [" ".join([each.kind, each.room.split("/")[1], *(unplaced(*point) for point in each.corners)]) for each in polygons]
+
+
+def write_placed(path, polygons, origins):
+    tiles, layouts = [], []
+    for tile, origin in origins.items():
+        own = [each for each in polygons if each.tile == tile]
+        tiles += [f"floor {own[0].floor}", f"tile {tile}{words_for(origin)}"]
+        if origin.layout:
+            layouts += [f"layout {origin.layout}", *unplaced_lines(own, origin)]
+        else:
+            tiles += unplaced_lines(own, origin)
+    Path(path).write_text("\n".join(tiles + layouts))
+
+
+def check_show(folder, building, openings, tile, origin):
     lines = []
     for label, polygon in building.items():
         if polygon.tile == tile:
-            lines = lines or [f"tile {tile} on floor {polygon.floor}"]
+            lines = lines or [f"tile {tile} on floor {polygon.floor}{words_for(origin)}"]
             lines.append(" ".join([polygon.kind, label.split("/")[1], *(f"{x},{y}" for x, y in polygon.corners)]))
             for other in building:
                 if opening := openings.get((label, other)):
@@ -255,14 +293,14 @@ def check_notes(lines, polygons, tiles):
     assert lines == alone + parts_notes(polygons, tiles)
 
 
-def check_building(rng, folder, polygons):
+def check_building(rng, folder, polygons, origins={}):
     building = labeled(polygons)
     openings = drawn_openings(building)
-    assert load(folder) == (building, openings)
+    assert load(folder) == (building, openings, origins)
     summary, *notes = run("check", folder)
     assert summary == f"checked 18 tiles, {len(building)} polygons and {len(openings) // 2} links"
     check_notes(notes, polygons, sorted({each.tile for each in polygons}))
-    check_show(folder, building, openings, "t111")
+    check_show(folder, building, openings, "t111", origins.get("t111"))
     wholes = whole_openings(building, openings)
     for least in (0, 3, 5, 7, 10, 15, 22, 37):
         for start in rng.choice([label for label in building if label.startswith("t111/")]), rng.choice(list(building)):
@@ -271,6 +309,10 @@ def check_building(rng, folder, polygons):
 
 def files_in(folder):
     return {path.name: (path.read_bytes(), path.stat().st_ino) for path in Path(folder).iterdir()}
+
+
+def bytes_in(folder):
+    return {name: data for name, (data, _) in files_in(folder).items()}
 
 
 def connections(polygons, tile):
@@ -310,6 +352,60 @@ def check_replace(rng, folder, polygons, layout):
     return replaced
 
 
+def have_common_area(corners, other):
+    """Cuts off what lies outside each edge of the other polygon, and measures what's left."""
+    for (ax, ay), (bx, by) in zip(other, other[1:] + other[:1]):
+        kept = []
+        for p, q in zip(corners, corners[1:] + corners[:1]):
+            at_p, at_q = ((bx - ax) * (y - ay) - (by - ay) * (x - ax) for x, y in (p, q))
+            if at_p >= 0:
+                kept.append(p)
+            if at_p * at_q < 0:
+                kept.append(tuple(u + (v - u) * Fraction(at_p, at_p - at_q) for u, v in zip(p, q)))
+        corners = kept
+    return sum(px * qy - qx * py for (px, py), (qx, qy) in zip(corners, corners[1:] + corners[:1])) > 0
+
+
+def answer_for(polygons, layout):
+    floor, tile = layout[0].floor, layout[0].tile
+    others = [each for each in polygons if each.floor == floor and each.tile != tile]
+    if hit := {each.tile for each in others if any(have_common_area(each.corners, new.corners) for new in layout)}:
+        seen["an option that overlaps several tiles"] += len(hit) > 1
+        return f"overlaps {', '.join(sorted(hit))}"
+    old, new = ({b.split("/")[0] for _, b, _ in connections(each, tile)} for each in (polygons, others + layout))
+    if old - new:
+        seen["an option that loses several neighbors"] += len(old - new) > 1
+        return f"doesn't meet {', '.join(sorted(old - new))}"
+    had, has = len(parts_of(polygons, tile)), len(parts_of(layout, tile))
+    seen["an option in more parts"] += has > had
+    seen["an option that fits, though it's in parts"] += 1 < has <= had
+    return f"in {has} separate parts" if has > had else "fits"
+
+
+def check_options(rng, folder, polygons, origins):
+    """Holds each answer against the model and against replace, and what replace saves against bake."""
+    tile, before = "t111", files_in(folder)
+    layouts = {f"d{density}": draw_tile(rng, 1, 1, 1, density) for density in (0.8, 1, 0.7, 0.5, 0.1)}
+    for name in "shifted", "askew":
+        across, up = rng.randint(-9, 9), rng.randint(-9, 9)
+        layouts[name] = [each._replace(corners=[(x + across, y + up) for x, y in each.corners]) for each in layouts["d0.5"]]
+    lines = [line for name, layout in layouts.items() for line in [f"layout {name}", *unplaced_lines(layout, origins[tile])]]
+    Path("catalog.txt").write_text("\n".join(lines))
+
+    answers = {name: answer_for(polygons, layout) for name, layout in layouts.items()}
+    assert run("options", folder, tile, "catalog.txt") == [f"{name}: {answer}" for name, answer in answers.items()]
+    assert files_in(folder) == before
+
+    for name, answer in answers.items():
+        swapped, baked = shutil.copytree(folder, f"{folder}-{name}"), f"{folder}-{name}-baked"
+        run("replace", swapped, tile, "catalog.txt", "--layout", name, exit_code=0 if answer == "fits" else 1)
+        if answer == "fits":
+            replaced = [each for each in polygons if each.tile != tile] + layouts[name]
+            write_placed("drawing.txt", replaced, origins | {tile: origins[tile]._replace(layout=name)})
+            run("bake", baked, "drawing.txt")
+        assert bytes_in(swapped) == bytes_in(baked if answer == "fits" else folder)
+
+
 for seed in range(10):
     rng, folder = random.Random(seed), f"building{seed}"
     tiles = [draw_tile(rng, floor, column, row) for floor in (1, 2) for column in range(3) for row in range(3)]
@@ -327,4 +423,18 @@ for seed in range(10):
     for _ in range(5):
         polygons = check_replace(rng, folder, polygons, draw_tile(rng, 1, 1, 1, 0.7))
 
-assert len(seen) == 19 and all(seen.values()), seen
+# Here every tile is placed, and t111 is mirrored and turned in each of the eight ways.
+for seed in range(8):
+    rng, folder = random.Random(seed), f"placed{seed}"
+    tiles = [draw_tile(rng, floor, column, row, 0.8) for floor in (1, 2) for column in range(3) for row in range(3)]
+    polygons, origins = sum(tiles, []), {}
+    for tile in (each[0].tile for each in tiles):
+        way = seed if tile == "t111" else rng.randrange(8)
+        at = (rng.randint(-999_999_000, 999_999_000), rng.randint(-99, 99))
+        origins[tile] = Origin(at, way // 4, way % 4 * 90, rng.choice(["", tile]))
+    write_placed("drawing.txt", polygons, origins)
+    check_notes(run("bake", folder, "drawing.txt")[1:], polygons, list(origins))
+    check_building(rng, folder, polygons, origins)
+    check_options(rng, folder, polygons, origins)
+
+assert len(seen) == 23 and all(seen.values()), seen
