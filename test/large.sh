@@ -66,3 +66,36 @@ expect_last_line "100,001 of 100,001 rooms on this floor reachable at width 1000
 parts=$(seq -f 's%.0f' -s ', ' 0 2 99998)
 expect_last_line "note: stalls is in 50,000 separate parts: $parts" \
   replace market stalls market2.txt --allow-disconnect
+
+# The longest range of floors, with 8 apartments on each, and a catalog of 2,000 layouts.
+awk "$box"' BEGIN {
+  print "floor 1 to 1000\ntile corridor-{floor}"
+  box("hall", 0, 0, 8000, 1500)
+  for (flat = 1; flat <= 8; flat++) print "tile {floor}-" flat " at " flat * 1000 ",1500 mirror use w900"
+  for (width = 1; width <= 2000; width++) {
+    print "layout w" width
+    for (room = 0; room < 20; room++) box("r" room, 0, room * 1500, width, room * 1500 + 1500)
+  }
+}' > spire.txt
+expect_last_line "baked 9,000 tiles, 161,000 polygons and 160,000 links" bake spire spire.txt
+expect_last_line "w2000: overlaps 1000-6" options spire 1000-7 spire.txt
+[ "$(grep -c ': fits$' out)" = 1000 ]
+expect_last_line "  1000-7/r0 meets corridor-1000/hall, 999 wide" \
+  replace spire 1000-7 spire.txt --layout w999
+
+# A layout of 50,000 polygons that overlaps 2,000 tiles, and one that loses them all.
+awk "$box"' BEGIN {
+  print "layout stall"
+  box("s", 0, 0, 24, 1)
+  print "layout lost"
+  for (x = 0; x < 50000; x++) box("walk", x, -1, x + 1, 0)
+  print "layout deep"
+  for (x = 0; x < 50000; x++) box("walk", x, 0, x + 1, 2)
+  print "floor 1\ntile quay at 0,0"
+  box("walk", 0, 0, 50000, 1)
+  for (stall = 0; stall < 2000; stall++) print "tile " 1000 + stall " at " stall * 25 ",1 use stall"
+}' > pier.txt
+expect_last_line "baked 2,001 tiles, 2,001 polygons and 2,000 links" bake pier pier.txt
+stalls=$(seq -s ', ' 1000 2999)
+expect_last_line "deep: overlaps $stalls" options pier quay pier.txt
+grep -qxF "lost: doesn't meet $stalls" out
