@@ -2,7 +2,7 @@
 part outline_proofs
 
 import ./geometry { Point, Segment, lies_between, turn, twice_area }
-import ./placement { Placement }
+import ./placement { Placement, keeps_area }
 
 // The corners go counterclockwise from the first in `Point.is_before` order, and each one is a real
 // turn. So one shape has one outline however it was drawn, and a straight wall is a single edge.
@@ -42,7 +42,8 @@ pub fn Outline.of(drawn: [Point]) -> Outline {
   if corners.size < 3 { fail Flaw.no_area }
 
   if not turns_left { corners.reverse() }
-  ordered = from_lowest(corners)
+  first = lowest_of(corners)
+  ordered = corners[first..] + corners[..first]
   if has_spike or not goes_round_once(ordered) { fail Flaw.not_convex }
 
   proof once_round_is_convex(ordered)
@@ -52,17 +53,24 @@ pub fn Outline.of(drawn: [Point]) -> Outline {
 // It's none if a corner ends up out of range.
 pub fn Outline.placed(self, placement: Placement) -> Outline? {
   var corners = List<Point>()
-  for corner in @corners { corners.push(try placement.apply(corner)) }
+  for at, corner in @corners {
+    invariant corners.size == at
+      and every done in 0..at { placement.takes(@corners[done], corners[done]) }
+
+    corners.push(try placement.apply(corner))
+  }
 
   // In a mirror they go clockwise.
   if placement.is_mirrored { corners.reverse() }
-  Outline { corners: from_lowest(corners) }
+  first = lowest_of(corners)
+  ordered = corners[first..] + corners[..first]
+  proof placed_is_convex(self, placement, first, ordered)
+  Outline { corners: ordered }
 }
 
-// The same ring of corners, starting from the first in `Point.is_before` order.
-fn from_lowest(corners: [Point]) -> List<Point> {
-  first = corners.find_min_by(corner => (corner.x, corner.y)) else panic("there are corners")
-  corners[first..] + corners[..first]
+// The position of the first in `Point.is_before` order.
+fn lowest_of(corners: [Point]) -> Size {
+  corners.find_min_by(corner => (corner.x, corner.y)) else panic("there are corners")
 }
 
 // A star also turns left at every corner, but seen from its first corner it sweeps back and forth.

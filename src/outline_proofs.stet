@@ -346,3 +346,38 @@ pub proof fn no_edge_crosses(
     geometry.overlap_up_to(edge, first)
   }
 }
+
+// Which of an outline's corners ends up at this position, if the placed ones start from `first`.
+spec fn Outline.source_of(self, at: Int, placement: Placement, first: Int) -> Int {
+  shifted = if at + first < @corners.size { at + first } else { at + first - @corners.size }
+  if placement.is_mirrored { @corners.size - 1 - shifted } else { shifted }
+}
+
+spec fn Outline.goes_to(self, corners: [Point], placement: Placement, first: Int) -> Bool {
+  corners.size == @corners.size and 0 <= first < corners.size and every at in 0..corners.size {
+    placement.takes(@corners[@source_of(at, placement, first)], corners[at])
+  }
+}
+
+proof fn placed_is_convex(
+  outline: Outline,
+  placement: Placement,
+  first: Int,
+  corners: List<Point>,
+) {
+  require outline.goes_to(corners, placement, first)
+  claim is_convex(corners)
+
+  prove every k in 0..corners.size {
+    every j in 0..k {
+      every i in 0..j { twice_area(corners[i], corners[j], corners[k]) > 0 }
+    }
+  } by {
+    a = outline.corners[outline.source_of(i, placement, first)]
+    b = outline.corners[outline.source_of(j, placement, first)]
+    c = outline.corners[outline.source_of(k, placement, first)]
+    keeps_area(placement, a, b, c, corners[i], corners[j], corners[k])
+    any_order(a, b, c)
+    any_order(c, b, a)
+  }
+}
