@@ -189,6 +189,15 @@ fn Segment.gaps_between(self, cuts: [Segment]) -> List<Segment> {
   pieces
 }
 
+pub proof fn no_shorter_than_its_part(whole: Segment, part: Segment, length: Int) {
+  require part.is_part_of(whole.start, whole.end) and part.is_at_least(length)
+  claim whole.is_at_least(length)
+
+  (px, py) = (part.end.x - part.start.x, (part.end.y - part.start.y).abs())
+  (wx, wy) = (whole.end.x - whole.start.x, (whole.end.y - whole.start.y).abs())
+  prove px * px <= wx * wx and py * py <= wy * wy
+}
+
 pub proof fn at_least_anything_less(segment: Segment, length: Int, less: Int) {
   claim if less <= length and segment.is_at_least(length) { segment.is_at_least(less) }
 }

@@ -107,3 +107,17 @@ pub proof fn no_wall_crosses(mesh: Mesh, of: Size, wall: Segment, first: Segment
     }
   }
 }
+
+// Two polygons that share a stretch have a link that's at least as wide.
+pub proof fn link_is_as_wide(mesh: Mesh, a: Size, b: Size, part: Segment, width: Int) {
+  require a != b and a < mesh.polygons.size and b < mesh.polygons.size
+  require share(mesh.polygons[a], mesh.polygons[b], part) and part.is_at_least(width)
+  claim any link in mesh.links[a] { link.to == b and link.width >= width }
+
+  prove every link in mesh.links[a] {
+    if link.to == b { link.width >= width }
+  } by {
+    geometry.no_shorter_than_its_part(link.opening, part, width)
+    geometry.at_least_anything_less(link.opening, width, link.width + 1)
+  }
+}

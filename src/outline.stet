@@ -2,7 +2,7 @@
 part outline_proofs
 
 import ./geometry { Point, Segment, lies_between, turn, twice_area }
-import ./placement { Placement, keeps_area }
+import ./placement { Placement, adds_no_part, carries_each_part, keeps_area }
 
 // The corners go counterclockwise from the first in `Point.is_before` order, and each one is a real
 // turn. So one shape has one outline however it was drawn, and a straight wall is a single edge.
@@ -50,8 +50,26 @@ pub fn Outline.of(drawn: [Point]) -> Outline {
   Outline { corners: ordered }
 }
 
+// Each stretch of either outline's edges is matched by one of the other's.
+pub spec fn Outline.is_carried_to(self, new: Outline, placement: Placement) -> Bool {
+  (every part: Segment {
+    if @runs_along(part) {
+      any new_part: Segment {
+        placement.carries(part, new_part) and new.runs_along(new_part)
+      }
+    }
+  })
+    and every new_part: Segment {
+      if new.runs_along(new_part) {
+        any part: Segment { placement.carries(part, new_part) and @runs_along(part) }
+      }
+    }
+}
+
 // It's none if a corner ends up out of range.
 pub fn Outline.placed(self, placement: Placement) -> Outline? {
+  claim if result is some(new) { @is_carried_to(new, placement) }
+
   var corners = List<Point>()
   for at, corner in @corners {
     invariant corners.size == at
@@ -65,7 +83,9 @@ pub fn Outline.placed(self, placement: Placement) -> Outline? {
   first = lowest_of(corners)
   ordered = corners[first..] + corners[..first]
   proof placed_is_convex(self, placement, first, ordered)
-  Outline { corners: ordered }
+  outline = Outline { corners: ordered }
+  proof edges_follow_corners(self, placement, first, outline)
+  outline
 }
 
 // The position of the first in `Point.is_before` order.

@@ -381,3 +381,64 @@ proof fn placed_is_convex(
     any_order(c, b, a)
   }
 }
+
+// In a mirror, an edge starts from its other end.
+spec fn Outline.source_of_edge(self, at: Int, placement: Placement, first: Int) -> Int {
+  next = if at + 1 == @corners.size { 0 } else { at + 1 }
+  @source_of(if placement.is_mirrored { next } else { at }, placement, first)
+}
+
+proof fn edge_is_carried(
+  outline: Outline,
+  placement: Placement,
+  first: Int,
+  new: Outline,
+  from: Size,
+  to: Size,
+) {
+  require outline.goes_to(new.corners, placement, first) and to < new.corners.size
+  require from == outline.source_of_edge(to, placement, first)
+  claim placement.carries(outline.edge(from), new.edge(to))
+}
+
+proof fn edges_follow_corners(outline: Outline, placement: Placement, first: Int, new: Outline) {
+  require outline.goes_to(new.corners, placement, first)
+  claim outline.is_carried_to(new, placement)
+
+  count = outline.corners.size
+  prove every part: Segment {
+    every from in 0..count {
+      if outline.has_on_edge(from, part) {
+        any new_part: Segment {
+          placement.carries(part, new_part) and new.runs_along(new_part)
+        }
+      }
+    }
+  } by {
+    start = if not placement.is_mirrored {
+      from
+    } else if from + 1 == count {
+      from
+    } else {
+      count - 2 - from
+    }
+
+    to = if start >= first { start - first } else { start - first + count }
+    edge_is_carried(outline, placement, first, new, from, to)
+    carries_each_part(placement, outline.edge(from), new.edge(to), part)
+  }
+
+  prove every new_part: Segment {
+    every to in 0..count {
+      if new.has_on_edge(to, new_part) {
+        any part: Segment {
+          placement.carries(part, new_part) and outline.runs_along(part)
+        }
+      }
+    }
+  } by {
+    from = outline.source_of_edge(to, placement, first)
+    edge_is_carried(outline, placement, first, new, from, to)
+    adds_no_part(placement, outline.edge(from), new.edge(to), new_part)
+  }
+}

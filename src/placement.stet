@@ -1,5 +1,5 @@
 // How the coordinates that something is drawn in become the building's.
-import ./geometry { Coordinate, Point, twice_area }
+import ./geometry { Coordinate, Point, Segment, lies_between, twice_area }
 
 // Counterclockwise, about 0,0.
 pub table Turn   | degrees: u32 {
@@ -58,5 +58,96 @@ pub proof fn keeps_area(
   claim twice_area(new_a, new_b, new_c)
       == if placement.is_mirrored { twice_area(c, b, a) } else { twice_area(a, b, c) } by {
     cases placement.turn
+  }
+}
+
+// A segment has no direction, so its ends may change places.
+pub spec fn Placement.carries(self, from: Segment, to: Segment) -> Bool {
+  (@takes(from.start, to.start) and @takes(from.end, to.end))
+    or (@takes(from.start, to.end) and @takes(from.end, to.start))
+}
+
+pub proof fn keeps_length(placement: Placement, from: Segment, to: Segment, length: Int) {
+  require placement.carries(from, to)
+  claim to.is_at_least(length) == from.is_at_least(length) by { cases placement.turn }
+}
+
+pub proof fn carries_one_to_one(
+  placement: Placement,
+  a: Segment,
+  new_a: Segment,
+  b: Segment,
+  new_b: Segment,
+) {
+  require placement.carries(a, new_a) and placement.carries(b, new_b)
+  claim (a == b) == (new_a == new_b) by { cases placement.turn }
+}
+
+proof fn keeps_between(
+  placement: Placement,
+  edge: Segment,
+  new_edge: Segment,
+  point: Point,
+  new_point: Point,
+) {
+  require placement.carries(edge, new_edge) and placement.takes(point, new_point)
+  claim lies_between(new_point, new_edge.start, new_edge.end)
+      == lies_between(point, edge.start, edge.end) by {
+    cases placement.turn
+  }
+}
+
+// The point that's placed here, if that's in range.
+spec fn Placement.undo(self, point: Point) -> Point? {
+  (across, up) = (point.x - @at.x, point.y - @at.y)
+  (x, y) = match @turn {
+    :unturned => (across, up)
+    :quarter => (up, -across)
+    :half => (-across, -up)
+    :three_quarters => (-up, across)
+  }
+
+  Point { x: try Coordinate.of(if @is_mirrored { -x } else { x }), y: try Coordinate.of(y) }
+}
+
+pub proof fn carries_each_part(
+  placement: Placement,
+  edge: Segment,
+  new_edge: Segment,
+  part: Segment,
+) {
+  require placement.carries(edge, new_edge) and part.is_part_of(edge.start, edge.end)
+  claim any new_part: Segment {
+    placement.carries(part, new_part) and new_part.is_part_of(new_edge.start, new_edge.end)
+  }
+
+  prove placement.apply(part.start) is not none and placement.apply(part.end) is not none
+
+  if placement.apply(part.start) is some(start) and placement.apply(part.end) is some(end) {
+    keeps_between(placement, edge, new_edge, part.start, start)
+    keeps_between(placement, edge, new_edge, part.end, end)
+    new_part = Segment.between(start, end)
+    prove placement.carries(part, new_part) and new_part.is_part_of(new_edge.start, new_edge.end)
+  }
+}
+
+pub proof fn adds_no_part(
+  placement: Placement,
+  edge: Segment,
+  new_edge: Segment,
+  new_part: Segment,
+) {
+  require placement.carries(edge, new_edge) and new_part.is_part_of(new_edge.start, new_edge.end)
+  claim any part: Segment {
+    placement.carries(part, new_part) and part.is_part_of(edge.start, edge.end)
+  }
+
+  prove placement.undo(new_part.start) is not none and placement.undo(new_part.end) is not none
+
+  if placement.undo(new_part.start) is some(start) and placement.undo(new_part.end) is some(end) {
+    keeps_between(placement, edge, new_edge, start, new_part.start)
+    keeps_between(placement, edge, new_edge, end, new_part.end)
+    part = Segment.between(start, end)
+    prove placement.carries(part, new_part) and part.is_part_of(edge.start, edge.end)
   }
 }

@@ -26,7 +26,13 @@ pub OutOfRange is Shown {
   fn text(self) -> Text { "{@kind.name} {@name} is out of range {@placement}" }
 }
 
+pub spec fn Polygon.is_carried_to(self, new: Polygon, placement: Placement) -> Bool {
+  new.kind == @kind and new.name == @name and @outline.is_carried_to(new.outline, placement)
+}
+
 pub fn Polygon.placed(self, floor: Floor, placement: Placement) -> Polygon {
+  claim if succeeds { result.floor == floor and @is_carried_to(result, placement) }
+
   outline = @outline.placed(placement) else fail OutOfRange { kind: @kind, name: @name, placement }
   Polygon { kind: @kind, name: @name, floor, outline }
 }
