@@ -4,12 +4,12 @@ import system
 import ./building { Building }
 import ./drawing { Drawing, Mistake }
 import ./folder { Contents, Damaged, Missing, lacked_no_tile }
-import ./layout { Layout }
+import ./layout { Layout, are_carried }
 import ./listing { print_routes }
 import ./placement { Placement }
 import ./report
 import ./slot { Slot, Swap, was_fitted }
-import ./tile { Tile }
+import ./tile { Origin, Tile }
 import ./tile_list { BadList }
 
 // A drawing, a building or a request that's wrong, as opposed to a file that can't be accessed.
@@ -95,6 +95,20 @@ pub fn replace_tile(target: Path, name: Str, source: Path, layout: Text?, allow_
     }
   }
 
+  // It goes by the same decision as `options`.
+  claim before folder.save_tile(_, tile) { Slot.swap_in(_, tile, allow_disconnect) returned _ }
+
+  // A layout goes in on the floor and at the placement that the tile has now.
+  claim before folder.save_tile(_, tile) {
+    if layout is some(wanted) {
+      any read_drawing(_) returned catalog {
+        catalog.layouts.get(wanted) is some(chosen) and any read_floor_of(_, _) returned floor {
+          any had in floor { had.name == name and is_in_place_of(tile, had, chosen) }
+        }
+      }
+    }
+  }
+
   claim if succeeds { io.save returned _ and lacked_no_tile(target) }
 
   // A refusal changes nothing.
@@ -113,6 +127,13 @@ pub fn replace_tile(target: Path, name: Str, source: Path, layout: Text?, allow_
   folder.save_tile(target, new)
   _ = take lock
   for line in report.replacement_lines(after, new, lost) { Console.print(line) }
+}
+
+spec fn is_in_place_of(new: Tile, had: Tile, layout: Layout) -> Bool {
+  had.origin is some(origin)
+    and new.floor == had.floor
+    and new.origin == Origin { placement: origin.placement, layout: layout.name }
+    and are_carried(layout.mesh.polygons, new.mesh.polygons, origin.placement)
 }
 
 pub fn options(target: Path, name: Str, source: Path) {

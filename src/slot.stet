@@ -58,6 +58,11 @@ pub type Answer =
 
 // What would come of putting a layout in the slot, if nothing may be disconnected.
 pub fn Slot.answer(self, layout: Layout, placement: Placement) -> Answer {
+  // It fits exactly when `replace` would get past these two calls.
+  claim (result is :fits)
+    == (layout.place(@floor[@at].name, @floor[@at].floor, placement) returns tile
+      and @swap_in(tile, false) succeeds)
+
   current = @floor[@at]
   new = layout.place(current.name, current.floor, placement) catch OutOfRange(_) {
     return :out_of_range
