@@ -37,6 +37,7 @@ Build it with `stet release -o out/walkthrough`, and put out/ on your PATH.
 - `replace` takes the named tile from a drawing, so the original drawing swaps it back. It refuses a
   layout that overlaps another tile or is on another floor. It also refuses one that no longer meets
   a tile that the old one met, or is in more parts than it, unless you pass `--allow-disconnect`.
+- `replace --layout` and `options` work from a catalog of layouts, as described below.
 - `check` holds every tile's links and portals against its corners, and looks for overlaps.
 
 A tile's *parts* are the groups of its polygons that its own links join, at any width. `bake` and
@@ -45,7 +46,7 @@ is named for its first polygon:
 
     note: 101 is in 2 separate parts: front, living
 
-If a tile in tiles.txt has no file, `check`, `show`, `reach` and `replace` stop and say so, whichever
+If a tile in tiles.txt has no file, every command that reads the building stops and says so, whichever
 floor was asked about. To retire an apartment, delete both its line and its file, since a tile that
 isn't listed is still loaded. The list may have CR LF, blank lines, repeats and no last newline, and
 any other line has to be a tile's name. A building with no list is whatever tiles its folder has.
@@ -71,6 +72,53 @@ line or a file that can't be read or written.
 - Draw a room that isn't convex as several joined polygons with one name. They're shown as `living`,
   `living:2` and so on.
 
+## Layouts and placements
+Draw a layout once, in its own coordinates, and place it in any number of tiles.
+
+    layout classic
+    door front   1000,0 1900,0 1900,200 1000,200
+    room living  0,200 5800,200 5800,6000 0,6000
+
+    floor 9 to 10
+    tile {floor}01 at 0,1500 use classic
+    tile {floor}03 at 12000,-700 mirror turn 270 use classic
+
+- `layout NAME` takes the `room` and `door` lines up to the next `layout`, `tile` or `floor`. It may
+  come anywhere in the drawing, and makes no file. It obeys a tile's rules for names and polygons, and
+  a mistake in it stops every command that reads the drawing, even if no tile uses it.
+- `tile NAME at X,Y [mirror] [turn 90|180|270] [use LAYOUT]` gives a tile a *placement*. Each corner is
+  mirrored (x becomes -x), then turned about 0,0 (90 takes 1,0 to 0,1), and then moved by X,Y. The tile
+  has a layout's polygons or its own lines, never both. The limit on corners holds for X,Y, and both
+  before and after placing.
+- `floor A to B` repeats the tiles below it, floor by floor, on up to 1,000 floors. Under any floor
+  line, `{floor}` in a tile's name becomes the floor's number.
+
+A tile's file keeps its placement and its layout's name, and `show` prints them. So a catalog needs
+only layouts:
+
+    $ walkthrough bake block examples/stacked.txt
+    baked 12 tiles, 28 polygons and 26 links
+
+    $ walkthrough options block 902 examples/catalog.txt
+    classic: fits
+    open: fits
+    wide: overlaps 901, 903
+    shell: doesn't meet balcony-902, corridor-9
+    short: in 2 separate parts
+    far: out of range
+    long: overlaps balcony-902
+
+    $ walkthrough replace block 902 examples/catalog.txt --layout open
+    replaced 902
+      902/front meets corridor-9/hall, 1000 wide
+      902/terrace meets balcony-902/deck, 2800 wide
+
+- `options` changes nothing, and exits with 0 even if nothing fits. Each layout gets the first of these
+  that applies: it's out of range, overlaps other tiles, loses neighbors, is in more parts, or fits.
+- `replace --layout` keeps the tile's floor and placement. Without `--layout`, the tile takes whatever
+  the drawing gives it: another placement, or none.
+- `options` and `replace --layout` refuse a tile that has no placement.
+
 ## Limits
 - `--width` measures openings, and not the space inside a polygon. A passage that's 600 across, with
   900 doors in its long sides, passes at 900. So does a 900 door that slants through a wall and leaves
@@ -95,6 +143,16 @@ line or a file that can't be read or written.
 The proofs stop at the polygons' corners. That those are the corners that were drawn, and that a
 valid shape or layout isn't refused, are only tested.
 
+**Layouts.**
+- A tile that's made from a layout has that layout's polygons, with every edge mirrored, turned and
+  moved as above. The same polygons are linked to each other, at the same widths.
+- The tile that `replace --layout` saves is made from the layout of that name, on the floor and at the
+  placement that the old tile had.
+- `options` finds that a layout fits exactly when it can be placed and passes the check that `replace`
+  makes before it saves. That `replace` refuses a layout for no other reason is only tested.
+
+These start from the layouts and placements that were read, and stop before any bytes or text.
+
 **Routes.**
 - `reach` prints a line for every room that the corners let you walk to at the requested width, and
   for no other room, no door and no room twice.
@@ -116,8 +174,8 @@ numbers on their arrows, and the last line's counts are only tested.
 - The layout that it saves overlaps none of the other tiles that were loaded for its floor. Without
   `--allow-disconnect`, it's in no more parts than the old one. Finding the parts is only tested.
 - No other command changes a file.
-- If the building has a tiles.txt, `check`, `show`, `reach` and `replace` succeed only if the folder
-  has NAME.tile for each of its lines that isn't blank.
+- If the building has a tiles.txt, `check`, `show`, `reach`, `replace` and `options` succeed only if
+  the folder has NAME.tile for each of its lines that isn't blank.
 
 These are about paths, and not about what a disk does with them. A disk may ignore case, and that a
 drawing can't have two names that differ only in case is only tested.
@@ -128,6 +186,9 @@ drawing can't have two names that differ only in case is only tested.
   rooms of several polygons. What the commands print is held against those too.
 - That `bake` writes every tile and lists it, and that after `replace` the other files' bytes are the
   same.
+- Ranges of floors, and that a placed tile is as if it were drawn in place.
+- That after `replace --layout`, the tile's bytes are those that `bake` writes.
+- Which reason `options` gives for a layout that doesn't fit, and the tiles that it names.
 - Which lists are accepted, and what's said of a missing tile or a bad line.
 - A tile's parts, and the notes on them.
 - That `replace` refuses a layout that's on another floor or loses a neighbor.
