@@ -3,7 +3,7 @@ part layout_proofs
 
 import ./geometry { Segment }
 import ./mesh { Mesh, link_is_as_wide, share }
-import ./placement { Placement, carries_one_to_one, keeps_length }
+import ./placement { Placement, keeps_length }
 import ./polygon { Floor, Polygon }
 import ./tile { Origin, Tile, TileName }
 

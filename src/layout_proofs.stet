@@ -26,12 +26,12 @@ proof fn placed_share_as_much(
     }
   } by {
     keeps_length(placement, part, new_part, width)
+
+    // No two stretches are placed on top of each other.
     prove every other: Segment {
       every new_other: Segment {
         if placement.carries(other, new_other) { (part == other) == (new_part == new_other) }
       }
-    } by {
-      carries_one_to_one(placement, part, new_part, other, new_other)
     }
   }
 }

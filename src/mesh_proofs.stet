@@ -118,6 +118,5 @@ pub proof fn link_is_as_wide(mesh: Mesh, a: Size, b: Size, part: Segment, width:
     if link.to == b { link.width >= width }
   } by {
     geometry.no_shorter_than_its_part(link.opening, part, width)
-    geometry.at_least_anything_less(link.opening, width, link.width + 1)
   }
 }

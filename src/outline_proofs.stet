@@ -377,8 +377,6 @@ proof fn placed_is_convex(
     b = outline.corners[outline.source_of(j, placement, first)]
     c = outline.corners[outline.source_of(k, placement, first)]
     keeps_area(placement, a, b, c, corners[i], corners[j], corners[k])
-    any_order(a, b, c)
-    any_order(c, b, a)
   }
 }
 

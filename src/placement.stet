@@ -56,9 +56,7 @@ pub proof fn keeps_area(
 ) {
   require placement.takes(a, new_a) and placement.takes(b, new_b) and placement.takes(c, new_c)
   claim twice_area(new_a, new_b, new_c)
-      == if placement.is_mirrored { twice_area(c, b, a) } else { twice_area(a, b, c) } by {
-    cases placement.turn
-  }
+    == if placement.is_mirrored { twice_area(c, b, a) } else { twice_area(a, b, c) }
 }
 
 // A segment has no direction, so its ends may change places.
@@ -72,17 +70,6 @@ pub proof fn keeps_length(placement: Placement, from: Segment, to: Segment, leng
   claim to.is_at_least(length) == from.is_at_least(length) by { cases placement.turn }
 }
 
-pub proof fn carries_one_to_one(
-  placement: Placement,
-  a: Segment,
-  new_a: Segment,
-  b: Segment,
-  new_b: Segment,
-) {
-  require placement.carries(a, new_a) and placement.carries(b, new_b)
-  claim (a == b) == (new_a == new_b) by { cases placement.turn }
-}
-
 proof fn keeps_between(
   placement: Placement,
   edge: Segment,
@@ -92,9 +79,7 @@ proof fn keeps_between(
 ) {
   require placement.carries(edge, new_edge) and placement.takes(point, new_point)
   claim lies_between(new_point, new_edge.start, new_edge.end)
-      == lies_between(point, edge.start, edge.end) by {
-    cases placement.turn
-  }
+    == lies_between(point, edge.start, edge.end)
 }
 
 // The point that's placed here, if that's in range.
