@@ -45,9 +45,9 @@ None.
 - A room counts as reached once any of its polygons is. Seams inside a room are measured too.
 - `reach` lists rooms by their tile's file name, and then in the order that their first polygons
   were drawn.
-- A tile's name has only A-Z, a-z, 0-9, `_`, `.` and `-`, and doesn't start with `.` or `-`. Two names
-  in a drawing can't differ only in case. A room's or door's name has no space, `/`, `:`, `#`, `,` or
-  control character.
+- A tile's name has only A-Z, a-z, 0-9, `_`, `.` and `-`, and doesn't start with `.` or `-`. In a
+  drawing, two tiles' names can't differ only in case, and nor can two layouts'. A room's or door's
+  name has no space, `/`, `:`, `#`, `,` or control character.
 - `use` and `--layout` need a layout's name in its exact case. `{floor}` works only in a tile's name.
   Below floor 0 it has a minus sign, so `b{floor}` is a name there and `{floor}01` isn't.
 - `at 0,0` is a placement like any other. `mirror`, `turn` and `use` each need an `at`.

@@ -149,7 +149,8 @@ valid shape or layout isn't refused, are only tested.
 - The tile that `replace --layout` saves is made from the layout of that name, on the floor and at the
   placement that the old tile had.
 - `options` finds that a layout fits exactly when it can be placed and passes the check that `replace`
-  makes before it saves. That `replace` refuses a layout for no other reason is only tested.
+  makes before it saves. That the two commands give that check the same floor and placement, and that
+  `replace` refuses a layout for no other reason, are only tested.
 
 These start from the layouts and placements that were read, and stop before any bytes or text.
 
@@ -178,7 +179,7 @@ numbers on their arrows, and the last line's counts are only tested.
   the folder has NAME.tile for each of its lines that isn't blank.
 
 These are about paths, and not about what a disk does with them. A disk may ignore case, and that a
-drawing can't have two names that differ only in case is only tested.
+drawing can't have two tiles whose names differ only in case is only tested.
 
 ## What's only tested
 - Reading drawings, writing and reading tiles, and their portals. A separate reader, written from
