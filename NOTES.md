@@ -9,8 +9,9 @@ None.
 2. Every link works both ways, with the same width.
 3. Replacing one apartment leaves every other file's bytes as they were.
 4. A route never uses an opening narrower than the width that was asked for. Shared stretches that
-   lie end to end on one line are one opening, unless a wall touches the point where they meet.
-5. Every room that can be reached at that width is listed.
+   lie end to end on one line are one opening, unless a wall touches the point where they meet. A
+   closed door's edges are walls.
+5. Every room that can be reached at that width, without entering a closed door, is listed.
 6. A command that's refused or interrupted never leaves half a building or half a tile.
 7. A damaged tile is reported, and never walked through.
 8. No command succeeds on a building that lacks a tile that's in its tiles.txt.
@@ -19,6 +20,8 @@ None.
     layout.
 11. `options` says `fits` exactly when `replace --layout` would accept that layout without
     `--allow-disconnect`. It changes nothing.
+12. No route enters a closed door.
+13. Closing a door never adds a room to the list.
 
 ## Other rules
 - `bake` only writes to a folder that's missing or empty, and whose parent exists. It never replaces
@@ -43,6 +46,7 @@ None.
   space beside a name isn't allowed, and nor is a comment.
 - Commands take turns at a building's files, but one whose output is paused holds up no other.
 - A room counts as reached once any of its polygons is. Seams inside a room are measured too.
+- `--closed` needs the tile's and the door's names in their exact case.
 - `reach` lists rooms by their tile's file name, and then in the order that their first polygons
   were drawn.
 - A tile's name has only A-Z, a-z, 0-9, `_`, `.` and `-`, and doesn't start with `.` or `-`. In a
