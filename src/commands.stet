@@ -65,7 +65,7 @@ pub fn show(target: Path, name: Str) {
 }
 
 pub fn reach(target: Path, from: Str, width: Int) {
-  claim before print_routes(_, _, used) { used == width }
+  claim before print_routes(_, _, _, used) { used == width }
   claim if succeeds { print_routes.calls.size == 1 and lacked_no_tile(target) }
 
   (name, some(label)) = from.cut('/')
@@ -75,7 +75,7 @@ pub fn reach(target: Path, from: Str, width: Int) {
   start = floor.places.find_where(place => place.tile == name and place.label == label)
     else fail Refusal { message: "{name} has no room named {label}" }
 
-  print_routes(floor, start, width)
+  print_routes(floor, Set(), start, width)
 }
 
 pub fn replace_tile(target: Path, name: Str, source: Path, layout: Text?, allow_disconnect: Bool) {

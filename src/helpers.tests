@@ -13,3 +13,7 @@ pub fn room(
   corners = [low, (high.0, low.1), high, (low.0, high.1)]
   Polygon { kind: :room, name, floor, outline: Outline.of(corners.map(((x, y)) => Point { x, y })) }
 }
+
+pub fn door(name: Name, low: (Coordinate, Coordinate), high: (Coordinate, Coordinate)) -> Polygon {
+  Polygon { ..room(name, low, high), kind: :door }
+}

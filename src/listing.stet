@@ -3,12 +3,12 @@ import ./building { Building, Room }
 import ./report
 import ./routes { Routes, is_route, is_walk }
 
-pub fn print_routes(floor: Building, start: Size, width: Int) {
-  require start < floor.places.size and floor.mesh.is_one_floor()
+pub fn print_routes(floor: Building, closed: Set<Size>, start: Size, width: Int) {
+  require start < floor.places.size and floor.mesh.is_one_floor() and not closed.has(start)
 
   // Each route leads to a room, and never uses an opening narrower than the requested width.
   claim before report.route_line(_, goal, steps) {
-    is_route(steps, floor.mesh, start, goal, width)
+    is_route(steps, floor.mesh, closed, start, goal, width)
       and (every step in steps { step.opening.is_at_least(width) })
       and any room: Room { floor.is_in(goal, room) }
   }
@@ -16,7 +16,7 @@ pub fn print_routes(floor: Building, start: Size, width: Int) {
   // Every room that one could walk to gets a line, and no walk there has fewer openings.
   claim every room: Room {
     every walk: List<Size> {
-      if leads_to(room, walk, floor, start, width) {
+      if leads_to(room, walk, floor, closed, start, width) {
         any report.route_line(_, goal, steps) returned _ {
           floor.is_in(goal, room) and steps.size < walk.size
         }
@@ -32,7 +32,7 @@ pub fn print_routes(floor: Building, start: Size, width: Int) {
   // Each line that's made is printed.
   claim after report.route_line(_, _, _) returned line { Console.print(line) called }
 
-  found = routes.search(floor.mesh, start, width)
+  found = routes.search(floor.mesh, closed, start, width)
   goals = nearest_in_each_room(floor, found)
   for at, goal in goals {
     invariant every report.route_line(_, listed, _) returned _ { goals[..at].has(listed) }
@@ -52,10 +52,17 @@ spec fn are_one_room(a: Size, b: Size, floor: Building) -> Bool {
   any room: Room { floor.is_in(a, room) and floor.is_in(b, room) }
 }
 
-spec fn leads_to(room: Room, walk: [Size], floor: Building, start: Size, width: Int) -> Bool {
+spec fn leads_to(
+  room: Room,
+  walk: [Size],
+  floor: Building,
+  closed: Set<Size>,
+  start: Size,
+  width: Int,
+) -> Bool {
   walk.last() is some(goal)
     and floor.is_in(goal, room)
-    and is_walk(walk, floor.mesh.polygons, start, goal, width)
+    and is_walk(walk, floor.mesh.polygons, closed, start, goal, width)
 }
 
 fn nearest_in_each_room(floor: Building, found: Routes) -> List<Size> {
@@ -66,7 +73,7 @@ fn nearest_in_each_room(floor: Building, found: Routes) -> List<Size> {
 
   claim every room: Room {
     every walk: List<Size> {
-      if leads_to(room, walk, floor, found.start, found.width) {
+      if leads_to(room, walk, floor, found.closed, found.start, found.width) {
         any goal in result {
           floor.is_in(goal, room) and found.distances[goal] < walk.size
         }

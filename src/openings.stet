@@ -1,5 +1,6 @@
 // The openings of one floor. A link has only the stretch that its two polygons share, so a doorway
-// that straddles a seam is several links, but one opening.
+// that straddles a seam is several links, but one opening. Throughout, `closed` has the positions
+// of the polygons of closed doors.
 part openings_proofs
 
 import ./geometry { Point, Segment, lies_between, turn }
@@ -9,75 +10,107 @@ import ./mesh {
 }
 import ./polygon { Polygon }
 
-spec fn is_by_a_wall(point: Point, polygons: [Polygon]) -> Bool {
+// A closed door is as solid where it meets another polygon as where it doesn't.
+spec fn is_wall(stretch: Segment, of: Size, polygons: [Polygon], closed: Set<Size>) -> Bool {
+  is_unshared(stretch, of, polygons)
+    or (of < polygons.size and closed.has(of) and any other in 0..polygons.size {
+      other != of and is_all_shared(stretch, polygons[of], polygons[other])
+    })
+}
+
+spec fn is_by_a_wall(point: Point, polygons: [Polygon], closed: Set<Size>) -> Bool {
   any of in 0..polygons.size {
     any wall: Segment {
-      is_unshared(wall, of, polygons) and lies_between(point, wall.start, wall.end)
+      is_wall(wall, of, polygons, closed) and lies_between(point, wall.start, wall.end)
     }
   }
 }
 
 // Two shared stretches lie end to end on one line, and no wall touches the point where they meet.
-spec fn runs_into(first: Segment, second: Segment, polygons: [Polygon]) -> Bool {
+spec fn runs_into(first: Segment, second: Segment, polygons: [Polygon], closed: Set<Size>) -> Bool {
   is_shared(first, polygons)
     and is_shared(second, polygons)
     and first.leads_straight_to(second)
-    and not is_by_a_wall(first.end, polygons)
+    and not is_by_a_wall(first.end, polygons, closed)
 }
 
-spec fn is_run(parts: [Segment], polygons: [Polygon]) -> Bool {
+spec fn is_run(parts: [Segment], polygons: [Polygon], closed: Set<Size>) -> Bool {
   not parts.is_empty()
-    and every at in 1..parts.size { runs_into(parts[at - 1], parts[at], polygons) }
+    and every at in 1..parts.size { runs_into(parts[at - 1], parts[at], polygons, closed) }
 }
 
 // Each part runs into the next, and there are no more to add at either end.
-spec fn is_opening(whole: Segment, parts: [Segment], polygons: [Polygon]) -> Bool {
-  is_run(parts, polygons)
+spec fn is_opening(
+  whole: Segment,
+  parts: [Segment],
+  polygons: [Polygon],
+  closed: Set<Size>,
+) -> Bool {
+  is_run(parts, polygons, closed)
     and whole.start == parts[0].start
     and whole.end == parts[parts.size - 1].end
-    and (every other: Segment { not runs_into(other, parts[0], polygons) })
-    and every other: Segment { not runs_into(parts[parts.size - 1], other, polygons) }
+    and (every other: Segment { not runs_into(other, parts[0], polygons, closed) })
+    and every other: Segment {
+      not runs_into(parts[parts.size - 1], other, polygons, closed)
+    }
 }
 
-pub spec fn is_in_opening(stretch: Segment, whole: Segment, polygons: [Polygon]) -> Bool {
-  any parts: List<Segment> { is_opening(whole, parts, polygons) and parts.has(stretch) }
+pub spec fn is_in_opening(
+  stretch: Segment,
+  whole: Segment,
+  polygons: [Polygon],
+  closed: Set<Size>,
+) -> Bool {
+  any parts: List<Segment> {
+    is_opening(whole, parts, polygons, closed) and parts.has(stretch)
+  }
 }
 
 // By the corners alone, what the two share is in an opening of at least this width.
-pub spec fn can_pass(a: Polygon, b: Polygon, width: Int, polygons: [Polygon]) -> Bool {
+pub spec fn can_pass(
+  a: Polygon,
+  b: Polygon,
+  width: Int,
+  polygons: [Polygon],
+  closed: Set<Size>,
+) -> Bool {
   any stretch: Segment {
     any whole: Segment {
       is_all_shared(stretch, a, b)
-        and is_in_opening(stretch, whole, polygons)
+        and is_in_opening(stretch, whole, polygons, closed)
         and whole.is_at_least(width)
     }
   }
 }
 
 // `wholes` has the whole opening for the stretch of each link.
-pub type Openings { pub readonly mesh: read Mesh, wholes: Map<Segment, Segment> }
+pub type Openings {
+  pub readonly mesh: read Mesh,
+  pub readonly closed: read Set<Size>,
+  wholes: Map<Segment, Segment>,
+}
   claim @mesh.is_one_floor()
-  claim every stretch, whole in @wholes { is_in_opening(stretch, whole, @mesh.polygons) }
+  claim every stretch, whole in @wholes { is_in_opening(stretch, whole, @mesh.polygons, @closed) }
   claim every links in @mesh.links {
     every link in links { @wholes.has(link.opening) }
   }
 
-pub fn Openings.of(mesh: Mesh) -> Openings {
+pub fn Openings.of(mesh: Mesh, closed: Set<Size>) -> Openings {
   require mesh.is_one_floor()
-  claim result.mesh == mesh
+  claim result.mesh == mesh and identical(result.closed, closed)
 
   stretches = mesh.shared_stretches()
-  joints = Joints.of(stretches, mesh)
+  joints = Joints.of(stretches, mesh, closed)
   var wholes = Map<Segment, Segment>()
   for at, stretch in stretches {
-    invariant every part, whole in wholes { is_in_opening(part, whole, mesh.polygons) }
+    invariant every part, whole in wholes { is_in_opening(part, whole, mesh.polygons, closed) }
     invariant every done in stretches[..at] { wholes.has(done) }
 
     if wholes.has(stretch) { continue }
 
     parts = joints.parts_around(stretch)
     whole = Segment { start: parts[0].start, end: parts[parts.size - 1].end }
-    prove is_opening(whole, parts, mesh.polygons)
+    prove is_opening(whole, parts, mesh.polygons, closed)
     for count, part in parts {
       invariant every done in stretches[..at] { wholes.has(done) }
       invariant every done in parts[..count] { wholes.has(done) }
@@ -87,39 +120,39 @@ pub fn Openings.of(mesh: Mesh) -> Openings {
   }
 
   proof every_link_is_shared(mesh)
-  Openings { mesh, wholes }
+  Openings { mesh, closed, wholes }
 }
 
 // The whole opening that one of the mesh's links is in.
 pub fn Openings.around(self, link: Link) -> Segment {
-  claim is_in_opening(link.opening, result, @mesh.polygons)
+  claim is_in_opening(link.opening, result, @mesh.polygons, @closed)
 
   // So joining stretches never makes a way narrower.
   claim link.opening.is_part_of(result.start, result.end) by {
     prove every parts: List<Segment> {
-      if is_opening(result, parts, @mesh.polygons) and parts.has(link.opening) {
+      if is_opening(result, parts, @mesh.polygons, @closed) and parts.has(link.opening) {
         link.opening.is_part_of(result.start, result.end)
       }
     } by {
-      runs_are_straight(parts, parts.size - 1, @mesh.polygons)
+      runs_are_straight(parts, parts.size - 1, @mesh.polygons, @closed)
     }
   }
 
   // It's in no other.
   claim every whole: Segment {
-    if is_in_opening(link.opening, whole, @mesh.polygons) { whole == result }
+    if is_in_opening(link.opening, whole, @mesh.polygons, @closed) { whole == result }
   } by {
-    in_one_opening(@mesh, link.opening, whole, result)
+    in_one_opening(@mesh, @closed, link.opening, whole, result)
   }
 
   @wholes[link.opening]
 }
 
-spec fn has_wall_ends(ends: Set<Point>, of: Int, polygons: [Polygon]) -> Bool {
+spec fn has_wall_ends(ends: Set<Point>, of: Size, polygons: [Polygon], closed: Set<Size>) -> Bool {
   every wall: Segment {
-    if is_unshared(wall, of, polygons) {
+    if is_wall(wall, of, polygons, closed) {
       any whole: Segment {
-        is_unshared(whole, of, polygons)
+        is_wall(whole, of, polygons, closed)
           and wall.is_part_of(whole.start, whole.end)
           and ends.has(whole.start)
           and ends.has(whole.end)
@@ -128,20 +161,28 @@ spec fn has_wall_ends(ends: Set<Point>, of: Int, polygons: [Polygon]) -> Bool {
   }
 }
 
+fn walls_of(of: Size, mesh: Mesh, closed: Set<Size>) -> List<Segment> {
+  require of < mesh.polygons.size
+
+  var walls = mesh.unshared(of)
+  if closed.has(of) { walls.append(mesh.links[of].map(link => link.opening)) }
+  walls
+}
+
 // Where two shared stretches lie end to end, a wall can only touch with one of its ends.
-fn wall_ends(mesh: Mesh) -> Set<Point> {
-  claim every end in result { is_by_a_wall(end, mesh.polygons) }
-  claim every of in 0..mesh.polygons.size { has_wall_ends(result, of, mesh.polygons) }
+fn wall_ends(mesh: Mesh, closed: Set<Size>) -> Set<Point> {
+  claim every end in result { is_by_a_wall(end, mesh.polygons, closed) }
+  claim every of in 0..mesh.polygons.size { has_wall_ends(result, of, mesh.polygons, closed) }
 
   var ends = Set<Point>()
   for of in 0..mesh.polygons.size {
-    invariant every end in ends { is_by_a_wall(end, mesh.polygons) }
-    invariant every done in 0..of { has_wall_ends(ends, done, mesh.polygons) }
+    invariant every end in ends { is_by_a_wall(end, mesh.polygons, closed) }
+    invariant every done in 0..of { has_wall_ends(ends, done, mesh.polygons, closed) }
 
     spec before = ends
-    walls = mesh.unshared(of)
+    walls = walls_of(of, mesh, closed)
     for at, wall in walls {
-      invariant every end in ends { is_by_a_wall(end, mesh.polygons) }
+      invariant every end in ends { is_by_a_wall(end, mesh.polygons, closed) }
       invariant every end in before { ends.has(end) }
       invariant every done in walls[..at] { ends.has(done.start) and ends.has(done.end) }
 
@@ -154,14 +195,14 @@ fn wall_ends(mesh: Mesh) -> Set<Point> {
 }
 
 // The shared stretches that start or end at each point, unless a wall ends there too.
-type Joints { mesh: read Mesh, stretches_at: Map<Point, List<Segment>> }
+type Joints { mesh: read Mesh, closed: read Set<Size>, stretches_at: Map<Point, List<Segment>> }
   claim every _, stretches in @stretches_at {
     every stretch in stretches { is_shared(stretch, @mesh.polygons) }
   }
 
   claim every first: Segment {
     every second: Segment {
-      runs_into(first, second, @mesh.polygons)
+      runs_into(first, second, @mesh.polygons, @closed)
         == (first.leads_straight_to(second)
           and is_shared(first, @mesh.polygons)
           and is_shared(second, @mesh.polygons)
@@ -177,15 +218,15 @@ type Joints { mesh: read Mesh, stretches_at: Map<Point, List<Segment>> }
     }
   }
 
-fn Joints.of(stretches: [Segment], mesh: Mesh) -> Joints {
+fn Joints.of(stretches: [Segment], mesh: Mesh, closed: Set<Size>) -> Joints {
   proved require mesh.is_one_floor()
   proved require every stretch: Segment {
     stretches.has(stretch) == is_shared(stretch, mesh.polygons)
   }
 
-  claim result.mesh == mesh
+  claim result.mesh == mesh and identical(result.closed, closed)
 
-  walled = wall_ends(mesh)
+  walled = wall_ends(mesh, closed)
   var stretches_at = Map<Point, List<Segment>>()
   for at, stretch in stretches {
     invariant every point, here in stretches_at {
@@ -205,22 +246,22 @@ fn Joints.of(stretches: [Segment], mesh: Mesh) -> Joints {
   prove every first in stretches {
     every second in stretches {
       if first.leads_straight_to(second) {
-        walled.has(first.end) == is_by_a_wall(first.end, mesh.polygons)
+        walled.has(first.end) == is_by_a_wall(first.end, mesh.polygons, closed)
       }
     }
   } by {
-    ends_are_enough(mesh, walled, first, second)
+    ends_are_enough(mesh, closed, walled, first, second)
   }
 
-  Joints { mesh, stretches_at }
+  Joints { mesh, closed, stretches_at }
 }
 
 fn Joints.before(self, stretch: Segment) -> Segment? {
   proved require is_shared(stretch, @mesh.polygons)
   claim if result is some(other) {
-    runs_into(other, stretch, @mesh.polygons)
+    runs_into(other, stretch, @mesh.polygons, @closed)
   } else {
-    every other: Segment { not runs_into(other, stretch, @mesh.polygons) }
+    every other: Segment { not runs_into(other, stretch, @mesh.polygons, @closed) }
   }
 
   (try @stretches_at.get(stretch.start)).first_where(other => are_in_line(other, stretch))
@@ -229,9 +270,9 @@ fn Joints.before(self, stretch: Segment) -> Segment? {
 fn Joints.after(self, stretch: Segment) -> Segment? {
   proved require is_shared(stretch, @mesh.polygons)
   claim if result is some(other) {
-    runs_into(stretch, other, @mesh.polygons)
+    runs_into(stretch, other, @mesh.polygons, @closed)
   } else {
-    every other: Segment { not runs_into(stretch, other, @mesh.polygons) }
+    every other: Segment { not runs_into(stretch, other, @mesh.polygons, @closed) }
   }
 
   (try @stretches_at.get(stretch.end)).first_where(other => are_in_line(stretch, other))
@@ -246,15 +287,15 @@ fn are_in_line(first: Segment, second: Segment) -> Bool {
 // The parts of the opening that this stretch is in, in order.
 fn Joints.parts_around(self, stretch: Segment) -> List<Segment> {
   proved require is_shared(stretch, @mesh.polygons)
-  claim is_run(result, @mesh.polygons) and result.has(stretch)
-  claim every other: Segment { not runs_into(other, result[0], @mesh.polygons) }
+  claim is_run(result, @mesh.polygons, @closed) and result.has(stretch)
+  claim every other: Segment { not runs_into(other, result[0], @mesh.polygons, @closed) }
   claim every other: Segment {
-    not runs_into(result[result.size - 1], other, @mesh.polygons)
+    not runs_into(result[result.size - 1], other, @mesh.polygons, @closed)
   }
 
   var parts: List<Segment> = [stretch]
   while @before(parts[parts.size - 1]) is some(part) {
-    invariant is_run(parts.reversed(), @mesh.polygons) and parts[0] == stretch
+    invariant is_run(parts.reversed(), @mesh.polygons, @closed) and parts[0] == stretch
 
     parts.push(part)
   }

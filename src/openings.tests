@@ -1,5 +1,5 @@
 import ./geometry { Coordinate, max_coordinate }
-import ./helpers { room }
+import ./helpers { door, room }
 import ./outline { Outline }
 
 fn triangle(corners: [(Coordinate, Coordinate)]) -> Polygon {
@@ -8,9 +8,9 @@ fn triangle(corners: [(Coordinate, Coordinate)]) -> Polygon {
 }
 
 // The width of the opening from the first polygon to each of its neighbors, in their order.
-fn widths(polygons: [Polygon]) -> List<Int> {
+fn widths(polygons: [Polygon], closed: Set<Size> = Set()) -> List<Int> {
   mesh = Mesh.of(polygons)
-  openings = Openings.of(mesh)
+  openings = Openings.of(mesh, closed)
   mesh.links[0].sorted_by(link => link.to).map(link => openings.around(link).length())
 }
 
@@ -39,6 +39,29 @@ test "a wall that comes to a point parts an opening, until it's filled" {
   expect widths(open) == [8, 12]
   expect widths(open + [left]) == [8, 12]
   expect widths(open + [left, right]) == [20, 20]
+}
+
+test "a closed door parts the opening that it's in" {
+  polygons = [
+    room("hall", (0, 0), (20, 2)),
+    room("a", (1, 2), (4, 3)),
+    door("middle", (4, 2), (8, 3)),
+    room("b", (8, 2), (10, 3)),
+    room("c", (10, 2), (13, 3)),
+  ]
+  expect widths(polygons) == [12, 12, 12, 12]
+  expect widths(polygons, closed: Set.of([2])) == [3, 4, 5, 5]
+}
+
+test "a closed door that only comes to a point parts an opening, as a wall does" {
+  polygons = [
+    room("hall", (0, -2), (20, 0)),
+    triangle([(0, 0), (8, 0), (0, 8)]),
+    triangle([(8, 0), (20, 0), (20, 12)]),
+    Polygon { ..triangle([(8, 0), (9, 1), (7, 1)]), kind: :door },
+  ]
+  expect widths(polygons) == [20, 20]
+  expect widths(polygons, closed: Set.of([3])) == [8, 12]
 }
 
 test "an opening may be as long as the coordinates allow" {

@@ -1,4 +1,5 @@
-// Finds where someone can walk from one polygon, through openings of at least some width.
+// Finds where someone can walk from one polygon, through openings of at least some width and
+// without entering the polygons in `closed`.
 import ./geometry { Segment, at_least_anything_less }
 import ./mesh { Link, Mesh, all_that_is_shared_is_a_link, is_all_shared }
 import ./openings { Openings, can_pass, is_in_opening }
@@ -7,22 +8,31 @@ import ./polygon { Polygon }
 // `opening` is the whole opening that the link is in.
 pub data Step { from: Size, link: Link, opening: Segment }
 
-// A step is through one of the mesh's links, in an opening that's wide enough.
-spec fn can_take(step: Step, mesh: Mesh, width: Int) -> Bool {
+// A step is through one of the mesh's links, in an opening that's wide enough, and not into a
+// closed door.
+spec fn can_take(step: Step, mesh: Mesh, closed: Set<Size>, width: Int) -> Bool {
   step.from < mesh.links.size
     and mesh.links[step.from].has(step.link)
-    and is_in_opening(step.link.opening, step.opening, mesh.polygons)
+    and not closed.has(step.link.to)
+    and is_in_opening(step.link.opening, step.opening, mesh.polygons, closed)
     and step.opening.is_at_least(width)
 }
 
 // Each step starts where the one before it ended.
-pub spec fn is_route(steps: [Step], mesh: Mesh, start: Size, goal: Size, width: Int) -> Bool {
+pub spec fn is_route(
+  steps: [Step],
+  mesh: Mesh,
+  closed: Set<Size>,
+  start: Size,
+  goal: Size,
+  width: Int,
+) -> Bool {
   if steps.is_empty() { return start == goal }
 
   steps[0].from == start
     and steps[steps.size - 1].link.to == goal
     and (every at in 1..steps.size { steps[at].from == steps[at - 1].link.to })
-    and every step in steps { can_take(step, mesh, width) }
+    and every step in steps { can_take(step, mesh, closed, width) }
 }
 
 type Arrival = not_reached | at_start | through(Step)
@@ -31,6 +41,7 @@ type Arrival = not_reached | at_start | through(Step)
 // steps.
 pub type Routes {
   pub readonly mesh: read Mesh,
+  pub readonly closed: read Set<Size>,
   pub readonly start: Size,
   pub readonly width: Int,
   pub readonly nearest_first: List<Size>,
@@ -38,16 +49,22 @@ pub type Routes {
   pub readonly distances: ProofOnly<List<Size>>,
 }
   claim lists_reached(@nearest_first, @arrivals)
-  claim are_sound(@arrivals, @mesh, @start, @width)
+  claim are_sound(@arrivals, @mesh, @closed, @start, @width)
   claim count_steps(@distances, @arrivals)
   claim are_in_order(@nearest_first, @distances)
   claim every from in 0..@arrivals.size {
     if @arrivals[from] is not :not_reached {
-      is_explored(from, @arrivals, @distances, @mesh, @width)
+      is_explored(from, @arrivals, @distances, @mesh, @closed, @width)
     }
   }
 
-spec fn are_sound(arrivals: [Arrival], mesh: Mesh, start: Size, width: Int) -> Bool {
+spec fn are_sound(
+  arrivals: [Arrival],
+  mesh: Mesh,
+  closed: Set<Size>,
+  start: Size,
+  width: Int,
+) -> Bool {
   arrivals.size == mesh.links.size
     and start < arrivals.size
     and arrivals[start] is :at_start
@@ -55,7 +72,7 @@ spec fn are_sound(arrivals: [Arrival], mesh: Mesh, start: Size, width: Int) -> B
       match arrival {
         :not_reached => true
         :at_start => at == start
-        :through(step) => can_take(step, mesh, width)
+        :through(step) => can_take(step, mesh, closed, width)
           and step.link.to == at
           and arrivals[step.from] is not :not_reached
       }
@@ -85,9 +102,9 @@ spec fn are_in_order(list: [Size], distances: [Size]) -> Bool {
   }
 }
 
-spec fn is_wide_enough(link: Link, mesh: Mesh, width: Int) -> Bool {
-  any whole: Segment {
-    is_in_opening(link.opening, whole, mesh.polygons) and whole.is_at_least(width)
+spec fn is_wide_enough(link: Link, mesh: Mesh, closed: Set<Size>, width: Int) -> Bool {
+  not closed.has(link.to) and any whole: Segment {
+    is_in_opening(link.opening, whole, mesh.polygons, closed) and whole.is_at_least(width)
   }
 }
 
@@ -97,33 +114,35 @@ spec fn is_explored(
   arrivals: [Arrival],
   distances: [Size],
   mesh: Mesh,
+  closed: Set<Size>,
   width: Int,
 ) -> Bool {
   every link in mesh.links[from] {
-    if is_wide_enough(link, mesh, width) {
+    if is_wide_enough(link, mesh, closed, width) {
       arrivals[link.to] is not :not_reached and distances[link.to] <= distances[from] + 1
     }
   }
 }
 
 // The search is breadth first, so each route has as few openings as it can.
-pub fn search(mesh: Mesh, start: Size, width: Int) -> Routes {
-  require start < mesh.links.size and mesh.is_one_floor()
+pub fn search(mesh: Mesh, closed: Set<Size>, start: Size, width: Int) -> Routes {
+  require start < mesh.links.size and mesh.is_one_floor() and not closed.has(start)
   claim result.mesh == mesh and result.start == start and result.width == width
+  claim identical(result.closed, closed)
 
-  openings = Openings.of(mesh)
+  openings = Openings.of(mesh, closed)
   var arrivals = List.filled(mesh.links.size, Arrival.not_reached)
   arrivals[start] = :at_start
   var queue: List<Size> = [start], next = 0
   spec var distances = mesh.links.map(_ => Size(0))
   while next < queue.size {
     // Each polygon was reached by a real step, and is either explored or still in the queue.
-    invariant are_sound(arrivals, mesh, start, width)
+    invariant are_sound(arrivals, mesh, closed, start, width)
     invariant lists_reached(queue, arrivals)
     invariant count_steps(distances, arrivals) and are_in_order(queue, distances)
     invariant every at in 0..arrivals.size {
       if arrivals[at] is not :not_reached {
-        queue[next..].has(at) or is_explored(at, arrivals, distances, mesh, width)
+        queue[next..].has(at) or is_explored(at, arrivals, distances, mesh, closed, width)
       }
     }
 
@@ -141,7 +160,15 @@ pub fn search(mesh: Mesh, start: Size, width: Int) -> Routes {
     next += 1
   }
 
-  Routes { mesh, start, width, nearest_first: queue, arrivals, distances: proof_only(distances) }
+  Routes {
+    mesh,
+    closed,
+    start,
+    width,
+    nearest_first: queue,
+    arrivals,
+    distances: proof_only(distances),
+  }
 }
 
 fn explore(
@@ -153,7 +180,9 @@ fn explore(
 ) {
   require from < arrivals.size and arrivals.size == openings.mesh.links.size
   claim every link in openings.mesh.links[from] {
-    if is_wide_enough(link, openings.mesh, width) { arrivals[link.to] is not :not_reached }
+    if is_wide_enough(link, openings.mesh, openings.closed, width) {
+      arrivals[link.to] is not :not_reached
+    }
   }
 
   // All that changes is that some new polygons are reached from this one, and join the queue.
@@ -164,7 +193,7 @@ fn explore(
         and arrivals[at] is :through(step)
         and step.from == from
         and step.link.to == at
-        and can_take(step, openings.mesh, width)
+        and can_take(step, openings.mesh, openings.closed, width)
     } else {
       arrivals[at] == (old arrivals)[at]
     }
@@ -173,7 +202,7 @@ fn explore(
   claim every at in queue[old queue.size..] { at < arrivals.size }
 
   for link in openings.mesh.links[from] {
-    if arrivals[link.to] is not :not_reached { continue }
+    if arrivals[link.to] is not :not_reached or openings.closed.has(link.to) { continue }
 
     opening = openings.around(link)
     proof at_least_anything_less(opening, opening.length(), width)
@@ -193,7 +222,7 @@ pub fn Routes.reaches(self, goal: Size) -> Bool {
 
 pub fn Routes.steps_to(self, goal: Size) -> List<Step> {
   require goal < @mesh.links.size and @reaches(goal)
-  claim is_route(result, @mesh, @start, goal, @width)
+  claim is_route(result, @mesh, @closed, @start, goal, @width)
   claim result.size == @distances[goal]
 
   // A route never uses an opening narrower than the requested width, going by the corners.
@@ -202,7 +231,7 @@ pub fn Routes.steps_to(self, goal: Size) -> List<Step> {
   var steps = List<Step>(), at = goal
   while @arrivals[at] is :through(step) {
     invariant at < @arrivals.size and @reaches(at)
-    invariant is_route(steps.reversed(), @mesh, at, goal, @width)
+    invariant is_route(steps.reversed(), @mesh, @closed, at, goal, @width)
     invariant steps.size + @distances[at] == @distances[goal]
 
     steps.push(step)
@@ -214,7 +243,7 @@ pub fn Routes.steps_to(self, goal: Size) -> List<Step> {
 
 // Wherever there's a route, the search gets there, in no more steps.
 pub proof fn nothing_is_missed(routes: Routes, steps: [Step], goal: Size) {
-  require is_route(steps, routes.mesh, routes.start, goal, routes.width)
+  require is_route(steps, routes.mesh, routes.closed, routes.start, goal, routes.width)
   claim routes.reaches(goal) and routes.nearest_first.has(goal)
   claim routes.distances[goal] <= steps.size
 
@@ -227,6 +256,7 @@ pub proof fn nothing_is_missed(routes: Routes, steps: [Step], goal: Size) {
 pub spec fn is_walk(
   walk: [Size],
   polygons: [Polygon],
+  closed: Set<Size>,
   start: Size,
   goal: Size,
   width: Int,
@@ -234,16 +264,16 @@ pub spec fn is_walk(
   not walk.is_empty()
     and walk[0] == start
     and walk[walk.size - 1] == goal
-    and (every at in walk { at < polygons.size })
+    and (every at in walk { at < polygons.size and not closed.has(at) })
     and every at in 1..walk.size {
-      can_pass(polygons[walk[at - 1]], polygons[walk[at]], width, polygons)
+      can_pass(polygons[walk[at - 1]], polygons[walk[at]], width, polygons, closed)
     }
 }
 
-proof fn every_opening_is_a_link(mesh: Mesh, a: Size, b: Size, width: Int) {
+proof fn every_opening_is_a_link(mesh: Mesh, closed: Set<Size>, a: Size, b: Size, width: Int) {
   require a != b and a < mesh.polygons.size and b < mesh.polygons.size
-  require can_pass(mesh.polygons[a], mesh.polygons[b], width, mesh.polygons)
-  claim any link in mesh.links[a] { link.to == b and is_wide_enough(link, mesh, width) }
+  require can_pass(mesh.polygons[a], mesh.polygons[b], width, mesh.polygons, closed)
+  claim any link in mesh.links[a] { link.to == b and is_wide_enough(link, mesh, closed, width) }
 
   prove every stretch: Segment {
     if is_all_shared(stretch, mesh.polygons[a], mesh.polygons[b]) {
@@ -256,7 +286,7 @@ proof fn every_opening_is_a_link(mesh: Mesh, a: Size, b: Size, width: Int) {
 
 // The same holds for any walk that the drawing allows.
 pub proof fn no_walk_is_missed(routes: Routes, walk: [Size], goal: Size) {
-  require is_walk(walk, routes.mesh.polygons, routes.start, goal, routes.width)
+  require is_walk(walk, routes.mesh.polygons, routes.closed, routes.start, goal, routes.width)
   claim routes.reaches(goal) and routes.nearest_first.has(goal)
   claim routes.distances[goal] < walk.size
 
@@ -264,7 +294,7 @@ pub proof fn no_walk_is_missed(routes: Routes, walk: [Size], goal: Size) {
     before = walk[walk.size - 2]
     no_walk_is_missed(routes, walk[..walk.size - 1], before)
     if before != goal {
-      every_opening_is_a_link(routes.mesh, before, goal, routes.width)
+      every_opening_is_a_link(routes.mesh, routes.closed, before, goal, routes.width)
     }
   }
 }

@@ -1,4 +1,4 @@
-import ./helpers { room }
+import ./helpers { door, room }
 
 fn Routes.visits(self, goal: Size) -> List<Size> { @steps_to(goal).map(step => step.link.to) }
 
@@ -9,11 +9,11 @@ test "a route goes the long way round to avoid a narrow opening" {
     room("living", (0, 11), (10, 21)),
     room("arch", (-1, 10), (9, 11)),
   ])
-  expect search(mesh, 0, 3).visits(1) == [1]
-  expect search(mesh, 0, 4).visits(1) == [3, 2, 1]
-  expect search(mesh, 0, 9).visits(1) == [3, 2, 1]
-  expect not search(mesh, 0, 10).reaches(1)
-  expect search(mesh, 0, Int.max_value()).visits(0).is_empty()
+  expect search(mesh, Set(), 0, 3).visits(1) == [1]
+  expect search(mesh, Set(), 0, 4).visits(1) == [3, 2, 1]
+  expect search(mesh, Set(), 0, 9).visits(1) == [3, 2, 1]
+  expect not search(mesh, Set(), 0, 10).reaches(1)
+  expect search(mesh, Set(), 0, Int.max_value()).visits(0).is_empty()
 }
 
 test "a route may go through a narrow part of a wide opening" {
@@ -22,9 +22,23 @@ test "a route may go through a narrow part of a wide opening" {
     room("kitchen", (10, 7), (20, 20)),
     room("living", (0, 10), (10, 20)),
   ])
-  expect search(mesh, 0, 13).visits(1) == [1]
-  expect search(mesh, 0, 13).visits(2) == [1, 2]
-  expect not search(mesh, 0, 14).reaches(1)
+  expect search(mesh, Set(), 0, 13).visits(1) == [1]
+  expect search(mesh, Set(), 0, 13).visits(2) == [1, 2]
+  expect not search(mesh, Set(), 0, 14).reaches(1)
+}
+
+test "a route goes round a closed door, and can't use its part of an opening" {
+  mesh = Mesh.of([
+    room("hall", (0, 0), (10, 10)),
+    door("wide-leaf", (0, 10), (6, 11)),
+    door("narrow-leaf", (6, 10), (10, 11)),
+    room("living", (0, 11), (10, 20)),
+  ])
+  expect search(mesh, Set(), 0, 10).reaches(3)
+  expect search(mesh, Set.of([1]), 0, 4).visits(3) == [2, 3]
+  expect not search(mesh, Set.of([1]), 0, 5).reaches(3)
+  expect search(mesh, Set.of([2]), 0, 6).visits(3) == [1, 3]
+  expect search(mesh, Set.of([1, 2]), 0, 0).nearest_first == [0]
 }
 
 type Shift = Int where 0 <= it <= 3
@@ -66,7 +80,7 @@ test "routes are as short as a slow search finds" (shifts: [Shift; 4], first: u8
     }
   }
 
-  routes = search(mesh, start, width)
+  routes = search(mesh, Set(), start, width)
   for goal in 0..12 {
     expect routes.reaches(goal) == distances.has(goal)
     if routes.reaches(goal) { expect distances.get(goal) == routes.steps_to(goal).size }
