@@ -75,6 +75,31 @@ pub fn Building.neighbors(self, tile: Str) -> Set<TileName> {
   Set.of(@connections(tile).map(connection => connection.outside.tile))
 }
 
+// What the door that a polygon is in is called across the building, as in 101/front.
+pub fn Building.door_of(self, polygon: Size) -> Text? {
+  require polygon < @places.size
+
+  if @mesh.polygons[polygon].kind is :room { return none }
+  "{@places[polygon].tile}/{@mesh.polygons[polygon].name}"
+}
+
+pub data NoDoor { name: Text }
+
+// Fails with the first name that isn't a door's.
+pub fn Building.polygons_of_doors(self, names: [Text]) -> Set<Size> {
+  wanted = Set.of(names)
+  var polygons = Set<Size>(), found = Set<Text>()
+  for at in 0..@places.size {
+    if @door_of(at) is some(door) and wanted.has(door) {
+      polygons.add(at)
+      found.add(door)
+    }
+  }
+
+  if names.first_where(each => not found.has(each)) is some(name) { fail NoDoor { name } }
+  polygons
+}
+
 // The polygons of one tile that have one name are one room.
 pub data Room { tile: TileName, name: Name }
 

@@ -64,7 +64,7 @@ pub fn show(target: Path, name: Str) {
   }
 }
 
-pub fn reach(target: Path, from: Str, width: Int) {
+pub fn reach(target: Path, from: Str, width: Int, closed_doors: [Text]) {
   claim before print_routes(_, _, _, used) { used == width }
   claim if succeeds { print_routes.calls.size == 1 and lacked_no_tile(target) }
 
@@ -75,7 +75,15 @@ pub fn reach(target: Path, from: Str, width: Int) {
   start = floor.places.find_where(place => place.tile == name and place.label == label)
     else fail Refusal { message: "{name} has no room named {label}" }
 
-  print_routes(floor, Set(), start, width)
+  closed = floor.polygons_of_doors(closed_doors) catch unknown {
+    fail Refusal { message: "no door named {unknown.name} on this floor" }
+  }
+
+  if floor.door_of(start) is some(door) and closed.has(start) {
+    fail Refusal { message: "{door} is closed" }
+  }
+
+  print_routes(floor, closed, start, width)
 }
 
 pub fn replace_tile(target: Path, name: Str, source: Path, layout: Text?, allow_disconnect: Bool) {

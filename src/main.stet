@@ -37,8 +37,11 @@ ReplaceOptions is cli.Cli { layout as "--layout NAME" }
 type Width = Int where it >= 0, "can't be negative"
 
 data ReachOptions {
-  width: Width,  // use only openings that are at least this wide
+  width: Width,        // use only openings that are at least this wide
+  closed: List<Text>,  // treat this door as a wall
 }
+
+ReachOptions is cli.Cli { closed as "--closed TILE/DOOR" }
 
 Command is cli.Cli
 
@@ -69,7 +72,9 @@ fn run(command: Command) {
       )
     }
     :options(building, tile, drawing) => commands.options(building.path(), tile, drawing.path())
-    :reach(building, from, options) => commands.reach(building.path(), from, options.width)
+    :reach(building, from, options) => {
+      commands.reach(building.path(), from, options.width, options.closed)
+    }
   }
 }
 

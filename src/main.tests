@@ -867,3 +867,171 @@ test "options sees a floor from before a replacement or after it" with scenarios
     check_concurrent("options b 902 catalog.txt", "replace b 901 small.txt --layout small")
   })
 }
+
+// There are two ways into 101's living room, and its front door is two polygons.
+const doors = """
+  floor 1
+  tile corridor
+  room hall 0,0 12000,0 12000,1500 0,1500
+  tile 101
+  door front 1000,1500 1900,1500 1900,1600 1000,1600
+  door front 1000,1600 1900,1600 1900,1700 1000,1700
+  room hall 0,1700 3000,1700 3000,4000 0,4000
+  door kitchen-door 3000,2400 3100,2400 3100,3200 3000,3200
+  room kitchen 3100,1700 5800,1700 5800,4000 3100,4000
+  door living-door 1000,4000 2000,4000 2000,4100 1000,4100
+  door slider 4000,4000 5200,4000 5200,4100 4000,4100
+  room living 0,4100 5800,4100 5800,8000 0,8000
+  tile 102
+  door front 7000,1500 7900,1500 7900,1700 7000,1700
+  room studio 6000,1700 12000,1700 12000,8000 6000,8000
+  floor 2
+  tile landing
+  room hall 0,0 12000,0 12000,1500 0,1500
+  tile 201
+  door front 1000,1500 1900,1500 1900,1700 1000,1700
+  room loft 0,1700 12000,1700 12000,8000 0,8000
+  """
+
+fn with_doors(scene: fn()) {
+  with_drawings(() => {
+    write_file("doors.txt", doors)
+    expect run_command("bake b doors.txt")
+      == CommandResult { stdout: "baked 5 tiles, 14 polygons and 13 links\n" }
+    scene()
+  })
+}
+
+test "reach goes round closed doors, and forgets them afterward" with scenarios {
+  with_doors(() => {
+    to_kitchen = "101/hall -800-> 101/kitchen-door -800-> 101/kitchen"
+    to_living = "101/hall -1000-> 101/living-door -1000-> 101/living"
+    to_corridor = "101/hall -900-> 101/front:2 -900-> 101/front -900-> corridor/hall"
+    expect run_command("reach b 101/hall --width 800 --closed 101/living-door") == CommandResult {
+      stdout: """
+        101/hall: start
+        101/kitchen: {to_kitchen}
+        101/living: {to_kitchen} -1200-> 101/slider -1200-> 101/living
+        102/studio: {to_corridor} -900-> 102/front -900-> 102/studio
+        corridor/hall: {to_corridor}
+        5 of 5 rooms on this floor reachable at width 800
+
+        """,
+    }
+
+    repeated = "--closed 101/living-door --closed 102/front --closed 101/living-door"
+    expect run_command("reach b 101/hall --width 900 {repeated}") == CommandResult {
+      stdout: """
+        101/hall: start
+        corridor/hall: {to_corridor}
+        2 of 5 rooms on this floor reachable at width 900
+
+        """,
+    }
+
+    expect run_command("reach b corridor/hall --width 0 --closed 101/front") == CommandResult {
+      stdout: """
+        102/studio: corridor/hall -900-> 102/front -900-> 102/studio
+        corridor/hall: start
+        2 of 5 rooms on this floor reachable at width 0
+
+        """,
+    }
+
+    expect run_command("reach b 101/hall --width 900") == CommandResult {
+      stdout: """
+        101/hall: start
+        101/kitchen: {to_living} -1200-> 101/slider -1200-> 101/kitchen
+        101/living: {to_living}
+        102/studio: {to_corridor} -900-> 102/front -900-> 102/studio
+        corridor/hall: {to_corridor}
+        5 of 5 rooms on this floor reachable at width 900
+
+        """,
+    }
+  })
+}
+
+test "reach reports the first value that isn't a door on the floor" with scenarios {
+  with_doors(() => {
+    for value in [
+      "101/kitchen", "101/cellar", "999/front", "201/front", "front", "101", "101/", "/front",
+      "101/front:2", "101/front:1", "101/Front", "101/front/", "101/front,102/front",
+    ] {
+      closed = "--closed 101/slider --closed {value} --closed 101/attic"
+      expect run_command("reach b 101/hall --width 900 {closed}")
+        == refused("no door named {value} on this floor")
+    }
+  })
+}
+
+test "a walk can't start in any polygon of a closed door" with scenarios {
+  start = each("101/front", "101/front:2")
+  with_doors(() => {
+    expect run_command("reach b {start} --width 900 --closed 101/front")
+      == refused("101/front is closed")
+    expect run_command("reach b {start} --width 900 --closed 102/front").exit_code == 0
+  })
+}
+
+test "a bad start or tile comes before an unknown door, and a closed start last" with scenarios {
+  with_doors(() => {
+    options = "--width 900 --closed 101/front --closed front"
+    expect run_command("reach b hall {options}")
+      == refused("expected TILE/ROOM to start from, not hall")
+    expect run_command("reach b 101/attic {options}") == refused("101 has no room named attic")
+    expect run_command("reach b 101/front {options}")
+      == refused("no door named front on this floor")
+    remove_file("b/201.tile")
+    expect run_command("reach b 101/front {options}") == refused("201.tile is missing")
+  })
+}
+
+test "only reach takes --closed, and with one door each time" with scenarios {
+  with_doors(() => {
+    for command in [
+      "bake other doors.txt",
+      "check b",
+      "show b 101",
+      "replace b 101 doors.txt",
+      "options b 101 doors.txt",
+    ] {
+      expect run_command("{command} --closed 101/front").exit_code == 2
+    }
+
+    expect run_command("reach b 101/hall --width 1 --closed").exit_code == 2
+    expect run_command("reach b 101/hall --width 1 --closed 101/front 102/front").exit_code == 2
+  })
+}
+
+test "closing half of a double door narrows it, in just that tile of a layout" with scenarios {
+  with_drawings(() => {
+    write_file(
+      "double.txt",
+      """
+        layout flat
+        door left   0,0 600,0 600,200 0,200
+        door right  600,0 1400,0 1400,200 600,200
+        room living 0,200 3000,200 3000,3000 0,3000
+        floor 1
+        tile 101 at 0,1500 use flat
+        tile 102 at 4000,1500 use flat
+        tile corridor
+        room hall 0,0 8000,0 8000,1500 0,1500
+        """,
+    )
+    expect run_command("bake b double.txt").exit_code == 0
+    others = """
+      102/living: corridor/hall -1400-> 102/left -1400-> 102/living
+      corridor/hall: start
+      """
+    expect run_command("reach b corridor/hall --width 800 --closed 101/left").stdout == """
+      101/living: corridor/hall -800-> 101/right -800-> 101/living
+      {others}
+      3 of 3 rooms on this floor reachable at width 800
+
+      """
+    expect run_command("reach b corridor/hall --width 801 --closed 101/left").stdout
+      == "{others}\n2 of 3 rooms on this floor reachable at width 801\n"
+  })
+}
