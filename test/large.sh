@@ -99,3 +99,16 @@ expect_last_line "baked 2,001 tiles, 2,001 polygons and 2,000 links" bake pier p
 stalls=$(seq -s ', ' 1000 2999)
 expect_last_line "deep: overlaps $stalls" options pier quay pier.txt
 grep -qxF "lost: doesn't meet $stalls" out
+
+# A row of 40,000 doors with a booth behind each, and every other door closed.
+awk "$box"' BEGIN {
+  print "floor 1\ntile fair"
+  box("aisle", 0, 0, 80000, 1)
+  for (x = 0; x < 80000; x += 2) {
+    print "door d" x, x ",1", x + 2 ",1", x + 1 ",2", x ",2"
+    box("b" x, x, 2, x + 1, 3)
+  }
+}' > fair.txt
+expect_last_line "note: fair isn't connected to any other tile" bake fair fair.txt
+expect_last_line "20,001 of 40,001 rooms on this floor reachable at width 1" \
+  reach fair fair/aisle --width 1 $(seq -f '--closed fair/d%.0f' 0 4 79996)

@@ -229,7 +229,8 @@ def check_show(folder, building, openings, tile, origin):
     assert run("show", folder, tile) == lines
 
 
-def check_reach(folder, building, openings, wholes, start, least):
+def check_reach(folder, building, openings, wholes, start, least, closed=()):
+    """Returns the rooms that were listed. The openings are those that the closed doors leave."""
     widths = {pair: width_of(whole) for pair, whole in wholes.items() if width_of(whole) >= least}
     distances, distance = {start: 0}, 0
     while more := {b for a, b in widths if a in distances and b not in distances}:
@@ -242,7 +243,7 @@ def check_reach(folder, building, openings, wholes, start, least):
             rooms[polygon.room].append(label)
     reached = [room for room, labels in rooms.items() if distances.keys() & labels]
 
-    *lines, summary = run("reach", folder, start, "--width", least)
+    *lines, summary = run("reach", folder, start, "--width", least, *(word for door in closed for word in ("--closed", door)))
     assert summary == f"{len(reached)} of {len(rooms)} rooms on this floor reachable at width {least}"
     routes = [line.split(": ") for line in lines]
     assert [room for room, _ in routes] == reached
@@ -266,6 +267,27 @@ def check_reach(folder, building, openings, wholes, start, least):
     seen["a start in a door"] += building[start].kind == "door"
     seen["a start in a later polygon"] += ":" in start
     seen["a room that isn't reached"] += len(rooms) - len(reached)
+    return set(reached)
+
+
+def check_closing(rng, folder, building, start):
+    """Closes more and more doors. A wall is a gap, so the model redraws the floor without them."""
+    doors = [each.room for each in building.values() if each.kind == "door" and each.room != building[start].room]
+    closed, listed, before = [], {}, {}
+    for count in (0, 1, 2, 4, 8, 30):
+        closed += rng.choices(doors, k=count)
+        redrawn = {label: each for label, each in building.items() if each.room not in closed}
+        openings = drawn_openings(redrawn)
+        wholes = whole_openings(redrawn, openings)
+        for least in (0, 5, 10, 15, 22, 37):
+            rooms = check_reach(folder, building, openings, wholes, start, least, closed)
+            assert rooms <= listed.get(least, rooms)
+            seen["a room that closing a door cuts off"] += rooms < listed.get(least, rooms)
+            listed[least] = rooms
+        seen["an opening that a closed door narrows"] += any(before.get(pair, whole) != whole for pair, whole in wholes.items())
+        seen["a closed door of several polygons"] += any(f"{door}:2" in building for door in closed)
+        seen["a door that's named twice"] += len(set(closed)) < len(closed)
+        before = wholes
 
 
 def parts_of(polygons, tile):
@@ -437,4 +459,13 @@ for seed in range(8):
     check_building(rng, folder, polygons, origins)
     check_options(rng, folder, polygons, origins)
 
-assert len(seen) == 23 and all(seen.values()), seen
+# Here doors are closed, and half of the floors have no other walls inside them.
+for seed in range(12):
+    rng, folder = random.Random(seed), f"doors{seed}"
+    polygons = sum((draw_tile(rng, 1, column, row, 1 if seed % 2 else 0.9) for column in range(3) for row in range(3)), [])
+    write_drawing(rng, "drawing.txt", polygons)
+    run("bake", folder, "drawing.txt")
+    building = labeled(polygons)
+    check_closing(rng, folder, building, rng.choice(list(building)))
+
+assert len(seen) == 27 and all(seen.values()), seen
