@@ -108,6 +108,44 @@ pub proof fn no_wall_crosses(mesh: Mesh, of: Size, wall: Segment, first: Segment
   }
 }
 
+// Nor does another shared stretch pass through that point.
+pub proof fn no_shared_stretch_crosses(
+  mesh: Mesh,
+  of: Size,
+  stretch: Segment,
+  first: Segment,
+  second: Segment,
+) {
+  require mesh.is_one_floor() and is_shared(stretch, mesh.polygons)
+  require of < mesh.polygons.size and mesh.polygons[of].outline.runs_along(stretch)
+  require is_shared(first, mesh.polygons) and is_shared(second, mesh.polygons)
+  require first.leads_straight_to(second)
+  claim not stretch.passes_through(first.end)
+
+  polygons = mesh.polygons
+  shared_stretches_never_overlap(mesh, stretch, first)
+  prove every b in 0..polygons.size {
+    every c in 0..polygons.size {
+      if b != of
+          and c != of
+          and polygons[b].outline.runs_along(first)
+          and polygons[c].outline.runs_along(second)
+          and stretch.passes_through(first.end) {
+        stretch.overlaps(first)
+      }
+    }
+  } by {
+    no_edge_crosses(
+      polygons[of].outline,
+      stretch,
+      polygons[b].outline,
+      first,
+      polygons[c].outline,
+      second,
+    )
+  }
+}
+
 // Two polygons that share a stretch have a link that's at least as wide.
 pub proof fn link_is_as_wide(mesh: Mesh, a: Size, b: Size, part: Segment, width: Int) {
   require a != b and a < mesh.polygons.size and b < mesh.polygons.size

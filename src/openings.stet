@@ -5,8 +5,8 @@ part openings_proofs
 
 import ./geometry { Point, Segment, lies_between, turn }
 import ./mesh {
-  Link, Mesh, every_link_is_shared, is_all_shared, is_shared, is_unshared, no_wall_crosses,
-  shared_stretches_never_overlap,
+  Link, Mesh, every_link_is_shared, is_all_shared, is_shared, is_unshared,
+  no_shared_stretch_crosses, no_wall_crosses, shared_stretches_never_overlap,
 }
 import ./polygon { Polygon }
 
@@ -112,6 +112,7 @@ pub fn Openings.of(mesh: Mesh, closed: Set<Size>) -> Openings {
     whole = Segment { start: parts[0].start, end: parts[parts.size - 1].end }
     prove is_opening(whole, parts, mesh.polygons, closed)
     for count, part in parts {
+      invariant every each, around in wholes { is_in_opening(each, around, mesh.polygons, closed) }
       invariant every done in stretches[..at] { wholes.has(done) }
       invariant every done in parts[..count] { wholes.has(done) }
 
@@ -163,6 +164,14 @@ spec fn has_wall_ends(ends: Set<Point>, of: Size, polygons: [Polygon], closed: S
 
 fn walls_of(of: Size, mesh: Mesh, closed: Set<Size>) -> List<Segment> {
   require of < mesh.polygons.size
+  claim every wall in result { is_wall(wall, of, mesh.polygons, closed) }
+
+  // None is left out.
+  claim every part: Segment {
+    if is_wall(part, of, mesh.polygons, closed) {
+      any wall in result { part.is_part_of(wall.start, wall.end) }
+    }
+  }
 
   var walls = mesh.unshared(of)
   if closed.has(of) { walls.append(mesh.links[of].map(link => link.opening)) }

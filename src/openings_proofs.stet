@@ -25,7 +25,11 @@ proof fn ends_are_enough(
     }
   } by {
     geometry.points_go_by_order(whole, wall, first.end)
-    no_wall_crosses(mesh, of, whole, first, second)
+    if is_unshared(whole, of, mesh.polygons) {
+      no_wall_crosses(mesh, of, whole, first, second)
+    } else {
+      no_shared_stretch_crosses(mesh, of, whole, first, second)
+    }
   }
 }
 

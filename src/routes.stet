@@ -271,7 +271,7 @@ pub spec fn is_walk(
 }
 
 proof fn every_opening_is_a_link(mesh: Mesh, closed: Set<Size>, a: Size, b: Size, width: Int) {
-  require a != b and a < mesh.polygons.size and b < mesh.polygons.size
+  require a != b and a < mesh.polygons.size and b < mesh.polygons.size and not closed.has(b)
   require can_pass(mesh.polygons[a], mesh.polygons[b], width, mesh.polygons, closed)
   claim any link in mesh.links[a] { link.to == b and is_wide_enough(link, mesh, closed, width) }
 
