@@ -75,21 +75,49 @@ pub fn Building.neighbors(self, tile: Str) -> Set<TileName> {
   Set.of(@connections(tile).map(connection => connection.outside.tile))
 }
 
-// What the door that a polygon is in is called across the building, as in 101/front.
+// All the polygons of a door go by one name across the building, as in 101/front.
+pub spec fn Building.is_in_door(self, polygon: Int, door: Text) -> Bool {
+  0 <= polygon < @places.size
+    and @mesh.polygons[polygon].kind is :door
+    and door == "{@places[polygon].tile}/{@mesh.polygons[polygon].name}"
+}
+
 pub fn Building.door_of(self, polygon: Size) -> Text? {
   require polygon < @places.size
+  claim every door: Text { (result == door) == @is_in_door(polygon, door) }
 
   if @mesh.polygons[polygon].kind is :room { return none }
   "{@places[polygon].tile}/{@mesh.polygons[polygon].name}"
+}
+
+// All of each named door, and nothing else.
+pub spec fn Building.are_polygons_of(self, polygons: Set<Size>, doors: [Text]) -> Bool {
+  every at: Size {
+    polygons.has(at) == any door in doors { @is_in_door(at, door) }
+  }
 }
 
 pub data NoDoor { name: Text }
 
 // Fails with the first name that isn't a door's.
 pub fn Building.polygons_of_doors(self, names: [Text]) -> Set<Size> {
+  claim succeeds == every door in names {
+    any at in 0..@places.size { @is_in_door(at, door) }
+  }
+
+  claim if succeeds { @are_polygons_of(result, names) }
+
   wanted = Set.of(names)
   var polygons = Set<Size>(), found = Set<Text>()
   for at in 0..@places.size {
+    invariant every each: Size {
+      polygons.has(each) == (each < at and any door in names { @is_in_door(each, door) })
+    }
+
+    invariant every door in names {
+      found.has(door) == any done in 0..at { @is_in_door(done, door) }
+    }
+
     if @door_of(at) is some(door) and wanted.has(door) {
       polygons.add(at)
       found.add(door)

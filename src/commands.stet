@@ -66,6 +66,10 @@ pub fn show(target: Path, name: Str) {
 
 pub fn reach(target: Path, from: Str, width: Int, closed_doors: [Text]) {
   claim before print_routes(_, _, _, used) { used == width }
+  claim before print_routes(floor, closed, start, _) {
+    floor.are_polygons_of(closed, closed_doors) and not closed.has(start)
+  }
+
   claim if succeeds { print_routes.calls.size == 1 and lacked_no_tile(target) }
 
   (name, some(label)) = from.cut('/')

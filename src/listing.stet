@@ -13,6 +13,11 @@ pub fn print_routes(floor: Building, closed: Set<Size>, start: Size, width: Int)
       and any room: Room { floor.is_in(goal, room) }
   }
 
+  // No route enters a closed door.
+  claim before report.route_line(_, _, steps) {
+    every step in steps { not closed.has(step.link.to) }
+  }
+
   // Every room that one could walk to gets a line, and no walk there has fewer openings.
   claim every room: Room {
     every walk: List<Size> {
