@@ -90,3 +90,15 @@ fn nearest_in_each_room(floor: Building, found: Routes) -> List<Size> {
 
   floor.first_in_each_room(found.nearest_first)
 }
+
+// Closing a door never adds a room to the list.
+pub proof fn closing_adds_no_room(floor: Building, before: Routes, after: Routes) {
+  require before.mesh == floor.mesh and after.closes_more_than(before)
+  claim every goal in nearest_in_each_room(floor, after) {
+    any listed in nearest_in_each_room(floor, before) { are_one_room(goal, listed, floor) }
+  }
+
+  prove every goal in after.nearest_first { before.nearest_first.has(goal) } by {
+    routes.closing_reaches_no_more(before, after, goal)
+  }
+}

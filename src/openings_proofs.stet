@@ -33,7 +33,7 @@ proof fn ends_are_enough(
   }
 }
 
-// Two openings that have a part in common match, part for part, from there to each end.
+// Of two openings that have a stretch in common, each is part of the other.
 proof fn in_one_opening(
   mesh: Mesh,
   closed: Set<Size>,
@@ -46,65 +46,95 @@ proof fn in_one_opening(
     and is_in_opening(stretch, other, mesh.polygons, closed)
   claim one == other
 
-  prove every a: List<Segment> {
-    every b: List<Segment> {
-      every i in 0..a.size {
-        every j in 0..b.size {
-          if is_opening(one, a, mesh.polygons, closed)
-              and is_opening(other, b, mesh.polygons, closed)
-              and a[i] == b[j] {
-            one == other
+  closing_never_widens(mesh, closed, closed, stretch, one, other)
+  closing_never_widens(mesh, closed, closed, stretch, other, one)
+  geometry.parts_go_by_order(one, one, other)
+}
+
+// Closing more doors can only cut an opening shorter.
+pub proof fn closing_never_widens(
+  mesh: Mesh,
+  fewer: Set<Size>,
+  more: Set<Size>,
+  stretch: Segment,
+  before: Segment,
+  after: Segment,
+) {
+  require mesh.is_one_floor() and every at in fewer { more.has(at) }
+  require is_in_opening(stretch, before, mesh.polygons, fewer)
+  require is_in_opening(stretch, after, mesh.polygons, more)
+  claim after.is_part_of(before.start, before.end)
+
+  prove every run: List<Segment> {
+    every parts: List<Segment> {
+      every i in 0..run.size {
+        every j in 0..parts.size {
+          if is_opening(after, run, mesh.polygons, more)
+              and is_opening(before, parts, mesh.polygons, fewer)
+              and run[i] == parts[j] {
+            after.is_part_of(before.start, before.end)
           }
         }
       }
     }
   } by {
-    same_start(mesh, closed, one, a, i, other, b, j)
-    same_end(mesh, closed, one, a, i, other, b, j)
+    closing_joins_nothing(run, mesh.polygons, fewer, more)
+    has_start_of_run(mesh, fewer, run, i, before, parts, j)
+    has_end_of_run(mesh, fewer, run, i, before, parts, j)
+    runs_are_straight(parts, parts.size - 1, mesh.polygons, fewer)
   }
 }
 
-proof fn same_start(
+proof fn closing_joins_nothing(
+  run: [Segment],
+  polygons: [Polygon],
+  fewer: Set<Size>,
+  more: Set<Size>,
+) {
+  require is_run(run, polygons, more) and every at in fewer { more.has(at) }
+  claim is_run(run, polygons, fewer)
+}
+
+// An opening that has one part of a run has the rest, from there to each end.
+proof fn has_start_of_run(
   mesh: Mesh,
   closed: Set<Size>,
-  one: Segment,
-  a: [Segment],
+  run: [Segment],
   i: Int,
-  other: Segment,
-  b: [Segment],
+  whole: Segment,
+  parts: [Segment],
   j: Int,
 ) {
-  require mesh.is_one_floor() and 0 <= i < a.size and 0 <= j < b.size and a[i] == b[j]
-  require is_opening(one, a, mesh.polygons, closed) and is_opening(other, b, mesh.polygons, closed)
-  claim one.start == other.start
+  require mesh.is_one_floor() and 0 <= i < run.size and 0 <= j < parts.size and run[i] == parts[j]
+  require is_run(run, mesh.polygons, closed) and is_opening(whole, parts, mesh.polygons, closed)
+  claim parts.has(run[0])
   decreases i
 
   if i > 0 and j > 0 {
-    geometry.no_fork(a[i], a[i - 1], b[j - 1])
-    shared_stretches_never_overlap(mesh, a[i - 1], b[j - 1])
-    same_start(mesh, closed, one, a, i - 1, other, b, j - 1)
+    geometry.no_fork(run[i], run[i - 1], parts[j - 1])
+    shared_stretches_never_overlap(mesh, run[i - 1], parts[j - 1])
+    has_start_of_run(mesh, closed, run, i - 1, whole, parts, j - 1)
   }
 }
 
-proof fn same_end(
+proof fn has_end_of_run(
   mesh: Mesh,
   closed: Set<Size>,
-  one: Segment,
-  a: [Segment],
+  run: [Segment],
   i: Int,
-  other: Segment,
-  b: [Segment],
+  whole: Segment,
+  parts: [Segment],
   j: Int,
 ) {
-  require mesh.is_one_floor() and 0 <= i < a.size and 0 <= j < b.size and a[i] == b[j]
-  require is_opening(one, a, mesh.polygons, closed) and is_opening(other, b, mesh.polygons, closed)
-  claim one.end == other.end
-  decreases a.size - i
+  require mesh.is_one_floor() and 0 <= i < run.size and 0 <= j < parts.size and run[i] == parts[j]
+  require is_run(run, mesh.polygons, closed) and is_opening(whole, parts, mesh.polygons, closed)
+  claim parts.has(run[run.size - 1])
+  decreases run.size - i
 
-  if i + 1 < a.size and j + 1 < b.size {
-    geometry.no_fork(a[i], a[i + 1], b[j + 1])
-    shared_stretches_never_overlap(mesh, a[i + 1], b[j + 1])
-    same_end(mesh, closed, one, a, i + 1, other, b, j + 1)
+  if i + 1 < run.size and j + 1 < parts.size {
+    geometry.no_fork(run[i], run[i + 1], parts[j + 1])
+    shared_stretches_never_overlap(mesh, run[i + 1], parts[j + 1])
+    has_end_of_run(mesh, closed, run, i + 1, whole, parts, j + 1)
   }
 }
 

@@ -1,8 +1,8 @@
 // Finds where someone can walk from one polygon, through openings of at least some width and
 // without entering the polygons in `closed`.
-import ./geometry { Segment, at_least_anything_less }
+import ./geometry { Segment, at_least_anything_less, no_shorter_than_its_part }
 import ./mesh { Link, Mesh, all_that_is_shared_is_a_link, is_all_shared }
-import ./openings { Openings, can_pass, is_in_opening }
+import ./openings { Openings, can_pass, closing_never_widens, is_in_opening }
 import ./polygon { Polygon }
 
 // `opening` is the whole opening that the link is in.
@@ -48,6 +48,7 @@ pub type Routes {
   arrivals: List<Arrival>,
   pub readonly distances: ProofOnly<List<Size>>,
 }
+  claim @mesh.is_one_floor() and are_all_in_openings(@mesh, @closed)
   claim lists_reached(@nearest_first, @arrivals)
   claim are_sound(@arrivals, @mesh, @closed, @start, @width)
   claim count_steps(@distances, @arrivals)
@@ -57,6 +58,14 @@ pub type Routes {
       is_explored(from, @arrivals, @distances, @mesh, @closed, @width)
     }
   }
+
+spec fn are_all_in_openings(mesh: Mesh, closed: Set<Size>) -> Bool {
+  every links in mesh.links {
+    every link in links {
+      any whole: Segment { is_in_opening(link.opening, whole, mesh.polygons, closed) }
+    }
+  }
+}
 
 spec fn are_sound(
   arrivals: [Arrival],
@@ -296,5 +305,35 @@ pub proof fn no_walk_is_missed(routes: Routes, walk: [Size], goal: Size) {
     if before != goal {
       every_opening_is_a_link(routes.mesh, routes.closed, before, goal, routes.width)
     }
+  }
+}
+
+// It's the same search, but for any other doors that it closes.
+pub spec fn Routes.closes_more_than(self, other: Routes) -> Bool {
+  @mesh == other.mesh
+    and @start == other.start
+    and @width == other.width
+    and every at in other.closed { @closed.has(at) }
+}
+
+pub proof fn closing_reaches_no_more(before: Routes, after: Routes, goal: Size) {
+  require after.closes_more_than(before) and goal < after.mesh.links.size and after.reaches(goal)
+  claim before.reaches(goal) and before.nearest_first.has(goal)
+  decreases after.distances[goal]
+
+  if after.arrivals[goal] is :through(step) {
+    closing_reaches_no_more(before, after, step.from)
+    prove every whole: Segment {
+      if is_in_opening(step.link.opening, whole, before.mesh.polygons, before.closed) {
+        whole.is_at_least(before.width)
+      }
+    } by {
+      closing_never_widens(
+        before.mesh, before.closed, after.closed, step.link.opening, whole, step.opening,
+      )
+      no_shorter_than_its_part(whole, step.opening, before.width)
+    }
+
+    prove is_wide_enough(step.link, before.mesh, before.closed, before.width)
   }
 }
