@@ -18,6 +18,11 @@ Build it with `stet release -o out/walkthrough`, and put out/ on your PATH.
     corridor-1/hall: 101/hall -900-> 101/front-door -900-> corridor-1/hall
     4 of 6 rooms on this floor reachable at width 900
 
+    $ walkthrough reach tower 101/hall --width 900 --closed 101/living-door
+    101/hall: start
+    corridor-1/hall: 101/hall -900-> 101/front-door -900-> corridor-1/hall
+    2 of 6 rooms on this floor reachable at width 900
+
     $ walkthrough replace tower 101 examples/open-plan.txt
     replaced 101
       101/front-door meets corridor-1/hall, 1000 wide
@@ -34,6 +39,9 @@ Build it with `stet release -o out/walkthrough`, and put out/ on your PATH.
 - `bake` makes a new folder with a file for each tile, and their names in tiles.txt. FORMAT.md
   has their layout.
 - `reach` gives the route with the fewest openings to each room, and the width of each opening.
+- `reach --closed TILE/DOOR` makes all of that door a wall, for that run. Give it once for each door.
+  It refuses a value that isn't a door on the starting floor, and then a start inside a closed door.
+  The last line still counts out of all the floor's rooms.
 - `replace` takes the named tile from a drawing, so the original drawing swaps it back. It refuses a
   layout that overlaps another tile or is on another floor. It also refuses one that no longer meets
   a tile that the old one met, or is in more parts than it, unless you pass `--allow-disconnect`.
@@ -69,6 +77,8 @@ line or a file that can't be read or written.
   stretch of an edge that no other polygon on the floor shares. An opening's width is its whole
   length, rounded down once. `show` and `replace` give the width of each stretch.
 - A door is walked through like a room, but `reach` doesn't list it.
+- **A closed door's edges are walls.** So closing one leaf of a double door leaves only the other's
+  width, and a closed door that touches a seam in an opening parts it there.
 - Draw a room that isn't convex as several joined polygons with one name. They're shown as `living`,
   `living:2` and so on.
 
@@ -155,16 +165,20 @@ valid shape or layout isn't refused, are only tested.
 These start from the layouts and placements that were read, and stop before any bytes or text.
 
 **Routes.**
-- `reach` prints a line for every room that the corners let you walk to at the requested width, and
-  for no other room, no door and no room twice.
+- `reach` prints a line for every room that the corners let you walk to at the requested width
+  without entering a closed door, and for no other room, no door and no room twice.
 - Each route leads from the start to its room, link by link, and never uses a narrower opening. No
   other way into that room at that width has fewer openings.
 - Each step is measured by the whole opening that it goes through, with openings and walls as they're
   defined above. That opening has all of the step's own stretch.
+- `--closed` closes every polygon of the named doors, and no other. No route starts in one or enters
+  one.
+- Closing a door never widens an opening, and never adds a room to the list.
 
-These start from the width, the loaded floor and the starting polygon, and stop at the steps that each
-line is made from. Getting those three from the command line, the lines' text and order, the
-numbers on their arrows, and the last line's counts are only tested.
+These start from the width, the loaded floor, the starting polygon and the doors' names, and stop at
+the steps that each line is made from. Getting those four from the command line, which refusal is
+given, the lines' text and order, the numbers on their arrows, and the last line's counts are only
+tested.
 
 **Files.**
 - `bake` names a tile's file NAME.tile, and writes nothing until the tiles are known to fit together.
