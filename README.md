@@ -143,42 +143,42 @@ only layouts:
 - If standard output can't be written, the exit is 101, though the save may have happened.
 
 ## What's proved
-**Links.** These hold in memory, for each tile and each floor that's baked or loaded.
+Three things are only tested throughout: that each command gets the arguments and options that you
+typed, that it doesn't refuse a valid drawing or request, and the text that it prints.
+
+**Links,** in each tile and each floor that's baked or loaded.
 - Every polygon is convex, and no two on one floor overlap.
 - Two polygons are linked exactly when they're on the same floor and their edges share a positive
   length. They're linked once, the link's stretch is all that they share, and its width is that
   stretch's length, rounded down.
 - Every link works both ways, with the same stretch and width.
 
-The proofs stop at the polygons' corners. That those are the corners that were drawn, and that a
-valid shape or layout isn't refused, are only tested.
+That the polygons have the corners that you drew, and that their links are written correctly to the
+tiles' files, are only tested.
 
 **Layouts.**
 - A tile that's made from a layout has that layout's polygons, with every edge mirrored, turned and
-  moved as above. The same polygons are linked to each other, at the same widths.
+  moved as above. The same polygons are linked to each other, at the same widths. That a drawing's
+  tile gets the layout and placement on its `tile` line is only tested.
 - The tile that `replace --layout` saves is made from the layout of that name, on the floor and at the
   placement that the old tile had.
 - `options` finds that a layout fits exactly when it can be placed and passes the check that `replace`
-  makes before it saves. That the two commands give that check the same floor and placement, and that
-  `replace` refuses a layout for no other reason, are only tested.
+  makes without `--allow-disconnect`. That both commands check it on the same floor and at the same
+  placement is only tested.
 
-These start from the layouts and placements that were read, and stop before any bytes or text.
-
-**Routes.**
-- `reach` prints a line for every room that the corners let you walk to at the requested width
-  without entering a closed door, and for no other room, no door and no room twice.
+**Routes.** These are about the widths of openings, so they don't prove that a wheelchair fits along
+the whole way (see Limits).
+- `reach` lists every room that can be reached through openings of at least the requested width,
+  without entering a closed door. It lists no other room, no door and no room twice.
 - Each route leads from the start to its room, link by link, and never uses a narrower opening. No
   other way into that room at that width has fewer openings.
-- Each step is measured by the whole opening that it goes through, with openings and walls as they're
-  defined above. That opening has all of the step's own stretch.
+- Each step is measured by the whole opening that it goes through, as described under Drawings.
 - `--closed` closes every polygon of the named doors, and no other. No route starts in one or enters
   one.
 - Closing a door never widens an opening, and never adds a room to the list.
 
-These start from the width, the loaded floor, the starting polygon and the doors' names, and stop at
-the steps that each line is made from. Getting those four from the command line, which refusal is
-given, the lines' text and order, the numbers on their arrows, and the last line's counts are only
-tested.
+That the walk starts where you asked, on the whole of that floor, and that an unknown door is refused,
+are only tested. So are the order of the lines, the numbers on their arrows and the last line's counts.
 
 **Files.**
 - `bake` names a tile's file NAME.tile, and writes nothing until the tiles are known to fit together.
@@ -192,8 +192,8 @@ tested.
 - If the building has a tiles.txt, `check`, `show`, `reach`, `replace` and `options` succeed only if
   the folder has NAME.tile for each of its lines that isn't blank.
 
-These are about paths, and not about what a disk does with them. A disk may ignore case, and that a
-drawing can't have two tiles whose names differ only in case is only tested.
+On a disk that ignores case, two names could lead to one file. So a drawing is refused if two tiles'
+names differ only in case, which is only tested.
 
 ## What's only tested
 - Reading drawings, writing and reading tiles, and their portals. A separate reader, written from
