@@ -1035,3 +1035,91 @@ test "closing half of a double door narrows it, in just that tile of a layout" w
       == "{others}\n2 of 3 rooms on this floor reachable at width 801\n"
   })
 }
+
+// The corridor and the terrace are two parts of one tile, and 103's store opens off the corridor.
+const terraced = """
+  floor 1
+  tile common
+  room hall 0,0 18000,0 18000,1500 0,1500
+  room terrace 0,7700 18000,7700 18000,9000 0,9000
+  tile 101 at 0,1500 use classic
+  tile 102 at 6000,1500 use classic
+  tile 103 at 12000,1500 use store
+  layout classic
+  door front 1000,0 1900,0 1900,200 1000,200
+  room living 0,200 5800,200 5800,6000 0,6000
+  door back 2000,6000 3200,6000 3200,6200 2000,6200
+  layout store
+  door front 1000,0 1900,0 1900,200 1000,200
+  room living 0,200 4000,200 4000,6000 0,6000
+  door back 2000,6000 3200,6000 3200,6200 2000,6200
+  room store 4200,200 5800,200 5800,2000 4200,2000
+  door store-door 4500,0 5300,0 5300,200 4500,200
+  layout nofront
+  room living 0,200 5800,200 5800,6000 0,6000
+  door back 2000,6000 3200,6000 3200,6200 2000,6200
+  layout shell
+  room living 0,200 5800,200 5800,6000 0,6000
+  layout short
+  door front 1000,0 1900,0 1900,199 1000,199
+  room living 0,200 5800,200 5800,6000 0,6000
+  door back 2000,6000 3200,6000 3200,6200 2000,6200
+  layout sealed
+  door front 1000,0 1900,0 1900,200 1000,200
+  room living 0,200 4000,200 4000,6000 0,6000
+  door back 2000,6000 3200,6000 3200,6200 2000,6200
+  room store 4200,200 5800,200 5800,2000 4200,2000
+  layout wide
+  door front 1000,0 1900,0 1900,200 1000,200
+  room living -200,200 6000,200 6000,6000 -200,6000
+  door back 2000,6000 3200,6000 3200,6200 2000,6200
+  layout adjoining
+  door front 1000,0 1900,0 1900,200 1000,200
+  room living 0,200 5800,200 5800,6000 0,6000
+  door back 2000,6000 3200,6000 3200,6200 2000,6200
+  door side -200,3000 0,3000 0,3900 -200,3900
+  """
+
+fn with_terraced(scene: fn()) {
+  with_drawings(() => {
+    write_file("terraced.txt", terraced)
+    expect run_command("bake b terraced.txt") == CommandResult {
+      stdout: """
+        baked 4 tiles, 13 polygons and 14 links
+        note: common is in 2 separate parts: hall, terrace
+        note: 103 is in 2 separate parts: front, store
+
+        """,
+    }
+
+    scene()
+  })
+}
+
+fn expect_misfit(name: Str, request: Str, reason: Str) {
+  original = tile_bytes(name)
+  expect run_command("replace b {name} {request}") == refused("the new {name} {reason}")
+  expect tile_bytes(name) == original
+}
+
+test "a layout with no front door doesn't fit, though the terrace is in the corridor's tile"
+    with scenarios {
+  with_terraced(() => {
+    expect run_command("options b 102 terraced.txt").stdout
+      .contains("\nnofront: doesn't meet common/hall\nshell: doesn't meet common\n")
+    expect_misfit(
+      "102",
+      "terraced.txt --layout nofront",
+      "doesn't meet common/hall (--allow-disconnect accepts that)",
+    )
+    expect run_command("replace b 102 terraced.txt --layout nofront --allow-disconnect")
+      == CommandResult {
+        stdout: """
+          replaced 102
+            102/back meets common/terrace, 1200 wide
+            no longer meets common/hall
+
+          """,
+      }
+  })
+}
