@@ -155,9 +155,12 @@ def draw_tile(rng, floor, column, row, density=0.9):
                 if not shapes or rng.random() < density:
                     first = corners.index(min(corners))
                     shapes.append(corners[first:] + corners[:first])
+    return name_shapes(rng, floor, f"t{floor}{column}{row}", shapes)
 
-    # A shape may join a room or a door that it meets. Every tile uses the same names.
-    tile, polygons = f"t{floor}{column}{row}", []
+
+def name_shapes(rng, floor, tile, shapes):
+    """A shape may join a room or a door that it meets. Every tile uses the same names."""
+    polygons = []
     rng.shuffle(shapes)
     for corners in shapes:
         beside = [each for each in polygons if len(boundary(each.corners) & boundary(corners)) > 1]
@@ -290,17 +293,21 @@ def check_closing(rng, folder, building, start):
         before = wholes
 
 
+def walk_from(starts, steps):
+    reached = set(starts)
+    while more := {b for a, b in steps if a in reached} - reached:
+        reached |= more
+    return reached
+
+
 def parts_of(polygons, tile):
-    """The name of each polygon that can't be walked to from an earlier one, inside the tile."""
+    """The labels that can be walked to from each other inside the tile, by their first polygon's name."""
     building = labeled(each for each in polygons if each.tile == tile)
-    openings, reached, names = drawn_openings(building), set(), []
+    openings, parts = drawn_openings(building), {}
     for label, polygon in building.items():
-        if label not in reached:
-            names.append(polygon.room.split("/")[1])
-            reached.add(label)
-            while more := {b for a, b in openings if a in reached} - reached:
-                reached |= more
-    return names
+        if not any(label in part for part in parts.values()):
+            parts[polygon.room.split("/")[1]] = walk_from([label], openings)
+    return parts
 
 
 def parts_notes(polygons, tiles):
@@ -344,12 +351,29 @@ def connections(polygons, tile):
     return [(a, b, openings[a, b]) for a in inside for b in building if b not in inside and (a, b) in openings]
 
 
+def lost_neighbors(polygons, replaced, tile):
+    """Their names, with the tiles in the order that the present one meets them."""
+    old, new = ([b for _, b, _ in connections(each, tile)] for each in (polygons, replaced))
+    names = []
+    for other in dict.fromkeys(b.split("/")[0] for b in old):
+        parts = parts_of(polygons, other)
+        if any(part & set(new) for part in parts.values()):
+            lost = [f"{other}/{name}" for name, part in parts.items() if part & set(old) and not part & set(new)]
+            seen["several lost parts of a tile that's still met"] += len(lost) > 1
+            seen["a lost part that was met by a later polygon"] += any(name not in old for name in lost)
+            seen["a part that's now met by other polygons"] += any(
+                part & set(old) and part & set(new) and not part & set(old) & set(new) for part in parts.values())
+            names += lost
+        else:
+            names.append(other)
+    return names
+
+
 def check_replace(rng, folder, polygons, layout):
     """Returns the polygons with the layout in the place of the old one."""
     tile, before = layout[0].tile, files_in(folder)
     replaced = [each for each in polygons if each.tile != tile] + layout
-    old, new = connections(polygons, tile), connections(replaced, tile)
-    lost = {b.split("/")[0] for _, b, _ in old} - {b.split("/")[0] for _, b, _ in new}
+    new, lost = connections(replaced, tile), lost_neighbors(polygons, replaced, tile)
     seen["a layout that loses a neighbor" if lost else "a layout that keeps its neighbors"] += 1
     had, has = parts_of(polygons, tile), parts_of(layout, tile)
     is_cut = len(has) > len(had)
@@ -360,14 +384,11 @@ def check_replace(rng, folder, polygons, layout):
 
     write_drawing(rng, "layout.txt", layout)
     if lost or is_cut:
-        error = "doesn't meet" if lost else f": {', '.join(has)} (--allow-disconnect"
+        error = f"doesn't meet {' or '.join(lost)} (--allow-disconnect" if lost else f": {', '.join(has)} (--allow-disconnect"
         assert run("replace", folder, tile, "layout.txt", exit_code=1, error=error) == [] and files_in(folder) == before
     lines = run("replace", folder, tile, "layout.txt", *["--allow-disconnect"] * bool(lost or is_cut))
     meetings = [f"replaced {tile}"] + [f"  {a} meets {b}, {width_of(opening)} wide" for a, b, opening in new]
-    assert lines[: len(meetings)] == meetings
-    losses, notes = lines[len(meetings) :][: len(lost)], lines[len(meetings) + len(lost) :]
-    assert sorted(losses) == [f"  no longer meets {each}" for each in sorted(lost)]
-    assert notes == parts_notes(layout, [tile])
+    assert lines == meetings + [f"  no longer meets {each}" for each in lost] + parts_notes(layout, [tile])
 
     after = files_in(folder)
     assert before.pop(f"{tile}.tile")[0] != after.pop(f"{tile}.tile")[0] and before == after
@@ -394,23 +415,37 @@ def answer_for(polygons, layout):
     if hit := {each.tile for each in others if any(have_common_area(each.corners, new.corners) for new in layout)}:
         seen["an option that overlaps several tiles"] += len(hit) > 1
         return f"overlaps {', '.join(sorted(hit))}"
-    old, new = ({b.split("/")[0] for _, b, _ in connections(each, tile)} for each in (polygons, others + layout))
-    if old - new:
-        seen["an option that loses several neighbors"] += len(old - new) > 1
-        return f"doesn't meet {', '.join(sorted(old - new))}"
+    if lost := lost_neighbors(polygons, others + layout, tile):
+        seen["an option that loses several neighbors"] += len(lost) > 1
+        seen["an option that loses a part, and no whole tile"] += all("/" in name for name in lost)
+        return f"doesn't meet {', '.join(sorted(lost, key=lambda name: name.split('/')[0]))}"
     had, has = len(parts_of(polygons, tile)), len(parts_of(layout, tile))
     seen["an option in more parts"] += has > had
     seen["an option that fits, though it's in parts"] += 1 < has <= had
     return f"in {has} separate parts" if has > had else "fits"
 
 
-def check_options(rng, folder, polygons, origins):
-    """Holds each answer against the model and against replace, and what replace saves against bake."""
-    tile, before = "t111", files_in(folder)
+def check_no_harm(folder, swapped, tile):
+    """What a buyer can count on when a layout fits. It goes by the saved files, and knows nothing of parts."""
+    (was, old_links, _), (now, links, _) = load(folder), load(swapped)
+    inside = {label for label in now if now[label].tile == tile}
+
+    # From wherever there was a way in, there still is one that crosses no third tile.
+    for start in {b for a, b in old_links if was[a].tile == tile != was[b].tile}:
+        assert inside & walk_from([start], [(a, b) for a, b in links if now[a].tile == now[start].tile]), (swapped, start)
+
+
+def unlike_layouts(rng):
     layouts = {f"d{density}": draw_tile(rng, 1, 1, 1, density) for density in (0.8, 1, 0.7, 0.5, 0.1)}
     for name in "shifted", "askew":
         across, up = rng.randint(-9, 9), rng.randint(-9, 9)
         layouts[name] = [each._replace(corners=[(x + across, y + up) for x, y in each.corners]) for each in layouts["d0.5"]]
+    return layouts
+
+
+def check_options(folder, polygons, origins, layouts):
+    """Holds each answer against the model and against replace, and what replace saves against bake."""
+    tile, before = "t111", files_in(folder)
     lines = [line for name, layout in layouts.items() for line in [f"layout {name}", *unplaced_lines(layout, origins[tile])]]
     Path("catalog.txt").write_text("\n".join(lines))
 
@@ -422,6 +457,7 @@ def check_options(rng, folder, polygons, origins):
         swapped, baked = shutil.copytree(folder, f"{folder}-{name}"), f"{folder}-{name}-baked"
         run("replace", swapped, tile, "catalog.txt", "--layout", name, exit_code=0 if answer == "fits" else 1)
         if answer == "fits":
+            check_no_harm(folder, swapped, tile)
             replaced = [each for each in polygons if each.tile != tile] + layouts[name]
             write_placed("drawing.txt", replaced, origins | {tile: origins[tile]._replace(layout=name)})
             run("bake", baked, "drawing.txt")
@@ -457,7 +493,23 @@ for seed in range(8):
     write_placed("drawing.txt", polygons, origins)
     check_notes(run("bake", folder, "drawing.txt")[1:], polygons, list(origins))
     check_building(rng, folder, polygons, origins)
-    check_options(rng, folder, polygons, origins)
+    check_options(folder, polygons, origins, unlike_layouts(rng))
+
+# Here each layout differs from t111 by just a few shapes, so that it fits or only just fails to.
+for seed in range(40):
+    rng, folder = random.Random(seed), f"near{seed}"
+    shapes = [each.corners for each in draw_tile(rng, 1, 1, 1, 1)]
+    present = set(rng.sample(range(len(shapes)), rng.randint(5, len(shapes) - 2)))
+    choices = [present ^ set(rng.sample(range(len(shapes)), count)) for count in (0, 1, 1, 1, 2, 2, 2, 3, 4)]
+    polygons, *layouts = (name_shapes(rng, 1, "t111", [shapes[at] for at in sorted(chosen)]) for chosen in choices)
+    for column, row in (0, 1), (1, 0), (1, 2), (2, 1):
+        polygons += draw_tile(rng, 1, column, row, rng.choice([0.3, 0.5, 0.7]))
+    origins = {each.tile: Origin((0, 0), 0, 0, "") for each in polygons}
+    write_placed("drawing.txt", polygons, origins)
+    run("bake", folder, "drawing.txt")
+    check_options(folder, polygons, origins, {f"l{at}": layout for at, layout in enumerate(layouts)})
+    for layout in layouts:
+        polygons = check_replace(rng, folder, polygons, layout)
 
 # Here doors are closed, and half of the floors have no other walls inside them.
 for seed in range(12):
@@ -468,4 +520,4 @@ for seed in range(12):
     building = labeled(polygons)
     check_closing(rng, folder, building, rng.choice(list(building)))
 
-assert len(seen) == 27 and all(seen.values()), seen
+assert len(seen) == 31 and all(seen.values()), seen
