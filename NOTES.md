@@ -22,6 +22,8 @@ None.
     `--allow-disconnect`. It changes nothing.
 12. No route enters a closed door.
 13. Closing a door never adds a room to the list.
+14. Without `--allow-disconnect`, a replaced apartment still meets every part of another tile that it
+    met before.
 
 ## Other rules
 - `bake` only writes to a folder that's missing or empty, and whose parent exists. It never replaces
@@ -38,7 +40,9 @@ None.
   already overlap. But any file that has a bad checksum, or holds a tile of another name, stops them,
   since the named tile's floor can't be known. So a spare copy of a tile in the building's folder
   can't end in `.tile`.
-- `options` judges the layout, and not whether the tile's file can be written.
+- `options` names lost neighbors in the order of their tiles' file names. `replace` takes the tiles in
+  the order that the old one's polygons met them, and its refusal puts "or" between the names.
+ the layout, and not whether the tile's file can be written.
 - `check` names the missing tiles in the list's order, and then the damaged ones. The other commands
   name the first that's missing. A tile's file or a tiles.txt that's there but can't be
   read, such as a folder or a broken link, exits with 2.

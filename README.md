@@ -44,7 +44,7 @@ Build it with `stet release -o out/walkthrough`, and put out/ on your PATH.
   The last line still counts out of all the floor's rooms.
 - `replace` takes the named tile from a drawing, so the original drawing swaps it back. It refuses a
   layout that overlaps another tile or is on another floor. It also refuses one that no longer meets
-  a tile that the old one met, or is in more parts than it, unless you pass `--allow-disconnect`.
+  a neighbor of the old one, or is in more parts than it, unless you pass `--allow-disconnect`.
 - `replace --layout` and `options` work from a catalog of layouts, as described below.
 - `check` holds every tile's links and portals against its corners, and looks for overlaps.
 
@@ -53,6 +53,10 @@ A tile's *parts* are the groups of its polygons that its own links join, at any 
 is named for its first polygon:
 
     note: 101 is in 2 separate parts: front, living
+
+Each part of another tile that a tile meets is a *neighbor* of its own. A tile that's lost altogether
+goes by its name, as in `doesn't meet common`. If it's still met, each lost part is named, in drawn
+order, as in `doesn't meet common/hall`.
 
 If a tile in tiles.txt has no file, every command that reads the building stops and says so, whichever
 floor was asked about. To retire an apartment, delete both its line and its file, since a tile that

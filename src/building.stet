@@ -11,8 +11,12 @@ pub Place is Shown {
   fn text(self) -> Text { "{@tile}/{@label}" }
 }
 
-// `places` is in the same order as the mesh's polygons.
-pub type Building { pub readonly mesh: Mesh, pub readonly places: List<Place> }
+// Both lists are in the same order as the mesh's polygons.
+pub type Building {
+  pub readonly mesh: Mesh,
+  pub readonly places: List<Place>,
+  part_starts: List<Size>,
+}
   claim @places.size == @mesh.polygons.size
 
 // Polygons of two tiles that have area in common.
@@ -30,20 +34,21 @@ pub fn Building.join(tiles: [Tile]) -> Building {
         == tiles.flat_map(tile => name_for_each_polygon(tile))
   }
 
-  var meshes = List<read Mesh>(), places = List<Place>()
+  var meshes = List<read Mesh>(), places = List<Place>(), part_starts = List<Size>()
   for at, tile in tiles {
     invariant meshes.flat_map(each => each.polygons)
       == tiles[..at].flat_map(each => each.mesh.polygons)
     invariant places.size == meshes.flat_map(each => each.polygons).size
 
     meshes.push(tile.mesh)
+    part_starts.append(tile.part_starts().map(start => places.size + start))
     places.append(places_in(tile))
   }
 
   // Tiles can't overlap, so an edge that two of them share is where a portal of each one meets.
   mesh = Mesh.join(meshes) catch Overlap { a, b, .. } { fail Clash { a: places[a], b: places[b] } }
 
-  Building { mesh, places }
+  Building { mesh, places, part_starts }
 }
 
 fn places_in(tile: Tile) -> List<Place> {
@@ -71,8 +76,16 @@ pub fn Building.connections(self, tile: Str) -> List<Connection> {
   connections
 }
 
-pub fn Building.neighbors(self, tile: Str) -> Set<TileName> {
-  Set.of(@connections(tile).map(connection => connection.outside.tile))
+// The parts of other tiles that this one meets, each by its first polygon. The tiles come in the
+// order that they're met, and a tile's parts in the order that they were drawn.
+pub fn Building.neighbors(self, tile: Str) -> Set<Place> {
+  starts = @connections(tile).map(each => @part_starts[each.link.to])
+  var neighbors = Set<Place>()
+  for _, of_one_tile in starts.group_by(start => @places[start].tile) {
+    for start in of_one_tile.sorted() { neighbors.add(@places[start]) }
+  }
+
+  neighbors
 }
 
 // All the polygons of a door go by one name across the building, as in 101/front.

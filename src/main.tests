@@ -1123,3 +1123,38 @@ test "a layout with no front door doesn't fit, though the terrace is in the corr
       }
   })
 }
+
+// The hall meets z before pier, and pier's parts in the opposite order to that of their first
+// polygons.
+test "a tile's lost parts come together and in drawn order, each by its first polygon"
+    with scenarios {
+  with_drawings(() => {
+    write_file(
+      "pier.txt",
+      """
+        floor 1
+        tile hall at 0,0
+        room r 0,0 3,0 3,1 0,1
+        room r 3,0 5,0 5,1 3,1
+        room r 5,0 7,0 7,1 5,1
+        tile z
+        room r 0,1 1,1 1,2 0,2
+        tile pier
+        door gate 6,2 7,2 7,3 6,3
+        room bench 4,1 5,1 5,2 4,2
+        room steps 6,1 7,1 7,2 6,2
+        room deck 3,-1 7,-1 7,0 3,0
+        layout low
+        room r 3,0 7,0 3,1
+        """,
+    )
+    expect run_command("bake b pier.txt").exit_code == 0
+    expect run_command("options b hall pier.txt").stdout
+      == "low: doesn't meet pier/gate, pier/bench, z\n"
+    expect_misfit(
+      "hall",
+      "pier.txt --layout low",
+      "doesn't meet z or pier/gate or pier/bench (--allow-disconnect accepts that)",
+    )
+  })
+}

@@ -1,8 +1,8 @@
 // The text that the commands print.
 import ./building { Building }
 import ./routes { Step }
-import ./slot { Answer, Misfit }
-import ./tile { Tile, TileName }
+import ./slot { Answer, Loss, Misfit }
+import ./tile { Tile }
 
 // The totals, and then a note for each tile that stands alone or is in parts, which is usually a
 // slip in a drawing.
@@ -67,22 +67,24 @@ pub fn misfit(new: Tile, reason: Misfit) -> Text {
   hint = "(--allow-disconnect accepts that)"
   match reason {
     :overlap(clash) => "{clash}"
-    :loses(lost) => "the new {new.name} doesn't meet {lost.join(" or ")} {hint}"
+    :loses(lost) => "the new {new.name} doesn't meet {names_of(lost).join(" or ")} {hint}"
     :more_parts => "the new {separate_parts(new)} {hint}"
   }
 }
+
+fn names_of(lost: [Loss]) -> List<Text> { lost.map(loss => "{loss}") }
 
 pub fn option_line(layout: Str, answer: Answer) -> Text {
   match answer {
     :out_of_range => "{layout}: out of range"
     :overlaps(tiles) => "{layout}: overlaps {tiles.join(", ")}"
-    :loses(tiles) => "{layout}: doesn't meet {tiles.join(", ")}"
+    :loses(lost) => "{layout}: doesn't meet {names_of(lost).join(", ")}"
     :in_parts(count) => "{layout}: in {count.with_commas()} separate parts"
     :fits => "{layout}: fits"
   }
 }
 
-pub fn replacement_lines(building: Building, tile: Tile, lost: [TileName]) -> List<Text> {
+pub fn replacement_lines(building: Building, tile: Tile, lost: [Loss]) -> List<Text> {
   var lines: List<Text> = ["replaced {tile.name}"]
   for each in building.connections(tile.name) {
     lines.push("  {each.inside} meets {each.outside}, {each.link.width} wide")

@@ -1,13 +1,13 @@
 // Decides whether a new tile may take an old one's place.
-import ./building { Building, Clash }
+import ./building { Building, Clash, Place }
 import ./layout { Layout }
 import ./nearby
 import ./placement { Placement }
 import ./polygon { OutOfRange, Polygon }
 import ./tile { Tile, TileName }
 
-// The position of a tile among those of its floor, and the ones that it meets.
-pub type Slot { pub readonly floor: List<Tile>, pub readonly at: Size, neighbors: Set<TileName> }
+// The position of a tile among those of its floor, and the parts of them that it meets.
+pub type Slot { pub readonly floor: List<Tile>, pub readonly at: Size, neighbors: Set<Place> }
   claim @at < @floor.size
 
 // Fails if the floor's tiles already overlap.
@@ -18,11 +18,20 @@ pub fn Slot.of(take floor: List<Tile>, at: Size) -> Slot {
   Slot { floor, at, neighbors }
 }
 
+// A whole tile that's no longer met, or a part of one that still is.
+pub data Loss { tile: TileName, part: Text? }
+
+pub Loss is Shown {
+  fn text(self) -> Text {
+    if @part is some(part) { "{@tile}/{part}" } else { "{@tile}" }
+  }
+}
+
 // The floor with a new tile in the slot, and the neighbors that it lost.
-pub data Swap { after: Building, lost: List<TileName> }
+pub data Swap { after: Building, lost: List<Loss> }
 
 // The last two could keep a buyer out of somewhere that the old tile led to.
-pub type Misfit = overlap(Clash) | loses(List<TileName>) | more_parts
+pub type Misfit = overlap(Clash) | loses(List<Loss>) | more_parts
 
 pub fn Slot.swap_in(take self, new: Tile, allow_disconnect: Bool) -> Swap {
   require new.name == @floor[@at].name
@@ -32,7 +41,7 @@ pub fn Slot.swap_in(take self, new: Tile, allow_disconnect: Bool) -> Swap {
   var tiles = floor
   replaced = replace(edit tiles[at], new)
   after = Building.join(tiles) catch clash { fail Misfit.overlap(clash) }
-  lost = neighbors.difference(after.neighbors(new.name)).keys()
+  lost = losses(neighbors, after.neighbors(new.name))
   if not allow_disconnect {
     if not lost.is_empty() { fail Misfit.loses(lost) }
     if new.parts().size > replaced.parts().size { fail Misfit.more_parts }
@@ -40,6 +49,21 @@ pub fn Slot.swap_in(take self, new: Tile, allow_disconnect: Bool) -> Swap {
 
   Swap { after, lost }
 }
+
+fn losses(had: Set<Place>, has: Set<Place>) -> List<Loss> {
+  still_met = tiles_of(has)
+  var lost = Set<Loss>()
+  for part in had.difference(has) {
+    lost.add(Loss {
+      tile: part.tile,
+      part: if still_met.has(part.tile) { part.label } else { none },
+    })
+  }
+
+  lost.keys()
+}
+
+fn tiles_of(parts: Set<Place>) -> Set<TileName> { Set.of(parts.map(part => part.tile)) }
 
 // The tile has been joined to all the others of the floor, so it overlaps none of them.
 pub spec fn was_fitted(new: Tile, floor: [Tile]) -> Bool {
@@ -52,7 +76,7 @@ pub spec fn was_fitted(new: Tile, floor: [Tile]) -> Bool {
 pub type Answer =
   | out_of_range
   | overlaps(List<TileName>)
-  | loses(List<TileName>)
+  | loses(List<Loss>)
   | in_parts(Size)
   | fits
 
@@ -71,7 +95,7 @@ pub fn Slot.answer(self, layout: Layout, placement: Placement) -> Answer {
   _ = (copy self).swap_in(new, allow_disconnect: false) catch misfit {
     return match misfit {
       :overlap(_) => :overlaps(@overlapped_by(new))
-      :loses(lost) => :loses(@in_order(Set.of(lost)))
+      :loses(lost) => :loses(@in_order(lost))
       :more_parts => :in_parts(new.parts().size)
     }
   }
@@ -79,8 +103,9 @@ pub fn Slot.answer(self, layout: Layout, placement: Placement) -> Answer {
   :fits
 }
 
-fn Slot.in_order(self, names: Set<TileName>) -> List<TileName> {
-  @floor.map(tile => tile.name).filter(name => names.has(name))
+fn Slot.in_order(self, lost: [Loss]) -> List<Loss> {
+  by_tile = lost.group_by(loss => loss.tile)
+  @floor.flat_map(tile => by_tile.get(tile.name) else [])
 }
 
 // Joining a floor stops at the first overlap, so this looks for them all.

@@ -502,8 +502,9 @@ for seed in range(40):
     present = set(rng.sample(range(len(shapes)), rng.randint(5, len(shapes) - 2)))
     choices = [present ^ set(rng.sample(range(len(shapes)), count)) for count in (0, 1, 1, 1, 2, 2, 2, 3, 4)]
     polygons, *layouts = (name_shapes(rng, 1, "t111", [shapes[at] for at in sorted(chosen)]) for chosen in choices)
-    for column, row in (0, 1), (1, 0), (1, 2), (2, 1):
-        polygons += draw_tile(rng, 1, column, row, rng.choice([0.3, 0.5, 0.7]))
+    for tile, squares in ("west", [(0, 1)]), ("common", [(1, 0), (1, 2)]), ("east", [(2, 1)]):
+        density = rng.choice([0.3, 0.5, 0.7])
+        polygons += name_shapes(rng, 1, tile, [each.corners for at in squares for each in draw_tile(rng, 1, *at, density)])
     origins = {each.tile: Origin((0, 0), 0, 0, "") for each in polygons}
     write_placed("drawing.txt", polygons, origins)
     run("bake", folder, "drawing.txt")
