@@ -1158,3 +1158,27 @@ test "a tile's lost parts come together and in drawn order, each by its first po
     )
   })
 }
+
+test "a layout with no way into one of its parts doesn't fit a tile that's in parts"
+    with scenarios {
+  with_terraced(() => {
+    answers = run_command("options b 103 terraced.txt").stdout
+    expect answers.starts_with("classic: fits\nstore: fits\n")
+    expect answers.contains("\nshort: cuts off living\nsealed: cuts off store\n")
+    expect_misfit(
+      "103",
+      "terraced.txt --layout short",
+      "cuts off living (--allow-disconnect accepts that)",
+    )
+    expect run_command("replace b 103 terraced.txt --layout short --allow-disconnect")
+      == CommandResult {
+        stdout: """
+          replaced 103
+            103/front meets common/hall, 900 wide
+            103/back meets common/terrace, 1200 wide
+          note: 103 is in 2 separate parts: front, living
+
+          """,
+      }
+  })
+}
