@@ -369,6 +369,23 @@ def lost_neighbors(polygons, replaced, tile):
     return names
 
 
+def cut_off_parts(polygons, replaced, tile):
+    """The new parts that don't meet all the neighbors of any one present part."""
+    def neighbors_by_part(floor):
+        pairs = [(a, b) for a, b, _ in connections(floor, tile)]
+        others = [frozenset(part) for other in {b.split("/")[0] for _, b in pairs} for part in parts_of(floor, other).values()]
+        return {name: {other for other in others if any(a in part and b in other for a, b in pairs)}
+                for name, part in parts_of(floor, tile).items()}
+
+    old, new = neighbors_by_part(polygons), neighbors_by_part(replaced)
+    matches = {name: [each for each in old if old[each] <= met] for name, met in new.items()}
+    seen["a present part that meets nothing"] += set() in old.values()
+    seen["two parts whose only match is the same"] += any(len(a) == 1 and a == b for a, b in combinations(matches.values(), 2))
+    seen["a part that meets more than its match"] += any(matches[name] and met not in old.values() for name, met in new.items())
+    seen["a part that's cut off, though it meets something"] += any(met and not matches[name] for name, met in new.items())
+    return [name for name in new if not matches[name]]
+
+
 def check_replace(rng, folder, polygons, layout):
     """Returns the polygons with the layout in the place of the old one."""
     tile, before = layout[0].tile, files_in(folder)
@@ -383,10 +400,14 @@ def check_replace(rng, folder, polygons, layout):
     seen["a layout in fewer parts, but still several"] += 1 < len(has) < len(had) and not lost
 
     write_drawing(rng, "layout.txt", layout)
-    if lost or is_cut:
-        error = f"doesn't meet {' or '.join(lost)} (--allow-disconnect" if lost else f": {', '.join(has)} (--allow-disconnect"
+    cut_off = cut_off_parts(polygons, replaced, tile)
+    disconnects = (lost and f"doesn't meet {' or '.join(lost)}"
+                   or is_cut and f"is in {len(has)} separate parts: {', '.join(has)}"
+                   or cut_off and f"cuts off {', '.join(cut_off)}")
+    if disconnects:
+        error = f"the new {tile} {disconnects} (--allow-disconnect"
         assert run("replace", folder, tile, "layout.txt", exit_code=1, error=error) == [] and files_in(folder) == before
-    lines = run("replace", folder, tile, "layout.txt", *["--allow-disconnect"] * bool(lost or is_cut))
+    lines = run("replace", folder, tile, "layout.txt", *["--allow-disconnect"] * bool(disconnects))
     meetings = [f"replaced {tile}"] + [f"  {a} meets {b}, {width_of(opening)} wide" for a, b, opening in new]
     assert lines == meetings + [f"  no longer meets {each}" for each in lost] + parts_notes(layout, [tile])
 
@@ -421,8 +442,13 @@ def answer_for(polygons, layout):
         return f"doesn't meet {', '.join(sorted(lost, key=lambda name: name.split('/')[0]))}"
     had, has = len(parts_of(polygons, tile)), len(parts_of(layout, tile))
     seen["an option in more parts"] += has > had
-    seen["an option that fits, though it's in parts"] += 1 < has <= had
-    return f"in {has} separate parts" if has > had else "fits"
+    if has > had:
+        return f"in {has} separate parts"
+    if cut_off := cut_off_parts(polygons, others + layout, tile):
+        seen["an option that cuts off several parts"] += len(cut_off) > 1
+        return f"cuts off {', '.join(cut_off)}"
+    seen["an option that fits, though it's in parts"] += has > 1
+    return "fits"
 
 
 def check_no_harm(folder, swapped, tile):
@@ -433,6 +459,11 @@ def check_no_harm(folder, swapped, tile):
     # From wherever there was a way in, there still is one that crosses no third tile.
     for start in {b for a, b in old_links if was[a].tile == tile != was[b].tile}:
         assert inside & walk_from([start], [(a, b) for a, b in links if now[a].tile == now[start].tile]), (swapped, start)
+
+    # If all of the apartment could be walked to from outside it, it still can.
+    outside = now.keys() - inside
+    if walk_from(outside, old_links) == was.keys():
+        assert walk_from(outside, links) == now.keys(), swapped
 
 
 def unlike_layouts(rng):
@@ -521,4 +552,4 @@ for seed in range(12):
     building = labeled(polygons)
     check_closing(rng, folder, building, rng.choice(list(building)))
 
-assert len(seen) == 31 and all(seen.values()), seen
+assert len(seen) == 36 and all(seen.values()), seen
