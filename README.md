@@ -44,7 +44,8 @@ Build it with `stet release -o out/walkthrough`, and put out/ on your PATH.
   The last line still counts out of all the floor's rooms.
 - `replace` takes the named tile from a drawing, so the original drawing swaps it back. It refuses a
   layout that overlaps another tile or is on another floor. It also refuses one that no longer meets
-  a neighbor of the old one, or is in more parts than it, unless you pass `--allow-disconnect`.
+  a neighbor of the old one, is in more parts than it or cuts off a part, unless you pass
+  `--allow-disconnect`.
 - `replace --layout` and `options` work from a catalog of layouts, as described below.
 - `check` holds every tile's links and portals against its corners, and looks for overlaps.
 
@@ -57,6 +58,10 @@ is named for its first polygon:
 Each part of another tile that a tile meets is a *neighbor* of its own. A tile that's lost altogether
 goes by its name, as in `doesn't meet common`. If it's still met, each lost part is named, in drawn
 order, as in `doesn't meet common/hall`.
+
+Each part of a new layout has to meet all the neighbors that some one part of the present tile meets.
+Several may match the same part. Those that match none are named in drawn order, as in
+`cuts off living`.
 
 If a tile in tiles.txt has no file, every command that reads the building stops and says so, whichever
 floor was asked about. To retire an apartment, delete both its line and its file, since a tile that
@@ -128,7 +133,8 @@ only layouts:
       902/terrace meets balcony-902/deck, 2800 wide
 
 - `options` changes nothing, and exits with 0 even if nothing fits. Each layout gets the first of these
-  that applies: it's out of range, overlaps other tiles, loses neighbors, is in more parts, or fits.
+  that applies: it's out of range, overlaps other tiles, loses neighbors, is in more parts, cuts off
+  parts, or fits.
 - `replace --layout` keeps the tile's floor and placement. Without `--layout`, the tile takes whatever
   the drawing gives it: another placement, or none.
 - `options` and `replace --layout` refuse a tile that has no placement.
@@ -141,8 +147,7 @@ only layouts:
   is a narrow alcove, nothing else may be reached.
 - Losing any neighbor needs `--allow-disconnect`, even when swapping back from a layout that touched
   the apartment next door.
-- Parts are only counted. If a tile is already in two, as when its store opens off the corridor, any
-  layout in two parts may replace it with just the note, even one whose front door stops short.
+- If a part of the present tile meets nothing, any part of a new layout passes, even one with no way in.
 - A tile is on one floor, and nothing links floors. Draw a duplex as two tiles.
 - If standard output can't be written, the exit is 101, though the save may have happened.
 

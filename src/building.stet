@@ -59,8 +59,8 @@ fn places_in(tile: Tile) -> List<Place> {
 
 spec fn name_for_each_polygon(tile: Tile) -> [TileName] { tile.mesh.polygons.map(_ => tile.name) }
 
-// A link that leaves a tile.
-pub data Connection { inside: Place, outside: Place, link: Link }
+// A link that leaves a tile. `from` is the position of the polygon that's inside.
+pub data Connection { from: Size, inside: Place, outside: Place, link: Link }
 
 pub fn Building.connections(self, tile: Str) -> List<Connection> {
   var connections = List<Connection>()
@@ -69,7 +69,7 @@ pub fn Building.connections(self, tile: Str) -> List<Connection> {
 
     for link in @mesh.links[from].sorted_by(each => each.to) {
       outside = @places[link.to]
-      if outside.tile != tile { connections.push(Connection { inside, outside, link }) }
+      if outside.tile != tile { connections.push(Connection { from, inside, outside, link }) }
     }
   }
 
@@ -87,6 +87,19 @@ pub fn Building.neighbors(self, tile: Str) -> Set<Place> {
 
   neighbors
 }
+
+// The neighbors of each of the tile's own parts, in the order that those were drawn.
+pub fn Building.neighbors_by_part(self, tile: Str) -> Map<Place, Set<Place>> {
+  var parts = Map<Place, Set<Place>>()
+  for at, place in @places {
+    if place.tile == tile { _ = parts.get_or_insert(@part_of(at), Set()) }
+  }
+
+  for each in @connections(tile) { parts[@part_of(each.from)].add(@part_of(each.link.to)) }
+  parts
+}
+
+fn Building.part_of(self, polygon: Size) -> read Place { @places[@part_starts[polygon]] }
 
 // All the polygons of a door go by one name across the building, as in 101/front.
 pub spec fn Building.is_in_door(self, polygon: Int, door: Text) -> Bool {

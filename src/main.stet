@@ -29,7 +29,7 @@ type Command =
 
 data ReplaceOptions {
   layout: Text?,           // use this layout of the drawing, at the placement that the tile has now
-  allow_disconnect: Bool,  // accept a layout that loses a neighbor, or is in more separate parts
+  allow_disconnect: Bool,  // accept a layout that loses a neighbor, has more parts or cuts one off
 }
 
 ReplaceOptions is cli.Cli { layout as "--layout NAME" }

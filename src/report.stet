@@ -1,5 +1,5 @@
 // The text that the commands print.
-import ./building { Building }
+import ./building { Building, Place }
 import ./routes { Step }
 import ./slot { Answer, Loss, Misfit }
 import ./tile { Tile }
@@ -69,10 +69,13 @@ pub fn misfit(new: Tile, reason: Misfit) -> Text {
     :overlap(clash) => "{clash}"
     :loses(lost) => "the new {new.name} doesn't meet {names_of(lost).join(" or ")} {hint}"
     :more_parts => "the new {separate_parts(new)} {hint}"
+    :cuts_off(parts) => "the new {new.name} {cuts_off(parts)} {hint}"
   }
 }
 
 fn names_of(lost: [Loss]) -> List<Text> { lost.map(loss => "{loss}") }
+
+fn cuts_off(parts: [Place]) -> Text { "cuts off {parts.map(part => part.label).join(", ")}" }
 
 pub fn option_line(layout: Str, answer: Answer) -> Text {
   match answer {
@@ -80,6 +83,7 @@ pub fn option_line(layout: Str, answer: Answer) -> Text {
     :overlaps(tiles) => "{layout}: overlaps {tiles.join(", ")}"
     :loses(lost) => "{layout}: doesn't meet {names_of(lost).join(", ")}"
     :in_parts(count) => "{layout}: in {count.with_commas()} separate parts"
+    :cuts_off(parts) => "{layout}: {cuts_off(parts)}"
     :fits => "{layout}: fits"
   }
 }

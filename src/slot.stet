@@ -7,15 +7,22 @@ import ./polygon { OutOfRange, Polygon }
 import ./tile { Tile, TileName }
 
 // The position of a tile among those of its floor, and the parts of them that it meets.
-pub type Slot { pub readonly floor: List<Tile>, pub readonly at: Size, neighbors: Set<Place> }
+pub type Slot {
+  pub readonly floor: List<Tile>,
+  pub readonly at: Size,
+  neighbors: Set<Place>,
+  neighbors_by_part: Map<Place, Set<Place>>,
+}
   claim @at < @floor.size
 
 // Fails if the floor's tiles already overlap.
 pub fn Slot.of(take floor: List<Tile>, at: Size) -> Slot {
   require at < floor.size
 
-  neighbors = Building.join(floor).neighbors(floor[at].name)
-  Slot { floor, at, neighbors }
+  before = Building.join(floor)
+  neighbors = before.neighbors(floor[at].name)
+  neighbors_by_part = before.neighbors_by_part(floor[at].name)
+  Slot { floor, at, neighbors, neighbors_by_part }
 }
 
 // A whole tile that's no longer met, or a part of one that still is.
@@ -30,14 +37,14 @@ pub Loss is Shown {
 // The floor with a new tile in the slot, and the neighbors that it lost.
 pub data Swap { after: Building, lost: List<Loss> }
 
-// The last two could keep a buyer out of somewhere that the old tile led to.
-pub type Misfit = overlap(Clash) | loses(List<Loss>) | more_parts
+// The last three could keep a buyer out of somewhere that the old tile led to.
+pub type Misfit = overlap(Clash) | loses(List<Loss>) | more_parts | cuts_off(List<Place>)
 
 pub fn Slot.swap_in(take self, new: Tile, allow_disconnect: Bool) -> Swap {
   require new.name == @floor[@at].name
   claim if succeeds { was_fitted(new, old @floor) }
 
-  Slot { floor, at, neighbors } = take self
+  Slot { floor, at, neighbors, neighbors_by_part } = take self
   var tiles = floor
   replaced = replace(edit tiles[at], new)
   after = Building.join(tiles) catch clash { fail Misfit.overlap(clash) }
@@ -45,6 +52,8 @@ pub fn Slot.swap_in(take self, new: Tile, allow_disconnect: Bool) -> Swap {
   if not allow_disconnect {
     if not lost.is_empty() { fail Misfit.loses(lost) }
     if new.parts().size > replaced.parts().size { fail Misfit.more_parts }
+    parts = cut_off(neighbors_by_part, after.neighbors_by_part(new.name))
+    if not parts.is_empty() { fail Misfit.cuts_off(parts) }
   }
 
   Swap { after, lost }
@@ -65,6 +74,33 @@ fn losses(had: Set<Place>, has: Set<Place>) -> List<Loss> {
 
 fn tiles_of(parts: Set<Place>) -> Set<TileName> { Set.of(parts.map(part => part.tile)) }
 
+// The new parts that don't meet all the neighbors of any one old part.
+fn cut_off(had: Map<Place, Set<Place>>, has: Map<Place, Set<Place>>) -> List<Place> {
+  // A tile may have thousands of parts, which is too many to compare each with each. So an old
+  // part's neighbors are filed under the one that the fewest parts meet.
+  var counts = Map<Place, Int>(), by_rarest = Map<Place, Set<List<Place>>>()
+  for _, neighbors in had {
+    for neighbor in neighbors { counts.increment(neighbor) }
+  }
+
+  for _, neighbors in had {
+    needed = neighbors.keys()
+
+    // Any part matches this one.
+    rarest = needed.min_by(neighbor => counts[neighbor]) else return []
+    by_rarest.get_or_insert(rarest, Set()).add(needed)
+  }
+
+  has.filter((_, met) => not has_match(met, by_rarest)).keys()
+}
+
+fn has_match(met: Set<Place>, by_rarest: Map<Place, Set<List<Place>>>) -> Bool {
+  met.any(neighbor => {
+    by_rarest.get(neighbor) is some(filed)
+      and filed.any(needed => needed.all(each => met.has(each)))
+  })
+}
+
 // The tile has been joined to all the others of the floor, so it overlaps none of them.
 pub spec fn was_fitted(new: Tile, floor: [Tile]) -> Bool {
   any Building.join(joined) returned _ {
@@ -72,12 +108,13 @@ pub spec fn was_fitted(new: Tile, floor: [Tile]) -> Bool {
   }
 }
 
-// The lists are in the order of the floor's tiles.
+// Tiles are listed in the floor's order.
 pub type Answer =
   | out_of_range
   | overlaps(List<TileName>)
   | loses(List<Loss>)
   | in_parts(Size)
+  | cuts_off(List<Place>)
   | fits
 
 // What would come of putting a layout in the slot, if nothing may be disconnected.
@@ -97,6 +134,7 @@ pub fn Slot.answer(self, layout: Layout, placement: Placement) -> Answer {
       :overlap(_) => :overlaps(@overlapped_by(new))
       :loses(lost) => :loses(@in_order(lost))
       :more_parts => :in_parts(new.parts().size)
+      :cuts_off(parts) => :cuts_off(parts)
     }
   }
 
