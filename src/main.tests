@@ -1182,3 +1182,75 @@ test "a layout with no way into one of its parts doesn't fit a tile that's in pa
       }
   })
 }
+
+test "a layout that takes out a party wall doesn't fit" with scenarios {
+  with_terraced(() => {
+    expect run_command("options b 102 terraced.txt") == CommandResult {
+      stdout: """
+        classic: fits
+        store: in 2 separate parts
+        nofront: doesn't meet common/hall
+        shell: doesn't meet common
+        short: in 2 separate parts
+        sealed: in 2 separate parts
+        wide: opens into 101, 103
+        adjoining: fits
+
+        """,
+    }
+
+    expect run_command("options b 103 terraced.txt") == CommandResult {
+      stdout: """
+        classic: fits
+        store: fits
+        nofront: doesn't meet common/hall
+        shell: doesn't meet common
+        short: cuts off living
+        sealed: cuts off store
+        wide: opens into 102
+        adjoining: fits
+
+        """,
+    }
+  })
+}
+
+test "only --allow-join lets a party wall go, and it excuses nothing else" with scenarios {
+  with_terraced(() => {
+    expect_misfit(
+      "103",
+      "terraced.txt --layout short --allow-join",
+      "cuts off living (--allow-disconnect accepts that)",
+    )
+    for request in ["--layout wide", "--layout wide --allow-disconnect"] {
+      expect_misfit(
+        "102",
+        "terraced.txt {request}",
+        "opens into 101, 103 (--allow-join accepts that)",
+      )
+    }
+
+    expect run_command("replace b 102 terraced.txt --layout wide --allow-join") == CommandResult {
+      stdout: """
+        replaced 102
+          102/front meets common/hall, 900 wide
+          102/living meets 101/living, 5800 wide
+          102/living meets 103/living, 5800 wide
+          102/back meets common/terrace, 1200 wide
+
+        """,
+    }
+
+    // Now 101 already meets 102.
+    expect run_command("replace b 101 terraced.txt --layout nofront --allow-disconnect")
+      == CommandResult {
+        stdout: """
+          replaced 101
+            101/living meets 102/living, 5800 wide
+            101/back meets common/terrace, 1200 wide
+            no longer meets common/hall
+
+          """,
+      }
+  })
+}
