@@ -386,6 +386,17 @@ def cut_off_parts(polygons, replaced, tile):
     return [name for name in new if not matches[name]]
 
 
+def opened_tiles(polygons, replaced, tile):
+    """The tiles that weren't met at all, and now have a room that's linked to one of this tile's."""
+    building, met = labeled(replaced), {b.split("/")[0] for _, b, _ in connections(polygons, tile)}
+    links = {(building[b].tile, building[a].kind, building[b].kind) for a, b, _ in connections(replaced, tile)}
+    opened = {other for other, *kinds in links if kinds == ["room", "room"]} - met
+    for kinds in ["room", "door"], ["door", "room"]:
+        seen[f"a new tile that's met by a {kinds[0]}, at a {kinds[1]}"] += any(
+            these == kinds and other not in met | opened for other, *these in links)
+    return sorted(opened)
+
+
 def check_replace(rng, folder, polygons, layout):
     """Returns the polygons with the layout in the place of the old one."""
     tile, before = layout[0].tile, files_in(folder)
@@ -404,10 +415,17 @@ def check_replace(rng, folder, polygons, layout):
     disconnects = (lost and f"doesn't meet {' or '.join(lost)}"
                    or is_cut and f"is in {len(has)} separate parts: {', '.join(has)}"
                    or cut_off and f"cuts off {', '.join(cut_off)}")
-    if disconnects:
-        error = f"the new {tile} {disconnects} (--allow-disconnect"
-        assert run("replace", folder, tile, "layout.txt", exit_code=1, error=error) == [] and files_in(folder) == before
-    lines = run("replace", folder, tile, "layout.txt", *["--allow-disconnect"] * bool(disconnects))
+    opened = opened_tiles(polygons, replaced, tile)
+    seen["a layout that both disconnects and joins"] += bool(disconnects and opened)
+
+    # Each flag excuses only its own refusal, and the first that's left is given.
+    refusals = {"--allow-disconnect": disconnects, "--allow-join": opened and f"opens into {', '.join(opened)}"}
+    needed = [flag for flag, words in refusals.items() if words]
+    for flags in [], ["--allow-disconnect"], ["--allow-join"]:
+        if lacking := [flag for flag in needed if flag not in flags]:
+            error = f"the new {tile} {refusals[lacking[0]]} ({lacking[0]} accepts that)"
+            assert run("replace", folder, tile, "layout.txt", *flags, exit_code=1, error=error) == [] and files_in(folder) == before
+    lines = run("replace", folder, tile, "layout.txt", *needed)
     meetings = [f"replaced {tile}"] + [f"  {a} meets {b}, {width_of(opening)} wide" for a, b, opening in new]
     assert lines == meetings + [f"  no longer meets {each}" for each in lost] + parts_notes(layout, [tile])
 
@@ -447,6 +465,9 @@ def answer_for(polygons, layout):
     if cut_off := cut_off_parts(polygons, others + layout, tile):
         seen["an option that cuts off several parts"] += len(cut_off) > 1
         return f"cuts off {', '.join(cut_off)}"
+    if opened := opened_tiles(polygons, others + layout, tile):
+        seen["an option that opens into a tile"] += 1
+        return f"opens into {', '.join(opened)}"
     seen["an option that fits, though it's in parts"] += has > 1
     return "fits"
 
@@ -464,6 +485,10 @@ def check_no_harm(folder, swapped, tile):
     outside = now.keys() - inside
     if walk_from(outside, old_links) == was.keys():
         assert walk_from(outside, links) == now.keys(), swapped
+
+    # With the doors shut, no step leads into a tile that used to be behind a wall.
+    beside = {tile} | {was[b].tile for a, b in old_links if was[a].tile == tile}
+    assert {now[b].tile for a, b in links if a in inside and "door" not in (now[a].kind, now[b].kind)} <= beside, swapped
 
 
 def unlike_layouts(rng):
@@ -552,4 +577,4 @@ for seed in range(12):
     building = labeled(polygons)
     check_closing(rng, folder, building, rng.choice(list(building)))
 
-assert len(seen) == 36 and all(seen.values()), seen
+assert len(seen) == 40 and all(seen.values()), seen
