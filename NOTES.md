@@ -18,8 +18,8 @@ None.
 9. Placing a layout never distorts it: the same polygons are linked to each other, at the same widths.
 10. After `replace --layout`, the tile's bytes are those that `bake` writes for that tile with that
     layout.
-11. `options` says `fits` exactly when `replace --layout` would accept that layout without
-    `--allow-disconnect`. It changes nothing.
+11. `options` says `fits` exactly when `replace --layout` would accept that layout with neither
+    `--allow-disconnect` nor `--allow-join`. It changes nothing.
 12. No route enters a closed door.
 13. Closing a door never adds a room to the list.
 14. Without `--allow-disconnect`, a replaced apartment still meets every part of another tile that it

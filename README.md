@@ -45,7 +45,8 @@ Build it with `stet release -o out/walkthrough`, and put out/ on your PATH.
 - `replace` takes the named tile from a drawing, so the original drawing swaps it back. It refuses a
   layout that overlaps another tile or is on another floor. It also refuses one that no longer meets
   a neighbor of the old one, is in more parts than it or cuts off a part, unless you pass
-  `--allow-disconnect`.
+  `--allow-disconnect`. Last, it refuses one that opens into another tile, unless you pass
+  `--allow-join`. Neither option excuses anything else.
 - `replace --layout` and `options` work from a catalog of layouts, as described below.
 - `check` holds every tile's links and portals against its corners, and looks for overlaps.
 
@@ -62,6 +63,9 @@ order, as in `doesn't meet common/hall`.
 Each part of a new layout has to meet all the neighbors that some one part of the present tile meets.
 Several may match the same part. Those that match none are named in drawn order, as in
 `cuts off living`.
+
+A layout *opens into* a tile that the present one doesn't meet at all, if a room of each would be
+linked, as in `opens into 101, 103`.
 
 If a tile in tiles.txt has no file, every command that reads the building stops and says so, whichever
 floor was asked about. To retire an apartment, delete both its line and its file, since a tile that
@@ -134,7 +138,7 @@ only layouts:
 
 - `options` changes nothing, and exits with 0 even if nothing fits. Each layout gets the first of these
   that applies: it's out of range, overlaps other tiles, loses neighbors, is in more parts, cuts off
-  parts, or fits.
+  parts, opens into other tiles, or fits.
 - `replace --layout` keeps the tile's floor and placement. Without `--layout`, the tile takes whatever
   the drawing gives it: another placement, or none.
 - `options` and `replace --layout` refuse a tile that has no placement.
@@ -148,6 +152,8 @@ only layouts:
 - Losing any neighbor needs `--allow-disconnect`, even when swapping back from a layout that touched
   the apartment next door.
 - If a part of the present tile meets nothing, any part of a new layout passes, even one with no way in.
+- A link with a door on either side passes without `--allow-join`, and so does any link to a tile
+  that's already met.
 - A tile is on one floor, and nothing links floors. Draw a duplex as two tiles.
 - If standard output can't be written, the exit is 101, though the save may have happened.
 
@@ -172,8 +178,8 @@ tiles' files, are only tested.
 - The tile that `replace --layout` saves is made from the layout of that name, on the floor and at the
   placement that the old tile had.
 - `options` finds that a layout fits exactly when it can be placed and passes the check that `replace`
-  makes without `--allow-disconnect`. That both commands check it on the same floor and at the same
-  placement is only tested.
+  makes with neither `--allow-disconnect` nor `--allow-join`. That both commands check it on the same
+  floor and at the same placement is only tested.
 
 **Routes.** These are about the widths of openings, so they don't prove that a wheelchair fits along
 the whole way (see Limits).

@@ -101,6 +101,18 @@ pub fn Building.neighbors_by_part(self, tile: Str) -> Map<Place, Set<Place>> {
 
 fn Building.part_of(self, polygon: Size) -> read Place { @places[@part_starts[polygon]] }
 
+// The other tiles that have a room that's linked to one of this tile's rooms.
+pub fn Building.open_to(self, tile: Str) -> Set<TileName> {
+  var tiles = Set<TileName>()
+  for each in @connections(tile) {
+    if @mesh.polygons[each.from].kind is :room and @mesh.polygons[each.link.to].kind is :room {
+      tiles.add(each.outside.tile)
+    }
+  }
+
+  tiles
+}
+
 // All the polygons of a door go by one name across the building, as in 101/front.
 pub spec fn Building.is_in_door(self, polygon: Int, door: Text) -> Bool {
   0 <= polygon < @places.size

@@ -8,7 +8,7 @@ import ./layout { Layout, are_carried }
 import ./listing { print_routes }
 import ./placement { Placement }
 import ./report
-import ./slot { Slot, Swap, was_fitted }
+import ./slot { Allowed, Slot, Swap, was_fitted }
 import ./tile { Origin, Tile }
 import ./tile_list { BadList }
 
@@ -90,7 +90,7 @@ pub fn reach(target: Path, from: Str, width: Int, closed_doors: [Text]) {
   print_routes(floor, closed, start, width)
 }
 
-pub fn replace_tile(target: Path, name: Str, source: Path, layout: Text?, allow_disconnect: Bool) {
+pub fn replace_tile(target: Path, name: Str, source: Path, layout: Text?, allowed: Allowed) {
   // Replacing one apartment leaves all other tiles' bytes unchanged.
   claim before io.save(path, _, _) { not path.is_valid() or folder.is_path_of(path, target, name) }
   claim never uses files except [files.read, io.Folder.open_to_edit, io.Folder.lock, io.save]
@@ -102,13 +102,13 @@ pub fn replace_tile(target: Path, name: Str, source: Path, layout: Text?, allow_
 
   // It doesn't cut a tile into more parts, unless that's allowed.
   claim before folder.save_tile(_, tile) {
-    allow_disconnect or any read_floor_of(_, _) returned floor {
+    allowed.disconnect or any read_floor_of(_, _) returned floor {
       any had in floor { had.name == name and tile.parts().size <= had.parts().size }
     }
   }
 
   // It goes by the same decision as `options`.
-  claim before folder.save_tile(_, tile) { Slot.swap_in(_, tile, allow_disconnect) returned _ }
+  claim before folder.save_tile(_, tile) { Slot.swap_in(_, tile, allowed) returned _ }
 
   // A layout goes in on the floor and at the placement that the tile has now.
   claim before folder.save_tile(_, tile) {
@@ -132,7 +132,7 @@ pub fn replace_tile(target: Path, name: Str, source: Path, layout: Text?, allow_
   at = position_of(name, floor)
   new = replacement.tile_for(floor[at])
   slot = slot_at(floor, at)
-  Swap { after, lost } = slot.swap_in(new, allow_disconnect) catch misfit {
+  Swap { after, lost } = slot.swap_in(new, allowed) catch misfit {
     fail Refusal { message: report.misfit(new, misfit) }
   }
 

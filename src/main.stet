@@ -4,6 +4,7 @@ import io
 import system
 import ./commands { Refusal }
 import ./folder { Damaged, Missing }
+import ./slot { Allowed }
 import ./tile_list { BadList }
 
 // No other command changes a file.
@@ -30,6 +31,7 @@ type Command =
 data ReplaceOptions {
   layout: Text?,           // use this layout of the drawing, at the placement that the tile has now
   allow_disconnect: Bool,  // accept a layout that loses a neighbor, has more parts or cuts one off
+  allow_join: Bool,        // accept a layout that opens into a tile that the old one doesn't meet
 }
 
 ReplaceOptions is cli.Cli { layout as "--layout NAME" }
@@ -63,13 +65,10 @@ fn run(command: Command) {
     :check(building) => commands.check(building.path())
     :show(building, tile) => commands.show(building.path(), tile)
     :replace(building, tile, drawing, options) => {
-      commands.replace_tile(
-        building.path(),
-        tile,
-        drawing.path(),
-        options.layout,
-        options.allow_disconnect,
-      )
+      commands.replace_tile(building.path(), tile, drawing.path(), options.layout, Allowed {
+        disconnect: options.allow_disconnect,
+        join: options.allow_join,
+      })
     }
     :options(building, tile, drawing) => commands.options(building.path(), tile, drawing.path())
     :reach(building, from, options) => {

@@ -1254,3 +1254,30 @@ test "only --allow-join lets a party wall go, and it excuses nothing else" with 
       }
   })
 }
+
+// The hall meets them in the opposite order.
+test "each tile that a layout opens into is named once, in the order of their files"
+    with scenarios {
+  with_drawings(() => {
+    row = """
+      layout pair
+      room left 0,0 1,0 1,1 0,1
+      room right 1,0 2,0 2,1 1,1
+      floor 1
+      tile b at 0,0 use pair
+      tile a at 2,0 use pair
+      tile a-1 at 4,0 use pair
+      tile Z at 6,0 use pair
+      tile hall at 0,-2 use strip
+      layout strip
+      room r 0,0 2,0 2,1 0,1
+      room r 2,0 4,0 4,1 2,1
+      room r 4,0 6,0 6,1 4,1
+      room r 6,0 8,0 8,1 6,1
+      """
+    write_file("apart.txt", row)
+    write_file("joined.txt", row.replace("at 0,-2", "at 0,-1"))
+    expect run_command("bake b apart.txt").exit_code == 0
+    expect_misfit("hall", "joined.txt", "opens into Z, a-1, a, b (--allow-join accepts that)")
+  })
+}

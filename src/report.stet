@@ -70,6 +70,8 @@ pub fn misfit(new: Tile, reason: Misfit) -> Text {
     :loses(lost) => "the new {new.name} doesn't meet {names_of(lost).join(" or ")} {hint}"
     :more_parts => "the new {separate_parts(new)} {hint}"
     :cuts_off(parts) => "the new {new.name} {cuts_off(parts)} {hint}"
+    :opens_into(tiles) =>
+      "the new {new.name} opens into {tiles.join(", ")} (--allow-join accepts that)"
   }
 }
 
@@ -84,6 +86,7 @@ pub fn option_line(layout: Str, answer: Answer) -> Text {
     :loses(lost) => "{layout}: doesn't meet {names_of(lost).join(", ")}"
     :in_parts(count) => "{layout}: in {count.with_commas()} separate parts"
     :cuts_off(parts) => "{layout}: {cuts_off(parts)}"
+    :opens_into(tiles) => "{layout}: opens into {tiles.join(", ")}"
     :fits => "{layout}: fits"
   }
 }

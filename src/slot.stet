@@ -37,10 +37,17 @@ pub Loss is Shown {
 // The floor with a new tile in the slot, and the neighbors that it lost.
 pub data Swap { after: Building, lost: List<Loss> }
 
-// The last three could keep a buyer out of somewhere that the old tile led to.
-pub type Misfit = overlap(Clash) | loses(List<Loss>) | more_parts | cuts_off(List<Place>)
+pub type Misfit =
+  | overlap(Clash)
+  | loses(List<Loss>)
+  | more_parts
+  | cuts_off(List<Place>)
+  | opens_into(List<TileName>)
 
-pub fn Slot.swap_in(take self, new: Tile, allow_disconnect: Bool) -> Swap {
+// Whether a new tile may keep a buyer out of somewhere, and whether it may take out a party wall.
+pub data Allowed { disconnect: Bool = false, join: Bool = false }
+
+pub fn Slot.swap_in(take self, new: Tile, allowed: Allowed) -> Swap {
   require new.name == @floor[@at].name
   claim if succeeds { was_fitted(new, old @floor) }
 
@@ -49,11 +56,18 @@ pub fn Slot.swap_in(take self, new: Tile, allow_disconnect: Bool) -> Swap {
   replaced = replace(edit tiles[at], new)
   after = Building.join(tiles) catch clash { fail Misfit.overlap(clash) }
   lost = losses(neighbors, after.neighbors(new.name))
-  if not allow_disconnect {
+  if not allowed.disconnect {
     if not lost.is_empty() { fail Misfit.loses(lost) }
     if new.parts().size > replaced.parts().size { fail Misfit.more_parts }
     parts = cut_off(neighbors_by_part, after.neighbors_by_part(new.name))
     if not parts.is_empty() { fail Misfit.cuts_off(parts) }
+  }
+
+  if not allowed.join {
+    opened = after.open_to(new.name).difference(tiles_of(neighbors))
+    if not opened.is_empty() {
+      fail Misfit.opens_into(tiles.map(tile => tile.name).filter(name => opened.has(name)))
+    }
   }
 
   Swap { after, lost }
@@ -115,26 +129,28 @@ pub type Answer =
   | loses(List<Loss>)
   | in_parts(Size)
   | cuts_off(List<Place>)
+  | opens_into(List<TileName>)
   | fits
 
-// What would come of putting a layout in the slot, if nothing may be disconnected.
+// What would come of putting a layout in the slot, if nothing may be disconnected or joined.
 pub fn Slot.answer(self, layout: Layout, placement: Placement) -> Answer {
   // It fits exactly when `replace` would get past these two calls.
   claim (result is :fits)
     == (layout.place(@floor[@at].name, @floor[@at].floor, placement) returns tile
-      and @swap_in(tile, false) succeeds)
+      and @swap_in(tile, Allowed { disconnect: false, join: false }) succeeds)
 
   current = @floor[@at]
   new = layout.place(current.name, current.floor, placement) catch OutOfRange(_) {
     return :out_of_range
   }
 
-  _ = (copy self).swap_in(new, allow_disconnect: false) catch misfit {
+  _ = (copy self).swap_in(new, Allowed {}) catch misfit {
     return match misfit {
       :overlap(_) => :overlaps(@overlapped_by(new))
       :loses(lost) => :loses(@in_order(lost))
       :more_parts => :in_parts(new.parts().size)
       :cuts_off(parts) => :cuts_off(parts)
+      :opens_into(tiles) => :opens_into(tiles)
     }
   }
 
