@@ -45,6 +45,19 @@ test "bake writes a file for each tile, and won't write over a building" with sc
   })
 }
 
+fn make_empty_folder(path: Str) {
+  write_file("{path}/file", "")
+  remove_file("{path}/file")
+}
+
+test "bake refuses an empty folder" with scenarios {
+  with_drawings(() => {
+    make_empty_folder("b")
+    expect run_command("bake b tower.txt") == refused("b: it already exists", 2)
+    expect read_file("b/tiles.txt") is none
+  })
+}
+
 test "bake writes nothing from a bad drawing" with scenarios {
   with_drawings(() => {
     write_file("empty.txt", "# nothing yet\n")
