@@ -22,9 +22,12 @@ pub Missing is Shown {
   fn text(self) -> Text { "{@name}{extension} is missing" }
 }
 
-// The folder appears whole or not at all, and never takes the place of one that has files in it.
+// The folder appears whole or not at all, and never takes the place of another, even an empty one.
 pub fn create(folder: Path, tiles: [Tile]) {
-  claim before file_trees.save_tree_with(to, how, _) { to == folder and not how.replace_target }
+  claim before file_trees.save_tree_with(to, how, _) {
+    to == folder and not how.replace_target and not how.allow_empty_target
+  }
+
   claim never uses files except [file_trees.save_tree_with, file_trees.TreeWriter.add_file]
   claim before file_trees.TreeWriter.add_file(_, file, _, _) {
     file == "tiles.txt" or any tile in tiles { is_file_of(file, tile.name) }

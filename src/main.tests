@@ -1,5 +1,7 @@
 // These tests run the real main on a simulated machine.
 import crc
+import file_details
+import sim
 import server/scenarios {
   CommandResult, check_all_or_nothing, check_concurrent, read_file, read_file_bytes, remove_file,
   run_command, write_file,
@@ -55,6 +57,42 @@ test "bake refuses an empty folder" with scenarios {
     make_empty_folder("b")
     expect run_command("bake b tower.txt") == refused("b: it already exists", 2)
     expect read_file("b/tiles.txt") is none
+  })
+}
+
+test "bake leaves any folder alone and says that it exists, however it's named" with scenarios {
+  path = each("sales/b", "sales/b/", "./sales//b", "sales/b/.", "sales/b/..", ".", "/", "link")
+  files: List<Text> = each([], [".hidden"], ["101.tile"])
+  with_drawings(() => {
+    make_empty_folder("sales/b")
+    for file in files { write_file("sales/b/{file}", "") }
+    file_details.make_symlink("sales/b", "link")
+    before = io.stat("sales/b")
+    expect run_command("bake {path} tower.txt") == refused("{path}: it already exists", 2)
+    expect io.stat("sales/b") == before and io.list_names("sales/b") == files
+  })
+}
+
+test "bake leaves alone a folder that's made while it runs" with scenarios {
+  operation = each(1..=60)
+  with_drawings(() => {
+    (outcome, is_made) = sim.pause_at_file_operation(
+      operation,
+      1m,
+      () => run_command("bake b open-plan.txt"),
+      _ => {
+        is_free = read_file("b/tiles.txt") is none
+        if is_free { make_empty_folder("b") }
+        is_free
+      },
+    )
+
+    if operation == 60 { expect is_made is none }  // So no operation was left out.
+    if is_made == true {
+      expect outcome == refused("b: it already exists", 2) and io.list_names("b").is_empty()
+    } else {
+      expect outcome.exit_code == 0
+    }
   })
 }
 
