@@ -24,10 +24,11 @@ None.
 13. Closing a door never adds a room to the list.
 14. Without `--allow-disconnect`, a replaced apartment still meets every part of another tile that it
     met before.
+15. `bake` never replaces or alters a folder that's already at the building's path.
 
 ## Other rules
-- `bake` only writes to a folder that's missing or empty, and whose parent exists. It never replaces
-  a building. It needs the folder's own name, and refuses `.`, `tower/.` or a link.
+- `bake` needs the new folder's parent to exist. It refuses a file or a link at the building's path as
+  it does a folder, but reports any mistake in the drawing first.
 - A tile's file can't be a link that leaves the building's folder, and `replace` won't save over any
   link.
 - A tile's bytes depend only on its own drawing and any layout that it uses. So a damaged or missing

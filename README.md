@@ -37,7 +37,8 @@ Build it with `stet release -o out/walkthrough`, and put out/ on your PATH.
     checked 6 tiles, 14 polygons and 12 links
 
 - `bake` makes a new folder with a file for each tile, and their names in tiles.txt. FORMAT.md
-  has their layout.
+  has their layout. It refuses a folder that already exists, even an empty one. To share a building
+  with a sales suite, bake a new folder inside the shared one, as in `bake shared/tower tower.txt`.
 - `reach` gives the route with the fewest openings to each room, and the width of each opening.
 - `reach --closed TILE/DOOR` makes all of that door a wall, for that run. Give it once for each door.
   It refuses a value that isn't a door on the starting floor, and then a start inside a closed door.
@@ -73,7 +74,7 @@ isn't listed is still loaded. The list may have CR LF, blank lines, repeats and 
 any other line has to be a tile's name. A building with no list is whatever tiles its folder has.
 
 It exits with 1 if a drawing, a tile, the list or a request is refused, and with 2 for a wrong command
-line or a file that can't be read or written.
+line, a file that can't be read or written, or a folder that `bake` finds already there.
 
 ## Drawings
 
@@ -197,7 +198,8 @@ are only tested. So are the order of the lines, the numbers on their arrows and 
 
 **Files.**
 - `bake` names a tile's file NAME.tile, and writes nothing until the tiles are known to fit together.
-  It doesn't replace a folder that has files in it.
+  It never lets the save replace a folder, even an empty one. That the save then leaves the folder
+  untouched is only tested.
 - The only change that `replace` makes is to save the named tile to NAME.tile in the building's
   folder, which is neither another tile's path nor the list's. If it refuses a layout, a damaged or
   missing tile or a bad list, it saves nothing.

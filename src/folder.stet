@@ -28,16 +28,22 @@ pub fn create(folder: Path, tiles: [Tile]) {
     to == folder and not how.replace_target and not how.allow_empty_target
   }
 
-  claim never uses files except [file_trees.save_tree_with, file_trees.TreeWriter.add_file]
+  claim never uses files except [
+    io.exists,
+    file_trees.save_tree_with,
+    file_trees.TreeWriter.add_file,
+  ]
   claim before file_trees.TreeWriter.add_file(_, file, _, _) {
     file == "tiles.txt" or any tile in tiles { is_file_of(file, tile.name) }
   }
+
+  // The save would refuse this too, but it calls a path such as `.` invalid.
+  if io.exists(folder) { fail io.error(folder, :exists) }
 
   options = system.TreeOptions {
     max_total_bytes: Size.largest(),
     max_entries: Size.largest(),
     mode: 0o666,
-    allow_empty_target: true,
   }
 
   file_trees.save_tree_with(folder, options, tree => {

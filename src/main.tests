@@ -74,7 +74,7 @@ test "bake leaves any folder alone and says that it exists, however it's named" 
 }
 
 test "bake leaves alone a folder that's made while it runs" with scenarios {
-  operation = each(1..=60)
+  operation = each(1..=120)
   with_drawings(() => {
     (outcome, is_made) = sim.pause_at_file_operation(
       operation,
@@ -87,7 +87,7 @@ test "bake leaves alone a folder that's made while it runs" with scenarios {
       },
     )
 
-    if operation == 60 { expect is_made is none }  // So no operation was left out.
+    if operation == 120 { expect is_made is none }  // So no operation was left out.
     if is_made == true {
       expect outcome == refused("b: it already exists", 2) and io.list_names("b").is_empty()
     } else {
