@@ -627,6 +627,38 @@ test "any listed tile that's lost stops every command, and check names it" (
   })
 }
 
+test "check says so when the list is emptied or gone" with scenarios {
+  with_terraced(() => {
+    for request in [
+      "102 terraced.txt --layout wide --allow-join",
+      "101 terraced.txt --layout nofront --allow-disconnect",
+    ] {
+      expect run_command("replace b {request}").exit_code == 0
+    }
+
+    write_file("b/tiles.txt", "\n")
+    expect run_command("check b") == CommandResult {
+      stdout: """
+        checked 4 tiles, 12 polygons and 14 links
+        note: tiles.txt lists 0 of 4 tiles, so a missing one could go unnoticed
+        note: 103 is in 2 separate parts: front, store
+        note: common is in 2 separate parts: hall, terrace
+
+        """,
+    }
+
+    for file in ["tiles.txt", "102.tile", "103.tile", "common.tile"] { remove_file("b/{file}") }
+    expect run_command("check b") == CommandResult {
+      stdout: """
+        checked 1 tile, 2 polygons and 1 link
+        note: tiles.txt lists 0 of 1 tile, so a missing one could go unnoticed
+        note: 101 isn't connected to any other tile
+
+        """,
+    }
+  })
+}
+
 test "check counts the missing tiles and the damaged ones" with scenarios {
   with_building(() => {
     remove_file("b/201.tile")
