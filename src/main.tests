@@ -618,12 +618,52 @@ test "any listed tile that's lost stops every command, and check names it" (
       expect complaints[..complaints.size - 1] == missing + damaged.sorted()
       expect outcomes.all(outcome => outcome == CommandResult { exit_code: 1, stderr: "{first}\n" })
     } else {
-      // Otherwise the list makes no difference.
+      // Otherwise the list makes no difference, except to check's note on it.
       remove_file("b/tiles.txt")
-      expect run_command("check b") == checked
+      expect without_note_on_list(run_command("check b")) == without_note_on_list(checked)
       expect commands.map(command => run_command(command)) == outcomes
       expect read_file("b/tiles.txt") is none
     }
+  })
+}
+
+fn without_note_on_list(outcome: CommandResult) -> CommandResult {
+  lines = outcome.stdout.split('\n').filter(line => not line.starts_with("note: tiles.txt lists "))
+  CommandResult { ..outcome, stdout: lines.join("\n") }
+}
+
+type Repeats = Int where 0 <= it <= 3
+
+test "whenever a tile could be lost unnoticed, check says so, and no other command does" (
+  repeats: [Repeats; 6],
+  has_list: Bool,
+) with scenarios {
+  with_building(() => {
+    commands = ["show b 101", "reach b 101/hall --width 1", "replace b 101 tower.txt"]
+    outcomes = commands.map(command => run_command(command))
+    write_file(
+      "b/tiles.txt",
+      List.filled_by(6, at => "{tower_tiles[at]}\r\n\n".repeat(repeats[at])).join(""),
+    )
+    if not has_list { remove_file("b/tiles.txt") }
+
+    var noticed = 0
+    for name in tower_tiles {
+      file = tile_bytes(name)
+      remove_file("b/{name}.tile")
+      if run_command("check b").exit_code != 0 { noticed += 1 }
+      write_file("b/{name}.tile", file)
+    }
+
+    var stdout = "checked 6 tiles, 15 polygons and 13 links\n"
+    if noticed < 6 {
+      stdout.add(
+        "note: tiles.txt lists {noticed} of 6 tiles, so a missing one could go unnoticed\n"
+      )
+    }
+
+    expect run_command("check b") == CommandResult { stdout }
+    expect commands.map(command => run_command(command)) == outcomes
   })
 }
 
@@ -636,7 +676,9 @@ test "check says so when the list is emptied or gone" with scenarios {
       expect run_command("replace b {request}").exit_code == 0
     }
 
+    answers = run_command("options b 101 terraced.txt")
     write_file("b/tiles.txt", "\n")
+    expect run_command("options b 101 terraced.txt") == answers
     expect run_command("check b") == CommandResult {
       stdout: """
         checked 4 tiles, 12 polygons and 14 links
