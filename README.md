@@ -72,6 +72,9 @@ If a tile in tiles.txt has no file, every command that reads the building stops 
 floor was asked about. To retire an apartment, delete both its line and its file, since a tile that
 isn't listed is still loaded. The list may have CR LF, blank lines, repeats and no last newline, and
 any other line has to be a tile's name. A building with no list is whatever tiles its folder has.
+If there's no list, or it leaves out a tile, `check` still succeeds, and says so after its first line:
+
+    note: tiles.txt lists 0 of 4 tiles, so a missing one could go unnoticed
 
 It exits with 1 if a drawing, a tile, the list or a request is refused, and with 2 for a wrong command
 line, a file that can't be read or written, or a folder that `bake` finds already there.
@@ -221,7 +224,7 @@ names differ only in case, which is only tested.
 - Ranges of floors, and that a placed tile is as if it were drawn in place.
 - That after `replace --layout`, the tile's bytes are those that `bake` writes.
 - Which reason `options` gives for a layout that doesn't fit, and the tiles that it names.
-- Which lists are accepted, and what's said of a missing tile or a bad line.
+- Which lists are accepted, and what's said of a missing tile, an unlisted one or a bad line.
 - A tile's parts, and the notes on them.
 - That `replace` refuses a layout that's on another floor or loses a neighbor.
 - That every tile of a floor is loaded, and that a damaged or misnamed one stops the commands that

@@ -25,14 +25,14 @@ pub fn bake(target: Path, source: Path) {
 
   baked = join(tiles)
   folder.create(target, tiles)
-  Console.print("baked {report.summary(baked, tiles)}")
+  Console.print("baked {report.summary(baked, tiles, listed: tiles.size)}")
 }
 
 pub fn check(target: Path) {
   claim if succeeds { lacked_no_tile(target) }
 
   lock = folder.lock(target, is_shared: true)
-  Contents { names, missing } = folder.contents(target)
+  Contents { names, listed, missing } = folder.contents(target)
   if names.is_empty() and missing.is_empty() { fail Refusal { message: "{target} has no tiles" } }
 
   var tiles = List<Tile>(), damaged = List<Damaged>()
@@ -52,7 +52,7 @@ pub fn check(target: Path) {
     }
   }
 
-  Console.print("checked {report.summary(join(tiles), tiles)}")
+  Console.print("checked {report.summary(join(tiles), tiles, listed)}")
 }
 
 pub fn show(target: Path, name: Str) {
@@ -230,7 +230,7 @@ fn load_floor_of(target: Path, name: Str) -> List<Tile> {
 // The named tile and the others on its floor, in the order of their file names. The caller holds
 // the folder's lock.
 fn read_floor_of(target: Path, name: Str) -> List<Tile> {
-  Contents { names, missing } = folder.contents(target)
+  Contents { names, missing, .. } = folder.contents(target)
   if missing.first() is some(first) { fail first }
   if not names.has(name) {
     fail Refusal { message: "{target} has no tile named {name}" }

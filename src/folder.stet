@@ -65,8 +65,9 @@ pub fn lock(folder: Path, is_shared: Bool) -> io.Lock {
   opened.lock(shared: is_shared)
 }
 
-// `names` has every tile that has a file, whether or not it's in the list.
-pub data Contents { names: List<Text>, missing: List<Missing> }
+// `names` has every tile that has a file, whether or not it's in the list. `listed` counts the
+// list's names, without repeats.
+pub data Contents { names: List<Text>, listed: Size, missing: List<Missing> }
 
 // The folder has been looked at, and had no list, or else a file for each tile in its list.
 pub spec fn lacked_no_tile(folder: Path) -> Bool {
@@ -87,7 +88,11 @@ pub fn contents(folder: Path) -> Contents {
   present = Set.of(files)
   listed: List<TileName> = if present.has(tile_list.file) { read_list(folder) } else { [] }
   missing = listed.filter(name => not present.has(file_name(name)))
-  Contents { names: tile_names(files), missing: missing.map(name => Missing { name }) }
+  Contents {
+    names: tile_names(files),
+    listed: listed.size,
+    missing: missing.map(name => Missing { name }),
+  }
 }
 
 // Bytes that aren't UTF-8 are no tile's name, so they're refused like any other bad line.

@@ -163,8 +163,12 @@ test "check finds a tile from elsewhere that stands alone or overlaps" with scen
     write_file("other.txt", "floor 1\ntile far\nroom r -9,0 -8,0 -9,1\ntile on\nroom r 0,0 1,0 0,1")
     expect run_command("bake other other.txt").exit_code == 0
     write_file("b/far.tile", read_file_bytes("other/far.tile") else panic("it was baked"))
-    expect run_command("check b").stdout
-      == "checked 7 tiles, 16 polygons and 13 links\nnote: far isn't connected to any other tile\n"
+    expect run_command("check b").stdout == """
+      checked 7 tiles, 16 polygons and 13 links
+      note: tiles.txt lists 6 of 7 tiles, so a missing one could go unnoticed
+      note: far isn't connected to any other tile
+
+      """
     write_file("b/on.tile", read_file_bytes("other/on.tile") else panic("it was baked"))
     expect run_command("check b") == refused("corridor-1/hall overlaps on/r")
   })

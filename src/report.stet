@@ -3,10 +3,11 @@ import ./building { Building, Place }
 import ./routes { Step }
 import ./slot { Answer, Loss, Misfit }
 import ./tile { Tile }
+import ./tile_list
 
-// The totals, and then a note for each tile that stands alone or is in parts, which is usually a
-// slip in a drawing.
-pub fn summary(building: Building, tiles: [Tile]) -> Text {
+// The totals, a note if fewer tiles are listed, and then one for each tile that stands alone or is
+// in parts, which is usually a slip in a drawing.
+pub fn summary(building: Building, tiles: [Tile], listed: Size) -> Text {
   var is_connected = Map<Text, Bool>()
   for from, place in building.places {
     edit has_connection = is_connected.get_or_insert(place.tile, false)
@@ -19,6 +20,11 @@ pub fn summary(building: Building, tiles: [Tile]) -> Text {
   polygons = building.places.size.with_noun("polygon", "polygons")
   links = (building.mesh.links.sum(each => each.size) / 2).with_noun("link", "links")
   var text = "{count}, {polygons} and {links}"
+  if listed < tiles.size {
+    text.add("\nnote: {tile_list.file} lists {listed.with_commas()} of {count}, ")
+    text.add("so a missing one could go unnoticed")
+  }
+
   for tile, has_connection in is_connected {
     if not has_connection { text.add("\nnote: {tile} isn't connected to any other tile") }
   }
