@@ -79,9 +79,12 @@ awk "$box"' BEGIN {
 }' > spire.txt
 expect_last_line "baked 9,000 tiles, 161,000 polygons and 160,000 links" bake spire spire.txt
 expect_last_line "w2000: overlaps 1000-6" options spire 1000-7 spire.txt
-[ "$(grep -c ': fits$' out)" = 1000 ]
+[ "$(grep -c ': fits$' out)" = 999 ]
+grep -qx "w1000: opens into 1000-6" out
 expect_last_line "  1000-7/r0 meets corridor-1000/hall, 999 wide" \
   replace spire 1000-7 spire.txt --layout w999
+sed 1d spire/tiles.txt > list && mv list spire/tiles.txt
+expect_last_line "note: tiles.txt lists 8,999 of 9,000 tiles, so a missing one could go unnoticed" check spire
 
 # A layout of 50,000 polygons that overlaps 2,000 tiles, and one that loses them all.
 awk "$box"' BEGIN {
@@ -99,6 +102,27 @@ expect_last_line "baked 2,001 tiles, 2,001 polygons and 2,000 links" bake pier p
 stalls=$(seq -s ', ' 1000 2999)
 expect_last_line "deep: overlaps $stalls" options pier quay pier.txt
 grep -qxF "lost: doesn't meet $stalls" out
+
+# A tile of 50,000 parts. Each meets the quay, and behind it either the one yard or its own part of it.
+for yards in one many; do
+  awk -v yards=$yards "$box"' BEGIN {
+    print "floor 1\ntile quay"
+    box("walk", 0, 0, 100000, 1)
+    print "tile yard"
+    if (yards == "one") box("y0", 0, 3, 100000, 4)
+    else for (x = 0; x < 100000; x += 2) box("y" x, x, 3, x + 1, 4)
+    print "tile stalls at 0,0 use through\nlayout through"
+    for (x = 0; x < 100000; x += 2) box("s" x, x, 1, x + 1, 3)
+    print "layout front"
+    for (x = 0; x < 100000; x += 2) box("s" x, x, 1, x + 1, x ? 2 : 3)
+    print "layout back"
+    for (x = 0; x < 100000; x += 2) box("s" x, x, x ? 2 : 1, x + 1, 3)
+  }' > $yards.txt
+  "$PROGRAM" bake $yards $yards.txt > out
+  expect_last_line "back: cuts off $(seq -f 's%.0f' -s ', ' 2 2 99998)" options $yards stalls $yards.txt
+  grep -qx "through: fits" out
+done
+[ "$(sed -n 2p out)" = "front: doesn't meet $(seq -f 'yard/y%.0f' -s ', ' 2 2 99998)" ]
 
 # A row of 40,000 doors with a booth behind each, and every other door closed.
 awk "$box"' BEGIN {
