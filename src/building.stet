@@ -1,6 +1,6 @@
 // Tiles that have been connected at their edges. The connections are found whenever tiles are
 // loaded, and are never saved.
-import ./mesh { Link, Mesh, Overlap }
+import ./mesh { Link, Mesh, Overlap, meet }
 import ./polygon { Name }
 import ./tile { Tile, TileName }
 
@@ -11,7 +11,8 @@ pub Place is Shown {
   fn text(self) -> Text { "{@tile}/{@label}" }
 }
 
-// Both lists are in the same order as the mesh's polygons.
+// Both lists are in the same order as the mesh's polygons. `part_starts` has the position of the
+// first polygon in each one's part.
 pub type Building {
   pub readonly mesh: Mesh,
   pub readonly places: List<Place>,
@@ -62,12 +63,49 @@ spec fn name_for_each_polygon(tile: Tile) -> [TileName] { tile.mesh.polygons.map
 // A link that leaves a tile. `from` is the position of the polygon that's inside.
 pub data Connection { from: Size, inside: Place, outside: Place, link: Link }
 
+// Polygon `a` is in the tile, and shares a length of edge with `b`, which isn't.
+pub spec fn Building.leads_out(self, tile: Str, a: Size, b: Size) -> Bool {
+  a < @places.size
+    and b < @places.size
+    and @places[a].tile == tile
+    and @places[b].tile != tile
+    and meet(@mesh.polygons[a], @mesh.polygons[b])
+}
+
 pub fn Building.connections(self, tile: Str) -> List<Connection> {
+  claim every each in result {
+    @leads_out(tile, each.from, each.link.to) and each.outside == @places[each.link.to]
+  }
+
+  claim every a: Size {
+    every b: Size {
+      if @leads_out(tile, a, b) {
+        any each in result { each.from == a and each.link.to == b }
+      }
+    }
+  }
+
   var connections = List<Connection>()
   for from, inside in @places {
+    invariant every a in 0..from {
+      every b: Size {
+        if @leads_out(tile, a, b) {
+          any each in connections { each.from == a and each.link.to == b }
+        }
+      }
+    }
+
     if inside.tile != tile { continue }
 
-    for link in @mesh.links[from].sorted_by(each => each.to) {
+    spec earlier = connections
+    links = @mesh.links[from].sorted_by(each => each.to)
+    for at, link in links {
+      invariant every each in earlier { connections.has(each) }
+      invariant every done in links[..at] {
+        @places[done.to].tile == tile
+          or any each in connections { each.from == from and each.link == done }
+      }
+
       outside = @places[link.to]
       if outside.tile != tile { connections.push(Connection { from, inside, outside, link }) }
     }
@@ -76,16 +114,34 @@ pub fn Building.connections(self, tile: Str) -> List<Connection> {
   connections
 }
 
+// A part goes by the place of its first polygon.
+pub spec fn Building.is_in_part(self, polygon: Size, part: Place) -> Bool {
+  @part_starts.get(polygon) is some(start) and start < @places.size and @places[start] == part
+}
+
+fn Building.part_of(self, polygon: Size) -> read Place { @places[@part_starts[polygon]] }
+
+pub spec fn Building.meets(self, tile: Str, neighbor: Place) -> Bool {
+  any a: Size {
+    any b: Size { @leads_out(tile, a, b) and @is_in_part(b, neighbor) }
+  }
+}
+
 // The parts of other tiles that this one meets, each by its first polygon. The tiles come in the
 // order that they're met, and a tile's parts in the order that they were drawn.
 pub fn Building.neighbors(self, tile: Str) -> Set<Place> {
-  starts = @connections(tile).map(each => @part_starts[each.link.to])
-  var neighbors = Set<Place>()
-  for _, of_one_tile in starts.group_by(start => @places[start].tile) {
-    for start in of_one_tile.sorted() { neighbors.add(@places[start]) }
-  }
+  claim every part: Place { result.has(part) == @meets(tile, part) }
 
-  neighbors
+  starts = @connections(tile).map(each => @part_starts[each.link.to])
+  Set.of(@tile_by_tile(starts).map(start => @places[start]))
+}
+
+fn Building.tile_by_tile(self, polygons: [Size]) -> List<Size> {
+  claim every polygon: Size { result.has(polygon) == polygons.has(polygon) }
+
+  var first_seen = Map<TileName, Size>()
+  for at, polygon in polygons { _ = first_seen.get_or_insert(@places[polygon].tile, at) }
+  polygons.sorted_by(polygon => (first_seen[@places[polygon].tile], polygon))
 }
 
 // The neighbors of each of the tile's own parts, in the order that those were drawn.
@@ -98,8 +154,6 @@ pub fn Building.neighbors_by_part(self, tile: Str) -> Map<Place, Set<Place>> {
   for each in @connections(tile) { parts[@part_of(each.from)].add(@part_of(each.link.to)) }
   parts
 }
-
-fn Building.part_of(self, polygon: Size) -> read Place { @places[@part_starts[polygon]] }
 
 // The other tiles that have a room that's linked to one of this tile's rooms.
 pub fn Building.open_to(self, tile: Str) -> Set<TileName> {

@@ -8,7 +8,7 @@ import ./layout { Layout, are_carried }
 import ./listing { print_routes }
 import ./placement { Placement }
 import ./report
-import ./slot { Allowed, Slot, Swap, was_fitted }
+import ./slot { Allowed, Slot, Swap, does_only, was_fitted }
 import ./tile { Origin, Tile }
 import ./tile_list { BadList }
 
@@ -105,6 +105,11 @@ pub fn replace_tile(target: Path, name: Str, source: Path, layout: Text?, allowe
     allowed.disconnect or any read_floor_of(_, _) returned floor {
       any had in floor { had.name == name and tile.parts().size <= had.parts().size }
     }
+  }
+
+  // It loses no neighbor, unless that's allowed.
+  claim before folder.save_tile(_, tile) {
+    any read_floor_of(_, _) returned floor { does_only(allowed, tile, floor) }
   }
 
   // It goes by the same decision as `options`.

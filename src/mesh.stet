@@ -82,7 +82,7 @@ spec fn are_apart(a: Polygon, b: Polygon) -> Bool {
   a.floor != b.floor or a.outline.is_apart_from(b.outline)
 }
 
-spec fn meet(a: Polygon, b: Polygon) -> Bool {
+pub spec fn meet(a: Polygon, b: Polygon) -> Bool {
   any part: Segment { share(a, b, part) }
 }
 

@@ -14,6 +14,8 @@ pub type Slot {
   neighbors_by_part: Map<Place, Set<Place>>,
 }
   claim @at < @floor.size
+  claim Building.join(@floor) returns before
+    and every part: Place { @neighbors.has(part) == before.meets(@floor[@at].name, part) }
 
 // Fails if the floor's tiles already overlap.
 pub fn Slot.of(take floor: List<Tile>, at: Size) -> Slot {
@@ -50,6 +52,7 @@ pub data Allowed { disconnect: Bool = false, join: Bool = false }
 pub fn Slot.swap_in(take self, new: Tile, allowed: Allowed) -> Swap {
   require new.name == @floor[@at].name
   claim if succeeds { was_fitted(new, old @floor) }
+  claim if succeeds { does_only(allowed, new, old @floor) }
 
   Slot { floor, at, neighbors, neighbors_by_part } = take self
   var tiles = floor
@@ -74,6 +77,8 @@ pub fn Slot.swap_in(take self, new: Tile, allowed: Allowed) -> Swap {
 }
 
 fn losses(had: Set<Place>, has: Set<Place>) -> List<Loss> {
+  claim result.is_empty() == has.has_all(had)
+
   still_met = tiles_of(has)
   var lost = Set<Loss>()
   for part in had.difference(has) {
@@ -119,6 +124,29 @@ fn has_match(met: Set<Place>, by_rarest: Map<Place, Set<List<Place>>>) -> Bool {
 pub spec fn was_fitted(new: Tile, floor: [Tile]) -> Bool {
   any Building.join(joined) returned _ {
     joined.has(new) and every tile in floor { tile.name == new.name or joined.has(tile) }
+  }
+}
+
+// Joining the floor with the new tile in the old one's place does no harm that isn't allowed.
+pub spec fn does_only(allowed: Allowed, new: Tile, floor: [Tile]) -> Bool {
+  Building.join(floor) returns before
+    and any Building.join(tiles) returned after {
+      is_swapped(tiles, floor, new)
+        and (allowed.disconnect or keeps_neighbors(new.name, before, after))
+    }
+}
+
+spec fn is_swapped(tiles: [Tile], floor: [Tile], new: Tile) -> Bool {
+  tiles.size == floor.size and any at in 0..floor.size {
+    floor[at].name == new.name
+      and tiles[at] == new
+      and every other in 0..floor.size { other == at or tiles[other] == floor[other] }
+  }
+}
+
+spec fn keeps_neighbors(tile: Str, before: Building, after: Building) -> Bool {
+  every part: Place {
+    if before.meets(tile, part) { after.meets(tile, part) }
   }
 }
 
