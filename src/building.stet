@@ -155,16 +155,26 @@ pub fn Building.neighbors_by_part(self, tile: Str) -> Map<Place, Set<Place>> {
   parts
 }
 
-// The other tiles that have a room that's linked to one of this tile's rooms.
-pub fn Building.open_to(self, tile: Str) -> Set<TileName> {
-  var tiles = Set<TileName>()
-  for each in @connections(tile) {
-    if @mesh.polygons[each.from].kind is :room and @mesh.polygons[each.link.to].kind is :room {
-      tiles.add(each.outside.tile)
+// A room of the tile shares a length of edge with a room of the other.
+pub spec fn Building.is_open_to(self, tile: Str, other: TileName) -> Bool {
+  any a: Size {
+    any b: Size {
+      @leads_out(tile, a, b)
+        and @places[b].tile == other
+        and @mesh.polygons[a].kind is :room
+        and @mesh.polygons[b].kind is :room
     }
   }
+}
 
-  tiles
+pub fn Building.open_to(self, tile: Str) -> Set<TileName> {
+  claim every other: TileName { result.has(other) == @is_open_to(tile, other) }
+
+  between_rooms = @connections(tile).filter(each => {
+    @mesh.polygons[each.from].kind is :room and @mesh.polygons[each.link.to].kind is :room
+  })
+
+  Set.of(between_rooms.map(each => each.outside.tile))
 }
 
 // All the polygons of a door go by one name across the building, as in 101/front.

@@ -91,7 +91,13 @@ fn losses(had: Set<Place>, has: Set<Place>) -> List<Loss> {
   lost.keys()
 }
 
-fn tiles_of(parts: Set<Place>) -> Set<TileName> { Set.of(parts.map(part => part.tile)) }
+fn tiles_of(parts: Set<Place>) -> Set<TileName> {
+  claim every name: TileName {
+    result.has(name) == any part: Place { parts.has(part) and part.tile == name }
+  }
+
+  Set.of(parts.map(part => part.tile))
+}
 
 // The new parts that don't meet all the neighbors of any one old part.
 fn cut_off(had: Map<Place, Set<Place>>, has: Map<Place, Set<Place>>) -> List<Place> {
@@ -133,6 +139,7 @@ pub spec fn does_only(allowed: Allowed, new: Tile, floor: [Tile]) -> Bool {
     and any Building.join(tiles) returned after {
       is_swapped(tiles, floor, new)
         and (allowed.disconnect or keeps_neighbors(new.name, before, after))
+        and (allowed.join or keeps_party_walls(new.name, before, after))
     }
 }
 
@@ -147,6 +154,14 @@ spec fn is_swapped(tiles: [Tile], floor: [Tile], new: Tile) -> Bool {
 spec fn keeps_neighbors(tile: Str, before: Building, after: Building) -> Bool {
   every part: Place {
     if before.meets(tile, part) { after.meets(tile, part) }
+  }
+}
+
+spec fn keeps_party_walls(tile: Str, before: Building, after: Building) -> Bool {
+  every other: TileName {
+    if after.is_open_to(tile, other) {
+      any part: Place { part.tile == other and before.meets(tile, part) }
+    }
   }
 }
 
