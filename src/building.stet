@@ -144,14 +144,53 @@ fn Building.tile_by_tile(self, polygons: [Size]) -> List<Size> {
   polygons.sorted_by(polygon => (first_seen[@places[polygon].tile], polygon))
 }
 
+pub spec fn Building.has_part(self, tile: Str, part: Place) -> Bool {
+  any at in 0..@places.size { @places[at].tile == tile and @is_in_part(at, part) }
+}
+
+pub spec fn Building.part_meets(self, tile: Str, part: Place, neighbor: Place) -> Bool {
+  any a: Size {
+    any b: Size {
+      @leads_out(tile, a, b) and @is_in_part(a, part) and @is_in_part(b, neighbor)
+    }
+  }
+}
+
+pub spec fn Building.are_neighbors_by_part(self, parts: Map<Place, Set<Place>>, tile: Str) -> Bool {
+  (every part: Place { parts.has(part) == @has_part(tile, part) }) and every part, met in parts {
+    every neighbor: Place { met.has(neighbor) == @part_meets(tile, part, neighbor) }
+  }
+}
+
 // The neighbors of each of the tile's own parts, in the order that those were drawn.
 pub fn Building.neighbors_by_part(self, tile: Str) -> Map<Place, Set<Place>> {
+  claim @are_neighbors_by_part(result, tile)
+
   var parts = Map<Place, Set<Place>>()
   for at, place in @places {
+    invariant every _, met in parts { met.is_empty() }
+    invariant every part: Place {
+      parts.has(part)
+        == any done in 0..at { @places[done].tile == tile and @is_in_part(done, part) }
+    }
+
     if place.tile == tile { _ = parts.get_or_insert(@part_of(at), Set()) }
   }
 
-  for each in @connections(tile) { parts[@part_of(each.from)].add(@part_of(each.link.to)) }
+  connections = @connections(tile)
+  for at, each in connections {
+    invariant every part: Place { parts.has(part) == @has_part(tile, part) }
+    invariant every part, met in parts {
+      every neighbor: Place {
+        met.has(neighbor) == any done in connections[..at] {
+          @is_in_part(done.from, part) and @is_in_part(done.link.to, neighbor)
+        }
+      }
+    }
+
+    parts[@part_of(each.from)].add(@part_of(each.link.to))
+  }
+
   parts
 }
 

@@ -107,9 +107,13 @@ pub fn replace_tile(target: Path, name: Str, source: Path, layout: Text?, allowe
     }
   }
 
-  // It loses no neighbor and opens into no new tile, unless that's allowed.
+  // It loses no neighbor, cuts off no part and opens into no new tile, unless that's allowed.
   claim before folder.save_tile(_, tile) {
-    any read_floor_of(_, _) returned floor { does_only(allowed, tile, floor) }
+    any read_floor_of(_, _) returned floor {
+      any Building.join(joined) returned was {
+        joined == floor and does_only(allowed, tile, floor, was)
+      }
+    }
   }
 
   // It goes by the same decision as `options`.

@@ -1,6 +1,9 @@
 // Decides whether a new tile may take an old one's place.
+part slot_proofs
+
 import ./building { Building, Clash, Place }
 import ./layout { Layout }
+import ./matching { cut_off, is_matched }
 import ./nearby
 import ./placement { Placement }
 import ./polygon { OutOfRange, Polygon }
@@ -12,10 +15,13 @@ pub type Slot {
   pub readonly at: Size,
   neighbors: Set<Place>,
   neighbors_by_part: Map<Place, Set<Place>>,
+  before: ProofOnly<Building>,  // the floor, joined
 }
   claim @at < @floor.size
-  claim Building.join(@floor) returns before
-    and every part: Place { @neighbors.has(part) == before.meets(@floor[@at].name, part) }
+  claim every part: Place {
+    @neighbors.has(part) == @before.meets(@floor[@at].name, part)
+  }
+  claim @before.are_neighbors_by_part(@neighbors_by_part, @floor[@at].name)
 
 // Fails if the floor's tiles already overlap.
 pub fn Slot.of(take floor: List<Tile>, at: Size) -> Slot {
@@ -24,7 +30,7 @@ pub fn Slot.of(take floor: List<Tile>, at: Size) -> Slot {
   before = Building.join(floor)
   neighbors = before.neighbors(floor[at].name)
   neighbors_by_part = before.neighbors_by_part(floor[at].name)
-  Slot { floor, at, neighbors, neighbors_by_part }
+  Slot { floor, at, neighbors, neighbors_by_part, before: proof_only(before) }
 }
 
 // A whole tile that's no longer met, or a part of one that still is.
@@ -52,18 +58,23 @@ pub data Allowed { disconnect: Bool = false, join: Bool = false }
 pub fn Slot.swap_in(take self, new: Tile, allowed: Allowed) -> Swap {
   require new.name == @floor[@at].name
   claim if succeeds { was_fitted(new, old @floor) }
-  claim if succeeds { does_only(allowed, new, old @floor) }
+  claim if succeeds { does_only(allowed, new, old @floor, old @before) }
 
-  Slot { floor, at, neighbors, neighbors_by_part } = take self
+  Slot { floor, at, neighbors, neighbors_by_part, before } = take self
   var tiles = floor
   replaced = replace(edit tiles[at], new)
   after = Building.join(tiles) catch clash { fail Misfit.overlap(clash) }
   lost = losses(neighbors, after.neighbors(new.name))
   if not allowed.disconnect {
     if not lost.is_empty() { fail Misfit.loses(lost) }
+    prove keeps_neighbors(new.name, before, after)
+
     if new.parts().size > replaced.parts().size { fail Misfit.more_parts }
-    parts = cut_off(neighbors_by_part, after.neighbors_by_part(new.name))
+
+    new_parts = after.neighbors_by_part(new.name)
+    parts = cut_off(neighbors_by_part, new_parts)
     if not parts.is_empty() { fail Misfit.cuts_off(parts) }
+    proof matching_is_enough(new.name, neighbors_by_part, new_parts, before, after)
   }
 
   if not allowed.join {
@@ -71,6 +82,8 @@ pub fn Slot.swap_in(take self, new: Tile, allowed: Allowed) -> Swap {
     if not opened.is_empty() {
       fail Misfit.opens_into(tiles.map(tile => tile.name).filter(name => opened.has(name)))
     }
+
+    prove keeps_party_walls(new.name, before, after)
   }
 
   Swap { after, lost }
@@ -99,33 +112,6 @@ fn tiles_of(parts: Set<Place>) -> Set<TileName> {
   Set.of(parts.map(part => part.tile))
 }
 
-// The new parts that don't meet all the neighbors of any one old part.
-fn cut_off(had: Map<Place, Set<Place>>, has: Map<Place, Set<Place>>) -> List<Place> {
-  // A tile may have thousands of parts, which is too many to compare each with each. So an old
-  // part's neighbors are filed under the one that the fewest parts meet.
-  var counts = Map<Place, Int>(), by_rarest = Map<Place, Set<List<Place>>>()
-  for _, neighbors in had {
-    for neighbor in neighbors { counts.increment(neighbor) }
-  }
-
-  for _, neighbors in had {
-    needed = neighbors.keys()
-
-    // Any part matches this one.
-    rarest = needed.min_by(neighbor => counts[neighbor]) else return []
-    by_rarest.get_or_insert(rarest, Set()).add(needed)
-  }
-
-  has.filter((_, met) => not has_match(met, by_rarest)).keys()
-}
-
-fn has_match(met: Set<Place>, by_rarest: Map<Place, Set<List<Place>>>) -> Bool {
-  met.any(neighbor => {
-    by_rarest.get(neighbor) is some(filed)
-      and filed.any(needed => needed.all(each => met.has(each)))
-  })
-}
-
 // The tile has been joined to all the others of the floor, so it overlaps none of them.
 pub spec fn was_fitted(new: Tile, floor: [Tile]) -> Bool {
   any Building.join(joined) returned _ {
@@ -134,13 +120,13 @@ pub spec fn was_fitted(new: Tile, floor: [Tile]) -> Bool {
 }
 
 // Joining the floor with the new tile in the old one's place does no harm that isn't allowed.
-pub spec fn does_only(allowed: Allowed, new: Tile, floor: [Tile]) -> Bool {
-  Building.join(floor) returns before
-    and any Building.join(tiles) returned after {
-      is_swapped(tiles, floor, new)
-        and (allowed.disconnect or keeps_neighbors(new.name, before, after))
-        and (allowed.join or keeps_party_walls(new.name, before, after))
-    }
+pub spec fn does_only(allowed: Allowed, new: Tile, floor: [Tile], before: Building) -> Bool {
+  any Building.join(tiles) returned after {
+    is_swapped(tiles, floor, new)
+      and (allowed.disconnect or keeps_neighbors(new.name, before, after))
+      and (allowed.disconnect or cuts_nothing_off(new.name, before, after))
+      and (allowed.join or keeps_party_walls(new.name, before, after))
+  }
 }
 
 spec fn is_swapped(tiles: [Tile], floor: [Tile], new: Tile) -> Bool {
@@ -152,12 +138,35 @@ spec fn is_swapped(tiles: [Tile], floor: [Tile], new: Tile) -> Bool {
 }
 
 spec fn keeps_neighbors(tile: Str, before: Building, after: Building) -> Bool {
+  opaque
   every part: Place {
     if before.meets(tile, part) { after.meets(tile, part) }
   }
 }
 
+spec fn cuts_nothing_off(tile: Str, before: Building, after: Building) -> Bool {
+  opaque
+  every part: Place {
+    if after.has_part(tile, part) {
+      any present: Place { stands_in_for(part, present, tile, before, after) }
+    }
+  }
+}
+
+spec fn stands_in_for(
+  part: Place,
+  present: Place,
+  tile: Str,
+  before: Building,
+  after: Building,
+) -> Bool {
+  before.has_part(tile, present) and every neighbor: Place {
+    if before.part_meets(tile, present, neighbor) { after.part_meets(tile, part, neighbor) }
+  }
+}
+
 spec fn keeps_party_walls(tile: Str, before: Building, after: Building) -> Bool {
+  opaque
   every other: TileName {
     if after.is_open_to(tile, other) {
       any part: Place { part.tile == other and before.meets(tile, part) }
