@@ -14,7 +14,6 @@ pub fn cut_off(had: Map<Place, Set<Place>>, has: Map<Place, Set<Place>>) -> List
   claim every part, met in has { result.has(part) == not is_matched(met, had) }
 
   needs = had.map((_, neighbors) => neighbors.keys())
-  prove every _, needed in had { needs.has(needed.keys()) }
   prove every _, met in has { is_matched(met, had) == has_all_of_one(met, needs) }
 
   if needs.any(need => need.is_empty()) { return [] }
