@@ -1,7 +1,9 @@
 # Notes
 
 ## Open questions about the spec
-None.
+- Should each present part have to be matched too? If an apartment has both a store off the corridor
+  and a shed off the terrace, a layout whose front door stops short still fits. Its door matches the
+  store, and its living room the shed. Today's rule is kept as the owner worded it.
 
 ## Rules that must always hold
 1. Nobody walks through a wall or a ceiling: two polygons are linked only where their edges share a
@@ -43,7 +45,7 @@ None.
   can't end in `.tile`.
 - `options` names lost neighbors in the order of their tiles' file names. `replace` takes the tiles in
   the order that the old one's polygons met them, and its refusal puts "or" between the names.
- the layout, and not whether the tile's file can be written.
+- `options` judges the layout, and not whether the tile's file can be written.
 - `check` names the missing tiles in the list's order, and then the damaged ones. The other commands
   name the first that's missing. A tile's file or a tiles.txt that's there but can't be
   read, such as a folder or a broken link, exits with 2.

@@ -155,9 +155,12 @@ only layouts:
   is a narrow alcove, nothing else may be reached.
 - Losing any neighbor needs `--allow-disconnect`, even when swapping back from a layout that touched
   the apartment next door.
-- If a part of the present tile meets nothing, any part of a new layout passes, even one with no way in.
+- If a part of the present tile meets nothing, any part of a new layout passes, even one with no way
+  in. Likewise, if a shed meets only the terrace, so may a new living room.
 - A link with a door on either side passes without `--allow-join`, and so does any link to a tile
   that's already met.
+- On a disk such as NFS, whose renames can't refuse to replace, `bake` may miss an empty folder that's
+  made at the instant before its last rename.
 - A tile is on one floor, and nothing links floors. Draw a duplex as two tiles.
 - If standard output can't be written, the exit is 101, though the save may have happened.
 
@@ -201,13 +204,16 @@ are only tested. So are the order of the lines, the numbers on their arrows and 
 
 **Files.**
 - `bake` names a tile's file NAME.tile, and writes nothing until the tiles are known to fit together.
-  It never lets the save replace a folder, even an empty one. That the save then leaves the folder
+  It never asks to replace a folder, even an empty one. That a folder that's already there is left
   untouched is only tested.
 - The only change that `replace` makes is to save the named tile to NAME.tile in the building's
   folder, which is neither another tile's path nor the list's. If it refuses a layout, a damaged or
   missing tile or a bad list, it saves nothing.
-- The layout that it saves overlaps none of the other tiles that were loaded for its floor. Without
-  `--allow-disconnect`, it's in no more parts than the old one. Finding the parts is only tested.
+- The layout that it saves overlaps none of the other tiles that were loaded for its floor.
+- Without `--allow-disconnect`, that layout meets every neighbor that the old one met, and is in no more
+  parts. Each of its parts meets all the neighbors of some one old part. Finding and naming the parts is
+  only tested.
+- Without `--allow-join`, none of its rooms is linked to a room of a tile that the old one didn't meet.
 - No other command changes a file.
 - If the building has a tiles.txt, `check`, `show`, `reach`, `replace` and `options` succeed only if
   the folder has NAME.tile for each of its lines that isn't blank.
@@ -223,10 +229,11 @@ names differ only in case, which is only tested.
   same.
 - Ranges of floors, and that a placed tile is as if it were drawn in place.
 - That after `replace --layout`, the tile's bytes are those that `bake` writes.
-- Which reason `options` gives for a layout that doesn't fit, and the tiles that it names.
+- Which reason `options` or `replace` gives for a layout that doesn't fit, and the tiles and parts that
+  it names.
 - Which lists are accepted, and what's said of a missing tile, an unlisted one or a bad line.
 - A tile's parts, and the notes on them.
-- That `replace` refuses a layout that's on another floor or loses a neighbor.
+- That `replace` refuses a layout that's on another floor.
 - That every tile of a floor is loaded, and that a damaged or misnamed one stops the commands that
   need it.
 - That a kill, a power cut or a failing disk leaves the old state or the new one, and that two

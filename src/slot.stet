@@ -9,7 +9,7 @@ import ./placement { Placement }
 import ./polygon { OutOfRange, Polygon }
 import ./tile { Tile, TileName }
 
-// The position of a tile among those of its floor, and the parts of them that it meets.
+// The position of a tile among those of its floor, and the parts of the others that it meets.
 pub type Slot {
   pub readonly floor: List<Tile>,
   pub readonly at: Size,
@@ -119,7 +119,8 @@ pub spec fn was_fitted(new: Tile, floor: [Tile]) -> Bool {
   }
 }
 
-// Joining the floor with the new tile in the old one's place does no harm that isn't allowed.
+// The floor has been joined with the new tile in the old one's place, and that did no harm that
+// isn't allowed. `before` is the floor as it was.
 pub spec fn does_only(allowed: Allowed, new: Tile, floor: [Tile], before: Building) -> Bool {
   any Building.join(tiles) returned after {
     is_swapped(tiles, floor, new)
