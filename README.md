@@ -148,20 +148,36 @@ only layouts:
 - `options` and `replace --layout` refuse a tile that has no placement.
 
 ## Limits
+**Routes**
 - `--width` measures openings, and not the space inside a polygon. A passage that's 600 across, with
   900 doors in its long sides, passes at 900. So does a 900 door that slants through a wall and leaves
-  a gap of under 400. To have a pinch measured, draw a seam across it.
+  a gap of under 400. To have a pinch measured, draw a seam across it, since seams inside a room are
+  measured too.
+- A seam that bends, even by 1 unit, is measured in pieces, so it can block a clear hall. If a seam
+  bends in the middle of a hall that's 1200 across, it's two openings of 600, and nothing passes at 900.
+- A room is listed once any of its polygons is reached, even if only a sliver of it can be entered.
 - A walk starts in a room's first polygon, unless you name another, as in `101/living:2`. If the first
   is a narrow alcove, nothing else may be reached.
+- A tile is on one floor, and nothing links floors. Draw a duplex as two tiles.
+
+**Swapping**
+- `fits` says nothing of a door's width. A layout fits even if its front door meets the corridor by
+  just 1 unit. `replace` prints the width of each connection.
+- A layout can fit an apartment that's in parts, and still shut the buyer out, because a present part
+  needn't be matched by any new one. Say that an apartment has three parts: its living room, with doors
+  to the corridor and the terrace, a store off the corridor, and a shed off the terrace. A layout whose
+  front door stops short of its living room then fits. Its door meets the corridor as the store did,
+  and its living room meets the terrace as the shed did, but nobody can walk from one to the other.
+  **After you swap an apartment that's in parts, run `reach` from the corridor.**
+- If a part of the present tile meets nothing, any part of a new layout passes, even one with no way in.
 - Losing any neighbor needs `--allow-disconnect`, even when swapping back from a layout that touched
   the apartment next door.
-- If a part of the present tile meets nothing, any part of a new layout passes, even one with no way
-  in. Likewise, if a shed meets only the terrace, so may a new living room.
 - A link with a door on either side passes without `--allow-join`, and so does any link to a tile
   that's already met.
+
+**Files**
 - On a disk such as NFS, whose renames can't refuse to replace, `bake` may miss an empty folder that's
   made at the instant before its last rename.
-- A tile is on one floor, and nothing links floors. Draw a duplex as two tiles.
 - If standard output can't be written, the exit is 101, though the save may have happened.
 
 ## What's proved
