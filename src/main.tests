@@ -11,20 +11,41 @@ const tower: [u8] = embed "../examples/tower.txt"
 const open_plan: [u8] = embed "../examples/open-plan.txt"
 const stacked: [u8] = embed "../examples/stacked.txt"
 const catalog: [u8] = embed "../examples/catalog.txt"
+const seams: [u8] = embed "command_tests/seams.txt"
+const doors: [u8] = embed "command_tests/doors.txt"
+const terraced: [u8] = embed "command_tests/terraced.txt"
 const tower_tiles: List<Text> = ["corridor-1", "101", "balcony-101", "102", "corridor-2", "201"]
 
 fn with_drawings(scene: fn()) {
   scenarios.run(
     main,
     autostart: false,
-    files: [("tower.txt", tower), ("open-plan.txt", open_plan)],
+    files: [("tower.txt", tower), ("open-plan.txt", open_plan), ("catalog.txt", catalog)],
     scene,
   )
 }
 
-fn with_building(scene: fn()) {
+const terraced_summary = """
+  4 tiles, 13 polygons and 14 links
+  note: common is in 2 separate parts: hall, terrace
+  note: 103 is in 2 separate parts: front, store
+  """
+
+// The buildings that tests start from, and what `bake` says of each.
+table Sample | drawing: [u8] | summary: Str {
+  tower      | tower         | "6 tiles, 15 polygons and 13 links"
+  stacked    | stacked       | "12 tiles, 28 polygons and 26 links"
+  seams      | seams         | "4 tiles, 10 polygons and 11 links"
+  doors      | doors         | "5 tiles, 14 polygons and 13 links"
+  terraced   | terraced      | terraced_summary
+}
+
+// The sample's drawing is in NAME.txt, and has been baked into the folder b.
+fn with_building(sample: Sample, scene: fn()) {
   with_drawings(() => {
-    expect run_command("bake b tower.txt").exit_code == 0
+    write_file("{sample.name}.txt", sample.drawing)
+    expect run_command("bake b {sample.name}.txt")
+      == CommandResult { stdout: "baked {sample.summary}\n" }
     scene()
   })
 }
@@ -118,7 +139,7 @@ test "of two bakes into one folder at once, one wins" with scenarios {
 }
 
 test "check accepts a baked building, and ignores other files" with scenarios {
-  with_building(() => {
+  with_building(:tower, () => {
     write_file("b/notes.txt", "hello")
     write_file("b/._101.tile", "hello")
     expect run_command("check b")
@@ -130,7 +151,7 @@ test "check accepts a baked building, and ignores other files" with scenarios {
 
 test "a building is the same however its path is written" with scenarios {
   path = each("b/", "./b", "b//", "b/.", "b/./", "./b/./.", "b/../b")
-  with_building(() => {
+  with_building(:tower, () => {
     for command in [
       "check B",
       "show B 101",
@@ -143,7 +164,7 @@ test "a building is the same however its path is written" with scenarios {
 }
 
 test "check names every damaged tile" with scenarios {
-  with_building(() => {
+  with_building(:tower, () => {
     write_file("b/101.tile", tile_bytes("101")[..100])
     write_file("b/103.tile", tile_bytes("102"))
     expect run_command("check b") == CommandResult {
@@ -159,7 +180,7 @@ test "check names every damaged tile" with scenarios {
 }
 
 test "check finds a tile from elsewhere that stands alone or overlaps" with scenarios {
-  with_building(() => {
+  with_building(:tower, () => {
     write_file("other.txt", "floor 1\ntile far\nroom r -9,0 -8,0 -9,1\ntile on\nroom r 0,0 1,0 0,1")
     expect run_command("bake other other.txt").exit_code == 0
     write_file("b/far.tile", read_file_bytes("other/far.tile") else panic("it was baked"))
@@ -175,7 +196,7 @@ test "check finds a tile from elsewhere that stands alone or overlaps" with scen
 }
 
 test "show lists a tile's polygons and openings" with scenarios {
-  with_building(() => {
+  with_building(:tower, () => {
     expect run_command("show b 102") == CommandResult {
       stdout: """
         tile 102 on floor 1
@@ -202,7 +223,7 @@ fn other_tiles() -> List<List<u8>> {
 }
 
 test "replace reconnects a tile, changes no other, and can be undone" with scenarios {
-  with_building(() => {
+  with_building(:tower, () => {
     (original, others) = (tile_bytes("101"), other_tiles())
     expect run_command("replace b 101 open-plan.txt") == CommandResult {
       stdout: """
@@ -242,7 +263,7 @@ test "tiles whose names are nearly the same each have their own file" with scena
 }
 
 test "a layout that doesn't fit is refused, and changes nothing" with scenarios {
-  with_building(() => {
+  with_building(:tower, () => {
     (original, others) = (tile_bytes("101"), other_tiles())
     write_file("wide.txt", "floor 1\ntile 101\nroom r 0,1500 6001,1500 6001,8200 0,8200")
     write_file("high.txt", "floor 2\ntile 101\nroom r 0,1500 5000,1500 5000,8200 0,8200")
@@ -261,7 +282,7 @@ test "a layout that doesn't fit is refused, and changes nothing" with scenarios 
 }
 
 test "a layout may give up its balcony if that's allowed" with scenarios {
-  with_building(() => {
+  with_building(:tower, () => {
     write_file("shut.txt", "floor 1\ntile 101\nroom r 0,1500 5000,1500 5000,8000 0,8000")
     expect run_command("replace b 101 shut.txt").exit_code == 1
     expect run_command("replace b 101 shut.txt --allow-disconnect") == CommandResult {
@@ -280,7 +301,7 @@ fn with_portal_moved(file: [u8]) -> List<u8> {
 
 test "damage stops every command that needs the tile, until it's copied in afresh" with scenarios {
   (name, has_good_checksum) = (each("101", "corridor-1", "201"), each(false, true))
-  with_building(() => {
+  with_building(:tower, () => {
     good = tile_bytes(name)
     write_file(
       "b/{name}.tile",
@@ -308,7 +329,7 @@ test "damage stops every command that needs the tile, until it's copied in afres
 }
 
 test "an apartment whose file holds a tile of another floor isn't just left out" with scenarios {
-  with_building(() => {
+  with_building(:tower, () => {
     write_file("b/101.tile", tile_bytes("201"))
     write_file("both.txt", "floor 1\ntile 102\nroom r 0,1500 12000,1500 12000,8000 0,8000")
     for command in ["reach b corridor-1/hall --width 800", "replace b 102 both.txt"] {
@@ -328,7 +349,7 @@ fn mishaps_of(name: Str) -> List<List<u8>> {
 
 test "whatever happens to any tile's file, every command reports it as check does" with scenarios {
   name = tower_tiles[each(0..tower_tiles.size)]
-  with_building(() => {
+  with_building(:tower, () => {
     for file in mishaps_of(name) {
       write_file("b/{name}.tile", file)
       files = tower_tiles.map(tile => tile_bytes(tile))
@@ -344,7 +365,7 @@ test "whatever happens to any tile's file, every command reports it as check doe
 }
 
 test "whatever fails, replace leaves the old layout or the new one" with scenarios {
-  with_building(() => {
+  with_building(:tower, () => {
     check_all_or_nothing("replace b 101 open-plan.txt", reads: ["check b", "show b 101"])
   })
 }
@@ -359,7 +380,7 @@ table Concurrent | arguments: Str {
 
 test "two commands at once act as if one ran after the other" with scenarios {
   (first, second) = (each(Concurrent.all), each(Concurrent.all))
-  with_building(() => {
+  with_building(:tower, () => {
     write_file(
       "grown.txt",
       """
@@ -375,7 +396,7 @@ test "two commands at once act as if one ran after the other" with scenarios {
 }
 
 test "reach lists each room once, with its route" with scenarios {
-  with_building(() => {
+  with_building(:tower, () => {
     to_hall = "corridor-1/hall -900-> 101/front-door -900-> 101/hall"
     to_living = "{to_hall} -1000-> 101/living-door -1000-> 101/living"
     expect run_command("reach b corridor-1/hall --width 800") == CommandResult {
@@ -418,7 +439,7 @@ test "reach lists rooms as they were drawn, whichever polygon it enters them by"
 }
 
 test "a new layout changes what can be reached" with scenarios {
-  with_building(() => {
+  with_building(:tower, () => {
     expect not run_command("reach b corridor-1/hall --width 900").stdout.contains("101/bath:")
     expect run_command("replace b 101 open-plan.txt").exit_code == 0
     routes = run_command("reach b balcony-101/deck --width 900").stdout
@@ -432,7 +453,7 @@ test "a new layout changes what can be reached" with scenarios {
 }
 
 test "reach needs a real start, a width and sound tiles" with scenarios {
-  with_building(() => {
+  with_building(:tower, () => {
     expect run_command("reach b hall --width 1")
       == refused("expected TILE/ROOM to start from, not hall")
     expect run_command("reach b 101/attic --width 1") == refused("101 has no room named attic")
@@ -445,37 +466,8 @@ test "reach needs a real start, a width and sound tiles" with scenarios {
   })
 }
 
-// 101's door straddles a seam in the hall, and a wall comes to a point in the middle of 102's. The
-// rooms of 103 share 449.7 and 452.5 with the lobby's slanted side.
-const seams = """
-  floor 1
-  tile corridor
-  room lobby -2000,0 0,0 0,1500 -500,1500
-  room hall  0,0 6000,0 6000,1500 0,1500
-  room hall  6000,0 12000,0 12000,1500 6000,1500
-  tile 101
-  door front  5600,1500 6500,1500 6500,1700 5600,1700
-  room living 4000,1700 8000,1700 8000,5000 4000,5000
-  tile 102
-  door front 9000,1500 10000,1500 10000,1700 9000,1700
-  room left  8200,1700 9500,1700 9400,5000 8200,5000
-  room right 9500,1700 12000,1700 12000,5000 9600,5000
-  tile 103
-  room bay  -1500,500 -1182,818 -2182,1818 -2500,1500
-  room nook -1182,818 -862,1138 -1862,2138 -2182,1818
-  """
-
-fn with_seams(scene: fn()) {
-  with_drawings(() => {
-    write_file("seams.txt", seams)
-    expect run_command("bake b seams.txt")
-      == CommandResult { stdout: "baked 4 tiles, 10 polygons and 11 links\n" }
-    scene()
-  })
-}
-
 test "a doorway across a seam counts whole, unless a wall touches the seam" with scenarios {
-  with_seams(() => {
+  with_building(:seams, () => {
     others = """
       103/bay: corridor/lobby -902-> 103/bay
       103/nook: corridor/lobby -902-> 103/nook
@@ -497,7 +489,7 @@ test "a doorway across a seam counts whole, unless a wall touches the seam" with
 }
 
 test "replace refuses a layout whose front door stops short, unless that's allowed" with scenarios {
-  with_seams(() => {
+  with_building(:seams, () => {
     write_file(
       "short.txt",
       """
@@ -557,7 +549,7 @@ test "bake notes each tile that's in parts, after the other notes" with scenario
 }
 
 test "a building that was copied without one of its tiles is refused" with scenarios {
-  with_building(() => {
+  with_building(:tower, () => {
     expect read_file("b/tiles.txt") == "corridor-1\n101\nbalcony-101\n102\ncorridor-2\n201\n"
     remove_file("b/102.tile")
     expect run_command("reach b corridor-1/hall --width 1") == refused("102.tile is missing")
@@ -591,7 +583,7 @@ test "any listed tile that's lost stops every command, and check names it" (
   entries: [Entry; 6],
   asked: u8,
 ) with scenarios {
-  with_building(() => {
+  with_building(:tower, () => {
     var list = "", missing = List<Text>(), damaged = List<Text>()
     for at, name in tower_tiles {
       if entries[at].is_listed { list.add("{name}\n{name}\r\n\n") }
@@ -642,7 +634,7 @@ test "whenever a tile could be lost unnoticed, check says so, and no other comma
   repeats: [Repeats; 6],
   has_list: Bool,
 ) with scenarios {
-  with_building(() => {
+  with_building(:tower, () => {
     commands = ["show b 101", "reach b 101/hall --width 1", "replace b 101 tower.txt"]
     outcomes = commands.map(command => run_command(command))
     write_file(
@@ -672,7 +664,7 @@ test "whenever a tile could be lost unnoticed, check says so, and no other comma
 }
 
 test "check says so when the list is emptied or gone" with scenarios {
-  with_terraced(() => {
+  with_building(:terraced, () => {
     for request in [
       "102 terraced.txt --layout wide --allow-join",
       "101 terraced.txt --layout nofront --allow-disconnect",
@@ -706,7 +698,7 @@ test "check says so when the list is emptied or gone" with scenarios {
 }
 
 test "check counts the missing tiles and the damaged ones" with scenarios {
-  with_building(() => {
+  with_building(:tower, () => {
     remove_file("b/201.tile")
     write_file("b/101.tile", "")
     expect run_command("check b").stderr
@@ -715,7 +707,7 @@ test "check counts the missing tiles and the damaged ones" with scenarios {
 }
 
 test "a bad line in the list stops every command" with scenarios {
-  with_building(() => {
+  with_building(:tower, () => {
     original = tile_bytes("101")
     for line in [copy "102 # sold".bytes, [0xff]] {
       write_file("b/tiles.txt", concat(["101\n", line]))
@@ -737,7 +729,7 @@ test "a bad line in the list stops every command" with scenarios {
 
 test "a placed tile is as if it were drawn in place, and takes each drawing's placement"
     with scenarios {
-  with_building(() => {
+  with_building(:tower, () => {
     (original, shown) = (tile_bytes("balcony-101"), run_command("show b balcony-101").stdout)
     for (placement, corners) in [
       ("at 0,0", "0,8200 5800,8200 4800,9700 1000,9700"),
@@ -755,22 +747,12 @@ test "a placed tile is as if it were drawn in place, and takes each drawing's pl
   })
 }
 
-fn with_stacked(scene: fn()) {
-  with_drawings(() => {
-    write_file("stacked.txt", stacked)
-    write_file("catalog.txt", catalog)
-    expect run_command("bake b stacked.txt")
-      == CommandResult { stdout: "baked 12 tiles, 28 polygons and 26 links\n" }
-    scene()
-  })
-}
-
 const stacked_tiles: List<Text> = [9, 10].flat_map(floor => {
   ["corridor-{floor}", "{floor}01", "{floor}02", "{floor}03", "{floor}04", "balcony-{floor}02"]
 })
 
 test "one layout fills a range of floors" with scenarios {
-  with_stacked(() => {
+  with_building(:stacked, () => {
     expect read_file("b/tiles.txt") == "{stacked_tiles.join("\n")}\n"
     expect read_file_bytes("b/classic.tile") is none
     expect run_command("show b 1003") == CommandResult {
@@ -810,7 +792,7 @@ fn stacked_files(folder: Str) -> List<List<u8>> {
 }
 
 test "a layout from a catalog goes in at the tile's placement, and can be undone" with scenarios {
-  with_stacked(() => {
+  with_building(:stacked, () => {
     original = stacked_files("b")
     expect run_command("replace b 902 catalog.txt --layout open") == CommandResult {
       stdout: """
@@ -850,7 +832,7 @@ test "a layout from a catalog goes in at the tile's placement, and can be undone
 }
 
 test "replacing with a layout leaves the files that bake would write" with scenarios {
-  with_stacked(() => {
+  with_building(:stacked, () => {
     changed = stacked.replace("turn 270 use classic", "turn 270 use shell")
     write_file("changed.txt", concat([
       changed,
@@ -867,7 +849,7 @@ test "replacing with a layout leaves the files that bake would write" with scena
 }
 
 test "a layout from a catalog can be refused, and then changes nothing" with scenarios {
-  with_stacked(() => {
+  with_building(:stacked, () => {
     (original, hint) = (stacked_files("b"), "(--allow-disconnect accepts that)")
     for (request, message) in [
       ("902 catalog.txt --layout Open", "catalog.txt has no layout named Open"),
@@ -892,7 +874,7 @@ test "a layout from a catalog can be refused, and then changes nothing" with sce
 }
 
 test "a mistake in an unused layout stops every command that reads the drawing" with scenarios {
-  with_stacked(() => {
+  with_building(:stacked, () => {
     write_file("bad.txt", concat([
       "layout unused\nroom a 0,0 2,0 0,2\nroom b 0,0 1,0 0,1\n",
       stacked,
@@ -909,14 +891,14 @@ test "a mistake in an unused layout stops every command that reads the drawing" 
 }
 
 test "a layout never goes in at a placement that another command has changed" with scenarios {
-  with_stacked(() => {
+  with_building(:stacked, () => {
     write_file("moved.txt", stacked.replace("12000,1500 mirror", "11900,1500 mirror"))
     check_concurrent("replace b 902 moved.txt", "replace b 902 catalog.txt --layout open")
   })
 }
 
 test "options gives each layout the first answer that applies, and changes nothing" with scenarios {
-  with_stacked(() => {
+  with_building(:stacked, () => {
     original = stacked_files("b")
     expect run_command("options b 902 catalog.txt") == CommandResult {
       stdout: """
@@ -963,7 +945,7 @@ test "options names each tile once, in the order of their files, even if nothing
 }
 
 test "options needs layouts and a placement, and stops where replace does" with scenarios {
-  with_stacked(() => {
+  with_building(:stacked, () => {
     expect run_command("options b 902 tower.txt") == refused("tower.txt has no layouts")
     expect_both_refuse("corridor-9", "corridor-9 has no placement")
     expect_both_refuse("905", "b has no tile named 905")
@@ -991,48 +973,14 @@ fn expect_both_refuse(name: Str, message: Str) {
 }
 
 test "options sees a floor from before a replacement or after it" with scenarios {
-  with_stacked(() => {
+  with_building(:stacked, () => {
     write_file("small.txt", "layout small\nroom r 0,0 9,0 0,9")
     check_concurrent("options b 902 catalog.txt", "replace b 901 small.txt --layout small")
   })
 }
 
-// There are two ways into 101's living room, and its front door is two polygons.
-const doors = """
-  floor 1
-  tile corridor
-  room hall 0,0 12000,0 12000,1500 0,1500
-  tile 101
-  door front 1000,1500 1900,1500 1900,1600 1000,1600
-  door front 1000,1600 1900,1600 1900,1700 1000,1700
-  room hall 0,1700 3000,1700 3000,4000 0,4000
-  door kitchen-door 3000,2400 3100,2400 3100,3200 3000,3200
-  room kitchen 3100,1700 5800,1700 5800,4000 3100,4000
-  door living-door 1000,4000 2000,4000 2000,4100 1000,4100
-  door slider 4000,4000 5200,4000 5200,4100 4000,4100
-  room living 0,4100 5800,4100 5800,8000 0,8000
-  tile 102
-  door front 7000,1500 7900,1500 7900,1700 7000,1700
-  room studio 6000,1700 12000,1700 12000,8000 6000,8000
-  floor 2
-  tile landing
-  room hall 0,0 12000,0 12000,1500 0,1500
-  tile 201
-  door front 1000,1500 1900,1500 1900,1700 1000,1700
-  room loft 0,1700 12000,1700 12000,8000 0,8000
-  """
-
-fn with_doors(scene: fn()) {
-  with_drawings(() => {
-    write_file("doors.txt", doors)
-    expect run_command("bake b doors.txt")
-      == CommandResult { stdout: "baked 5 tiles, 14 polygons and 13 links\n" }
-    scene()
-  })
-}
-
 test "reach goes round closed doors, and forgets them afterward" with scenarios {
-  with_doors(() => {
+  with_building(:doors, () => {
     to_kitchen = "101/hall -800-> 101/kitchen-door -800-> 101/kitchen"
     to_living = "101/hall -1000-> 101/living-door -1000-> 101/living"
     to_corridor = "101/hall -900-> 101/front:2 -900-> 101/front -900-> corridor/hall"
@@ -1082,7 +1030,7 @@ test "reach goes round closed doors, and forgets them afterward" with scenarios 
 }
 
 test "reach reports the first value that isn't a door on the floor" with scenarios {
-  with_doors(() => {
+  with_building(:doors, () => {
     for value in [
       "101/kitchen", "101/cellar", "999/front", "201/front", "front", "101", "101/", "/front",
       "101/front:2", "101/front:1", "101/Front", "101/front/", "101/front,102/front",
@@ -1096,7 +1044,7 @@ test "reach reports the first value that isn't a door on the floor" with scenari
 
 test "a walk can't start in any polygon of a closed door" with scenarios {
   start = each("101/front", "101/front:2")
-  with_doors(() => {
+  with_building(:doors, () => {
     expect run_command("reach b {start} --width 900 --closed 101/front")
       == refused("101/front is closed")
     expect run_command("reach b {start} --width 900 --closed 102/front").exit_code == 0
@@ -1104,7 +1052,7 @@ test "a walk can't start in any polygon of a closed door" with scenarios {
 }
 
 test "a bad start or tile comes before an unknown door, and a closed start last" with scenarios {
-  with_doors(() => {
+  with_building(:doors, () => {
     options = "--width 900 --closed 101/front --closed front"
     expect run_command("reach b hall {options}")
       == refused("expected TILE/ROOM to start from, not hall")
@@ -1117,7 +1065,7 @@ test "a bad start or tile comes before an unknown door, and a closed start last"
 }
 
 test "only reach takes --closed, and with one door each time" with scenarios {
-  with_doors(() => {
+  with_building(:doors, () => {
     for command in [
       "bake other doors.txt",
       "check b",
@@ -1165,66 +1113,6 @@ test "closing half of a double door narrows it, in just that tile of a layout" w
   })
 }
 
-// The corridor and the terrace are two parts of one tile, and 103's store opens off the corridor.
-const terraced = """
-  floor 1
-  tile common
-  room hall 0,0 18000,0 18000,1500 0,1500
-  room terrace 0,7700 18000,7700 18000,9000 0,9000
-  tile 101 at 0,1500 use classic
-  tile 102 at 6000,1500 use classic
-  tile 103 at 12000,1500 use store
-  layout classic
-  door front 1000,0 1900,0 1900,200 1000,200
-  room living 0,200 5800,200 5800,6000 0,6000
-  door back 2000,6000 3200,6000 3200,6200 2000,6200
-  layout store
-  door front 1000,0 1900,0 1900,200 1000,200
-  room living 0,200 4000,200 4000,6000 0,6000
-  door back 2000,6000 3200,6000 3200,6200 2000,6200
-  room store 4200,200 5800,200 5800,2000 4200,2000
-  door store-door 4500,0 5300,0 5300,200 4500,200
-  layout nofront
-  room living 0,200 5800,200 5800,6000 0,6000
-  door back 2000,6000 3200,6000 3200,6200 2000,6200
-  layout shell
-  room living 0,200 5800,200 5800,6000 0,6000
-  layout short
-  door front 1000,0 1900,0 1900,199 1000,199
-  room living 0,200 5800,200 5800,6000 0,6000
-  door back 2000,6000 3200,6000 3200,6200 2000,6200
-  layout sealed
-  door front 1000,0 1900,0 1900,200 1000,200
-  room living 0,200 4000,200 4000,6000 0,6000
-  door back 2000,6000 3200,6000 3200,6200 2000,6200
-  room store 4200,200 5800,200 5800,2000 4200,2000
-  layout wide
-  door front 1000,0 1900,0 1900,200 1000,200
-  room living -200,200 6000,200 6000,6000 -200,6000
-  door back 2000,6000 3200,6000 3200,6200 2000,6200
-  layout adjoining
-  door front 1000,0 1900,0 1900,200 1000,200
-  room living 0,200 5800,200 5800,6000 0,6000
-  door back 2000,6000 3200,6000 3200,6200 2000,6200
-  door side -200,3000 0,3000 0,3900 -200,3900
-  """
-
-fn with_terraced(scene: fn()) {
-  with_drawings(() => {
-    write_file("terraced.txt", terraced)
-    expect run_command("bake b terraced.txt") == CommandResult {
-      stdout: """
-        baked 4 tiles, 13 polygons and 14 links
-        note: common is in 2 separate parts: hall, terrace
-        note: 103 is in 2 separate parts: front, store
-
-        """,
-    }
-
-    scene()
-  })
-}
-
 fn expect_misfit(name: Str, request: Str, reason: Str) {
   original = tile_bytes(name)
   expect run_command("replace b {name} {request}") == refused("the new {name} {reason}")
@@ -1233,7 +1121,7 @@ fn expect_misfit(name: Str, request: Str, reason: Str) {
 
 test "a layout with no front door doesn't fit, though the terrace is in the corridor's tile"
     with scenarios {
-  with_terraced(() => {
+  with_building(:terraced, () => {
     expect run_command("options b 102 terraced.txt").stdout
       .contains("\nnofront: doesn't meet common/hall\nshell: doesn't meet common\n")
     expect_misfit(
@@ -1290,7 +1178,7 @@ test "a tile's lost parts come together and in drawn order, each by its first po
 
 test "a layout with no way into one of its parts doesn't fit a tile that's in parts"
     with scenarios {
-  with_terraced(() => {
+  with_building(:terraced, () => {
     answers = run_command("options b 103 terraced.txt").stdout
     expect answers.starts_with("classic: fits\nstore: fits\n")
     expect answers.contains("\nshort: cuts off living\nsealed: cuts off store\n")
@@ -1313,7 +1201,7 @@ test "a layout with no way into one of its parts doesn't fit a tile that's in pa
 }
 
 test "a layout that takes out a party wall doesn't fit" with scenarios {
-  with_terraced(() => {
+  with_building(:terraced, () => {
     expect run_command("options b 102 terraced.txt") == CommandResult {
       stdout: """
         classic: fits
@@ -1345,7 +1233,7 @@ test "a layout that takes out a party wall doesn't fit" with scenarios {
 }
 
 test "only --allow-join lets a party wall go, and it excuses nothing else" with scenarios {
-  with_terraced(() => {
+  with_building(:terraced, () => {
     expect_misfit(
       "103",
       "terraced.txt --layout short --allow-join",
