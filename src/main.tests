@@ -1,6 +1,5 @@
 // These tests run the real main on a simulated machine.
 import crc
-import file_details
 import sim
 import server/scenarios {
   CommandResult, check_all_or_nothing, check_concurrent, read_file, read_file_bytes, remove_file,
@@ -14,9 +13,9 @@ const catalog: [u8] = embed "../examples/catalog.txt"
 const seams: [u8] = embed "command_tests/seams.txt"
 const doors: [u8] = embed "command_tests/doors.txt"
 const terraced: [u8] = embed "command_tests/terraced.txt"
-const tower_tiles: List<Text> = ["corridor-1", "101", "balcony-101", "102", "corridor-2", "201"]
+pub const tower_tiles: List<Text> = ["corridor-1", "101", "balcony-101", "102", "corridor-2", "201"]
 
-fn with_drawings(scene: fn()) {
+pub fn with_drawings(scene: fn()) {
   scenarios.run(
     main,
     autostart: false,
@@ -32,16 +31,16 @@ const terraced_summary = """
   """
 
 // The buildings that tests start from, and what `bake` says of each.
-table Sample | drawing: [u8] | summary: Str {
-  tower      | tower         | "6 tiles, 15 polygons and 13 links"
-  stacked    | stacked       | "12 tiles, 28 polygons and 26 links"
-  seams      | seams         | "4 tiles, 10 polygons and 11 links"
-  doors      | doors         | "5 tiles, 14 polygons and 13 links"
-  terraced   | terraced      | terraced_summary
+pub table Sample | drawing: [u8] | summary: Str {
+  tower          | tower         | "6 tiles, 15 polygons and 13 links"
+  stacked        | stacked       | "12 tiles, 28 polygons and 26 links"
+  seams          | seams         | "4 tiles, 10 polygons and 11 links"
+  doors          | doors         | "5 tiles, 14 polygons and 13 links"
+  terraced       | terraced      | terraced_summary
 }
 
 // The sample's drawing is in NAME.txt, and has been baked into the folder b.
-fn with_building(sample: Sample, scene: fn()) {
+pub fn with_building(sample: Sample, scene: fn()) {
   with_drawings(() => {
     write_file("{sample.name}.txt", sample.drawing)
     expect run_command("bake b {sample.name}.txt")
@@ -50,103 +49,12 @@ fn with_building(sample: Sample, scene: fn()) {
   })
 }
 
-fn tile_bytes(name: Str) -> List<u8> { read_file_bytes("b/{name}.tile") else panic("it was baked") }
+pub fn tile_bytes(name: Str) -> List<u8> {
+  read_file_bytes("b/{name}.tile") else panic("it was baked")
+}
 
-fn refused(message: Str, exit_code: u8 = 1) -> CommandResult {
+pub fn refused(message: Str, exit_code: u8 = 1) -> CommandResult {
   CommandResult { exit_code, stderr: "walkthrough: {message}\n" }
-}
-
-test "bake writes a file for each tile, and won't write over a building" with scenarios {
-  with_drawings(() => {
-    expect run_command("bake b tower.txt")
-      == CommandResult { stdout: "baked 6 tiles, 15 polygons and 13 links\n" }
-    for name in tower_tiles {
-      expect read_file_bytes("b/{name}.tile") is some(file) and file.starts_with("WALK")
-    }
-
-    expect run_command("bake b tower.txt") == refused("b: it already exists", 2)
-  })
-}
-
-fn make_empty_folder(path: Str) {
-  write_file("{path}/file", "")
-  remove_file("{path}/file")
-}
-
-test "bake refuses an empty folder" with scenarios {
-  with_drawings(() => {
-    make_empty_folder("b")
-    expect run_command("bake b tower.txt") == refused("b: it already exists", 2)
-    expect read_file("b/tiles.txt") is none
-  })
-}
-
-test "bake leaves any folder alone and says that it exists, however it's named" with scenarios {
-  path = each("sales/b", "sales/b/", "./sales//b", "sales/b/.", "sales/b/..", ".", "/", "link")
-  files: List<Text> = each([], [".hidden"], ["101.tile"])
-  with_drawings(() => {
-    make_empty_folder("sales/b")
-    for file in files { write_file("sales/b/{file}", "") }
-    file_details.make_symlink("sales/b", "link")
-    before = io.stat("sales/b")
-    expect run_command("bake {path} tower.txt") == refused("{path}: it already exists", 2)
-    expect io.stat("sales/b") == before and io.list_names("sales/b") == files
-  })
-}
-
-test "bake leaves alone a folder that's made while it runs" with scenarios {
-  operation = each(1..=120)
-  with_drawings(() => {
-    (outcome, is_made) = sim.pause_at_file_operation(
-      operation,
-      1m,
-      () => run_command("bake b open-plan.txt"),
-      _ => {
-        is_free = read_file("b/tiles.txt") is none
-        if is_free { make_empty_folder("b") }
-        is_free
-      },
-    )
-
-    if operation == 120 { expect is_made is none }  // So no operation was left out.
-    if is_made == true {
-      expect outcome == refused("b: it already exists", 2) and io.list_names("b").is_empty()
-    } else {
-      expect outcome.exit_code == 0
-    }
-  })
-}
-
-test "bake writes nothing from a bad drawing" with scenarios {
-  with_drawings(() => {
-    write_file("empty.txt", "# nothing yet\n")
-    write_file("flat.txt", "floor 1\ntile a\nroom r 0,0 1,1 2,2\n")
-    write_file("clash.txt", "floor 1\ntile a\nroom r 0,0 2,0 0,2\ntile b\nroom s 0,0 1,0 0,1\n")
-    expect run_command("bake b empty.txt") == refused("empty.txt has no tiles")
-    expect run_command("bake b flat.txt") == refused("flat.txt:3: room r has no area")
-    expect run_command("bake b clash.txt") == refused("a/r overlaps b/s")
-    expect run_command("bake b lost.txt") == refused("lost.txt: no such file or folder", 2)
-    expect read_file_bytes("b/a.tile") is none
-  })
-}
-
-test "whatever fails, bake leaves the whole building or none of it" with scenarios {
-  with_drawings(() => check_all_or_nothing("bake b tower.txt"))
-}
-
-test "of two bakes into one folder at once, one wins" with scenarios {
-  with_drawings(() => check_concurrent("bake b tower.txt", "bake b open-plan.txt"))
-}
-
-test "check accepts a baked building, and ignores other files" with scenarios {
-  with_building(:tower, () => {
-    write_file("b/notes.txt", "hello")
-    write_file("b/._101.tile", "hello")
-    expect run_command("check b")
-      == CommandResult { stdout: "checked 6 tiles, 15 polygons and 13 links\n" }
-    expect run_command("check .") == refused(". has no tiles")
-    expect run_command("check lost") == refused("lost: no such file or folder", 2)
-  })
 }
 
 test "a building is the same however its path is written" with scenarios {
@@ -160,61 +68,6 @@ test "a building is the same however its path is written" with scenarios {
     ] {
       expect run_command(command.replace("B", path)) == run_command(command.replace("B", "b"))
     }
-  })
-}
-
-test "check names every damaged tile" with scenarios {
-  with_building(:tower, () => {
-    write_file("b/101.tile", tile_bytes("101")[..100])
-    write_file("b/103.tile", tile_bytes("102"))
-    expect run_command("check b") == CommandResult {
-      exit_code: 1,
-      stderr: """
-        walkthrough: 101.tile is damaged: its checksum is wrong
-        walkthrough: 103.tile is damaged: it holds the tile 102
-        walkthrough: damaged tiles: 2 of 7
-
-        """,
-    }
-  })
-}
-
-test "check finds a tile from elsewhere that stands alone or overlaps" with scenarios {
-  with_building(:tower, () => {
-    write_file("other.txt", "floor 1\ntile far\nroom r -9,0 -8,0 -9,1\ntile on\nroom r 0,0 1,0 0,1")
-    expect run_command("bake other other.txt").exit_code == 0
-    write_file("b/far.tile", read_file_bytes("other/far.tile") else panic("it was baked"))
-    expect run_command("check b").stdout == """
-      checked 7 tiles, 16 polygons and 13 links
-      note: tiles.txt lists 6 of 7 tiles, so a missing one could go unnoticed
-      note: far isn't connected to any other tile
-
-      """
-    write_file("b/on.tile", read_file_bytes("other/on.tile") else panic("it was baked"))
-    expect run_command("check b") == refused("corridor-1/hall overlaps on/r")
-  })
-}
-
-test "show lists a tile's polygons and openings" with scenarios {
-  with_building(:tower, () => {
-    expect run_command("show b 102") == CommandResult {
-      stdout: """
-        tile 102 on floor 1
-        door front-door 7000,1500 7800,1500 7800,1700 7000,1700
-          800 wide to 102/studio, from 7000,1700 to 7800,1700
-          800 wide to corridor-1/hall, from 7000,1500 to 7800,1500
-        room studio 6000,1700 12000,1700 12000,5000 6000,5000
-          800 wide to 102/front-door, from 7000,1700 to 7800,1700
-          3000 wide to 102/studio:2, from 6000,5000 to 9000,5000
-        room studio:2 6000,5000 9000,5000 9000,8000 6000,8000
-          3000 wide to 102/studio, from 6000,5000 to 9000,5000
-
-        """,
-    }
-
-    expect run_command("show b ../102") == refused("b has no tile named ../102")
-    write_file("b/corridor-1.tile", "")
-    expect run_command("show b 102") == refused("corridor-1.tile is damaged: it isn't a tile")
   })
 }
 
@@ -519,35 +372,6 @@ test "replace refuses a layout whose front door stops short, unless that's allow
   })
 }
 
-test "bake notes each tile that's in parts, after the other notes" with scenarios {
-  with_drawings(() => {
-    write_file(
-      "yard.txt",
-      """
-        floor 0
-        tile stores
-        room c 0,0 10,0 10,10 0,10
-        room a 10,10 20,10 20,20 10,20
-        room b 40,0 50,0 50,10 40,10
-        door hatch 0,-1 1,-1 1,0 0,0
-        tile sheds
-        room west 100,0 110,0 110,10 100,10
-        room east 111,0 120,0 120,10 111,10
-        """,
-    )
-    expect run_command("bake yard yard.txt") == CommandResult {
-      stdout: """
-        baked 2 tiles, 6 polygons and 1 link
-        note: stores isn't connected to any other tile
-        note: sheds isn't connected to any other tile
-        note: stores is in 3 separate parts: c, a, b
-        note: sheds is in 2 separate parts: west, east
-
-        """,
-    }
-  })
-}
-
 test "a building that was copied without one of its tiles is refused" with scenarios {
   with_building(:tower, () => {
     expect read_file("b/tiles.txt") == "corridor-1\n101\nbalcony-101\n102\ncorridor-2\n201\n"
@@ -556,21 +380,6 @@ test "a building that was copied without one of its tiles is refused" with scena
     expect run_command("check b") == CommandResult {
       exit_code: 1,
       stderr: "walkthrough: 102.tile is missing\nwalkthrough: missing tiles: 1 of 6\n",
-    }
-  })
-}
-
-test "check names the missing tiles of a building that has only its list" with scenarios {
-  with_drawings(() => {
-    write_file("copy/tiles.txt", "101\r\n\r\n102")
-    expect run_command("check copy") == CommandResult {
-      exit_code: 1,
-      stderr: """
-        walkthrough: 101.tile is missing
-        walkthrough: 102.tile is missing
-        walkthrough: missing tiles: 2 of 2
-
-        """,
     }
   })
 }
@@ -663,49 +472,6 @@ test "whenever a tile could be lost unnoticed, check says so, and no other comma
   })
 }
 
-test "check says so when the list is emptied or gone" with scenarios {
-  with_building(:terraced, () => {
-    for request in [
-      "102 terraced.txt --layout wide --allow-join",
-      "101 terraced.txt --layout nofront --allow-disconnect",
-    ] {
-      expect run_command("replace b {request}").exit_code == 0
-    }
-
-    answers = run_command("options b 101 terraced.txt")
-    write_file("b/tiles.txt", "\n")
-    expect run_command("options b 101 terraced.txt") == answers
-    expect run_command("check b") == CommandResult {
-      stdout: """
-        checked 4 tiles, 12 polygons and 14 links
-        note: tiles.txt lists 0 of 4 tiles, so a missing one could go unnoticed
-        note: 103 is in 2 separate parts: front, store
-        note: common is in 2 separate parts: hall, terrace
-
-        """,
-    }
-
-    for file in ["tiles.txt", "102.tile", "103.tile", "common.tile"] { remove_file("b/{file}") }
-    expect run_command("check b") == CommandResult {
-      stdout: """
-        checked 1 tile, 2 polygons and 1 link
-        note: tiles.txt lists 0 of 1 tile, so a missing one could go unnoticed
-        note: 101 isn't connected to any other tile
-
-        """,
-    }
-  })
-}
-
-test "check counts the missing tiles and the damaged ones" with scenarios {
-  with_building(:tower, () => {
-    remove_file("b/201.tile")
-    write_file("b/101.tile", "")
-    expect run_command("check b").stderr
-      .ends_with("\nwalkthrough: missing tiles: 1 of 6, damaged tiles: 1 of 6\n")
-  })
-}
-
 test "a bad line in the list stops every command" with scenarios {
   with_building(:tower, () => {
     original = tile_bytes("101")
@@ -747,44 +513,9 @@ test "a placed tile is as if it were drawn in place, and takes each drawing's pl
   })
 }
 
-const stacked_tiles: List<Text> = [9, 10].flat_map(floor => {
+pub const stacked_tiles: List<Text> = [9, 10].flat_map(floor => {
   ["corridor-{floor}", "{floor}01", "{floor}02", "{floor}03", "{floor}04", "balcony-{floor}02"]
 })
-
-test "one layout fills a range of floors" with scenarios {
-  with_building(:stacked, () => {
-    expect read_file("b/tiles.txt") == "{stacked_tiles.join("\n")}\n"
-    expect read_file_bytes("b/classic.tile") is none
-    expect run_command("show b 1003") == CommandResult {
-      stdout: """
-        tile 1003 on floor 10 at 12000,-700 mirror turn 270 use classic
-        door front 12000,300 12200,300 12200,1200 12000,1200
-          900 wide to 1003/living, from 12200,300 to 12200,1200
-          900 wide to corridor-10/hall, from 12000,300 to 12000,1200
-        room living 12200,-700 18000,-700 18000,5100 12200,5100
-          900 wide to 1003/front, from 12200,300 to 12200,1200
-          1200 wide to 1003/terrace, from 18000,1300 to 18000,2500
-        door terrace 18000,1300 18200,1300 18200,2500 18000,2500
-          1200 wide to 1003/living, from 18000,1300 to 18000,2500
-
-        """,
-    }
-  })
-}
-
-test "a range's names can't be used again, and layouts alone are no building" with scenarios {
-  with_drawings(() => {
-    box = "layout box\nroom r 0,0 10,0 10,10 0,10\n"
-    write_file("box.txt", box)
-    write_file(
-      "twice.txt",
-      "{box}floor 1 to 3\ntile \{floor}01 at 0,0 use box\nfloor 4\ntile 201 at 0,0 use box\n",
-    )
-    expect run_command("bake twice twice.txt")
-      == refused("twice.txt:6: the tile on line 4 is already named 201")
-    expect run_command("bake box box.txt") == refused("box.txt has no tiles")
-  })
-}
 
 fn stacked_files(folder: Str) -> List<List<u8>> {
   files = stacked_tiles.map(name => "{name}.tile") + ["tiles.txt"]
