@@ -8,7 +8,7 @@ import server/scenarios {
 
 const tower: [u8] = embed "../examples/tower.txt"
 const open_plan: [u8] = embed "../examples/open-plan.txt"
-const stacked: [u8] = embed "../examples/stacked.txt"
+pub const stacked: [u8] = embed "../examples/stacked.txt"
 const catalog: [u8] = embed "../examples/catalog.txt"
 const seams: [u8] = embed "command_tests/seams.txt"
 const doors: [u8] = embed "command_tests/doors.txt"
@@ -71,77 +71,8 @@ test "a building is the same however its path is written" with scenarios {
   })
 }
 
-fn other_tiles() -> List<List<u8>> {
+pub fn other_tiles() -> List<List<u8>> {
   ["corridor-1", "balcony-101", "102", "corridor-2", "201"].map(name => tile_bytes(name))
-}
-
-test "replace reconnects a tile, changes no other, and can be undone" with scenarios {
-  with_building(:tower, () => {
-    (original, others) = (tile_bytes("101"), other_tiles())
-    expect run_command("replace b 101 open-plan.txt") == CommandResult {
-      stdout: """
-        replaced 101
-          101/front-door meets corridor-1/hall, 1000 wide
-          101/balcony-door meets balcony-101/deck, 2800 wide
-
-        """,
-    }
-
-    expect tile_bytes("101") != original and other_tiles() == others
-    expect run_command("show b corridor-1").stdout
-      .contains("1000 wide to 101/front-door, from 4000,1500 to 5000,1500")
-
-    expect run_command("replace b 101 tower.txt").exit_code == 0
-    expect tile_bytes("101") == original and other_tiles() == others
-  })
-}
-
-test "tiles whose names are nearly the same each have their own file" with scenarios {
-  names = ["a", "a.", "a.tile", "a.tile.tile", "a.1", "a-1", "a_1", "a1", "a01"]
-  chosen = each(0..9)
-  with_drawings(() => {
-    for (file, room) in [("old.txt", "old"), ("new.txt", "new")] {
-      tiles = List.filled_by(9, x => "tile {names[x]}\nroom {room} {x},0 {x + 1},0 {x},1")
-      write_file(file, "floor 1\n{tiles.join("\n")}")
-    }
-
-    expect run_command("bake b old.txt").exit_code == 0
-    before = names.map(name => tile_bytes(name))
-    expect run_command("replace b/ {names[chosen]} new.txt").exit_code == 0
-    for at, name in names {
-      expect (tile_bytes(name) == before[at]) == (at != chosen)
-      expect run_command("show b {name}").stdout.contains("room new") == (at == chosen)
-    }
-  })
-}
-
-test "a layout that doesn't fit is refused, and changes nothing" with scenarios {
-  with_building(:tower, () => {
-    (original, others) = (tile_bytes("101"), other_tiles())
-    write_file("wide.txt", "floor 1\ntile 101\nroom r 0,1500 6001,1500 6001,8200 0,8200")
-    write_file("high.txt", "floor 2\ntile 101\nroom r 0,1500 5000,1500 5000,8200 0,8200")
-    write_file("gap.txt", "floor 1\ntile 101\nroom r 0,1501 5000,1501 5000,8199 0,8199")
-    write_file("new.txt", "floor 1\ntile 103\nroom r -9,0 0,0 0,9")
-    expect run_command("replace b 101 wide.txt").stderr
-      .starts_with("walkthrough: 101/r overlaps 102/studio")
-    expect run_command("replace b 101 high.txt") == refused("101 is on floor 1, not floor 2")
-    expect run_command("replace b 101 gap.txt") == refused(
-      "the new 101 doesn't meet corridor-1 or balcony-101 (--allow-disconnect accepts that)"
-    )
-    expect run_command("replace b 101 new.txt") == refused("new.txt has no tile named 101")
-    expect run_command("replace b 103 new.txt") == refused("b has no tile named 103")
-    expect tile_bytes("101") == original and other_tiles() == others
-  })
-}
-
-test "a layout may give up its balcony if that's allowed" with scenarios {
-  with_building(:tower, () => {
-    write_file("shut.txt", "floor 1\ntile 101\nroom r 0,1500 5000,1500 5000,8000 0,8000")
-    expect run_command("replace b 101 shut.txt").exit_code == 1
-    expect run_command("replace b 101 shut.txt --allow-disconnect") == CommandResult {
-      stdout: "replaced 101\n  101/r meets corridor-1/hall, 5000 wide\n  no longer meets balcony-101\n",
-    }
-  })
 }
 
 // The last number before the checksum is a coordinate of a portal.
@@ -214,12 +145,6 @@ test "whatever happens to any tile's file, every command reports it as check doe
 
       expect tower_tiles.map(tile => tile_bytes(tile)) == files
     }
-  })
-}
-
-test "whatever fails, replace leaves the old layout or the new one" with scenarios {
-  with_building(:tower, () => {
-    check_all_or_nothing("replace b 101 open-plan.txt", reads: ["check b", "show b 101"])
   })
 }
 
@@ -400,115 +325,13 @@ test "a bad line in the list stops every command" with scenarios {
   })
 }
 
-test "a placed tile is as if it were drawn in place, and takes each drawing's placement"
-    with scenarios {
-  with_building(:tower, () => {
-    (original, shown) = (tile_bytes("balcony-101"), run_command("show b balcony-101").stdout)
-    for (placement, corners) in [
-      ("at 0,0", "0,8200 5800,8200 4800,9700 1000,9700"),
-      ("at 5800,8200 mirror", "0,0 5800,0 4800,1500 1000,1500"),
-      ("at 0,8200 mirror turn 270", "0,0 0,5800 1500,4800 1500,1000"),
-    ] {
-      write_file("placed.txt", "floor 1\ntile balcony-101 {placement}\nroom deck {corners}")
-      expect run_command("replace b balcony-101 placed.txt").exit_code == 0
-      expect run_command("show b balcony-101").stdout
-        == shown.replace("floor 1", "floor 1 {placement}")
-    }
-
-    expect run_command("replace b balcony-101 tower.txt").exit_code == 0
-    expect tile_bytes("balcony-101") == original
-  })
-}
-
 pub const stacked_tiles: List<Text> = [9, 10].flat_map(floor => {
   ["corridor-{floor}", "{floor}01", "{floor}02", "{floor}03", "{floor}04", "balcony-{floor}02"]
 })
 
-fn stacked_files(folder: Str) -> List<List<u8>> {
+pub fn stacked_files(folder: Str) -> List<List<u8>> {
   files = stacked_tiles.map(name => "{name}.tile") + ["tiles.txt"]
   files.map(file => read_file_bytes("{folder}/{file}") else panic("it was baked"))
-}
-
-test "a layout from a catalog goes in at the tile's placement, and can be undone" with scenarios {
-  with_building(:stacked, () => {
-    original = stacked_files("b")
-    expect run_command("replace b 902 catalog.txt --layout open") == CommandResult {
-      stdout: """
-        replaced 902
-          902/front meets corridor-9/hall, 1000 wide
-          902/terrace meets balcony-902/deck, 2800 wide
-
-        """,
-    }
-
-    to_hall = "904/living -900-> 904/front -900-> corridor-9/hall"
-    to_902 = "{to_hall} -1000-> 902/front -1000-> 902/living"
-    expect run_command("reach b 904/living --width 900") == CommandResult {
-      stdout: """
-        901/living: {to_hall} -900-> 901/front -900-> 901/living
-        902/living: {to_902}
-        903/living: {to_hall} -900-> 903/front -900-> 903/living
-        904/living: start
-        balcony-902/deck: {to_902} -2800-> 902/terrace -2800-> balcony-902/deck
-        corridor-9/hall: {to_hall}
-        6 of 6 rooms on this floor reachable at width 900
-
-        """,
-    }
-
-    expect run_command("replace b 902 stacked.txt") == CommandResult {
-      stdout: """
-        replaced 902
-          902/front meets corridor-9/hall, 900 wide
-          902/terrace meets balcony-902/deck, 1200 wide
-
-        """,
-    }
-
-    expect stacked_files("b") == original
-  })
-}
-
-test "replacing with a layout leaves the files that bake would write" with scenarios {
-  with_building(:stacked, () => {
-    changed = stacked.replace("turn 270 use classic", "turn 270 use shell")
-    write_file("changed.txt", concat([
-      changed,
-      "layout shell\nroom living 0,200 5800,200 5800,6000 0,6000",
-    ]))
-    expect run_command("bake changed changed.txt").exit_code == 0
-    for name in ["903", "1003"] {
-      expect run_command("replace b {name} catalog.txt --layout shell --allow-disconnect").stdout
-        .starts_with("replaced {name}\n  no longer meets corridor-")
-    }
-
-    expect stacked_files("b") == stacked_files("changed")
-  })
-}
-
-test "a layout from a catalog can be refused, and then changes nothing" with scenarios {
-  with_building(:stacked, () => {
-    (original, hint) = (stacked_files("b"), "(--allow-disconnect accepts that)")
-    for (request, message) in [
-      ("902 catalog.txt --layout Open", "catalog.txt has no layout named Open"),
-      ("905 catalog.txt --layout open", "b has no tile named 905"),
-      ("902 catalog.txt", "catalog.txt has no tile named 902"),
-      ("corridor-9 catalog.txt --layout open", "corridor-9 has no placement"),
-      ("902 catalog.txt --layout long", "902/living overlaps balcony-902/deck"),
-      (
-        "902 catalog.txt --layout far",
-        "layout far: room living is out of range at 12000,1500 mirror",
-      ),
-    ] {
-      expect run_command("replace b {request} --allow-disconnect") == refused(message)
-    }
-
-    expect run_command("replace b 902 catalog.txt --layout shell")
-      == refused("the new 902 doesn't meet corridor-9 or balcony-902 {hint}")
-    expect run_command("replace b 902 catalog.txt --layout short")
-      == refused("the new 902 is in 2 separate parts: front, living {hint}")
-    expect stacked_files("b") == original
-  })
 }
 
 test "a mistake in an unused layout stops every command that reads the drawing" with scenarios {
@@ -525,95 +348,6 @@ test "a mistake in an unused layout stops every command that reads the drawing" 
     ] {
       expect run_command(command) == refused("bad.txt:1: layout unused: a overlaps b")
     }
-  })
-}
-
-test "a layout never goes in at a placement that another command has changed" with scenarios {
-  with_building(:stacked, () => {
-    write_file("moved.txt", stacked.replace("12000,1500 mirror", "11900,1500 mirror"))
-    check_concurrent("replace b 902 moved.txt", "replace b 902 catalog.txt --layout open")
-  })
-}
-
-test "options gives each layout the first answer that applies, and changes nothing" with scenarios {
-  with_building(:stacked, () => {
-    original = stacked_files("b")
-    expect run_command("options b 902 catalog.txt") == CommandResult {
-      stdout: """
-        classic: fits
-        open: fits
-        wide: overlaps 901, 903
-        shell: doesn't meet balcony-902, corridor-9
-        short: in 2 separate parts
-        far: out of range
-        long: overlaps balcony-902
-
-        """,
-    }
-
-    expect stacked_files("b") == original
-  })
-}
-
-// By their own names a comes before a-1, but a-1.tile comes before a.tile.
-test "options names each tile once, in the order of their files, even if nothing fits"
-    with scenarios {
-  with_drawings(() => {
-    write_file(
-      "row.txt",
-      """
-        floor 1
-        tile b at 0,0 use pair
-        tile a at 2,0 use pair
-        tile a-1 at 4,0 use pair
-        tile Z at 6,0 use pair
-        tile hall at 0,-2
-        room r 0,0 8,0 8,2 0,2
-        layout pair
-        room left 0,0 1,0 1,1 0,1
-        room right 1,0 2,0 2,1 1,1
-        layout deep
-        room r 0,0 8,0 8,3 0,3
-        """,
-    )
-    expect run_command("bake b row.txt").exit_code == 0
-    expect run_command("options b hall row.txt")
-      == CommandResult { stdout: "pair: doesn't meet Z, a-1, a, b\ndeep: overlaps Z, a-1, a, b\n" }
-  })
-}
-
-test "options needs layouts and a placement, and stops where replace does" with scenarios {
-  with_building(:stacked, () => {
-    expect run_command("options b 902 tower.txt") == refused("tower.txt has no layouts")
-    expect_both_refuse("corridor-9", "corridor-9 has no placement")
-    expect_both_refuse("905", "b has no tile named 905")
-
-    write_file("other.txt", "floor 9\ntile on\nroom r 0,0 1,0 0,1")
-    expect run_command("bake other other.txt").exit_code == 0
-    write_file("b/on.tile", read_file_bytes("other/on.tile") else panic("it was baked"))
-    expect_both_refuse("902", "corridor-9/hall overlaps on/r")
-
-    write_file("b/1001.tile", "")
-    expect_both_refuse("902", "1001.tile is damaged: it isn't a tile")
-    remove_file("b/1001.tile")
-    expect_both_refuse("902", "1001.tile is missing")
-    write_file("b/tiles.txt", "a b")
-    expect_both_refuse(
-      "902",
-      "tiles.txt:1: a tile's name has only A-Z a-z 0-9 _ . - and can't start with . or -",
-    )
-  })
-}
-
-fn expect_both_refuse(name: Str, message: Str) {
-  expect run_command("options b {name} catalog.txt") == refused(message)
-  expect run_command("replace b {name} catalog.txt --layout open") == refused(message)
-}
-
-test "options sees a floor from before a replacement or after it" with scenarios {
-  with_building(:stacked, () => {
-    write_file("small.txt", "layout small\nroom r 0,0 9,0 0,9")
-    check_concurrent("options b 902 catalog.txt", "replace b 901 small.txt --layout small")
   })
 }
 
