@@ -1,8 +1,7 @@
-// These tests run the real main on a simulated machine.
-import sim
+// Runs the real main on a simulated machine. This has what the tests in command_tests/ share, and a
+// few tests that span the commands.
 import server/scenarios {
-  CommandResult, check_all_or_nothing, check_concurrent, read_file, read_file_bytes, remove_file,
-  run_command, write_file,
+  CommandResult, check_concurrent, read_file_bytes, run_command, write_file,
 }
 
 const tower: [u8] = embed "../examples/tower.txt"
@@ -12,7 +11,12 @@ const catalog: [u8] = embed "../examples/catalog.txt"
 const seams: [u8] = embed "command_tests/seams.txt"
 const doors: [u8] = embed "command_tests/doors.txt"
 const terraced: [u8] = embed "command_tests/terraced.txt"
+
 pub const tower_tiles: List<Text> = ["corridor-1", "101", "balcony-101", "102", "corridor-2", "201"]
+
+pub const stacked_tiles: List<Text> = [9, 10].flat_map(floor => {
+  ["corridor-{floor}", "{floor}01", "{floor}02", "{floor}03", "{floor}04", "balcony-{floor}02"]
+})
 
 pub fn with_drawings(scene: fn()) {
   scenarios.run(
@@ -52,26 +56,45 @@ pub fn tile_bytes(name: Str) -> List<u8> {
   read_file_bytes("b/{name}.tile") else panic("it was baked")
 }
 
+// The bytes of the tower's tiles, but for 101.
+pub fn other_tiles() -> List<List<u8>> {
+  ["corridor-1", "balcony-101", "102", "corridor-2", "201"].map(name => tile_bytes(name))
+}
+
+pub fn stacked_files(folder: Str) -> List<List<u8>> {
+  files = stacked_tiles.map(name => "{name}.tile") + ["tiles.txt"]
+  files.map(file => read_file_bytes("{folder}/{file}") else panic("it was baked"))
+}
+
 pub fn refused(message: Str, exit_code: u8 = 1) -> CommandResult {
   CommandResult { exit_code, stderr: "walkthrough: {message}\n" }
+}
+
+// Every command that loads one tile's floor. `replace` takes its new tile from the drawing.
+pub fn floor_commands(tile: Str, drawing: Str = "tower.txt", building: Str = "b") -> List<Text> {
+  [
+    "show {building} {tile}",
+    "replace {building} {tile} {drawing}",
+    "options {building} {tile} catalog.txt",
+    "reach {building} {tile}/hall --width 1",
+  ]
+}
+
+test "floor_commands has every command but bake and check" with scenarios {
+  with_drawings(() => {
+    usages = run_command("--help").stdout.lines().filter(line => line.contains(" BUILDING"))
+    expect usages.map(line => "{line.trim().cut(' ').0}")
+      == ["bake", "check"] + floor_commands("101").map(command => "{command.cut(' ').0}")
+  })
 }
 
 test "a building is the same however its path is written" with scenarios {
   path = each("b/", "./b", "b//", "b/.", "b/./", "./b/./.", "b/../b")
   with_building(:tower, () => {
-    for command in [
-      "check B",
-      "show B 101",
-      "reach B 101/hall --width 1",
-      "replace B 101 tower.txt",
-    ] {
-      expect run_command(command.replace("B", path)) == run_command(command.replace("B", "b"))
-    }
+    expect run_command("check {path}") == run_command("check b")
+    expect floor_commands("101", building: path).map(command => run_command(command))
+      == floor_commands("101").map(command => run_command(command))
   })
-}
-
-pub fn other_tiles() -> List<List<u8>> {
-  ["corridor-1", "balcony-101", "102", "corridor-2", "201"].map(name => tile_bytes(name))
 }
 
 // Each of the two layouts takes the wall between 101 and 102, so only one of them can go in.
@@ -97,15 +120,6 @@ test "two commands at once act as if one ran after the other" with scenarios {
     )
     check_concurrent(first.arguments, second.arguments)
   })
-}
-
-pub const stacked_tiles: List<Text> = [9, 10].flat_map(floor => {
-  ["corridor-{floor}", "{floor}01", "{floor}02", "{floor}03", "{floor}04", "balcony-{floor}02"]
-})
-
-pub fn stacked_files(folder: Str) -> List<List<u8>> {
-  files = stacked_tiles.map(name => "{name}.tile") + ["tiles.txt"]
-  files.map(file => read_file_bytes("{folder}/{file}") else panic("it was baked"))
 }
 
 test "a mistake in an unused layout stops every command that reads the drawing" with scenarios {

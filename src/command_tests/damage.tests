@@ -3,7 +3,7 @@ import crc
 import server/scenarios {
   CommandResult, read_file, read_file_bytes, remove_file, run_command, write_file,
 }
-import ../main { other_tiles, refused, tile_bytes, tower_tiles, with_building }
+import ../main { floor_commands, other_tiles, refused, tile_bytes, tower_tiles, with_building }
 
 // The last number before the checksum is a coordinate of a portal.
 fn with_portal_moved(file: [u8]) -> List<u8> {
@@ -25,13 +25,15 @@ test "damage stops every command that needs the tile, until it's copied in afres
     expect run_command("check b").exit_code == 1
 
     // Only the header and checksum of a tile on another floor are looked at.
-    for command in ["show b 101", "reach b 101/hall --width 1", "replace b 101 tower.txt"] {
+    for command in floor_commands("101") {
       outcome = run_command(command)
-      if name == "201" and has_good_checksum {
-        expect outcome.exit_code == 0
-      } else {
+      if name != "201" or not has_good_checksum {
         expect outcome.exit_code == 1 and outcome.stdout == ""
         expect outcome.stderr.starts_with("walkthrough: {name}.tile is damaged: ")
+      } else if command.starts_with("options") {
+        expect outcome == refused("101 has no placement")  // So its floor was loaded.
+      } else {
+        expect outcome.exit_code == 0
       }
     }
 
@@ -69,7 +71,7 @@ test "whatever happens to any tile's file, every command reports it as check doe
       files = tower_tiles.map(tile => tile_bytes(tile))
       (complaint, _) = run_command("check b").stderr.cut('\n')
       expect complaint.starts_with("walkthrough: {name}.tile is damaged: ")
-      for command in ["show b 102", "reach b 101/hall --width 1", "replace b 101 open-plan.txt"] {
+      for command in floor_commands("101", "open-plan.txt") + floor_commands("102") {
         expect run_command(command) == CommandResult { exit_code: 1, stderr: "{complaint}\n" }
       }
 
@@ -117,7 +119,7 @@ test "any listed tile that's lost stops every command, and check names it" (
 
     write_file("b/tiles.txt", list)
     name = tower_tiles[Int(asked) % 6]
-    commands = ["show b {name}", "reach b {name}/hall --width 1", "replace b {name} tower.txt"]
+    commands = floor_commands(name)
     files = tower_tiles.map(tile => read_file_bytes("b/{tile}.tile"))
     (checked, outcomes) = (run_command("check b"), commands.map(command => run_command(command)))
     expect tower_tiles.map(tile => read_file_bytes("b/{tile}.tile")) == files
@@ -150,7 +152,7 @@ test "whenever a tile could be lost unnoticed, check says so, and no other comma
   has_list: Bool,
 ) with scenarios {
   with_building(:tower, () => {
-    commands = ["show b 101", "reach b 101/hall --width 1", "replace b 101 tower.txt"]
+    commands = floor_commands("101")
     outcomes = commands.map(command => run_command(command))
     write_file(
       "b/tiles.txt",
@@ -183,12 +185,7 @@ test "a bad line in the list stops every command" with scenarios {
     original = tile_bytes("101")
     for line in [copy "102 # sold".bytes, [0xff]] {
       write_file("b/tiles.txt", concat(["101\n", line]))
-      for command in [
-        "check b",
-        "show b 101",
-        "reach b 101/hall --width 1",
-        "replace b 101 open-plan.txt",
-      ] {
+      for command in floor_commands("101", "open-plan.txt") + ["check b"] {
         expect run_command(command) == refused(
           "tiles.txt:2: a tile's name has only A-Z a-z 0-9 _ . - and can't start with . or -"
         )
