@@ -10,13 +10,19 @@ test "a drawing has floors, tiles and polygons, and may come from any editor" {
   expect drawing.bake(name => name == "B1")[0].mesh.polygons == [Polygon { ..kitchen, floor: -1 }]
 }
 
-// The mistake in a drawing that ends with these lines, which start at line 3.
-fn mistake_in(lines: Str) -> Text {
-  _ = (parse("floor 1\ntile A\n{lines}").bake(_ => true)) catch mistake {
+// The first mistake that's found in reading a drawing, and then in baking its tiles if that's
+// asked.
+fn first_mistake(text: Str, bakes_tiles: Bool) -> Text? {
+  _ = (parse(text).bake(_ => bakes_tiles)) catch mistake {
     return "{mistake.line}: {mistake.message}"
   }
 
-  "none"
+  none
+}
+
+// The mistake in a drawing that ends with these lines, which start at line 3.
+fn mistake_in(lines: Str) -> Text {
+  first_mistake("floor 1\ntile A\n{lines}", bakes_tiles: true) else "none"
 }
 
 test mistake_in {
@@ -91,11 +97,7 @@ test "a layout may come before or after its use, share a tile's name, and leaves
 
 // The mistake that's found without baking any tile. These lines start at line 4.
 fn mistake_after_layout(lines: Str) -> Text {
-  _ = parse("floor 1\nlayout L\nroom a 0,0 2,0 0,2\n{lines}") catch mistake {
-    return "{mistake.line}: {mistake.message}"
-  }
-
-  "none"
+  first_mistake("floor 1\nlayout L\nroom a 0,0 2,0 0,2\n{lines}", bakes_tiles: false) else "none"
 }
 
 test mistake_after_layout {
@@ -123,12 +125,9 @@ test mistake_after_layout {
 fn repeated(lines: Str) -> Text {
   drawn = lines.split(';')
     .map(line => if line.contains("tile") { "{line} at 0,0 use L" } else { "{line}" })
-  tiles = (parse("{drawn.join("\n")}\nlayout L\nroom r 0,0 1,0 0,1")
-      .bake(_ => true)) catch mistake {
-    return "{mistake.line}: {mistake.message}"
-  }
-
-  tiles.map(tile => "{tile.name}@{tile.floor}").join(" ")
+  text = "{drawn.join("\n")}\nlayout L\nroom r 0,0 1,0 0,1"
+  first_mistake(text, bakes_tiles: true)
+    else parse(text).bake(_ => true).map(tile => "{tile.name}@{tile.floor}").join(" ")
 }
 
 test repeated {

@@ -1,4 +1,4 @@
-import ./helpers { room }
+import ./helpers { door, room }
 
 test "a tile's portals are the edges that its own links leave open" {
   tile = Tile.bake("101", [room("hall", (0, 0), (10, 10)), room("bath", (10, 2), (15, 6))])
@@ -25,10 +25,9 @@ test "a part is named for its first polygon, even if a later one joins it up" {
 
 test "polygons that don't make a tile are refused" {
   hall = room("hall", (0, 0), (10, 10))
-  door = Polygon { ..room("hall", (10, 0), (11, 9)), kind: :door }
   expect Tile.bake("101", []) fails :empty
   expect Tile.bake("101", [hall, hall]) fails :overlap("hall", "hall:2")
-  expect Tile.bake("101", [hall, door]) fails :room_and_door("hall")
+  expect Tile.bake("101", [hall, door("hall", (10, 0), (11, 9))]) fails :room_and_door("hall")
 }
 
 test is_tile_name {
