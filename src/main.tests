@@ -10,6 +10,7 @@ pub const stacked: [u8] = embed "../examples/stacked.txt"
 const catalog: [u8] = embed "../examples/catalog.txt"
 const seams: [u8] = embed "command_tests/seams.txt"
 const doors: [u8] = embed "command_tests/doors.txt"
+const balconies: [u8] = embed "command_tests/balconies.txt"
 const terraced: [u8] = embed "command_tests/terraced.txt"
 
 pub const tower_tiles: List<Text> = ["corridor-1", "101", "balcony-101", "102", "corridor-2", "201"]
@@ -27,6 +28,11 @@ pub fn with_drawings(scene: fn()) {
   )
 }
 
+const balconies_summary = """
+  5 tiles, 13 polygons and 12 links
+  note: balconies is in 3 separate parts: east, middle, west
+  """
+
 const terraced_summary = """
   4 tiles, 13 polygons and 14 links
   note: common is in 2 separate parts: hall, terrace
@@ -39,6 +45,7 @@ pub table Sample | drawing: [u8] | summary: Str {
   stacked        | stacked       | "12 tiles, 28 polygons and 26 links"
   seams          | seams         | "4 tiles, 10 polygons and 11 links"
   doors          | doors         | "5 tiles, 14 polygons and 13 links"
+  balconies      | balconies     | balconies_summary
   terraced       | terraced      | terraced_summary
 }
 

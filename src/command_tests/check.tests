@@ -101,3 +101,20 @@ test "check says so when the list is emptied or gone" with scenarios {
     }
   })
 }
+
+test "check counts a tile that's listed twice just once" with scenarios {
+  with_building(:balconies, () => {
+    request = "102 balconies.txt --layout annex --allow-disconnect --allow-join"
+    expect run_command("replace b {request}").exit_code == 0
+    expect run_command("bake b balconies.txt") == refused("b: it already exists", 2)
+    write_file("b/tiles.txt", "102\r\n\r\n102\ncorridor")
+    expect run_command("check b") == CommandResult {
+      stdout: """
+        checked 5 tiles, 10 polygons and 7 links
+        note: tiles.txt lists 2 of 5 tiles, so a missing one could go unnoticed
+        note: balconies is in 3 separate parts: east, middle, west
+
+        """,
+    }
+  })
+}

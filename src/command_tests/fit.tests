@@ -1,6 +1,6 @@
 // The rules on parts, neighbors and party walls, which `replace` and `options` both go by.
 import server/scenarios { CommandResult, run_command, write_file }
-import ../main { refused, tile_bytes, with_building, with_drawings }
+import ../main { Sample, refused, tile_bytes, with_building, with_drawings }
 
 fn expect_misfit(name: Str, request: Str, reason: Str) {
   original = tile_bytes(name)
@@ -216,5 +216,74 @@ test "each tile that a layout opens into is named once, in the order of their fi
     write_file("joined.txt", row.replace("at 0,-2", "at 0,-1"))
     expect run_command("bake b apart.txt").exit_code == 0
     expect_misfit("hall", "joined.txt", "opens into Z, a-1, a, b (--allow-join accepts that)")
+  })
+}
+
+test "options and replace each have their own words and order for what's lost or overlapped"
+    with scenarios {
+  with_building(:balconies, () => {
+    expect run_command("options b 102 balconies.txt") == CommandResult {
+      stdout: """
+        classic: fits
+        plain: doesn't meet balconies
+        annex: doesn't meet balconies/east, balconies/west, corridor
+        wide: overlaps 101, 103
+        bay: overlaps 103
+
+        """,
+    }
+
+    expect_misfit(
+      "102",
+      "balconies.txt --layout annex --allow-join",
+      "doesn't meet corridor or balconies/east or balconies/west (--allow-disconnect accepts that)",
+    )
+    expect run_command("replace b 102 balconies.txt --layout annex --allow-disconnect --allow-join")
+      == CommandResult {
+        stdout: """
+          replaced 102
+            102/living meets 101/living, 5800 wide
+            102/middle meets balconies/middle, 1000 wide
+            no longer meets corridor
+            no longer meets balconies/east
+            no longer meets balconies/west
+
+          """,
+      }
+  })
+}
+
+test "nothing excuses an overlap or another floor" with scenarios {
+  with_building(:balconies, () => {
+    write_file(
+      "upstairs.txt",
+      """
+        floor 2
+        tile 102 at 6000,1500
+        door front 1000,0 1900,0 1900,200 1000,200
+        room living 0,200 5800,200 5800,6000 0,6000
+        """,
+    )
+    expect run_command("replace b 102 balconies.txt --layout bay --allow-disconnect --allow-join")
+      == refused("102/living overlaps 103/living")
+    expect run_command("replace b 102 upstairs.txt --allow-disconnect")
+      == refused("102 is on floor 1, not floor 2")
+  })
+}
+
+// README.md gives this as a limit.
+test "a present part needn't be matched, so a store and a shed let a door stop short"
+    with scenarios {
+  with_building(:terraced, () => {
+    shed = "room shed 4200,5000 5800,5000 5800,6200 4200,6200"
+    write_file(
+      "shed.txt",
+      Sample.terraced.drawing.replace("layout store\n", "layout store\n{shed}\n"),
+    )
+    expect run_command("bake c shed.txt").exit_code == 0
+    expect run_command("options c 103 shed.txt").stdout.contains("\nshort: fits\n")
+    expect run_command("replace c 103 shed.txt --layout short").exit_code == 0
+    routes = run_command("reach c common/hall --width 0 --closed 101/front --closed 102/front")
+    expect routes.stdout == "common/hall: start\n1 of 5 rooms on this floor reachable at width 0\n"
   })
 }
