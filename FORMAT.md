@@ -36,8 +36,8 @@ then y. A *segment* is two points, the one with the lower x first, or the lower 
 | A link | |
 |-|-|
 | neighbor | a position in this tile's polygons, from 0 |
-| opening | the segment that the two share |
-| width | the opening's length, rounded down |
+| stretch | the segment that the two share |
+| width | the stretch's length, rounded down |
 
 ## Placed tiles
 Corners, links and portals are in the building's coordinates in both versions, so a reader can skip
@@ -47,4 +47,4 @@ about 0,0 (90 takes 1,0 to 0,1), and then moved by `at`.
 ## Connecting tiles
 A tile never names another, so it stays valid whatever is swapped in beside it. When tiles on one
 floor are loaded, link two polygons wherever a portal of one and a portal of the other share a
-positive length. That stretch is the opening. The rest of a portal is wall.
+positive length. What they share is the link's stretch. The rest of a portal is wall.

@@ -4,7 +4,7 @@ import ./layout { Layout, drawing_board }
 import ./outline { Flaw, Outline }
 import ./placement { Placement, Turn }
 import ./polygon { Floor, Kind, Name, Polygon }
-import ./tile { Origin, Tile, TileName }
+import ./tile { LayoutName, Origin, PortableName, Tile, TileName }
 
 const expected_tile =
   "expected tile NAME or tile NAME at X,Y [mirror] [turn 90|180|270] [use LAYOUT]"
@@ -21,7 +21,7 @@ data DrawnTile { name: Text, line: Int, origin: Origin? = none, polygons: List<P
 // A drawn tile on one of its floors. `drawn` is a position in the drawing's tiles.
 data Instance { name: TileName, floor: Floor, floor_line: Int, drawn: Size }
 
-data DrawnLayout { name: TileName, line: Int, polygons: List<Polygon> = [] }
+data DrawnLayout { name: LayoutName, line: Int, polygons: List<Polygon> = [] }
 
 pub data Mistake { line: Int, message: Text }
 
@@ -165,7 +165,7 @@ fn Reader.start_layout(edit self, word: Str, line: Int) {
 }
 
 // Checks the name of a tile or a layout, and adds it to those that are taken.
-fn new_name(noun: Str, word: Str, line: Int, edit taken: Map<Text, Int>) -> TileName {
+fn new_name(noun: Str, word: Str, line: Int, edit taken: Map<Text, Int>) -> PortableName {
   name = parse_name(noun, word)
   if taken.get(name.lower_ascii()) is some(earlier) {
     fail BadLine { message: "the {noun} on line {earlier} is already named {name}" }
@@ -208,8 +208,8 @@ fn parse_polygon(kind: Kind, words: [Str]) -> Polygon {
   Polygon { kind, name, floor: drawing_board, outline }
 }
 
-fn parse_name(noun: Str, word: Str) -> TileName {
-  TileName.of(word) else fail BadLine { message: "{word}: a {noun}'s {tile.name_rule}" }
+fn parse_name(noun: Str, word: Str) -> PortableName {
+  PortableName.of(word) else fail BadLine { message: "{word}: a {noun}'s {tile.name_rule}" }
 }
 
 fn parse_floor(word: Str) -> Floor {

@@ -5,16 +5,16 @@ import ./geometry { Segment }
 import ./mesh { Mesh, link_is_as_wide, share }
 import ./placement { Placement, keeps_length }
 import ./polygon { Floor, Polygon }
-import ./tile { Origin, Tile, TileName }
+import ./tile { LayoutName, Origin, Tile, TileName }
 
 // The floor that a drawn polygon is on until it goes into a tile. Any number would do.
 pub const drawing_board: Floor = 0
 
-pub type Layout { pub readonly name: TileName, pub readonly mesh: Mesh }
+pub type Layout { pub readonly name: LayoutName, pub readonly mesh: Mesh }
   claim @mesh.is_one_floor()
 
 // It obeys a tile's rules.
-pub fn Layout.bake(name: TileName, take polygons: List<Polygon>) -> Layout {
+pub fn Layout.bake(name: LayoutName, take polygons: List<Polygon>) -> Layout {
   Layout { name, mesh: Tile.bake(name, polygons).mesh }
 }
 

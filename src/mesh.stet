@@ -6,9 +6,9 @@ import ./nearby
 import ./outline { apart_both_ways, no_edge_crosses, no_three_share, runs_along_its_parts }
 import ./polygon { Polygon }
 
-// `to` is a position in the mesh's polygons. `opening` and `width` are those of FORMAT.md, and
-// cover just these two polygons. A route goes by the whole opening, which openings.stet finds.
-pub data Link { to: Size, opening: Segment, width: Int }
+// `to` is a position in the mesh's polygons. `stretch` is what the two polygons share, and `width`
+// is its length. A route goes by the whole opening that it's in, which openings.stet finds.
+pub data Link { to: Size, stretch: Segment, width: Int }
 
 pub type Mesh { pub readonly polygons: List<Polygon>, pub readonly links: List<List<Link>> }
   claim @links.size == @polygons.size
@@ -38,12 +38,12 @@ spec fn are_true(links: [List<Link>], polygons: [Polygon]) -> Bool {
   }
 }
 
-// The opening is all that the two share, and the width is its length, rounded down.
+// The stretch is all that the two share, and the width is its length, rounded down.
 pub spec fn is_true_to(link: Link, a: Polygon, b: Polygon) -> Bool {
-  is_all_shared(link.opening, a, b)
+  is_all_shared(link.stretch, a, b)
     and link.width >= 1
-    and link.opening.is_at_least(link.width)
-    and not link.opening.is_at_least(link.width + 1)
+    and link.stretch.is_at_least(link.width)
+    and not link.stretch.is_at_least(link.width + 1)
 }
 
 pub spec fn is_all_shared(stretch: Segment, a: Polygon, b: Polygon) -> Bool {
@@ -60,7 +60,7 @@ spec fn work_both_ways(links: [List<Link>]) -> Bool {
   every from, own in links {
     every link in own {
       link.to < links.size and any back in links[link.to] {
-        back.to == from and back.opening == link.opening and back.width == link.width
+        back.to == from and back.stretch == link.stretch and back.width == link.width
       }
     }
   }
@@ -111,11 +111,11 @@ pub fn Mesh.shared_stretches(self) -> List<Segment> {
   for from, links in @links {
     invariant every stretch in stretches { is_shared(stretch, @polygons) }
     invariant every done in 0..from {
-      every link in @links[done] { link.to > done or stretches.has(link.opening) }
+      every link in @links[done] { link.to > done or stretches.has(link.stretch) }
     }
 
     for link in links {
-      if link.to < from { stretches.push(link.opening) }
+      if link.to < from { stretches.push(link.stretch) }
     }
   }
 
@@ -158,7 +158,7 @@ pub fn Mesh.unshared(self, of: Size) -> List<Segment> {
   }
 
   outline = @polygons[of].outline
-  shared = @links[of].map(link => link.opening)
+  shared = @links[of].map(link => link.stretch)
   var stretches = List<Segment>()
   prove every part: Segment {
     is_unshared(part, of, @polygons)
@@ -241,12 +241,12 @@ fn Draft.link(edit self, a: Size, b: Size) {
 
   if @polygons[a].floor != @polygons[b].floor { return }
 
-  opening = @polygons[a].outline.shared_with(@polygons[b].outline) else return
+  stretch = @polygons[a].outline.shared_with(@polygons[b].outline) else return
   if @has_link(a, b) { return }
 
-  width = opening.length()
-  @links[a].push(Link { to: b, opening, width })
-  @links[b].push(Link { to: a, opening, width })
+  width = stretch.length()
+  @links[a].push(Link { to: b, stretch, width })
+  @links[b].push(Link { to: a, stretch, width })
 }
 
 // It looks from the side that has fewer links, since a corridor may have thousands.

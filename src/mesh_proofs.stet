@@ -5,35 +5,35 @@ proof fn unshared_is_unlinked(mesh: Mesh, of: Size, stretch: Segment) {
   require of < mesh.polygons.size
   claim is_unshared(stretch, of, mesh.polygons)
     == (mesh.polygons[of].outline.runs_along(stretch)
-      and every link in mesh.links[of] { not stretch.overlaps(link.opening) })
+      and every link in mesh.links[of] { not stretch.overlaps(link.stretch) })
 
   prove every link in mesh.links[of] {
     every part: Segment {
-      if part.is_part_of(link.opening.start, link.opening.end) {
+      if part.is_part_of(link.stretch.start, link.stretch.end) {
         share(mesh.polygons[of], mesh.polygons[link.to], part)
       }
     }
   } by {
-    runs_along_its_parts(mesh.polygons[of].outline, link.opening, part)
+    runs_along_its_parts(mesh.polygons[of].outline, link.stretch, part)
   }
 }
 
 pub proof fn all_that_is_shared_is_a_link(mesh: Mesh, a: Size, b: Size, stretch: Segment) {
   require a != b and a < mesh.polygons.size and b < mesh.polygons.size
   require is_all_shared(stretch, mesh.polygons[a], mesh.polygons[b])
-  claim any link in mesh.links[a] { link.to == b and link.opening == stretch }
+  claim any link in mesh.links[a] { link.to == b and link.stretch == stretch }
 
   prove every link in mesh.links[a] {
-    if link.to == b { link.opening == stretch }
+    if link.to == b { link.stretch == stretch }
   } by {
-    prove stretch.is_part_of(link.opening.start, link.opening.end)
-    geometry.parts_go_by_order(stretch, stretch, link.opening)
+    prove stretch.is_part_of(link.stretch.start, link.stretch.end)
+    geometry.parts_go_by_order(stretch, stretch, link.stretch)
   }
 }
 
 pub proof fn every_link_is_shared(mesh: Mesh) {
   claim every links in mesh.links {
-    every link in links { is_shared(link.opening, mesh.polygons) }
+    every link in links { is_shared(link.stretch, mesh.polygons) }
   }
 }
 
@@ -155,6 +155,6 @@ pub proof fn link_is_as_wide(mesh: Mesh, a: Size, b: Size, part: Segment, width:
   prove every link in mesh.links[a] {
     if link.to == b { link.width >= width }
   } by {
-    geometry.no_shorter_than_its_part(link.opening, part, width)
+    geometry.no_shorter_than_its_part(link.stretch, part, width)
   }
 }

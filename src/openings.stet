@@ -92,7 +92,7 @@ pub type Openings {
   claim @mesh.is_one_floor()
   claim every stretch, whole in @wholes { is_in_opening(stretch, whole, @mesh.polygons, @closed) }
   claim every links in @mesh.links {
-    every link in links { @wholes.has(link.opening) }
+    every link in links { @wholes.has(link.stretch) }
   }
 
 pub fn Openings.of(mesh: Mesh, closed: Set<Size>) -> Openings {
@@ -126,13 +126,13 @@ pub fn Openings.of(mesh: Mesh, closed: Set<Size>) -> Openings {
 
 // The whole opening that one of the mesh's links is in.
 pub fn Openings.around(self, link: Link) -> Segment {
-  claim is_in_opening(link.opening, result, @mesh.polygons, @closed)
+  claim is_in_opening(link.stretch, result, @mesh.polygons, @closed)
 
   // So joining stretches never makes a way narrower.
-  claim link.opening.is_part_of(result.start, result.end) by {
+  claim link.stretch.is_part_of(result.start, result.end) by {
     prove every parts: List<Segment> {
-      if is_opening(result, parts, @mesh.polygons, @closed) and parts.has(link.opening) {
-        link.opening.is_part_of(result.start, result.end)
+      if is_opening(result, parts, @mesh.polygons, @closed) and parts.has(link.stretch) {
+        link.stretch.is_part_of(result.start, result.end)
       }
     } by {
       runs_are_straight(parts, parts.size - 1, @mesh.polygons, @closed)
@@ -141,12 +141,12 @@ pub fn Openings.around(self, link: Link) -> Segment {
 
   // It's in no other.
   claim every whole: Segment {
-    if is_in_opening(link.opening, whole, @mesh.polygons, @closed) { whole == result }
+    if is_in_opening(link.stretch, whole, @mesh.polygons, @closed) { whole == result }
   } by {
-    in_one_opening(@mesh, @closed, link.opening, whole, result)
+    in_one_opening(@mesh, @closed, link.stretch, whole, result)
   }
 
-  @wholes[link.opening]
+  @wholes[link.stretch]
 }
 
 spec fn has_wall_ends(ends: Set<Point>, of: Size, polygons: [Polygon], closed: Set<Size>) -> Bool {
@@ -174,7 +174,7 @@ fn walls_of(of: Size, mesh: Mesh, closed: Set<Size>) -> List<Segment> {
   }
 
   var walls = mesh.unshared(of)
-  if closed.has(of) { walls.append(mesh.links[of].map(link => link.opening)) }
+  if closed.has(of) { walls.append(mesh.links[of].map(link => link.stretch)) }
   walls
 }
 

@@ -62,7 +62,7 @@ pub fn tile_lines(building: Building, tile: Tile) -> List<Text> {
     corners = polygon.outline.corners.map(corner => "{corner}").join(" ")
     lines.push("{polygon.kind.name} {place.label} {corners}")
     for link in building.mesh.links[at].sorted_by(each => each.to) {
-      lines.push("  {link.width} wide to {building.places[link.to]}, from {link.opening}")
+      lines.push("  {link.width} wide to {building.places[link.to]}, from {link.stretch}")
     }
   }
 

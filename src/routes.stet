@@ -14,7 +14,7 @@ spec fn can_take(step: Step, mesh: Mesh, closed: Set<Size>, width: Int) -> Bool 
   step.from < mesh.links.size
     and mesh.links[step.from].has(step.link)
     and not closed.has(step.link.to)
-    and is_in_opening(step.link.opening, step.opening, mesh.polygons, closed)
+    and is_in_opening(step.link.stretch, step.opening, mesh.polygons, closed)
     and step.opening.is_at_least(width)
 }
 
@@ -62,7 +62,7 @@ pub type Routes {
 spec fn are_all_in_openings(mesh: Mesh, closed: Set<Size>) -> Bool {
   every links in mesh.links {
     every link in links {
-      any whole: Segment { is_in_opening(link.opening, whole, mesh.polygons, closed) }
+      any whole: Segment { is_in_opening(link.stretch, whole, mesh.polygons, closed) }
     }
   }
 }
@@ -111,9 +111,10 @@ spec fn are_in_order(list: [Size], distances: [Size]) -> Bool {
   }
 }
 
-spec fn is_wide_enough(link: Link, mesh: Mesh, closed: Set<Size>, width: Int) -> Bool {
+// The link is in an opening that's wide enough, and doesn't lead into a closed door.
+spec fn can_cross(link: Link, mesh: Mesh, closed: Set<Size>, width: Int) -> Bool {
   not closed.has(link.to) and any whole: Segment {
-    is_in_opening(link.opening, whole, mesh.polygons, closed) and whole.is_at_least(width)
+    is_in_opening(link.stretch, whole, mesh.polygons, closed) and whole.is_at_least(width)
   }
 }
 
@@ -127,7 +128,7 @@ spec fn is_explored(
   width: Int,
 ) -> Bool {
   every link in mesh.links[from] {
-    if is_wide_enough(link, mesh, closed, width) {
+    if can_cross(link, mesh, closed, width) {
       arrivals[link.to] is not :not_reached and distances[link.to] <= distances[from] + 1
     }
   }
@@ -189,7 +190,7 @@ fn explore(
 ) {
   require from < arrivals.size and arrivals.size == openings.mesh.links.size
   claim every link in openings.mesh.links[from] {
-    if is_wide_enough(link, openings.mesh, openings.closed, width) {
+    if can_cross(link, openings.mesh, openings.closed, width) {
       arrivals[link.to] is not :not_reached
     }
   }
@@ -282,11 +283,11 @@ pub spec fn is_walk(
 proof fn every_opening_is_a_link(mesh: Mesh, closed: Set<Size>, a: Size, b: Size, width: Int) {
   require a != b and a < mesh.polygons.size and b < mesh.polygons.size and not closed.has(b)
   require can_pass(mesh.polygons[a], mesh.polygons[b], width, mesh.polygons, closed)
-  claim any link in mesh.links[a] { link.to == b and is_wide_enough(link, mesh, closed, width) }
+  claim any link in mesh.links[a] { link.to == b and can_cross(link, mesh, closed, width) }
 
   prove every stretch: Segment {
     if is_all_shared(stretch, mesh.polygons[a], mesh.polygons[b]) {
-      any link in mesh.links[a] { link.to == b and link.opening == stretch }
+      any link in mesh.links[a] { link.to == b and link.stretch == stretch }
     }
   } by {
     all_that_is_shared_is_a_link(mesh, a, b, stretch)
@@ -324,16 +325,16 @@ pub proof fn closing_reaches_no_more(before: Routes, after: Routes, goal: Size) 
   if after.arrivals[goal] is :through(step) {
     closing_reaches_no_more(before, after, step.from)
     prove every whole: Segment {
-      if is_in_opening(step.link.opening, whole, before.mesh.polygons, before.closed) {
+      if is_in_opening(step.link.stretch, whole, before.mesh.polygons, before.closed) {
         whole.is_at_least(before.width)
       }
     } by {
       closing_never_widens(
-        before.mesh, before.closed, after.closed, step.link.opening, whole, step.opening,
+        before.mesh, before.closed, after.closed, step.link.stretch, whole, step.opening,
       )
       no_shorter_than_its_part(whole, step.opening, before.width)
     }
 
-    prove is_wide_enough(step.link, before.mesh, before.closed, before.width)
+    prove can_cross(step.link, before.mesh, before.closed, before.width)
   }
 }

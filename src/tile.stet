@@ -6,19 +6,22 @@ import ./mesh { Link, Mesh, Overlap }
 import ./placement { Placement }
 import ./polygon { Floor, Name, Polygon }
 
-// A tile's name is also its file's, so it keeps to characters that every file system accepts.
-pub type TileName = Text where is_tile_name(it)
+// A name that every file system accepts. A tile's name is also its file's. A layout has no file,
+// but its name follows the same rule.
+pub type PortableName = Text where is_portable_name(it)
+pub type TileName = PortableName
+pub type LayoutName = PortableName
 
 pub const name_rule = "name has only A-Z a-z 0-9 _ . - and can't start with . or -"
 
-fn is_tile_name(text: Str) -> Bool {
+fn is_portable_name(text: Str) -> Bool {
   not text.is_empty()
     and text[0] is not '.' | '-'
     and text.bytes.all(byte => byte.is_letter() or byte.is_digit() or byte is '.' | '-' | '_')
 }
 
 // What a placed tile remembers: its placement, and the layout that it took its polygons from.
-pub data Origin { placement: Placement, layout: TileName? = none }
+pub data Origin { placement: Placement, layout: LayoutName? = none }
 
 // The words that follow a tile's name in a drawing.
 pub Origin is Shown {

@@ -30,7 +30,7 @@ test "polygons that don't make a tile are refused" {
   expect Tile.bake("101", [hall, door("hall", (10, 0), (11, 9))]) fails :room_and_door("hall")
 }
 
-test is_tile_name {
+test is_portable_name {
   "1.02_east-B" => true
   ""            => false
   ".."          => false

@@ -7,7 +7,7 @@ import ./mesh { Link }
 import ./outline { Outline }
 import ./placement { Placement, Turn }
 import ./polygon { Floor, Kind, Name, Polygon }
-import ./tile { Fault, Origin, Tile, TileName }
+import ./tile { Fault, LayoutName, Origin, Tile, TileName }
 
 const signature = "WALK"
 const checksum_size = 4
@@ -79,7 +79,7 @@ fn write(header: Header, entries: [Entry]) -> List<u8> {
     out.put_le32(u32(entry.links.size))
     for link in entry.links {
       out.put_le32(u32(link.to))
-      put_segment(edit out, link.opening)
+      put_segment(edit out, link.stretch)
       out.put_le32(u32(link.width))
     }
 
@@ -187,7 +187,7 @@ fn read_origin(edit input: Cursor) -> Origin {
   name = read_text(edit input)
   if name.is_empty() { return Origin { placement } }
 
-  layout = TileName.of(name) else fail Damage.malformed("name")
+  layout = LayoutName.of(name) else fail Damage.malformed("name")
   Origin { placement, layout }
 }
 
@@ -199,7 +199,7 @@ fn read_contents(edit input: Cursor, version: u32) -> (Header, List<Entry>) {
     polygon = read_polygon(edit input, header.floor)
     var links = List<Link>(), portals = List<Segment>()
     for _ in 0..input.le32() {
-      links.push(Link { to: input.le32(), opening: read_segment(edit input), width: input.le32() })
+      links.push(Link { to: input.le32(), stretch: read_segment(edit input), width: input.le32() })
     }
 
     for _ in 0..input.le32() { portals.push(read_segment(edit input)) }

@@ -71,7 +71,7 @@ test "links and portals that don't match the corners are found" {
   expect damage_after(entries => entries[1].links.clear()) == "the link from d to r is missing"
   expect damage_after(entries => entries[0].links[0].width = 5)
     == "the link from r to d doesn't match their edges"
-  expect damage_after(entries => entries[0].links[0].opening = entries[0].portals[0])
+  expect damage_after(entries => entries[0].links[0].stretch = entries[0].portals[0])
     == "the link from r to d doesn't match their edges"
   expect damage_after(entries => entries[0].links[0].to = 2) == "it has an invalid neighbor"
   expect damage_after(entries => entries[0].links.push(entries[0].links[0]))
