@@ -251,17 +251,6 @@ pub fn Routes.steps_to(self, goal: Size) -> List<Step> {
   steps.reversed()
 }
 
-// Wherever there's a route, the search gets there, in no more steps.
-pub proof fn nothing_is_missed(routes: Routes, steps: [Step], goal: Size) {
-  require is_route(steps, routes.mesh, routes.closed, routes.start, goal, routes.width)
-  claim routes.reaches(goal) and routes.nearest_first.has(goal)
-  claim routes.distances[goal] <= steps.size
-
-  if steps.last() is some(last) {
-    nothing_is_missed(routes, steps[..steps.size - 1], last.from)
-  }
-}
-
 // Some polygons that one could walk through in turn, going by their corners and not by any links.
 pub spec fn is_walk(
   walk: [Size],
@@ -294,7 +283,7 @@ proof fn every_opening_is_a_link(mesh: Mesh, closed: Set<Size>, a: Size, b: Size
   }
 }
 
-// The same holds for any walk that the drawing allows.
+// Wherever the drawing allows a walk, the search gets there, in no more steps.
 pub proof fn no_walk_is_missed(routes: Routes, walk: [Size], goal: Size) {
   require is_walk(walk, routes.mesh.polygons, routes.closed, routes.start, goal, routes.width)
   claim routes.reaches(goal) and routes.nearest_first.has(goal)
