@@ -1,7 +1,6 @@
 // Tiles that have been connected at their edges. The connections are found whenever tiles are
 // loaded, and are never saved.
 import ./mesh { Link, Mesh, Overlap, meet }
-import ./polygon { Name }
 import ./tile { Tile, TileName }
 
 // What a polygon is called across the building, as in 101/living:2.
@@ -214,140 +213,4 @@ pub fn Building.open_to(self, tile: Str) -> Set<TileName> {
   })
 
   Set.of(between_rooms.map(each => each.outside.tile))
-}
-
-// All the polygons of a door go by one name across the building, as in 101/front.
-pub spec fn Building.is_in_door(self, polygon: Int, door: Text) -> Bool {
-  0 <= polygon < @places.size
-    and @mesh.polygons[polygon].kind is :door
-    and door == "{@places[polygon].tile}/{@mesh.polygons[polygon].name}"
-}
-
-pub fn Building.door_of(self, polygon: Size) -> Text? {
-  require polygon < @places.size
-  claim every door: Text { (result == door) == @is_in_door(polygon, door) }
-
-  if @mesh.polygons[polygon].kind is :room { return none }
-  "{@places[polygon].tile}/{@mesh.polygons[polygon].name}"
-}
-
-// All of each named door, and nothing else.
-pub spec fn Building.are_polygons_of(self, polygons: Set<Size>, doors: [Text]) -> Bool {
-  every at: Size {
-    polygons.has(at) == any door in doors { @is_in_door(at, door) }
-  }
-}
-
-pub data NoDoor { name: Text }
-
-// Fails with the first name that isn't a door's.
-pub fn Building.polygons_of_doors(self, names: [Text]) -> Set<Size> {
-  claim succeeds == every door in names {
-    any at in 0..@places.size { @is_in_door(at, door) }
-  }
-
-  claim if succeeds { @are_polygons_of(result, names) }
-
-  wanted = Set.of(names)
-  var polygons = Set<Size>(), found = Set<Text>()
-  for at in 0..@places.size {
-    invariant every each: Size {
-      polygons.has(each) == (each < at and any door in names { @is_in_door(each, door) })
-    }
-
-    invariant every door in names {
-      found.has(door) == any done in 0..at { @is_in_door(done, door) }
-    }
-
-    if @door_of(at) is some(door) and wanted.has(door) {
-      polygons.add(at)
-      found.add(door)
-    }
-  }
-
-  if names.first_where(each => not found.has(each)) is some(name) { fail NoDoor { name } }
-  polygons
-}
-
-// The polygons of one tile that have one name are one room.
-pub data Room { tile: TileName, name: Name }
-
-// Doors are in no room.
-pub spec fn Building.is_in(self, polygon: Int, room: Room) -> Bool {
-  0 <= polygon < @places.size
-    and @mesh.polygons[polygon].kind is :room
-    and @mesh.polygons[polygon].name == room.name
-    and @places[polygon].tile == room.tile
-}
-
-fn Building.room_of(self, polygon: Size) -> Room? {
-  require polygon < @places.size
-  claim every room: Room { (result == room) == @is_in(polygon, room) }
-
-  if @mesh.polygons[polygon].kind is :door { return none }
-  Room { tile: @places[polygon].tile, name: @mesh.polygons[polygon].name }
-}
-
-// In the order that their first polygons were drawn.
-pub fn Building.rooms(self) -> List<Room> {
-  claim every room: Room {
-    result.has(room) == any at in 0..@places.size { @is_in(at, room) }
-  }
-
-  claim result.all_distinct(room => room)
-
-  var rooms = Set<Room>()
-  for at in 0..@places.size {
-    invariant every room: Room {
-      rooms.has(room) == any done in 0..at { @is_in(done, room) }
-    }
-
-    if @room_of(at) is some(room) { rooms.add(room) }
-  }
-
-  rooms.keys()
-}
-
-// For each room that any of these polygons is in, the first such one, in the order of `rooms`.
-pub fn Building.first_in_each_room(self, polygons: [Size]) -> List<Size> {
-  // No room is left out.
-  claim every polygon in polygons {
-    every room: Room {
-      if @is_in(polygon, room) {
-        any first in result { @is_in(first, room) }
-      }
-    }
-  }
-
-  // Nothing else is listed.
-  claim every first in result {
-    any room: Room { @is_first_in(first, room, polygons) }
-  }
-
-  // No room is listed twice.
-  claim every j in 0..result.size {
-    every i in 0..j {
-      every room: Room { not (@is_in(result[i], room) and @is_in(result[j], room)) }
-    }
-  }
-
-  var firsts = Map<Room, Size>()
-  for at, polygon in polygons {
-    invariant every room, first in firsts { @is_first_in(first, room, polygons) }
-    invariant every done in polygons[..at] {
-      every room: Room {
-        if @is_in(done, room) { firsts.has(room) }
-      }
-    }
-
-    if @room_of(polygon) is some(room) and not firsts.has(room) { firsts[room] = polygon }
-  }
-
-  @rooms().filter_map(room => firsts.get(room))
-}
-
-pub spec fn Building.is_first_in(self, polygon: Size, room: Room, polygons: [Size]) -> Bool {
-  @is_in(polygon, room) and any at in 0..polygons.size {
-    polygons[at] == polygon and every earlier in polygons[..at] { not @is_in(earlier, room) }
-  }
 }

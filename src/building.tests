@@ -1,4 +1,4 @@
-import ./helpers { door, room }
+import ./helpers { room }
 import ./polygon { Polygon }
 
 fn Building.describe(self, tile: Str) -> List<Text> {
@@ -59,16 +59,4 @@ test "the connections are exactly where portals meet" (bricks: Map<(Column, Row)
 
     expect building.describe(tile.name).sorted() == expected.sorted()
   }
-}
-
-test "a room is listed once, by its first polygon to come up, and a door isn't listed" {
-  front = door("front", (4, 0), (5, 2))
-  building = Building.join([
-    Tile.bake("101", [room("living", (0, 0), (2, 2)), front, room("living", (2, 0), (4, 2))]),
-    Tile.bake("102", [room("living", (5, 0), (7, 2)), room("bath", (7, 0), (9, 2))]),
-  ])
-  expect building.rooms().map(each => "{each.tile}/{each.name}")
-    == ["101/living", "102/living", "102/bath"]
-  expect building.first_in_each_room([3, 1, 2, 0]) == [2, 3]
-  expect building.first_in_each_room([1]).is_empty()
 }

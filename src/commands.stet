@@ -2,6 +2,7 @@
 import io
 import system
 import ./building { Building }
+import ./doors { are_polygons_of, door_of, polygons_of_doors }
 import ./drawing { Drawing, Mistake }
 import ./folder { Contents, Damaged, Missing, lacked_no_tile }
 import ./layout { Layout, are_carried }
@@ -66,8 +67,8 @@ pub fn show(target: Path, name: Str) {
 
 pub fn reach(target: Path, from: Str, width: Int, closed_doors: [Text]) {
   claim before print_routes(_, _, _, used) { used == width }
-  claim before print_routes(floor, closed, start, _) {
-    floor.are_polygons_of(closed, closed_doors) and not closed.has(start)
+  claim before print_routes(building, closed, start, _) {
+    are_polygons_of(building, closed, closed_doors) and not closed.has(start)
   }
 
   claim if succeeds { print_routes.calls.size == 1 and lacked_no_tile(target) }
@@ -75,19 +76,19 @@ pub fn reach(target: Path, from: Str, width: Int, closed_doors: [Text]) {
   (name, some(label)) = from.cut('/')
     else fail Refusal { message: "expected TILE/ROOM to start from, not {from}" }
 
-  floor = join(load_floor_of(target, name))
-  start = floor.places.find_where(place => place.tile == name and place.label == label)
+  building = join(load_floor_of(target, name))
+  start = building.places.find_where(place => place.tile == name and place.label == label)
     else fail Refusal { message: "{name} has no room named {label}" }
 
-  closed = floor.polygons_of_doors(closed_doors) catch unknown {
+  closed = polygons_of_doors(building, closed_doors) catch unknown {
     fail Refusal { message: "no door named {unknown.name} on this floor" }
   }
 
-  if floor.door_of(start) is some(door) and closed.has(start) {
+  if door_of(building, start) is some(door) and closed.has(start) {
     fail Refusal { message: "{door} is closed" }
   }
 
-  print_routes(floor, closed, start, width)
+  print_routes(building, closed, start, width)
 }
 
 pub fn replace_tile(target: Path, name: Str, source: Path, layout: Text?, allowed: Allowed) {

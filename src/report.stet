@@ -1,5 +1,6 @@
 // The text that the commands print.
 import ./building { Building, Place }
+import ./rooms { rooms_of }
 import ./routes { Step }
 import ./slot { Answer, Loss, Misfit }
 import ./tile { Tile }
@@ -120,6 +121,7 @@ pub fn route_line(building: Building, goal: Size, steps: [Step]) -> Text {
   line
 }
 
-pub fn reach_summary(floor: Building, reached: Size, width: Int) -> Text {
-  "{reached.with_commas()} of {floor.rooms().size.with_noun("room", "rooms")} on this floor reachable at width {width}"
+pub fn reach_summary(building: Building, reached: Size, width: Int) -> Text {
+  total = rooms_of(building).size.with_noun("room", "rooms")
+  "{reached.with_commas()} of {total} on this floor reachable at width {width}"
 }
