@@ -101,14 +101,8 @@ pub fn replace_tile(target: Path, name: Str, source: Path, layout: Text?, allowe
     tile.name == name and any read_floor_of(_, _) returned floor { was_fitted(tile, floor) }
   }
 
-  // It doesn't cut a tile into more parts, unless that's allowed.
-  claim before folder.save_tile(_, tile) {
-    allowed.disconnect or any read_floor_of(_, _) returned floor {
-      any had in floor { had.name == name and tile.parts().size <= had.parts().size }
-    }
-  }
-
-  // It loses no neighbor, cuts off no part and opens into no new tile, unless that's allowed.
+  // It loses no neighbor, adds or cuts off no part and opens into no new tile, unless that's
+  // allowed.
   claim before folder.save_tile(_, tile) {
     any read_floor_of(_, _) returned floor {
       any Building.join(joined) returned was {

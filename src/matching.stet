@@ -1,15 +1,16 @@
 // Matches the parts of a new tile to those of the old one, by their neighbors.
-import ./building { Place }
+import ./neighbors { NeighborsByPart }
+import ./parts { Part }
 
 // `met` has all the neighbors of some one old part.
-pub spec fn is_matched(met: Set<Place>, had: Map<Place, Set<Place>>) -> Bool {
+pub spec fn is_matched(met: Set<Part>, had: NeighborsByPart) -> Bool {
   any _, needed in had {
     every each in needed { met.has(each) }
   }
 }
 
 // The new parts that match no old one, in their own order.
-pub fn cut_off(had: Map<Place, Set<Place>>, has: Map<Place, Set<Place>>) -> List<Place> {
+pub fn cut_off(had: NeighborsByPart, has: NeighborsByPart) -> List<Part> {
   claim every part in result { has.has(part) }
   claim every part, met in has { result.has(part) == not is_matched(met, had) }
 
@@ -22,7 +23,7 @@ pub fn cut_off(had: Map<Place, Set<Place>>, has: Map<Place, Set<Place>>) -> List
   has.filter((_, met) => not has_match(met, index)).keys()
 }
 
-spec fn has_all_of_one(met: Set<Place>, needs: [List<Place>]) -> Bool {
+spec fn has_all_of_one(met: Set<Part>, needs: [List<Part>]) -> Bool {
   any need in needs {
     every each in need { met.has(each) }
   }
@@ -30,9 +31,9 @@ spec fn has_all_of_one(met: Set<Place>, needs: [List<Place>]) -> Bool {
 
 // A tile may have thousands of parts, which is too many to compare each with each. So an old part's
 // neighbors are filed under the one of them that the fewest parts meet.
-type Index = Map<Place, Set<List<Place>>>
+type Index = Map<Part, Set<List<Part>>>
 
-spec fn is_index_of(index: Index, needs: [List<Place>]) -> Bool {
+spec fn is_index_of(index: Index, needs: [List<Part>]) -> Bool {
   (every _, filed in index {
     every need in filed { needs.has(need) }
   })
@@ -41,10 +42,10 @@ spec fn is_index_of(index: Index, needs: [List<Place>]) -> Bool {
     }
 }
 
-fn index_of(needs: [List<Place>]) -> Index {
+fn index_of(needs: [List<Part>]) -> Index {
   claim is_index_of(result, needs)
 
-  var counts = Map<Place, Int>(), index: Index = Map()
+  var counts = Map<Part, Int>(), index: Index = Map()
   for need in needs {
     for neighbor in need { counts.increment(neighbor) }
   }
@@ -59,8 +60,8 @@ fn index_of(needs: [List<Place>]) -> Index {
   index
 }
 
-fn has_match(met: Set<Place>, index: Index) -> Bool {
-  claim every needs: List<List<Place>> {
+fn has_match(met: Set<Part>, index: Index) -> Bool {
+  claim every needs: List<List<Part>> {
     if is_index_of(index, needs) { result == has_all_of_one(met, needs) }
   }
 

@@ -1,8 +1,10 @@
 // The text that the commands print.
-import ./building { Building, Place }
+import ./building { Building }
+import ./neighbors { Loss }
+import ./parts { Part }
 import ./rooms { rooms_of }
 import ./routes { Step }
-import ./slot { Answer, Loss, Misfit }
+import ./slot { Answer, Misfit }
 import ./tile { Tile }
 import ./tile_list
 
@@ -30,18 +32,23 @@ pub fn summary(building: Building, tiles: [Tile], listed: Size) -> Text {
     if not has_connection { text.add("\nnote: {tile} isn't connected to any other tile") }
   }
 
-  for note in tiles.filter_map(tile => note_on_parts(tile)) { text.add("\n{note}") }
+  for parts in building.parts.all.chunks_by(part => part.tile[..]) {
+    if note_on_parts(parts) is some(note) { text.add("\n{note}") }
+  }
+
   text
 }
 
-fn note_on_parts(tile: Tile) -> Text? {
-  if tile.parts().size > 1 { "note: {separate_parts(tile)}" } else { none }
+// These two take all the parts of one tile.
+fn note_on_parts(parts: [Part]) -> Text? {
+  if parts.size > 1 { "note: {separate_parts(parts)}" } else { none }
 }
 
-pub fn separate_parts(tile: Tile) -> Text {
-  parts = tile.parts()
-  "{tile.name} is in {parts.size.with_commas()} separate parts: {parts.join(", ")}"
+fn separate_parts(parts: [Part]) -> Text {
+  "{parts[0].tile} is in {parts.size.with_commas()} separate parts: {part_names(parts)}"
 }
+
+fn part_names(parts: [Part]) -> Text { parts.map(part => part.name[..]).join(", ") }
 
 pub fn fault_counts(missing: Size, damaged: Size, total: Int) -> Text {
   var counts = List<Text>()
@@ -75,8 +82,8 @@ pub fn misfit(new: Tile, reason: Misfit) -> Text {
   match reason {
     :overlap(clash) => "{clash}"
     :loses(lost) => "the new {new.name} doesn't meet {names_of(lost).join(" or ")} {hint}"
-    :more_parts => "the new {separate_parts(new)} {hint}"
-    :cuts_off(parts) => "the new {new.name} {cuts_off(parts)} {hint}"
+    :more_parts(parts) => "the new {separate_parts(parts)} {hint}"
+    :cuts_off(parts) => "the new {new.name} cuts off {part_names(parts)} {hint}"
     :opens_into(tiles) =>
       "the new {new.name} opens into {tiles.join(", ")} (--allow-join accepts that)"
   }
@@ -84,15 +91,13 @@ pub fn misfit(new: Tile, reason: Misfit) -> Text {
 
 fn names_of(lost: [Loss]) -> List<Text> { lost.map(loss => "{loss}") }
 
-fn cuts_off(parts: [Place]) -> Text { "cuts off {parts.map(part => part.label).join(", ")}" }
-
 pub fn option_line(layout: Str, answer: Answer) -> Text {
   match answer {
     :out_of_range => "{layout}: out of range"
     :overlaps(tiles) => "{layout}: overlaps {tiles.join(", ")}"
     :loses(lost) => "{layout}: doesn't meet {names_of(lost).join(", ")}"
     :in_parts(count) => "{layout}: in {count.with_commas()} separate parts"
-    :cuts_off(parts) => "{layout}: {cuts_off(parts)}"
+    :cuts_off(parts) => "{layout}: cuts off {part_names(parts)}"
     :opens_into(tiles) => "{layout}: opens into {tiles.join(", ")}"
     :fits => "{layout}: fits"
   }
@@ -105,7 +110,7 @@ pub fn replacement_lines(building: Building, tile: Tile, lost: [Loss]) -> List<T
   }
 
   for neighbor in lost { lines.push("  no longer meets {neighbor}") }
-  if note_on_parts(tile) is some(note) { lines.push(note) }
+  if note_on_parts(building.parts.in_tile(tile.name)) is some(note) { lines.push(note) }
   lines
 }
 

@@ -1,45 +1,49 @@
 // Decides whether a new tile may take an old one's place.
 part slot_proofs
 
-import ./building { Building, Clash, Place }
+import ./building { Building, Clash }
 import ./layout { Layout }
 import ./matching { cut_off, is_matched }
 import ./nearby
+import ./neighbors {
+  Loss, NeighborsByPart, are_neighbors_by_part, has_part, is_open_to, losses, meets,
+  neighbors_by_part, neighbors_of, open_to, part_meets, tiles_of,
+}
+import ./parts { Part }
 import ./placement { Placement }
 import ./polygon { OutOfRange, Polygon }
 import ./tile { Tile, TileName }
 
-// The position of a tile among those of its floor, and the parts of the others that it meets.
+// A tile's position among those of its floor, and what a new tile there is compared with.
 pub type Slot {
   pub readonly floor: List<Tile>,
   pub readonly at: Size,
-  neighbors: Set<Place>,
-  neighbors_by_part: Map<Place, Set<Place>>,
-  before: ProofOnly<Building>,  // the floor, joined
+  part_count: Size,
+  by_part: NeighborsByPart,
+
+  // All of those neighbors again, in the order that `replace` names the lost ones. That goes by the
+  // tile's polygons, so it can't be worked out from its parts.
+  neighbors: Set<Part>,
+
+  // The floor, joined. Only the proofs keep it.
+  before: ProofOnly<Building>,
 }
   claim @at < @floor.size
-  claim every part: Place {
-    @neighbors.has(part) == @before.meets(@floor[@at].name, part)
+  claim @part_count == @before.parts.count_in(@floor[@at].name)
+  claim every part: Part {
+    @neighbors.has(part) == meets(@before, @floor[@at].name, part)
   }
-  claim @before.are_neighbors_by_part(@neighbors_by_part, @floor[@at].name)
+  claim are_neighbors_by_part(@before, @by_part, @floor[@at].name)
 
 // Fails if the floor's tiles already overlap.
 pub fn Slot.of(take floor: List<Tile>, at: Size) -> Slot {
   require at < floor.size
 
   before = Building.join(floor)
-  neighbors = before.neighbors(floor[at].name)
-  neighbors_by_part = before.neighbors_by_part(floor[at].name)
-  Slot { floor, at, neighbors, neighbors_by_part, before: proof_only(before) }
-}
-
-// A whole tile that's no longer met, or a part of one that still is.
-pub data Loss { tile: TileName, part: Text? }
-
-pub Loss is Shown {
-  fn text(self) -> Text {
-    if @part is some(part) { "{@tile}/{part}" } else { "{@tile}" }
-  }
+  part_count = before.parts.count_in(floor[at].name)
+  by_part = neighbors_by_part(before, floor[at].name)
+  neighbors = neighbors_of(before, floor[at].name)
+  Slot { floor, at, part_count, by_part, neighbors, before: proof_only(before) }
 }
 
 // The floor with a new tile in the slot, and the neighbors that it lost.
@@ -48,8 +52,8 @@ pub data Swap { after: Building, lost: List<Loss> }
 pub type Misfit =
   | overlap(Clash)
   | loses(List<Loss>)
-  | more_parts
-  | cuts_off(List<Place>)
+  | more_parts(List<Part>)
+  | cuts_off(List<Part>)
   | opens_into(List<TileName>)
 
 // Whether a new tile may keep a buyer out of somewhere, and whether it may take out a party wall.
@@ -60,25 +64,27 @@ pub fn Slot.swap_in(take self, new: Tile, allowed: Allowed) -> Swap {
   claim if succeeds { was_fitted(new, old @floor) }
   claim if succeeds { does_only(allowed, new, old @floor, old @before) }
 
-  Slot { floor, at, neighbors, neighbors_by_part, before } = take self
+  Slot { floor, at, part_count, by_part, neighbors, before } = take self
   var tiles = floor
-  replaced = replace(edit tiles[at], new)
+  tiles[at] = new
   after = Building.join(tiles) catch clash { fail Misfit.overlap(clash) }
-  lost = losses(neighbors, after.neighbors(new.name))
+  lost = losses(neighbors, neighbors_of(after, new.name))
   if not allowed.disconnect {
     if not lost.is_empty() { fail Misfit.loses(lost) }
     prove keeps_neighbors(new.name, before, after)
 
-    if new.parts().size > replaced.parts().size { fail Misfit.more_parts }
+    if after.parts.count_in(new.name) > part_count {
+      fail Misfit.more_parts(after.parts.in_tile(new.name))
+    }
 
-    new_parts = after.neighbors_by_part(new.name)
-    parts = cut_off(neighbors_by_part, new_parts)
+    new_parts = neighbors_by_part(after, new.name)
+    parts = cut_off(by_part, new_parts)
     if not parts.is_empty() { fail Misfit.cuts_off(parts) }
-    proof matching_is_enough(new.name, neighbors_by_part, new_parts, before, after)
+    proof matching_is_enough(new.name, by_part, new_parts, before, after)
   }
 
   if not allowed.join {
-    opened = after.open_to(new.name).difference(tiles_of(neighbors))
+    opened = open_to(after, new.name).difference(tiles_of(neighbors))
     if not opened.is_empty() {
       fail Misfit.opens_into(tiles.map(tile => tile.name).filter(name => opened.has(name)))
     }
@@ -87,29 +93,6 @@ pub fn Slot.swap_in(take self, new: Tile, allowed: Allowed) -> Swap {
   }
 
   Swap { after, lost }
-}
-
-fn losses(had: Set<Place>, has: Set<Place>) -> List<Loss> {
-  claim result.is_empty() == has.has_all(had)
-
-  still_met = tiles_of(has)
-  var lost = Set<Loss>()
-  for part in had.difference(has) {
-    lost.add(Loss {
-      tile: part.tile,
-      part: if still_met.has(part.tile) { part.label } else { none },
-    })
-  }
-
-  lost.keys()
-}
-
-fn tiles_of(parts: Set<Place>) -> Set<TileName> {
-  claim every name: TileName {
-    result.has(name) == any part: Place { parts.has(part) and part.tile == name }
-  }
-
-  Set.of(parts.map(part => part.tile))
 }
 
 // The tile has been joined to all the others of the floor, so it overlaps none of them.
@@ -125,6 +108,7 @@ pub spec fn does_only(allowed: Allowed, new: Tile, floor: [Tile], before: Buildi
   any Building.join(tiles) returned after {
     is_swapped(tiles, floor, new)
       and (allowed.disconnect or keeps_neighbors(new.name, before, after))
+      and (allowed.disconnect or is_in_no_more_parts(new.name, before, after))
       and (allowed.disconnect or cuts_nothing_off(new.name, before, after))
       and (allowed.join or keeps_party_walls(new.name, before, after))
   }
@@ -140,37 +124,42 @@ spec fn is_swapped(tiles: [Tile], floor: [Tile], new: Tile) -> Bool {
 
 spec fn keeps_neighbors(tile: Str, before: Building, after: Building) -> Bool {
   opaque
-  every part: Place {
-    if before.meets(tile, part) { after.meets(tile, part) }
+  every part: Part {
+    if meets(before, tile, part) { meets(after, tile, part) }
   }
+}
+
+spec fn is_in_no_more_parts(tile: Str, before: Building, after: Building) -> Bool {
+  after.parts.all.count(part => part.tile == tile)
+    <= before.parts.all.count(part => part.tile == tile)
 }
 
 spec fn cuts_nothing_off(tile: Str, before: Building, after: Building) -> Bool {
   opaque
-  every part: Place {
-    if after.has_part(tile, part) {
-      any present: Place { stands_in_for(part, present, tile, before, after) }
+  every part: Part {
+    if has_part(after, tile, part) {
+      any present: Part { stands_in_for(part, present, tile, before, after) }
     }
   }
 }
 
 spec fn stands_in_for(
-  part: Place,
-  present: Place,
+  part: Part,
+  present: Part,
   tile: Str,
   before: Building,
   after: Building,
 ) -> Bool {
-  before.has_part(tile, present) and every neighbor: Place {
-    if before.part_meets(tile, present, neighbor) { after.part_meets(tile, part, neighbor) }
+  has_part(before, tile, present) and every neighbor: Part {
+    if part_meets(before, tile, present, neighbor) { part_meets(after, tile, part, neighbor) }
   }
 }
 
 spec fn keeps_party_walls(tile: Str, before: Building, after: Building) -> Bool {
   opaque
   every other: TileName {
-    if after.is_open_to(tile, other) {
-      any part: Place { part.tile == other and before.meets(tile, part) }
+    if is_open_to(after, tile, other) {
+      any part: Part { part.tile == other and meets(before, tile, part) }
     }
   }
 }
@@ -181,7 +170,7 @@ pub type Answer =
   | overlaps(List<TileName>)
   | loses(List<Loss>)
   | in_parts(Size)
-  | cuts_off(List<Place>)
+  | cuts_off(List<Part>)
   | opens_into(List<TileName>)
   | fits
 
@@ -201,7 +190,7 @@ pub fn Slot.answer(self, layout: Layout, placement: Placement) -> Answer {
     return match misfit {
       :overlap(_) => :overlaps(@overlapped_by(new))
       :loses(lost) => :loses(@in_order(lost))
-      :more_parts => :in_parts(new.parts().size)
+      :more_parts(parts) => :in_parts(parts.size)
       :cuts_off(parts) => :cuts_off(parts)
       :opens_into(tiles) => :opens_into(tiles)
     }

@@ -3,12 +3,12 @@ part of slot
 
 proof fn matching_is_enough(
   tile: Str,
-  had: Map<Place, Set<Place>>,
-  has: Map<Place, Set<Place>>,
+  had: NeighborsByPart,
+  has: NeighborsByPart,
   before: Building,
   after: Building,
 ) {
-  require before.are_neighbors_by_part(had, tile) and after.are_neighbors_by_part(has, tile)
+  require are_neighbors_by_part(before, had, tile) and are_neighbors_by_part(after, has, tile)
   require every _, met in has { is_matched(met, had) }
   claim cuts_nothing_off(tile, before, after)
 
@@ -21,6 +21,6 @@ proof fn matching_is_enough(
   }
 
   prove every part, _ in has {
-    any present: Place { stands_in_for(part, present, tile, before, after) }
+    any present: Part { stands_in_for(part, present, tile, before, after) }
   }
 }

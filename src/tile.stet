@@ -100,20 +100,6 @@ fn label_all(polygons: [Polygon]) -> List<Text> {
 
 pub fn Tile.labels(self) -> List<Text> { label_all(@mesh.polygons) }
 
-// A part is a group of polygons that the tile's own links join. For each polygon, this has the
-// position of the first one in its part.
-pub fn Tile.part_starts(self) -> List<Size> {
-  var groups = graph.UnionFind.new()
-  for from, links in @mesh.links {
-    for link in links { _ = groups.union(from, link.to) }
-  }
-
-  groups.labels(@mesh.polygons.size)
-}
-
-// Each part, by the name of its first polygon.
-pub fn Tile.parts(self) -> List<Name> { Set.of(@part_starts()).map(at => @mesh.polygons[at].name) }
-
 // A polygon's links inside the tile, in the order of the polygons that they lead to.
 pub fn Tile.links(self, from: Size) -> List<Link> { @mesh.links[from].sorted_by(link => link.to) }
 

@@ -17,12 +17,6 @@ test "a room may be several polygons, if they're joined" {
   expect Tile.bake("101", [left, right, room("hall", (10, 0), (20, 5))]) fails :split("living")
 }
 
-test "a part is named for its first polygon, even if a later one joins it up" {
-  ends = [room("c", (20, 0), (30, 9)), room("corner", (30, 9), (40, 20)), room("a", (0, 0), (9, 9))]
-  expect Tile.bake("101", ends).parts() == ["c", "corner", "a"]
-  expect Tile.bake("101", ends + [room("b", (9, 0), (20, 1))]).parts() == ["c", "corner"]
-}
-
 test "polygons that don't make a tile are refused" {
   hall = room("hall", (0, 0), (10, 10))
   expect Tile.bake("101", []) fails :empty
