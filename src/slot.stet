@@ -1,17 +1,17 @@
 // Decides whether a new tile may take an old one's place.
-part slot_proofs
+part slot_proofs, slot_spec
 
 import ./building { Building, Clash }
 import ./layout { Layout }
 import ./matching { cut_off, is_matched }
-import ./nearby
 import ./neighbors {
   Loss, NeighborsByPart, are_neighbors_by_part, has_part, is_open_to, losses, meets,
   neighbors_by_part, neighbors_of, open_to, part_meets, tiles_of,
 }
+import ./overlaps { tiles_overlapped_by }
 import ./parts { Part }
 import ./placement { Placement }
-import ./polygon { OutOfRange, Polygon }
+import ./polygon { OutOfRange }
 import ./tile { Tile, TileName }
 
 // A tile's position among those of its floor, and what a new tile there is compared with.
@@ -95,75 +95,6 @@ pub fn Slot.swap_in(take self, new: Tile, allowed: Allowed) -> Swap {
   Swap { after, lost }
 }
 
-// The tile has been joined to all the others of the floor, so it overlaps none of them.
-pub spec fn was_fitted(new: Tile, floor: [Tile]) -> Bool {
-  any Building.join(joined) returned _ {
-    joined.has(new) and every tile in floor { tile.name == new.name or joined.has(tile) }
-  }
-}
-
-// The floor has been joined with the new tile in the old one's place, and that did no harm that
-// isn't allowed. `before` is the floor as it was.
-pub spec fn does_only(allowed: Allowed, new: Tile, floor: [Tile], before: Building) -> Bool {
-  any Building.join(tiles) returned after {
-    is_swapped(tiles, floor, new)
-      and (allowed.disconnect or keeps_neighbors(new.name, before, after))
-      and (allowed.disconnect or is_in_no_more_parts(new.name, before, after))
-      and (allowed.disconnect or cuts_nothing_off(new.name, before, after))
-      and (allowed.join or keeps_party_walls(new.name, before, after))
-  }
-}
-
-spec fn is_swapped(tiles: [Tile], floor: [Tile], new: Tile) -> Bool {
-  tiles.size == floor.size and any at in 0..floor.size {
-    floor[at].name == new.name
-      and tiles[at] == new
-      and every other in 0..floor.size { other == at or tiles[other] == floor[other] }
-  }
-}
-
-spec fn keeps_neighbors(tile: Str, before: Building, after: Building) -> Bool {
-  opaque
-  every part: Part {
-    if meets(before, tile, part) { meets(after, tile, part) }
-  }
-}
-
-spec fn is_in_no_more_parts(tile: Str, before: Building, after: Building) -> Bool {
-  after.parts.all.count(part => part.tile == tile)
-    <= before.parts.all.count(part => part.tile == tile)
-}
-
-spec fn cuts_nothing_off(tile: Str, before: Building, after: Building) -> Bool {
-  opaque
-  every part: Part {
-    if has_part(after, tile, part) {
-      any present: Part { stands_in_for(part, present, tile, before, after) }
-    }
-  }
-}
-
-spec fn stands_in_for(
-  part: Part,
-  present: Part,
-  tile: Str,
-  before: Building,
-  after: Building,
-) -> Bool {
-  has_part(before, tile, present) and every neighbor: Part {
-    if part_meets(before, tile, present, neighbor) { part_meets(after, tile, part, neighbor) }
-  }
-}
-
-spec fn keeps_party_walls(tile: Str, before: Building, after: Building) -> Bool {
-  opaque
-  every other: TileName {
-    if is_open_to(after, tile, other) {
-      any part: Part { part.tile == other and meets(before, tile, part) }
-    }
-  }
-}
-
 // Tiles are listed in the floor's order.
 pub type Answer =
   | out_of_range
@@ -188,7 +119,7 @@ pub fn Slot.answer(self, layout: Layout, placement: Placement) -> Answer {
 
   _ = (copy self).swap_in(new, Allowed {}) catch misfit {
     return match misfit {
-      :overlap(_) => :overlaps(@overlapped_by(new))
+      :overlap(_) => :overlaps(tiles_overlapped_by(new, @floor))
       :loses(lost) => :loses(@in_order(lost))
       :more_parts(parts) => :in_parts(parts.size)
       :cuts_off(parts) => :cuts_off(parts)
@@ -202,31 +133,4 @@ pub fn Slot.answer(self, layout: Layout, placement: Placement) -> Answer {
 fn Slot.in_order(self, lost: [Loss]) -> List<Loss> {
   by_tile = lost.group_by(loss => loss.tile)
   @floor.flat_map(tile => by_tile.get(tile.name) else [])
-}
-
-// Joining a floor stops at the first overlap, so this looks for them all.
-fn Slot.overlapped_by(self, new: Tile) -> List<TileName> {
-  mine = new.mesh.polygons
-  my_tree = tree_of(mine, first_id: 0)
-  var names = List<TileName>()
-  for at, other in @floor {
-    if at != @at and any_overlap(mine, my_tree, other.mesh.polygons) { names.push(other.name) }
-  }
-
-  names
-}
-
-fn any_overlap(mine: [Polygon], my_tree: nearby.Tree, theirs: [Polygon]) -> Bool {
-  their_tree = tree_of(theirs, first_id: mine.size)
-  var pairs = my_tree.pairs_with(their_tree)
-  while pairs.next() is some((a, b)) {
-    if mine[a].outline.overlaps(theirs[b - mine.size].outline) { return true }
-  }
-
-  false
-}
-
-fn tree_of(polygons: [Polygon], first_id: Size) -> nearby.Tree {
-  var items = List.filled_by(polygons.size, at => nearby.Item(first_id + at, polygons[at].outline))
-  nearby.Tree.of(edit items)
 }

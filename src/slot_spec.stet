@@ -1,0 +1,72 @@
+// What's claimed of a tile that has taken another's place. It's stated apart from the code that
+// decides, so that one slip can't change both.
+part of slot
+
+// The tile has been joined to all the others of the floor, so it overlaps none of them.
+pub spec fn was_fitted(new: Tile, floor: [Tile]) -> Bool {
+  any Building.join(joined) returned _ {
+    joined.has(new) and every tile in floor { tile.name == new.name or joined.has(tile) }
+  }
+}
+
+// The floor has been joined with the new tile in the old one's place, and that did no harm that
+// isn't allowed. `before` is the floor as it was.
+pub spec fn does_only(allowed: Allowed, new: Tile, floor: [Tile], before: Building) -> Bool {
+  any Building.join(tiles) returned after {
+    is_swapped(tiles, floor, new)
+      and (allowed.disconnect or keeps_neighbors(new.name, before, after))
+      and (allowed.disconnect or is_in_no_more_parts(new.name, before, after))
+      and (allowed.disconnect or cuts_nothing_off(new.name, before, after))
+      and (allowed.join or keeps_party_walls(new.name, before, after))
+  }
+}
+
+spec fn is_swapped(tiles: [Tile], floor: [Tile], new: Tile) -> Bool {
+  tiles.size == floor.size and any at in 0..floor.size {
+    floor[at].name == new.name
+      and tiles[at] == new
+      and every other in 0..floor.size { other == at or tiles[other] == floor[other] }
+  }
+}
+
+spec fn keeps_neighbors(tile: Str, before: Building, after: Building) -> Bool {
+  opaque
+  every part: Part {
+    if meets(before, tile, part) { meets(after, tile, part) }
+  }
+}
+
+spec fn is_in_no_more_parts(tile: Str, before: Building, after: Building) -> Bool {
+  after.parts.all.count(part => part.tile == tile)
+    <= before.parts.all.count(part => part.tile == tile)
+}
+
+spec fn cuts_nothing_off(tile: Str, before: Building, after: Building) -> Bool {
+  opaque
+  every part: Part {
+    if has_part(after, tile, part) {
+      any present: Part { stands_in_for(part, present, tile, before, after) }
+    }
+  }
+}
+
+spec fn stands_in_for(
+  part: Part,
+  present: Part,
+  tile: Str,
+  before: Building,
+  after: Building,
+) -> Bool {
+  has_part(before, tile, present) and every neighbor: Part {
+    if part_meets(before, tile, present, neighbor) { part_meets(after, tile, part, neighbor) }
+  }
+}
+
+spec fn keeps_party_walls(tile: Str, before: Building, after: Building) -> Bool {
+  opaque
+  every other: TileName {
+    if is_open_to(after, tile, other) {
+      any part: Part { part.tile == other and meets(before, tile, part) }
+    }
+  }
+}
