@@ -9,7 +9,7 @@ import ./layout { Layout, are_carried }
 import ./listing { print_routes }
 import ./placement { Placement }
 import ./report
-import ./slot { Allowed, Slot, Swap, does_only, was_fitted }
+import ./slot { Allowed, Slot, Swap, does_only, place_for, was_fitted }
 import ./tile { Origin, Tile }
 import ./tile_list { BadList }
 
@@ -137,7 +137,7 @@ pub fn replace_tile(target: Path, name: Str, source: Path, layout: Text?, allowe
   new = replacement.tile_for(floor[at])
   slot = slot_at(floor, at)
   Swap { after, lost } = slot.swap_in(new, allowed) catch misfit {
-    fail Refusal { message: report.misfit(new, misfit) }
+    fail Refusal { message: report.refusal(name, misfit) }
   }
 
   folder.save_tile(target, new)
@@ -163,7 +163,7 @@ pub fn options(target: Path, name: Str, source: Path) {
   placement = placement_of(floor[at])
   slot = slot_at(floor, at)
   for _, layout in catalog.layouts {
-    Console.print(report.option_line(layout.name, slot.answer(layout, placement)))
+    Console.print(report.option_line(layout.name, slot.misfit_of(layout, placement), slot.floor))
   }
 }
 
@@ -194,8 +194,8 @@ fn Replacement.tile_for(take self, current: Tile) -> Tile {
     }
     :layout(layout) => {
       placement = placement_of(current)
-      layout.place(current.name, current.floor, placement) catch far {
-        fail Refusal { message: "layout {layout.name}: {far}" }
+      place_for(current, layout, placement) catch misfit {
+        fail Refusal { message: report.refusal(current.name, misfit) }
       }
     }
   }

@@ -1,10 +1,11 @@
 // The text that the commands print.
 import ./building { Building }
 import ./neighbors { Loss }
+import ./overlaps { tiles_overlapped_by }
 import ./parts { Part }
 import ./rooms { rooms_of }
 import ./routes { Step }
-import ./slot { Answer, Misfit }
+import ./slot { Misfit }
 import ./tile { Tile }
 import ./tile_list
 
@@ -77,30 +78,38 @@ pub fn tile_lines(building: Building, tile: Tile) -> List<Text> {
   lines
 }
 
-pub fn misfit(new: Tile, reason: Misfit) -> Text {
+// Why `replace` refuses a new tile.
+pub fn refusal(tile: Str, misfit: Misfit) -> Text {
   hint = "(--allow-disconnect accepts that)"
-  match reason {
-    :overlap(clash) => "{clash}"
-    :loses(lost) => "the new {new.name} doesn't meet {names_of(lost).join(" or ")} {hint}"
+  match misfit {
+    :out_of_range(layout, far) => "layout {layout}: {far}"
+    :overlaps(first, _) => "{first}"
+    :loses(lost) => "the new {tile} doesn't meet {names_of(lost).join(" or ")} {hint}"
     :more_parts(parts) => "the new {separate_parts(parts)} {hint}"
-    :cuts_off(parts) => "the new {new.name} cuts off {part_names(parts)} {hint}"
-    :opens_into(tiles) =>
-      "the new {new.name} opens into {tiles.join(", ")} (--allow-join accepts that)"
+    :cuts_off(parts) => "the new {tile} cuts off {part_names(parts)} {hint}"
+    :opens_into(others) =>
+      "the new {tile} opens into {others.join(", ")} (--allow-join accepts that)"
+  }
+}
+
+// What `options` says of a layout. It names tiles in the order of `tiles`, which are the floor's.
+pub fn option_line(layout: Str, found: Misfit?, tiles: [Tile]) -> Text {
+  misfit = found else return "{layout}: fits"
+  match misfit {
+    :out_of_range(_, _) => "{layout}: out of range"
+    :overlaps(_, new) => "{layout}: overlaps {tiles_overlapped_by(new, tiles).join(", ")}"
+    :loses(lost) => "{layout}: doesn't meet {names_of(in_order_of(tiles, lost)).join(", ")}"
+    :more_parts(parts) => "{layout}: in {parts.size.with_commas()} separate parts"
+    :cuts_off(parts) => "{layout}: cuts off {part_names(parts)}"
+    :opens_into(others) => "{layout}: opens into {others.join(", ")}"
   }
 }
 
 fn names_of(lost: [Loss]) -> List<Text> { lost.map(loss => "{loss}") }
 
-pub fn option_line(layout: Str, answer: Answer) -> Text {
-  match answer {
-    :out_of_range => "{layout}: out of range"
-    :overlaps(tiles) => "{layout}: overlaps {tiles.join(", ")}"
-    :loses(lost) => "{layout}: doesn't meet {names_of(lost).join(", ")}"
-    :in_parts(count) => "{layout}: in {count.with_commas()} separate parts"
-    :cuts_off(parts) => "{layout}: cuts off {part_names(parts)}"
-    :opens_into(tiles) => "{layout}: opens into {tiles.join(", ")}"
-    :fits => "{layout}: fits"
-  }
+fn in_order_of(tiles: [Tile], lost: [Loss]) -> List<Loss> {
+  by_tile = lost.group_by(loss => loss.tile)
+  tiles.flat_map(tile => by_tile.get(tile.name) else [])
 }
 
 pub fn replacement_lines(building: Building, tile: Tile, lost: [Loss]) -> List<Text> {

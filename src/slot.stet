@@ -8,11 +8,10 @@ import ./neighbors {
   Loss, NeighborsByPart, are_neighbors_by_part, has_part, is_open_to, losses, meets,
   neighbors_by_part, neighbors_of, open_to, part_meets, tiles_of,
 }
-import ./overlaps { tiles_overlapped_by }
 import ./parts { Part }
 import ./placement { Placement }
 import ./polygon { OutOfRange }
-import ./tile { Tile, TileName }
+import ./tile { LayoutName, Tile, TileName }
 
 // A tile's position among those of its floor, and what a new tile there is compared with.
 pub type Slot {
@@ -49,8 +48,11 @@ pub fn Slot.of(take floor: List<Tile>, at: Size) -> Slot {
 // The floor with a new tile in the slot, and the neighbors that it lost.
 pub data Swap { after: Building, lost: List<Loss> }
 
+// Why a layout or a new tile can't take the old one's place. The first reason that applies is
+// given.
 pub type Misfit =
-  | overlap(Clash)
+  | out_of_range(LayoutName, OutOfRange)
+  | overlaps(first: Clash, new: Tile)  // It has the tile, so that `options` can find the others.
   | loses(List<Loss>)
   | more_parts(List<Part>)
   | cuts_off(List<Part>)
@@ -67,7 +69,7 @@ pub fn Slot.swap_in(take self, new: Tile, allowed: Allowed) -> Swap {
   Slot { floor, at, part_count, by_part, neighbors, before } = take self
   var tiles = floor
   tiles[at] = new
-  after = Building.join(tiles) catch clash { fail Misfit.overlap(clash) }
+  after = Building.join(tiles) catch clash { fail Misfit.overlaps(clash, tiles.swap_remove(at)) }
   lost = losses(neighbors, neighbors_of(after, new.name))
   if not allowed.disconnect {
     if not lost.is_empty() { fail Misfit.loses(lost) }
@@ -95,42 +97,21 @@ pub fn Slot.swap_in(take self, new: Tile, allowed: Allowed) -> Swap {
   Swap { after, lost }
 }
 
-// Tiles are listed in the floor's order.
-pub type Answer =
-  | out_of_range
-  | overlaps(List<TileName>)
-  | loses(List<Loss>)
-  | in_parts(Size)
-  | cuts_off(List<Part>)
-  | opens_into(List<TileName>)
-  | fits
+// The tile that a layout becomes, with the current one's name and floor.
+pub fn place_for(current: Tile, layout: Layout, placement: Placement) -> Tile {
+  layout.place(current.name, current.floor, placement) catch far {
+    fail Misfit.out_of_range(layout.name, far)
+  }
+}
 
-// What would come of putting a layout in the slot, if nothing may be disconnected or joined.
-pub fn Slot.answer(self, layout: Layout, placement: Placement) -> Answer {
+// What keeps a layout out of the slot, if nothing may be disconnected or joined.
+pub fn Slot.misfit_of(self, layout: Layout, placement: Placement) -> Misfit? {
   // It fits exactly when `replace` would get past these two calls.
-  claim (result is :fits)
+  claim (result is none)
     == (layout.place(@floor[@at].name, @floor[@at].floor, placement) returns tile
       and @swap_in(tile, Allowed { disconnect: false, join: false }) succeeds)
 
-  current = @floor[@at]
-  new = layout.place(current.name, current.floor, placement) catch OutOfRange(_) {
-    return :out_of_range
-  }
-
-  _ = (copy self).swap_in(new, Allowed {}) catch misfit {
-    return match misfit {
-      :overlap(_) => :overlaps(tiles_overlapped_by(new, @floor))
-      :loses(lost) => :loses(@in_order(lost))
-      :more_parts(parts) => :in_parts(parts.size)
-      :cuts_off(parts) => :cuts_off(parts)
-      :opens_into(tiles) => :opens_into(tiles)
-    }
-  }
-
-  :fits
-}
-
-fn Slot.in_order(self, lost: [Loss]) -> List<Loss> {
-  by_tile = lost.group_by(loss => loss.tile)
-  @floor.flat_map(tile => by_tile.get(tile.name) else [])
+  new = place_for(@floor[@at], layout, placement) catch misfit { return misfit }
+  _ = (copy self).swap_in(new, Allowed {}) catch misfit { return misfit }
+  none
 }
