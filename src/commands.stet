@@ -9,7 +9,7 @@ import ./layout { Layout, are_carried }
 import ./listing { print_routes }
 import ./placement { Placement }
 import ./report
-import ./slot { Allowed, Slot, Swap, does_only, place_for, was_fitted }
+import ./slot { Allowed, Slot, Swap, place_for, was_fitted }
 import ./tile { Origin, Tile }
 import ./tile_list { BadList }
 
@@ -96,34 +96,17 @@ pub fn replace_tile(target: Path, name: Str, source: Path, layout: Text?, allowe
   claim before io.save(path, _, _) { not path.is_valid() or folder.is_path_of(path, target, name) }
   claim never uses files except [files.read, io.Folder.open_to_edit, io.Folder.lock, io.save]
 
-  // What it saves is the named tile, and only once that's known to fit its floor.
+  // What it saves is the named tile, and only once that's known to fit the floor that was read. A
+  // layout goes in on the floor and at the placement that the tile has now.
   claim before folder.save_tile(_, tile) {
-    tile.name == name and any read_floor_of(_, _) returned floor { was_fitted(tile, floor) }
-  }
-
-  // It loses no neighbor, adds or cuts off no part and opens into no new tile, unless that's
-  // allowed.
-  claim before folder.save_tile(_, tile) {
-    any read_floor_of(_, _) returned floor {
-      any Building.join(joined) returned was {
-        joined == floor and does_only(allowed, tile, floor, was)
-      }
+    tile.name == name and any read_floor_of(_, _) returned floor {
+      fits_among(tile, floor, allowed)
+        and if layout is some(wanted) { is_made_from(tile, wanted, floor) }
     }
   }
 
   // It goes by the same decision as `options`.
   claim before folder.save_tile(_, tile) { Slot.swap_in(_, tile, allowed) returned _ }
-
-  // A layout goes in on the floor and at the placement that the tile has now.
-  claim before folder.save_tile(_, tile) {
-    if layout is some(wanted) {
-      any read_drawing(_) returned catalog {
-        catalog.layouts.get(wanted) is some(chosen) and any read_floor_of(_, _) returned floor {
-          any had in floor { had.name == name and is_in_place_of(tile, had, chosen) }
-        }
-      }
-    }
-  }
 
   claim if succeeds { io.save returned _ and lacked_no_tile(target) }
 
@@ -143,6 +126,19 @@ pub fn replace_tile(target: Path, name: Str, source: Path, layout: Text?, allowe
   folder.save_tile(target, new)
   _ = take lock
   for line in report.replacement_lines(after, new, lost) { Console.print(line) }
+}
+
+spec fn fits_among(new: Tile, floor: [Tile], allowed: Allowed) -> Bool {
+  any Building.join(joined) returned before {
+    joined == floor and was_fitted(new, floor, before, allowed)
+  }
+}
+
+spec fn is_made_from(new: Tile, layout: Text, floor: [Tile]) -> Bool {
+  any read_drawing(_) returned catalog {
+    catalog.layouts.get(layout) is some(chosen)
+      and any had in floor { had.name == new.name and is_in_place_of(new, had, chosen) }
+  }
 }
 
 spec fn is_in_place_of(new: Tile, had: Tile, layout: Layout) -> Bool {

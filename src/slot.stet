@@ -63,8 +63,7 @@ pub data Allowed { disconnect: Bool = false, join: Bool = false }
 
 pub fn Slot.swap_in(take self, new: Tile, allowed: Allowed) -> Swap {
   require new.name == @floor[@at].name
-  claim if succeeds { was_fitted(new, old @floor) }
-  claim if succeeds { does_only(allowed, new, old @floor, old @before) }
+  claim if succeeds { was_fitted(new, old @floor, old @before, allowed) }
 
   Slot { floor, at, part_count, by_part, neighbors, before } = take self
   var tiles = floor

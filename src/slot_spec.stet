@@ -2,18 +2,11 @@
 // decides, so that one slip can't change both.
 part of slot
 
-// The tile has been joined to all the others of the floor, so it overlaps none of them.
-pub spec fn was_fitted(new: Tile, floor: [Tile]) -> Bool {
-  any Building.join(joined) returned _ {
-    joined.has(new) and every tile in floor { tile.name == new.name or joined.has(tile) }
-  }
-}
-
-// The floor has been joined with the new tile in the old one's place, and that did no harm that
-// isn't allowed. `before` is the floor as it was.
-pub spec fn does_only(allowed: Allowed, new: Tile, floor: [Tile], before: Building) -> Bool {
-  any Building.join(tiles) returned after {
-    is_swapped(tiles, floor, new)
+// The floor's tiles have been joined with the new one in the old one's place, so it overlaps none
+// of the others, and it did no harm that isn't allowed. `before` is the floor as it was.
+pub spec fn was_fitted(new: Tile, floor: [Tile], before: Building, allowed: Allowed) -> Bool {
+  any Building.join(swapped) returned after {
+    is_swapped(swapped, floor, new)
       and (allowed.disconnect or keeps_neighbors(new.name, before, after))
       and (allowed.disconnect or is_in_no_more_parts(new.name, before, after))
       and (allowed.disconnect or cuts_nothing_off(new.name, before, after))
