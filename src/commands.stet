@@ -59,8 +59,8 @@ pub fn check(target: Path) {
 pub fn show(target: Path, name: Str) {
   claim if succeeds { lacked_no_tile(target) }
 
-  floor = load_floor_of(target, name)
-  for line in report.tile_lines(join(floor), floor[position_of(name, floor)]) {
+  tiles = lock_and_read_floor(target, name)
+  for line in report.tile_lines(join(tiles), tiles[position_of(name, tiles)]) {
     Console.print(line)
   }
 }
@@ -76,7 +76,7 @@ pub fn reach(target: Path, from: Str, width: Int, closed_doors: [Text]) {
   (name, some(label)) = from.cut('/')
     else fail Refusal { message: "expected TILE/ROOM to start from, not {from}" }
 
-  building = join(load_floor_of(target, name))
+  building = join(lock_and_read_floor(target, name))
   start = building.places.find_where(place => place.tile == name and place.label == label)
     else fail Refusal { message: "{name} has no room named {label}" }
 
@@ -99,9 +99,9 @@ pub fn replace_tile(target: Path, name: Str, source: Path, layout: Text?, allowe
   // What it saves is the named tile, and only once that's known to fit the floor that was read. A
   // layout goes in on the floor and at the placement that the tile has now.
   claim before folder.save_tile(_, tile) {
-    tile.name == name and any read_floor_of(_, _) returned floor {
-      fits_among(tile, floor, allowed)
-        and if layout is some(wanted) { is_made_from(tile, wanted, floor) }
+    tile.name == name and any read_floor_while_locked(_, _) returned tiles {
+      fits_among(tile, tiles, allowed)
+        and if layout is some(wanted) { is_made_from(tile, wanted, tiles) }
     }
   }
 
@@ -115,10 +115,10 @@ pub fn replace_tile(target: Path, name: Str, source: Path, layout: Text?, allowe
 
   replacement = read_replacement(source, name, layout)
   lock = folder.lock(target, is_shared: false)
-  floor = read_floor_of(target, name)
-  at = position_of(name, floor)
-  new = replacement.tile_for(floor[at])
-  slot = slot_at(floor, at)
+  tiles = read_floor_while_locked(target, name)
+  at = position_of(name, tiles)
+  new = replacement.tile_for(tiles[at])
+  slot = slot_at(tiles, at)
   Swap { after, lost } = slot.swap_in(new, allowed) catch misfit {
     fail Refusal { message: report.refusal(name, misfit) }
   }
@@ -128,16 +128,16 @@ pub fn replace_tile(target: Path, name: Str, source: Path, layout: Text?, allowe
   for line in report.replacement_lines(after, new, lost) { Console.print(line) }
 }
 
-spec fn fits_among(new: Tile, floor: [Tile], allowed: Allowed) -> Bool {
+spec fn fits_among(new: Tile, tiles: [Tile], allowed: Allowed) -> Bool {
   any Building.join(joined) returned before {
-    joined == floor and was_fitted(new, floor, before, allowed)
+    joined == tiles and was_fitted(new, tiles, before, allowed)
   }
 }
 
-spec fn is_made_from(new: Tile, layout: Text, floor: [Tile]) -> Bool {
+spec fn is_made_from(new: Tile, layout: Text, tiles: [Tile]) -> Bool {
   any read_drawing(_) returned catalog {
     catalog.layouts.get(layout) is some(chosen)
-      and any had in floor { had.name == new.name and is_in_place_of(new, had, chosen) }
+      and any had in tiles { had.name == new.name and is_in_place_of(new, had, chosen) }
   }
 }
 
@@ -154,12 +154,12 @@ pub fn options(target: Path, name: Str, source: Path) {
   catalog = read_drawing(source)
   if catalog.layouts.is_empty() { fail Refusal { message: "{source} has no layouts" } }
 
-  floor = load_floor_of(target, name)
-  at = position_of(name, floor)
-  placement = placement_of(floor[at])
-  slot = slot_at(floor, at)
+  tiles = lock_and_read_floor(target, name)
+  at = position_of(name, tiles)
+  placement = placement_of(tiles[at])
+  slot = slot_at(tiles, at)
   for _, layout in catalog.layouts {
-    Console.print(report.option_line(layout.name, slot.misfit_of(layout, placement), slot.floor))
+    Console.print(report.option_line(layout.name, slot.misfit_of(layout, placement), slot.tiles))
   }
 }
 
@@ -201,8 +201,8 @@ fn placement_of(tile: Tile) -> Placement {
   tile.origin?.placement else fail Refusal { message: "{tile.name} has no placement" }
 }
 
-fn slot_at(take floor: List<Tile>, at: Size) -> Slot {
-  Slot.of(floor, at) catch clash { fail Refusal { message: "{clash}" } }
+fn slot_at(take tiles: List<Tile>, at: Size) -> Slot {
+  Slot.of(tiles, at) catch clash { fail Refusal { message: "{clash}" } }
 }
 
 fn bake_drawing(source: Path, is_wanted: fn(Str) -> Bool) -> List<Tile> {
@@ -222,14 +222,15 @@ fn refusal_for(source: Path, mistake: Mistake) -> Refusal {
   Refusal { message: "{source}:{mistake.line}: {mistake.message}" }
 }
 
-fn load_floor_of(target: Path, name: Str) -> List<Tile> {
+// The lock is shared, and is released when this returns.
+fn lock_and_read_floor(target: Path, name: Str) -> List<Tile> {
   _lock = folder.lock(target, is_shared: true)
-  read_floor_of(target, name)
+  read_floor_while_locked(target, name)
 }
 
 // The named tile and the others on its floor, in the order of their file names. The caller holds
 // the folder's lock.
-fn read_floor_of(target: Path, name: Str) -> List<Tile> {
+fn read_floor_while_locked(target: Path, name: Str) -> List<Tile> {
   Contents { names, missing, .. } = folder.contents(target)
   if missing.first() is some(first) { fail first }
   if not names.has(name) {
@@ -239,8 +240,8 @@ fn read_floor_of(target: Path, name: Str) -> List<Tile> {
   folder.read_floor(target, names, folder.floor_of(target, name))
 }
 
-fn position_of(name: Str, floor: [Tile]) -> Size {
-  floor.find_where(tile => tile.name == name) else panic("a tile is on its own floor")
+fn position_of(name: Str, tiles: [Tile]) -> Size {
+  tiles.find_where(tile => tile.name == name) else panic("a tile is on its own tiles")
 }
 
 fn join(tiles: [Tile]) -> Building {

@@ -15,7 +15,7 @@ import ./tile { LayoutName, Tile, TileName }
 
 // A tile's position among those of its floor, and what a new tile there is compared with.
 pub type Slot {
-  pub readonly floor: List<Tile>,
+  pub readonly tiles: List<Tile>,
   pub readonly at: Size,
   part_count: Size,
   by_part: NeighborsByPart,
@@ -27,22 +27,22 @@ pub type Slot {
   // The floor, joined. Only the proofs keep it.
   before: ProofOnly<Building>,
 }
-  claim @at < @floor.size
-  claim @part_count == @before.parts.count_in(@floor[@at].name)
+  claim @at < @tiles.size
+  claim @part_count == @before.parts.count_in(@tiles[@at].name)
   claim every part: Part {
-    @neighbors.has(part) == meets(@before, @floor[@at].name, part)
+    @neighbors.has(part) == meets(@before, @tiles[@at].name, part)
   }
-  claim are_neighbors_by_part(@before, @by_part, @floor[@at].name)
+  claim are_neighbors_by_part(@before, @by_part, @tiles[@at].name)
 
 // Fails if the floor's tiles already overlap.
-pub fn Slot.of(take floor: List<Tile>, at: Size) -> Slot {
-  require at < floor.size
+pub fn Slot.of(take tiles: List<Tile>, at: Size) -> Slot {
+  require at < tiles.size
 
-  before = Building.join(floor)
-  part_count = before.parts.count_in(floor[at].name)
-  by_part = neighbors_by_part(before, floor[at].name)
-  neighbors = neighbors_of(before, floor[at].name)
-  Slot { floor, at, part_count, by_part, neighbors, before: proof_only(before) }
+  before = Building.join(tiles)
+  part_count = before.parts.count_in(tiles[at].name)
+  by_part = neighbors_by_part(before, tiles[at].name)
+  neighbors = neighbors_of(before, tiles[at].name)
+  Slot { tiles, at, part_count, by_part, neighbors, before: proof_only(before) }
 }
 
 // The floor with a new tile in the slot, and the neighbors that it lost.
@@ -62,13 +62,16 @@ pub type Misfit =
 pub data Allowed { disconnect: Bool = false, join: Bool = false }
 
 pub fn Slot.swap_in(take self, new: Tile, allowed: Allowed) -> Swap {
-  require new.name == @floor[@at].name
-  claim if succeeds { was_fitted(new, old @floor, old @before, allowed) }
+  require new.name == @tiles[@at].name
+  claim if succeeds { was_fitted(new, old @tiles, old @before, allowed) }
 
-  Slot { floor, at, part_count, by_part, neighbors, before } = take self
-  var tiles = floor
-  tiles[at] = new
-  after = Building.join(tiles) catch clash { fail Misfit.overlaps(clash, tiles.swap_remove(at)) }
+  Slot { tiles, at, part_count, by_part, neighbors, before } = take self
+  var swapped = tiles
+  swapped[at] = new
+  after = Building.join(swapped) catch clash {
+    fail Misfit.overlaps(clash, swapped.swap_remove(at))
+  }
+
   lost = losses(neighbors, neighbors_of(after, new.name))
   if not allowed.disconnect {
     if not lost.is_empty() { fail Misfit.loses(lost) }
@@ -87,7 +90,7 @@ pub fn Slot.swap_in(take self, new: Tile, allowed: Allowed) -> Swap {
   if not allowed.join {
     opened = open_to(after, new.name).difference(tiles_of(neighbors))
     if not opened.is_empty() {
-      fail Misfit.opens_into(tiles.map(tile => tile.name).filter(name => opened.has(name)))
+      fail Misfit.opens_into(swapped.map(tile => tile.name).filter(name => opened.has(name)))
     }
 
     prove keeps_party_walls(new.name, before, after)
@@ -107,10 +110,10 @@ pub fn place_for(current: Tile, layout: Layout, placement: Placement) -> Tile {
 pub fn Slot.misfit_of(self, layout: Layout, placement: Placement) -> Misfit? {
   // It fits exactly when `replace` would get past these two calls.
   claim (result is none)
-    == (layout.place(@floor[@at].name, @floor[@at].floor, placement) returns tile
+    == (layout.place(@tiles[@at].name, @tiles[@at].floor, placement) returns tile
       and @swap_in(tile, Allowed { disconnect: false, join: false }) succeeds)
 
-  new = place_for(@floor[@at], layout, placement) catch misfit { return misfit }
+  new = place_for(@tiles[@at], layout, placement) catch misfit { return misfit }
   _ = (copy self).swap_in(new, Allowed {}) catch misfit { return misfit }
   none
 }

@@ -4,9 +4,9 @@ part of slot
 
 // The floor's tiles have been joined with the new one in the old one's place, so it overlaps none
 // of the others, and it did no harm that isn't allowed. `before` is the floor as it was.
-pub spec fn was_fitted(new: Tile, floor: [Tile], before: Building, allowed: Allowed) -> Bool {
+pub spec fn was_fitted(new: Tile, tiles: [Tile], before: Building, allowed: Allowed) -> Bool {
   any Building.join(swapped) returned after {
-    is_swapped(swapped, floor, new)
+    is_swapped(swapped, tiles, new)
       and (allowed.disconnect or keeps_neighbors(new.name, before, after))
       and (allowed.disconnect or is_in_no_more_parts(new.name, before, after))
       and (allowed.disconnect or cuts_nothing_off(new.name, before, after))
@@ -14,11 +14,11 @@ pub spec fn was_fitted(new: Tile, floor: [Tile], before: Building, allowed: Allo
   }
 }
 
-spec fn is_swapped(tiles: [Tile], floor: [Tile], new: Tile) -> Bool {
-  tiles.size == floor.size and any at in 0..floor.size {
-    floor[at].name == new.name
-      and tiles[at] == new
-      and every other in 0..floor.size { other == at or tiles[other] == floor[other] }
+spec fn is_swapped(swapped: [Tile], tiles: [Tile], new: Tile) -> Bool {
+  swapped.size == tiles.size and any at in 0..tiles.size {
+    tiles[at].name == new.name
+      and swapped[at] == new
+      and every other in 0..tiles.size { other == at or swapped[other] == tiles[other] }
   }
 }
 
