@@ -24,9 +24,9 @@ pub fn bake(target: Path, source: Path) {
   tiles = bake_drawing(source, _ => true)
   if tiles.is_empty() { fail Refusal { message: "{source} has no tiles" } }
 
-  baked = join(tiles)
+  building = join(tiles)
   folder.create(target, tiles)
-  Console.print("baked {report.summary(baked, tiles, listed: tiles.size)}")
+  Console.print(report.baked(building, tiles.size))
 }
 
 pub fn check(target: Path) {
@@ -53,7 +53,7 @@ pub fn check(target: Path) {
     }
   }
 
-  Console.print("checked {report.summary(join(tiles), tiles, listed)}")
+  Console.print(report.checked(join(tiles), tiles.size, listed))
 }
 
 pub fn show(target: Path, name: Str) {

@@ -9,9 +9,30 @@ import ./slot { Misfit }
 import ./tile { Tile }
 import ./tile_list
 
-// The totals, a note if fewer tiles are listed, and then one for each tile that stands alone or is
-// in parts, which is usually a slip in a drawing.
-pub fn summary(building: Building, tiles: [Tile], listed: Size) -> Text {
+pub fn baked(building: Building, tile_count: Size) -> Text {
+  (["baked {totals(building, tile_count)}"] + notes_on_tiles(building)).join("\n")
+}
+
+// `listed` counts the tiles that are in the building's list.
+pub fn checked(building: Building, tile_count: Size, listed: Size) -> Text {
+  var lines: List<Text> = ["checked {totals(building, tile_count)}"]
+  if listed < tile_count {
+    share = "{listed.with_commas()} of {tile_count.with_noun("tile", "tiles")}"
+    lines.push("note: {tile_list.file} lists {share}, so a missing one could go unnoticed")
+  }
+
+  (lines + notes_on_tiles(building)).join("\n")
+}
+
+fn totals(building: Building, tile_count: Size) -> Text {
+  tiles = tile_count.with_noun("tile", "tiles")
+  polygons = building.places.size.with_noun("polygon", "polygons")
+  links = (building.mesh.links.sum(each => each.size) / 2).with_noun("link", "links")
+  "{tiles}, {polygons} and {links}"
+}
+
+// A note for each tile that stands alone or is in parts, which is usually a slip in a drawing.
+fn notes_on_tiles(building: Building) -> List<Text> {
   var is_connected = Map<Text, Bool>()
   for from, place in building.places {
     edit has_connection = is_connected.get_or_insert(place.tile, false)
@@ -20,24 +41,13 @@ pub fn summary(building: Building, tiles: [Tile], listed: Size) -> Text {
     }
   }
 
-  count = is_connected.size.with_noun("tile", "tiles")
-  polygons = building.places.size.with_noun("polygon", "polygons")
-  links = (building.mesh.links.sum(each => each.size) / 2).with_noun("link", "links")
-  var text = "{count}, {polygons} and {links}"
-  if listed < tiles.size {
-    text.add("\nnote: {tile_list.file} lists {listed.with_commas()} of {count}, ")
-    text.add("so a missing one could go unnoticed")
-  }
-
+  var notes = List<Text>()
   for tile, has_connection in is_connected {
-    if not has_connection { text.add("\nnote: {tile} isn't connected to any other tile") }
+    if not has_connection { notes.push("note: {tile} isn't connected to any other tile") }
   }
 
-  for parts in building.parts.all.chunks_by(part => part.tile[..]) {
-    if note_on_parts(parts) is some(note) { text.add("\n{note}") }
-  }
-
-  text
+  by_tile = building.parts.all.chunks_by(part => part.tile[..])
+  notes + by_tile.filter_map(parts => note_on_parts(parts))
 }
 
 // These two take all the parts of one tile.
