@@ -241,7 +241,7 @@ fn read_floor_while_locked(target: Path, name: Str) -> List<Tile> {
 }
 
 fn position_of(name: Str, tiles: [Tile]) -> Size {
-  tiles.find_where(tile => tile.name == name) else panic("a tile is on its own tiles")
+  tiles.find_where(tile => tile.name == name) else panic("a tile is on its own floor")
 }
 
 fn join(tiles: [Tile]) -> Building {
