@@ -24,9 +24,9 @@ pub fn bake(target: Path, source: Path) {
   tiles = bake_drawing(source, _ => true)
   if tiles.is_empty() { fail Refusal { message: "{source} has no tiles" } }
 
-  building = join(tiles)
+  summary = report.baked(join(tiles), tiles.size)
   folder.create(target, tiles)
-  Console.print(report.baked(building, tiles.size))
+  Console.print(summary)
 }
 
 pub fn check(target: Path) {
