@@ -1,83 +1,105 @@
 # walkthrough
 
-Bakes apartment floors into linked binary tiles of walkable polygons, so that a sales suite can swap
-one layout without rebuilding the building. It also validates the links, and lists the rooms that
+`walkthrough` is a command that prepares floor plans for a sales suite, where buyers walk through
+unbuilt apartments on a screen. You draw each floor as polygons in a text file, and the command *bakes*
+the drawing into a folder with one binary file, called a *tile*, for each apartment, corridor or
+balcony. You can then swap one apartment's layout without rebuilding the rest, and list the rooms that
 can be reached through openings of a chosen width.
 
-Build it with `stet release -o out/walkthrough`, and put out/ on your PATH.
+## Getting started
+Build it, and put it on your PATH. Run these lines and all the examples from the project's top folder.
 
-## Using it
+    stet release -o out/walkthrough
+    export PATH="$PWD/out:$PATH"
 
-    $ walkthrough bake tower examples/tower.txt
-    baked 6 tiles, 15 polygons and 13 links
+**1. Draw a floor.** This drawing, examples/first.txt, has a corridor, an apartment, a balcony, and two
+layouts for the apartment. Each room or door is a list of corners, here in millimeters. One can walk
+between polygons wherever their edges meet, and the gaps between them are walls.
 
-    $ walkthrough reach tower 101/hall --width 900
-    101/hall: start
-    101/living: 101/hall -1000-> 101/living-door -1000-> 101/living
-    balcony-101/deck: 101/hall -1000-> 101/living-door -1000-> 101/living -1200-> 101/balcony-door -1200-> balcony-101/deck
-    corridor-1/hall: 101/hall -900-> 101/front-door -900-> corridor-1/hall
-    4 of 6 rooms on this floor reachable at width 900
+    floor 1
+    tile corridor
+    room hall    0,0 6000,0 6000,1500 0,1500
+    tile 101 at 0,1500 use classic
+    tile balcony
+    room deck    0,7700 5800,7700 5800,9000 0,9000
 
-    $ walkthrough reach tower 101/hall --width 900 --closed 101/living-door
-    101/hall: start
-    corridor-1/hall: 101/hall -900-> 101/front-door -900-> corridor-1/hall
-    2 of 6 rooms on this floor reachable at width 900
+    layout classic
+    door front   1000,0 1900,0 1900,200 1000,200
+    room living  0,200 5800,200 5800,6000 0,6000
+    door back    2000,6000 2800,6000 2800,6200 2000,6200
 
-    $ walkthrough replace tower 101 examples/open-plan.txt
+    layout open
+    door front   1000,0 2000,0 2000,200 1000,200
+    room living  0,200 5800,200 5800,6000 0,6000
+    door back    1500,6000 4300,6000 4300,6200 1500,6200
+
+**2. Bake it** into a new folder, here named demo.
+
+    $ walkthrough bake demo examples/first.txt
+    baked 3 tiles, 5 polygons and 4 links
+
+**3. List the routes** from the corridor through openings of at least 900. Each arrow has the width of
+an opening. The balcony isn't listed, since its door is only 800 wide.
+
+    $ walkthrough reach demo corridor/hall --width 900
+    101/living: corridor/hall -900-> 101/front -900-> 101/living
+    corridor/hall: start
+    2 of 3 rooms on this floor reachable at width 900
+
+**4. Swap the layout.** `options` says which layouts would fit, and `replace` puts one in. Only
+demo/101.tile changes.
+
+    $ walkthrough options demo 101 examples/first.txt
+    classic: fits
+    open: fits
+
+    $ walkthrough replace demo 101 examples/first.txt --layout open
     replaced 101
-      101/front-door meets corridor-1/hall, 1000 wide
-      101/balcony-door meets balcony-101/deck, 2800 wide
+      101/front meets corridor/hall, 1000 wide
+      101/back meets balcony/deck, 2800 wide
 
-    $ walkthrough show tower balcony-101
-    tile balcony-101 on floor 1
-    room deck 0,8200 5800,8200 4800,9700 1000,9700
-      2800 wide to 101/balcony-door, from 1500,8200 to 4300,8200
+**5. List the routes again.** Now the balcony can be reached.
 
-    $ walkthrough check tower
-    checked 6 tiles, 14 polygons and 12 links
+    $ walkthrough reach demo corridor/hall --width 900
+    101/living: corridor/hall -1000-> 101/front -1000-> 101/living
+    balcony/deck: corridor/hall -1000-> 101/front -1000-> 101/living -2800-> 101/back -2800-> balcony/deck
+    corridor/hall: start
+    3 of 3 rooms on this floor reachable at width 900
 
-- `bake` makes a new folder with a file for each tile, and their names in tiles.txt. FORMAT.md
-  has their layout. It refuses a folder that already exists, even an empty one. To share a building
-  with a sales suite, bake a new folder inside the shared one, as in `bake shared/tower tower.txt`.
-- `reach` gives the route with the fewest openings to each room, and the width of each opening.
+## The commands
+- `bake BUILDING DRAWING` makes a new folder with a file for each tile, and their names in tiles.txt.
+  FORMAT.md describes the files. It refuses a folder that already exists, even an empty one. To share a
+  building with a sales suite, bake a new folder inside the shared one, as in
+  `bake shared/tower tower.txt`.
+- `check BUILDING` holds every tile's links and portals (its open edges) against its corners, and looks
+  for overlaps.
+- `show BUILDING TILE` lists a tile's polygons, and what each one is linked to.
+- `replace BUILDING TILE DRAWING` takes the named tile from a drawing, so the original drawing swaps it
+  back. With `--layout NAME`, it takes that layout instead.
+- `options BUILDING TILE DRAWING` says which of the drawing's layouts would fit. It changes nothing, and
+  exits with 0 even if nothing fits.
+- `reach BUILDING TILE/ROOM --width N` gives the route with the fewest openings to each room.
 - `reach --closed TILE/DOOR` makes all of that door a wall, for that run. Give it once for each door.
   It refuses a value that isn't a door on the starting floor, and then a start inside a closed door.
   The last line still counts out of all the floor's rooms.
-- `replace` takes the named tile from a drawing, so the original drawing swaps it back. It refuses a
-  layout that overlaps another tile or is on another floor. It also refuses one that no longer meets
-  a neighbor of the old one, is in more parts than it or cuts off a part, unless you pass
-  `--allow-disconnect`. Last, it refuses one that opens into another tile, unless you pass
-  `--allow-join`. Neither option excuses anything else.
-- `replace --layout` and `options` work from a catalog of layouts, as described below.
-- `check` holds every tile's links and portals against its corners, and looks for overlaps.
 
-A tile's *parts* are the groups of its polygons that its own links join, at any width. `bake` and
-`check` note each tile that has several, as `replace` does for its own, and still succeed. Each part
-is named for its first polygon:
+These examples go on from the ones above.
 
-    note: 101 is in 2 separate parts: front, living
+    $ walkthrough reach demo 101/living --width 900 --closed 101/back
+    101/living: start
+    corridor/hall: 101/living -1000-> 101/front -1000-> corridor/hall
+    2 of 3 rooms on this floor reachable at width 900
 
-Each part of another tile that a tile meets is a *neighbor* of its own. A tile that's lost altogether
-goes by its name, as in `doesn't meet common`. If it's still met, each lost part is named, in drawn
-order, as in `doesn't meet common/hall`.
+    $ walkthrough show demo balcony
+    tile balcony on floor 1
+    room deck 0,7700 5800,7700 5800,9000 0,9000
+      2800 wide to 101/back, from 1500,7700 to 4300,7700
 
-Each part of a new layout has to meet all the neighbors that some one part of the present tile meets.
-Several may match the same part. Those that match none are named in drawn order, as in
-`cuts off living`.
+    $ walkthrough check demo
+    checked 3 tiles, 5 polygons and 4 links
 
-A layout *opens into* a tile that the present one doesn't meet at all, if a room of each would be
-linked, as in `opens into 101, 103`.
-
-If a tile in tiles.txt has no file, every command that reads the building stops and says so, whichever
-floor was asked about. To retire an apartment, delete both its line and its file, since a tile that
-isn't listed is still loaded. The list may have CR LF, blank lines, repeats and no last newline, and
-any other line has to be a tile's name. A building with no list is whatever tiles its folder has.
-If there's no list, or it leaves out a tile, `check` still succeeds, and says so after its first line:
-
-    note: tiles.txt lists 0 of 4 tiles, so a missing one could go unnoticed
-
-It exits with 1 if a drawing, a tile, the list or a request is refused, and with 2 for a wrong command
-line, a file that can't be read or written, or a folder that `bake` finds already there.
+A command exits with 1 if a drawing, a tile, the list or a request is refused. It exits with 2 for a
+wrong command line, a file that can't be read or written, or a folder that `bake` finds already there.
 
 ## Drawings
 
@@ -140,12 +162,42 @@ only layouts:
       902/front meets corridor-9/hall, 1000 wide
       902/terrace meets balcony-902/deck, 2800 wide
 
-- `options` changes nothing, and exits with 0 even if nothing fits. Each layout gets the first of these
-  that applies: it's out of range, overlaps other tiles, loses neighbors, is in more parts, cuts off
-  parts, opens into other tiles, or fits.
 - `replace --layout` keeps the tile's floor and placement. Without `--layout`, the tile takes whatever
   the drawing gives it: another placement, or none.
 - `options` and `replace --layout` refuse a tile that has no placement.
+
+## When a layout fits
+A tile's *parts* are the groups of its polygons that its own links join, at any width. Most apartments
+are one part, but a store that opens only off the corridor is a second. `bake` and `check` note each
+tile that has several, as `replace` does for its own, and still succeed. Each part is named for its
+first polygon, as in `note: 101 is in 2 separate parts: front, store`. A tile's *neighbors* are the
+parts of other tiles that it meets.
+
+`options` and `replace` give the first of these reasons that applies. If none does, the layout fits.
+
+1. A corner is out of range once it's placed.
+2. It overlaps another tile.
+3. It no longer meets a neighbor of the present tile. A tile that's lost altogether goes by its name,
+   as in `doesn't meet common`. If it's still met, each lost part is named, in drawn order, as in
+   `doesn't meet common/hall`.
+4. It's in more parts than the present tile.
+5. It cuts off a part. Each of its parts has to meet all the neighbors that some one part of the present
+   tile meets, and several may match the same part. Those that match none are named in drawn order, as
+   in `cuts off living`.
+6. One of its rooms would be linked to a room of a tile that the present one doesn't meet at all, as in
+   `opens into 101, 103`.
+
+`replace --allow-disconnect` excuses 3, 4 and 5, and `--allow-join` excuses 6. Neither excuses anything
+else. `replace` also refuses a tile that's drawn on another floor.
+
+## The list of tiles
+If a tile in tiles.txt has no file, every command that reads the building stops and says so, whichever
+floor was asked about. To retire an apartment, delete both its line and its file, since a tile that
+isn't listed is still loaded. The list may have CR LF, blank lines, repeats and no last newline, and
+any other line has to be a tile's name. A building with no list is whatever tiles its folder has.
+If there's no list, or it leaves out a tile, `check` still succeeds, and says so after its first line:
+
+    note: tiles.txt lists 0 of 4 tiles, so a missing one could go unnoticed
 
 ## Limits
 **Routes**
@@ -181,28 +233,28 @@ only layouts:
 - If standard output can't be written, the exit is 101, though the save may have happened.
 
 ## What's proved
-Three things are only tested throughout: that each command gets the arguments and options that you
-typed, that it doesn't refuse a valid drawing or request, and the text that it prints.
+The compiler proves these rules for every input.
 
-**Links,** in each tile and each floor that's baked or loaded.
+**Links.** These hold in each tile and each floor that's baked or loaded.
 - Every polygon is convex, and no two on one floor overlap.
 - Two polygons are linked exactly when they're on the same floor and their edges share a positive
   length. They're linked once, the link's stretch is all that they share, and its width is that
   stretch's length, rounded down.
 - Every link works both ways, with the same stretch and width.
 
-That the polygons have the corners that you drew, and that their links are written correctly to the
-tiles' files, are only tested.
-
-**Layouts.**
+**Layouts**
 - A tile that's made from a layout has that layout's polygons, with every edge mirrored, turned and
-  moved as above. The same polygons are linked to each other, at the same widths. That a drawing's
-  tile gets the layout and placement on its `tile` line is only tested.
+  moved as above. The same polygons are linked to each other, at the same widths.
 - The tile that `replace --layout` saves is made from the layout of that name, on the floor and at the
   placement that the old tile had.
+
+**Swapping**
+- The tile that `replace` saves overlaps none of the other tiles that were loaded for its floor.
+- Without `--allow-disconnect`, and going by the parts that were found, it meets every neighbor that the
+  old one met, and is in no more parts. Each of its parts meets all the neighbors of some one old part.
+- Without `--allow-join`, none of its rooms is linked to a room of a tile that the old one didn't meet.
 - `options` finds that a layout fits exactly when it can be placed and passes the check that `replace`
-  makes with neither `--allow-disconnect` nor `--allow-join`. That both commands check it on the same
-  floor and at the same placement is only tested.
+  makes with neither `--allow-disconnect` nor `--allow-join`.
 
 **Routes.** These are about the widths of openings, so they don't prove that a wheelchair fits along
 the whole way (see Limits).
@@ -215,44 +267,50 @@ the whole way (see Limits).
   one.
 - Closing a door never widens an opening, and never adds a room to the list.
 
-That the walk starts where you asked, on the whole of that floor, and that an unknown door is refused,
-are only tested. So are the order of the lines, the numbers on their arrows and the last line's counts.
-
-**Files.**
+**Files**
 - `bake` names a tile's file NAME.tile, and writes nothing until the tiles are known to fit together.
-  It never asks to replace a folder, even an empty one. That a folder that's already there is left
-  untouched is only tested.
+  It never asks to replace a folder, even an empty one.
 - The only change that `replace` makes is to save the named tile to NAME.tile in the building's
   folder, which is neither another tile's path nor the list's. If it refuses a layout, a damaged or
   missing tile or a bad list, it saves nothing.
-- The layout that it saves overlaps none of the other tiles that were loaded for its floor.
-- Without `--allow-disconnect`, that layout meets every neighbor that the old one met, and is in no more
-  parts. Each of its parts meets all the neighbors of some one old part. Finding and naming the parts is
-  only tested.
-- Without `--allow-join`, none of its rooms is linked to a room of a tile that the old one didn't meet.
 - No other command changes a file.
 - If the building has a tiles.txt, `check`, `show`, `reach`, `replace` and `options` succeed only if
   the folder has NAME.tile for each of its lines that isn't blank.
 
-On a disk that ignores case, two names could lead to one file. So a drawing is refused if two tiles'
-names differ only in case, which is only tested.
-
 ## What's only tested
-- Reading drawings, writing and reading tiles, and their portals. A separate reader, written from
-  FORMAT.md, has to find the polygons and links that were drawn, on random floors with doors and with
-  rooms of several polygons. What the commands print is held against those too.
-- That `bake` writes every tile and lists it, and that after `replace` the other files' bytes are the
-  same.
-- Ranges of floors, and that a placed tile is as if it were drawn in place.
-- That after `replace --layout`, the tile's bytes are those that `bake` writes.
-- Which reason `options` or `replace` gives for a layout that doesn't fit, and the tiles and parts that
-  it names.
-- Which lists are accepted, and what's said of a missing tile, an unlisted one or a bad line.
-- A tile's parts, and the notes on them.
-- That `replace` refuses a layout that's on another floor.
-- That every tile of a floor is loaded, and that a damaged or misnamed one stops the commands that
-  need it.
-- That a kill, a power cut or a failing disk leaves the old state or the new one, and that two
-  commands at once take turns, even if one's output is paused.
+Everything else is only tested. Much of it is held against a slow model on random floors, where a
+separate reader, written from FORMAT.md, has to find the polygons and links that were drawn.
 
-Whenever a tile is loaded, its checksum, links and portals are checked at run time.
+- **Commands.** Each gets the arguments and options that you typed, refuses no valid drawing or request,
+  and prints the right text.
+- **Drawings.** Polygons have the corners that you drew, a tile gets the layout and placement on its
+  `tile` line, a placed tile is as if it were drawn in place, and a range fills its floors. Two tiles'
+  names can't differ only in case, since on some disks they would lead to one file.
+- **Tiles.** Their polygons, links and portals are written and read correctly. Whenever a tile is loaded,
+  its checksum, links and portals are also checked at run time.
+- **Swapping.** A tile's parts are found, named and noted correctly. `options` and `replace` check a
+  layout on the same floor and at the same placement, and give the right reason and names if it doesn't
+  fit. `replace` refuses a tile that's on another floor.
+- **Routes.** The walk starts where you asked, on the whole of that floor, and an unknown door is refused.
+  The order of the lines, the numbers on their arrows and the last line's counts are right.
+- **Saving.** `bake` writes every tile and lists it, and leaves a folder that's already there untouched.
+  After `replace`, the other files' bytes are the same, and with `--layout` the tile's bytes are those
+  that `bake` writes.
+- **Loading.** Every tile of a floor is loaded, and a damaged or misnamed one stops the commands that
+  need it. The right lists are accepted, and a missing tile, an unlisted one or a bad line is reported.
+- **Failures.** A kill, a power cut or a failing disk leaves the old state or the new one. Two commands
+  at once take turns, and one whose output is paused holds up no other.
+
+## Working on it
+`sh .ci/run` proves the claims and runs all the tests. NOTES.md has the rules that must always hold.
+
+| To change | Look in |
+|-|-|
+| the command line, what a command does, or what it prints | src/main, commands, report |
+| drawings and layouts | src/drawing, layout, placement |
+| polygons and their links | src/geometry, outline, polygon, nearby, mesh, tile, building |
+| whether a layout fits | src/slot, parts, neighbors, matching, overlaps |
+| routes | src/openings, routes, doors, rooms, listing |
+| a building's files | src/folder, tile_file, tile_list |
+| the tests of whole commands | src/command_tests/, and their helpers in src/main.tests |
+| the tests of the built program | test/, where suite.py runs the random floors |
